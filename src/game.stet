@@ -1,0 +1,54 @@
+// The state that all connections share. A change runs on a draft, so if it fails or panics, the
+// game stays as it was and the other players carry on.
+import shared_state { SharedState, Table, Tx, Visitor }
+import tasks
+import ./name { Name }
+
+const max_outbox_size = 64 << 10  // A player who falls further behind than this is disconnected.
+const output_added = tasks.Notify.new()
+
+// What a player has yet to be sent. If `is_last` is set, the connection ends after that.
+pub data Outbox { text: Text = "", is_last: Bool = false }
+
+pub type Game { outboxes: Table<Name, Outbox> = Table() }
+
+pub shared port Shared = SharedState<Game>
+
+fn Game.visit_tables(edit self, edit visitor: Visitor) { @outboxes.visit(edit visitor) }
+
+pub fn share(take game: Game) -> SharedState<Game> { shared_state.new(game, Game.visit_tables) }
+
+pub fn Game.new() -> Game { Game {} }
+
+// ## Players
+
+// Returns false if someone is already playing under that name.
+pub fn Game.join(edit self, name: Name) -> Bool {
+  if @outboxes.has(name) { return false }
+  @outboxes.put(name, Outbox {})
+  true
+}
+
+pub fn Game.leave(edit self, name: Name) { @outboxes.remove(name) }
+
+pub fn Game.names(self) -> List<Name> { @outboxes.keys().sorted() }
+
+// ## Notices
+
+// Wakes a player's connection when there's something in its outbox.
+pub fn outbox_filled(name: Name) -> tasks.Notify { output_added.derive_from_text(name) }
+
+pub fn Game.has_output(self, name: Name) -> Bool { not @outboxes.at(name).text.is_empty() }
+
+pub fn Game.take_outbox(edit self, name: Name) -> Outbox {
+  replace(edit @outboxes.at_to_edit(name), Outbox {})
+}
+
+pub fn Game.tell(edit self, edit tx: Tx, name: Name, text: Str) {
+  edit outbox = @outboxes.at_to_edit(name)
+  if outbox.is_last { return }
+  outbox.is_last = outbox.text.size + text.size > max_outbox_size
+  outbox.text.add(if outbox.is_last { "You fell too far behind. Goodbye." } else { text })
+  outbox.text.add("\n")
+  tx.wake_all(outbox_filled(name))
+}

@@ -1,0 +1,34 @@
+// antmill --listen HOST:PORT
+//
+// Break the Ant Mill: a living colony, with players as its scouts. README.md says how to play.
+import cli
+import net
+import system
+import tasks
+import server/listener
+import ./game { Game, Shared }
+import ./talk
+
+data Options is cli.Cli {
+  listen: net.Address,  // where players connect
+}
+
+fn serve(address: net.Address) -> Bool {
+  listener.serve(
+    address.host,
+    address.port,
+    talk.options,
+    port => Console.line("listening on {address.line_with_port(port)}"),
+    connection => talk.handle_connection(edit connection),
+    talk.send_goodbye,
+  )
+}
+
+// The exit code is 2 for a bad option, and 1 for any other failure.
+fn main() {
+  system.private_file_modes()  // so that this machine's other users can't read what it saves
+  options = cli.read<Options>("antmill")
+  with Shared = game.share(Game.new()) {
+    if not serve(options.listen) { tasks.quit(1) }
+  }
+}

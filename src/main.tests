@@ -1,0 +1,70 @@
+// These tests run the real main on a simulated network and clock.
+import tasks
+import server/scenarios { checkpoint, close, send_sigterm, wait, write_bytes }
+
+with scenarios
+
+fn with_server(scenario: fn()) {
+  scenarios.run(main, settings: ["--listen", "127.0.0.1:8090"], scenario)
+}
+
+// Sends text on the named connection, which stays open, and returns what arrives within a second.
+fn send(connection: Str, text: Str) -> Text {
+  write_bytes(connection, text, 1s).bytes().utf8_lossy()
+}
+
+fn join(name: Str) { expect send(name, "{name}\n").contains("Welcome, {name}.") }
+
+test "a name is held until its connection ends" {
+  with_server(() => {
+    join("ann")
+    expect send("other", "Ann\n").ends_with("Someone here has that name. Choose another.\n")
+    close("ann")
+    wait(1s)
+    expect send("other", "ann\n").starts_with("Welcome, ann.")
+    expect send("other", "who\n") == "ann\n"
+  })
+}
+
+test "when several players ask for a name at once, one gets it" {
+  with_server(() => {
+    replies = simulate(only: [], () => tasks.map_index(3, i => send("client-{i}", "ann\n")))
+    expect replies.count(reply => reply.contains("Welcome")) == 1
+  })
+}
+
+test "a first line that isn't a name closes the connection" {
+  with_server(() => {
+    reply = write_bytes("stranger", "EHLO example\nann\n", 1s)
+    expect reply.bytes().ends_with("16 at most.\n") and reply.is_closed()
+  })
+}
+
+test "a typing mistake is forgiven, but not an endless line" {
+  with_server(() => {
+    join("ann")
+    expect send("ann", "\r\nhlep\r\n") == "I don't understand that. Type help for the commands.\n"
+    reply = write_bytes("ann", "x".repeat(300), 1s)
+    expect reply.bytes() == "That line is too long.\n" and reply.is_closed()
+  })
+}
+
+test "quit closes the connection" {
+  with_server(() => {
+    join("ann")
+    reply = write_bytes("ann", "quit\nwho\n", 1s)
+    expect reply.bytes() == "Goodbye.\n" and reply.is_closed()
+  })
+}
+
+test "a shutdown doesn't wait for an idle player" {
+  with_server(() => {
+    join("ann")
+    since = checkpoint()
+    send_sigterm()
+    expect since.exit_codes() == [0]
+    elapsed_ms = checkpoint().at - since.at
+    expect elapsed_ms < 1000
+    expect send("ann", "") == "The server is shutting down.\n"
+  })
+}

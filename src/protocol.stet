@@ -1,0 +1,22 @@
+// The commands that a player can type.
+
+pub type Command = help | who | quit
+
+pub const help = """
+  who             the scouts who are here
+  help            this page
+  quit            leave
+  """
+
+pub fn parse(line: [u8]) -> Command? {
+  text = (try line.utf8()).lower_ascii()
+  match text.words().list() {
+    ["help"] => :help
+    ["who"] => :who
+    ["quit"] => :quit
+    else => none
+  }
+}
+
+expect parse("  WHO ") == :who
+expect parse("who else") is none
