@@ -1,7 +1,9 @@
 // The state that all connections share. A change runs on a draft, so if it fails or panics, the
 // game stays as it was and the other players carry on.
+import random
 import shared_state { SharedState, Table, Tx, Visitor }
 import tasks
+import ./ground { Ground }
 import ./name { Name }
 
 const max_outbox_size = 64 << 10  // A player who falls further behind than this is disconnected.
@@ -10,7 +12,7 @@ const output_added = tasks.Notify.new()
 // What a player has yet to be sent. If `is_last` is set, the connection ends after that.
 pub data Outbox { text: Text = "", is_last: Bool = false }
 
-pub type Game { outboxes: Table<Name, Outbox> = Table() }
+pub type Game { pub readonly ground: Ground, outboxes: Table<Name, Outbox> = Table() }
 
 pub shared port Shared = SharedState<Game>
 
@@ -18,7 +20,10 @@ fn Game.visit_tables(edit self, edit visitor: Visitor) { @outboxes.visit(edit vi
 
 pub fn share(take game: Game) -> SharedState<Game> { shared_state.new(game, Game.visit_tables) }
 
-pub fn Game.new() -> Game { Game {} }
+pub fn Game.new(seed: Int) -> Game {
+  var rng = random.new(seed)
+  Game { ground: Ground.generate(edit rng) }
+}
 
 // ## Players
 

@@ -1,4 +1,4 @@
-// antmill --listen HOST:PORT
+// antmill --listen HOST:PORT [--seed N]
 //
 // Break the Ant Mill: a living colony, with players as its scouts. README.md says how to play.
 import cli
@@ -11,6 +11,7 @@ import ./talk
 
 data Options is cli.Cli {
   listen: net.Address,  // where players connect
+  seed: Int?,           // picks the map and all that happens by chance (a random one by default)
 }
 
 fn serve(address: net.Address) -> Bool {
@@ -28,7 +29,8 @@ fn serve(address: net.Address) -> Bool {
 fn main() {
   system.private_file_modes()  // so that this machine's other users can't read what it saves
   options = cli.read<Options>("antmill")
-  with Shared = game.share(Game.new()) {
+  seed = options.seed else Random.below(1 << 40)
+  with Shared = game.share(Game.new(seed)) {
     if not serve(options.listen) { tasks.quit(1) }
   }
 }

@@ -5,7 +5,7 @@ import server/scenarios { checkpoint, close, send_sigterm, wait, write_bytes }
 with scenarios
 
 fn with_server(scenario: fn()) {
-  scenarios.run(main, settings: ["--listen", "127.0.0.1:8090"], scenario)
+  scenarios.run(main, settings: ["--listen", "127.0.0.1:8090", "--seed", "1"], scenario)
 }
 
 // Sends text on the named connection, which stays open, and returns what arrives within a second.
@@ -66,5 +66,13 @@ test "a shutdown doesn't wait for an idle player" {
     elapsed_ms = checkpoint().at - since.at
     expect elapsed_ms < 1000
     expect send("ann", "") == "The server is shutting down.\n"
+  })
+}
+
+test "look draws the map" {
+  with_server(() => {
+    join("ann")
+    page = send("ann", "look\n")
+    expect page.contains("HHH") and page.contains("FFF") and page.contains("###")
   })
 }

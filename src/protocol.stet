@@ -1,8 +1,9 @@
 // The commands that a player can type.
 
-pub type Command = help | who | quit
+pub type Command = look | help | who | quit
 
 pub const help = """
+  look            the map
   who             the scouts who are here
   help            this page
   quit            leave
@@ -11,6 +12,7 @@ pub const help = """
 pub fn parse(line: [u8]) -> Command? {
   text = (try line.utf8()).lower_ascii()
   match text.words().list() {
+    ["look"] | ["l"] => :look
     ["help"] => :help
     ["who"] => :who
     ["quit"] => :quit

@@ -3,6 +3,7 @@ import net
 import shared_state
 import tasks
 import server/listener
+import ./chart
 import ./game { Shared, outbox_filled }
 import ./name { Name, max_name_size, parse_name }
 import ./protocol
@@ -74,6 +75,7 @@ fn play(edit connection: listener.Connection, player: Player) {
 
 fn respond(command: protocol.Command) -> Text {
   match command {
+    :look => shared_state.read(Shared, game => chart.draw(game.ground))
     :help => protocol.help
     :who => shared_state.read(Shared, game => game.names().join("\n"))
     :quit => "Goodbye."

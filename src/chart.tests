@@ -1,0 +1,9 @@
+test "the map's labels line up with its cells, and it fits a terminal" {
+  var ground = Ground.bare(Cell { x: 11, y: 1 })
+  ground.add_rock(Cell { x: 5, y: 0 })
+  page = draw(ground)
+  lines = page.lines()
+  expect lines[0].starts_with("   0    5    10   15")
+  expect lines[1].starts_with(" 0|     #    HHH    ")
+  expect lines.all(line => line.size < 80)
+}

@@ -1,0 +1,85 @@
+// The forest floor: its rocks, the camp and the food.
+import random { Rng }
+import ./grid { Cell, all_cells, cell_count, walking_distances }
+
+const rock_count = 14
+const pile_count = 6
+const crumbs_per_pile = 2_500
+
+pub type Terrain = soil | rock | camp | food
+
+// All that there is in one cell, apart from ants and scouts.
+pub data Patch { terrain: Terrain = :soil }
+
+// A pile of food covers the cells around its center, as the camp does.
+pub data Pile { center: Cell, crumbs: Int }
+
+pub type Ground {
+  pub readonly patches: List<Patch>,
+  pub readonly camp: Cell,
+  pub readonly piles: List<Pile> = [],
+} where patches.size == cell_count
+
+// Flat soil, with nothing on it but the camp.
+pub fn Ground.bare(camp: Cell) -> Ground {
+  var ground = Ground { patches: List.filled(cell_count, Patch {}), camp }
+  ground.cover(camp, :camp)
+  ground
+}
+
+pub fn Ground.generate(edit rng: Rng) -> Ground {
+  var ground = Ground.bare(Cell { x: grid.width / 2, y: grid.height / 2 })
+  ground.scatter_rocks(edit rng)
+  for _ in 0..pile_count { ground.drop_food(edit rng) }
+
+  ground
+}
+
+pub fn Ground.at(self, cell: Cell) -> read Patch { @patches[cell.index()] }
+
+fn Ground.cover(edit self, center: Cell, terrain: Terrain) {
+  for cell in center.surroundings(1) { @patches[cell.index()].terrain = terrain }
+}
+
+// Picks the center for a camp or a pile, with clear soil around it. It's `nearest` to `farthest`
+// steps from the camp, or as close to that as there's room for.
+fn Ground.pick_site(self, edit rng: Rng, nearest: Int, farthest: Int) -> Cell {
+  var sites = all_cells().filter(
+    site => site.margin() >= 3 and site.surroundings(2).all(cell => @at(cell).terrain is :soil)
+  )
+  rng.shuffle(edit sites)
+  sites.min_by(site => max(0, max(nearest - site.steps_to(@camp), site.steps_to(@camp) - farthest)))
+    else panic("the rocks and piles are too few to fill the map")
+}
+
+// ## Rocks
+
+pub fn Ground.add_rock(edit self, cell: Cell) { @patches[cell.index()].terrain = :rock }
+
+fn Ground.scatter_rocks(edit self, edit rng: Rng) {
+  // Rocks stay off the edge and away from the camp, so that they can't wall it in.
+  sites = all_cells().filter(site => site.margin() >= 3 and site.steps_to(@camp) > 7)
+  for center in rng.sample(sites, rock_count) {
+    squared_radius = 1 + rng.below(5)
+    for cell in center.surroundings(2) {
+      if cell.squared_distance_to(center) <= squared_radius { @add_rock(cell) }
+    }
+  }
+
+  // Fill in any pocket that the rocks have closed off.
+  distances = walking_distances(@camp, cell => @at(cell).terrain is not :rock)
+  for cell in all_cells() {
+    if distances[cell.index()] is none { @add_rock(cell) }
+  }
+}
+
+// ## Food
+
+pub fn Ground.add_pile(edit self, pile: Pile) {
+  @piles.push(pile)
+  @cover(pile.center, :food)
+}
+
+fn Ground.drop_food(edit self, edit rng: Rng) {
+  @add_pile(Pile { center: @pick_site(edit rng, 10, 26), crumbs: crumbs_per_pile })
+}
