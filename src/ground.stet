@@ -1,4 +1,4 @@
-// The forest floor: its rocks, the camp and the food.
+// The forest floor: its rocks, the camp, the food, and the scents that lie on it.
 import random { Rng }
 import ./grid { Cell, all_cells, cell_count, walking_distances }
 
@@ -6,10 +6,22 @@ const rock_count = 14
 const pile_count = 6
 const crumbs_per_pile = 2_500
 
+// An aroma is this strong at its source, and weakens by 2 for each cell.
+const home_aroma_strength = 16
+const food_aroma_strength = 12
+const evaporation_percent = 3  // of each trail, at each tick
+
 pub type Terrain = soil | rock | camp | food
 
 // All that there is in one cell, apart from ants and scouts.
-pub data Patch { terrain: Terrain = :soil }
+pub data Patch {
+  terrain: Terrain = :soil,
+  trail: Int = 0,  // the scent that followers have left
+  home_aroma: Int = 0,
+  food_aroma: Int = 0,
+}
+
+pub fn Patch.is_blocked(self) -> Bool { @terrain is :rock }
 
 // A pile of food covers the cells around its center, as the camp does.
 pub data Pile { center: Cell, crumbs: Int }
@@ -24,6 +36,7 @@ pub type Ground {
 pub fn Ground.bare(camp: Cell) -> Ground {
   var ground = Ground { patches: List.filled(cell_count, Patch {}), camp }
   ground.cover(camp, :camp)
+  ground.spread_aromas()
   ground
 }
 
@@ -78,8 +91,42 @@ fn Ground.scatter_rocks(edit self, edit rng: Rng) {
 pub fn Ground.add_pile(edit self, pile: Pile) {
   @piles.push(pile)
   @cover(pile.center, :food)
+  @spread_aromas()
 }
 
 fn Ground.drop_food(edit self, edit rng: Rng) {
   @add_pile(Pile { center: @pick_site(edit rng, 10, 26), crumbs: crumbs_per_pile })
+}
+
+// ## Scent
+
+fn aroma(source: Cell, strength: Int, cell: Cell) -> Int {
+  dx = (Int(source.x) - Int(cell.x)).abs()
+  dy = (Int(source.y) - Int(cell.y)).abs()
+  max(0, strength - 2 * max(dx, dy) - min(dx, dy))
+}
+
+fn Ground.spread_aromas(edit self) {
+  for cell in all_cells() {
+    home = aroma(@camp, home_aroma_strength, cell)
+    var food = 0
+    for pile in @piles {
+      food = max(food, aroma(pile.center, food_aroma_strength, cell))
+    }
+
+    edit patch = @patches[cell.index()]
+    patch.home_aroma = home
+    patch.food_aroma = food
+  }
+}
+
+// The map's edge holds no scent. If it did, every trail would end up running along it.
+pub fn Ground.strengthen_trail(edit self, cell: Cell, amount: Int) {
+  if cell.margin() > 0 { @patches[cell.index()].trail += amount }
+}
+
+pub fn Ground.fade_scents(edit self) {
+  for edit patch in @patches {
+    patch.trail -= (patch.trail * evaporation_percent).ceil_div(100)
+  }
 }

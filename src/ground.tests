@@ -9,3 +9,22 @@ test "the camp and the piles don't overlap, and all that isn't rock can be reach
     expect (distances[cell.index()] is none) == (ground.at(cell).terrain is :rock)
   }
 }
+
+test "a trail that nobody walks fades to nothing" {
+  cell = Cell { x: 5, y: 5 }
+  var ground = Ground.bare(Cell { x: 30, y: 10 })
+  ground.strengthen_trail(cell, 1_000)
+  ground.fade_scents()
+  expect ground.at(cell).trail == 970
+  for _ in 0..200 { ground.fade_scents() }
+  expect ground.at(cell).trail == 0
+}
+
+test "home can be smelled from seven cells away, and food from five" {
+  var ground = Ground.bare(Cell { x: 10, y: 10 })
+  ground.add_pile(Pile { center: Cell { x: 40, y: 10 }, crumbs: 1 })
+  expect ground.at(Cell { x: 17, y: 10 }).home_aroma > 0
+  expect ground.at(Cell { x: 18, y: 10 }).home_aroma == 0
+  expect ground.at(Cell { x: 45, y: 10 }).food_aroma > 0
+  expect ground.at(Cell { x: 46, y: 10 }).food_aroma == 0
+}

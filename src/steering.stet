@@ -1,0 +1,129 @@
+// How a blind follower picks its next step. `choose` is given what the ant smells in the eight
+// cells around it, and never the map.
+import arrays
+import ./grid { Cell, Direction }
+import ./ground { Ground, Patch }
+
+// These are in percent. A lost ant's lean to the right is what bends a trail until it meets itself.
+const straight_ahead_weight = 115
+const lost_right_turn_weight = 150
+
+const faint_scent = 100  // A trail weaker than this is lost in the noise.
+const misjudgment = 40   // An ant may overrate a trail by up to this many percent.
+
+// Which scents an ant is paying attention to, and whether it's lost.
+pub data Mood { follows_trail: Bool, seeks_home: Bool, seeks_food: Bool, is_lost: Bool }
+
+// What an ant smells in one cell. Any difference in `pull` outweighs the trail.
+data Whiff { pull: Int, trail: Int }
+
+// A Whiff for each Direction, or none where there's an obstacle.
+type Senses = [Whiff?; 8]
+
+fn sniff(patch: Patch, mood: Mood) -> Whiff? {
+  if patch.is_blocked() { return none }
+  home = if mood.seeks_home { patch.home_aroma } else { 0 }
+  food = if mood.seeks_food { patch.food_aroma } else { 0 }
+  Whiff { pull: max(home, food), trail: if mood.follows_trail { patch.trail } else { 0 } }
+}
+
+fn sniff_toward(ground: Ground, cell: Cell, direction: Direction, mood: Mood) -> Whiff? {
+  sniff(ground.at(try cell.toward(direction)), mood)
+}
+
+fn sense(ground: Ground, cell: Cell, mood: Mood) -> Senses {
+  claim every i in 0..8 {
+    result[i] == sniff_toward(ground, cell, Direction.all[i], mood)
+  }
+
+  arrays.map(Direction.all, direction => sniff_toward(ground, cell, direction, mood))
+}
+
+// How strong a trail seems, to an ant that would have to make that turn to follow it.
+fn appeal(trail: Int, turn: Int, is_lost: Bool, luck: u16) -> Int {
+  weight = match turn {
+    0 => straight_ahead_weight
+    1 if is_lost => lost_right_turn_weight
+    else => 100
+  }
+
+  noise = Int(luck) % faint_scent
+  overrating = Int(luck) / faint_scent % misjudgment
+  (trail + noise) * (100 + overrating) * weight
+}
+
+fn best_turn(
+  senses: Senses,
+  heading: Direction,
+  turns: [Int],
+  is_lost: Bool,
+  luck: u64,
+) -> Direction? {
+  claim if result is some(direction) { senses[Int(direction)] is not none }
+
+  var best: Direction? = none, best_score = (0, 0), luck_left = luck
+  for turn in turns {
+    invariant if best is some(direction) { senses[Int(direction)] is not none }
+
+    direction = heading.turned(turn)
+    whiff = senses[Int(direction)] else continue
+    score = (whiff.pull, appeal(whiff.trail, turn, is_lost, u16.wrap(luck_left)))
+    luck_left >>= 16
+    if best is none or score > best_score {
+      best = direction
+      best_score = score
+    }
+  }
+
+  best
+}
+
+// An ant goes ahead, or half left or half right. It turns further only if those are all blocked.
+fn choose(senses: Senses, heading: Direction, is_lost: Bool, luck: u64) -> Direction? {
+  best_turn(senses, heading, [0, 1, -1], is_lost, luck)
+    else best_turn(senses, heading, [2, -2], is_lost, luck)
+    else best_turn(senses, heading, [3, -3], is_lost, luck)
+    else best_turn(senses, heading, [4], is_lost, luck)
+}
+
+// Returns none if the ant stays where it is. `luck` is random bits.
+pub fn next_step(
+  ground: Ground,
+  cell: Cell,
+  heading: Direction,
+  mood: Mood,
+  luck: u64,
+) -> Direction? {
+  claim if result is some(direction) {
+    cell.toward(direction) is some(next) and not ground.at(next).is_blocked()
+  }
+
+  choose(sense(ground, cell, mood), heading, mood.is_lost, luck)
+}
+
+// **Followers are blind.** Nothing that's more than a step away makes any difference to an ant.
+pub proof fn only_what_is_near_matters(
+  one: Ground,
+  other: Ground,
+  cell: Cell,
+  heading: Direction,
+  mood: Mood,
+  luck: u64,
+) {
+  require every near: Cell {
+    if near.steps_to(cell) <= 1 { identical(one.at(near), other.at(near)) }
+  }
+
+  claim next_step(one, cell, heading, mood, luck) == next_step(other, cell, heading, mood, luck)
+
+  prove every direction: Direction {
+    sniff_toward(one, cell, direction, mood) == sniff_toward(other, cell, direction, mood)
+  } by {
+    if cell.toward(direction) is some(next) {
+      prove next.steps_to(cell) <= 1
+      prove identical(one.at(next), other.at(next))
+    }
+  }
+
+  prove sense(one, cell, mood) == sense(other, cell, mood)
+}
