@@ -23,6 +23,8 @@ pub data Patch {
 
 pub fn Patch.is_blocked(self) -> Bool { @terrain is :rock }
 
+pub fn Patch.is_haven(self) -> Bool { @terrain is :camp | :food }
+
 // A pile of food covers the cells around its center, as the camp does.
 pub data Pile { center: Cell, crumbs: Int }
 
@@ -96,6 +98,17 @@ pub fn Ground.add_pile(edit self, pile: Pile) {
 
 fn Ground.drop_food(edit self, edit rng: Rng) {
   @add_pile(Pile { center: @pick_site(edit rng, 10, 26), crumbs: crumbs_per_pile })
+}
+
+// When a pile has been eaten, another falls somewhere else.
+pub fn Ground.take_crumb(edit self, cell: Cell, edit rng: Rng) {
+  index = @piles.find_where(pile => pile.center.steps_to(cell) <= 1) else panic("it's food")
+  @piles[index].crumbs -= 1
+  if @piles[index].crumbs == 0 {
+    @drop_food(edit rng)
+    @cover(@piles.remove(index).center, :soil)
+    @spread_aromas()
+  }
 }
 
 // ## Scent

@@ -28,3 +28,13 @@ test "home can be smelled from seven cells away, and food from five" {
   expect ground.at(Cell { x: 45, y: 10 }).food_aroma > 0
   expect ground.at(Cell { x: 46, y: 10 }).food_aroma == 0
 }
+
+test "an eaten pile is replaced somewhere else" {
+  center = Cell { x: 25, y: 10 }
+  var ground = Ground.bare(Cell { x: 10, y: 10 }), rng = random.new(each(0..5))
+  ground.add_pile(Pile { center, crumbs: 2 })
+  for _ in 0..2 { ground.take_crumb(Cell { x: 24, y: 9 }, edit rng) }
+  expect ground.at(center).terrain is :soil
+  expect ground.piles.size == 1 and ground.piles[0].crumbs == crumbs_per_pile
+  expect ground.patches.count(patch => patch.terrain is :food) == 9
+}

@@ -1,0 +1,118 @@
+// One follower: how it walks, feeds, rests and tires. Times are in ticks, and a step takes one.
+import random { Rng }
+import ./grid { Cell, Direction }
+import ./ground { Ground }
+import ./steering { Mood, next_step }
+
+// Food or home gives an ant between these many ticks to live.
+const least_full_stamina = 500
+const most_full_stamina = 600
+const longest_rest = 40
+
+// These count from when an ant last touched food or home.
+const explores_for = 40
+const lost_after = 60
+const homesick_after = 150
+
+const explorer_chance = 0.4  // that an ant leaving camp ignores the trails for a while
+
+// Every step leaves the base scent. An ant that has just been at food or home adds to it, so trails
+// that lead somewhere tend to win.
+const base_scent = 20
+const fresh_scent = 40
+
+pub type Ant {
+  pub readonly cell: Cell,
+  pub readonly heading: Direction,
+  pub readonly stamina: Size = most_full_stamina,  // It starves when this reaches 0.
+  pub readonly is_laden: Bool = false,
+  rest_left: Int = 0,
+  time_away: Int = 0,
+  is_explorer: Bool = false,
+}
+
+pub fn Ant.new(cell: Cell, heading: Direction) -> Ant { Ant { cell, heading } }
+
+pub fn Ant.hatch(camp: Cell, edit rng: Rng) -> Ant {
+  var ant = Ant(camp, :n)
+  ant.go_to_rest(edit rng)
+  ant
+}
+
+pub fn Ant.is_resting(self) -> Bool { @rest_left > 0 }
+
+// It will set out again in any direction.
+fn Ant.go_to_rest(edit self, edit rng: Rng) {
+  @rest_left = 1 + rng.below(longest_rest)
+  @heading = Direction.all[rng.below(8)]
+  @is_explorer = rng.chance(explorer_chance)
+}
+
+fn Ant.mood(self) -> Mood {
+  Mood {
+    follows_trail: @is_laden or not @is_explorer or @time_away >= explores_for,
+    seeks_home: @is_laden or @time_away > homesick_after,
+    seeks_food: not @is_laden,
+    is_lost: @time_away > lost_after,
+  }
+}
+
+fn Ant.scent(self) -> Int {
+  freshness = fresh_scent * max(0, lost_after - @time_away) / lost_after
+  base_scent + if @is_laden { 2 * freshness } else { freshness }
+}
+
+// Moves a step, unless the ant is resting or boxed in. Returns whether it moved.
+pub fn Ant.walk(edit self, ground: Ground, luck: u64) -> Bool {
+  // **No jumps.** An ant moves one cell at a time, and never into an obstacle.
+  claim if result {
+    @cell.steps_to(old @cell) == 1 and not ground.at(@cell).is_blocked()
+  } else {
+    @cell == old @cell
+  }
+
+  if @is_resting() { return false }
+  @heading = next_step(ground, @cell, @heading, @mood(), luck) else return false
+  @cell = @cell.toward(@heading) else panic("an ant never steps off the map")
+  true
+}
+
+// Passes one tick. Returns true if the ant brought a crumb home.
+pub fn Ant.live(edit self, edit ground: Ground, edit rng: Rng) -> Bool {
+  require @stamina > 0
+
+  was_in_camp = ground.at(@cell).terrain is :camp
+  if @walk(ground, rng.next()) { ground.strengthen_trail(@cell, @scent()) }
+  if @is_resting() { @rest_left -= 1 }
+  @tire_or_feed(ground, edit rng)
+
+  match ground.at(@cell).terrain {
+    :camp if not was_in_camp => {
+      @go_to_rest(edit rng)
+      return replace(edit @is_laden, false)
+    }
+    :food if not @is_laden => {
+      ground.take_crumb(@cell, edit rng)
+      @is_laden = true
+      @heading = @heading.turned(4)
+    }
+    :camp | :food | :soil | :rock => {}
+  }
+
+  false
+}
+
+fn Ant.tire_or_feed(edit self, ground: Ground, edit rng: Rng) {
+  require @stamina > 0
+
+  // **Stamina is a countdown.** Away from food and home, an ant loses exactly 1 for each tick.
+  claim if ground.at(@cell).is_haven() { @stamina > 0 } else { @stamina == old @stamina - 1 }
+
+  if ground.at(@cell).is_haven() {
+    @stamina = rng.between(least_full_stamina, most_full_stamina)
+    @time_away = 0
+  } else {
+    @stamina -= 1
+    @time_away += 1
+  }
+}
