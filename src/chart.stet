@@ -1,15 +1,24 @@
 // Draws the map, with one character for each cell.
+import ./census { crowds }
+import ./colony { Colony }
 import ./grid { Cell, height, width }
-import ./ground { Ground }
+import ./ground { Patch }
 
-const legend = "H home  F food  # rock"
+const legend = "H home  F food  # rock  . : + ants (1, 3, 10 or more)"
 
-fn symbol(ground: Ground, cell: Cell) -> u8 {
-  match ground.at(cell).terrain {
+table crowd_symbol(ants: Int) -> u8 {
+  0     => ' '
+  1..=2 => '.'
+  3..=9 => ':'
+  else  => '+'
+}
+
+fn symbol(patch: Patch, ants: Int) -> u8 {
+  match patch.terrain {
     :rock => '#'
     :camp => 'H'
     :food => 'F'
-    :soil => ' '
+    :soil => crowd_symbol(ants)
   }
 }
 
@@ -20,16 +29,18 @@ fn ruler() -> Text {
   line.trim_end()
 }
 
-pub fn draw(ground: Ground) -> Text {
+fn frame(symbols: [u8]) -> Text {
   var page = "{ruler()}\n"
   for y in 0..height {
-    page.add("{y}".pad_start(2) + "|")
-    for x in 0..width {
-      page.push_char(Char(symbol(ground, Cell { x: u8(x), y: u8(y) })))
-    }
-
-    page.add("|{y}\n")
+    row = symbols[y * width..(y + 1) * width].utf8_lossy()
+    page.add("{y}".pad_start(2) + "|{row}|{y}\n")
   }
 
   "{page}{ruler()}\n{legend}"
+}
+
+pub fn draw(colony: Colony) -> Text {
+  counts = crowds(colony.ants)
+  symbols = List.filled_by(counts.size, i => symbol(colony.ground.patches[i], counts[i]))
+  frame(symbols)
 }

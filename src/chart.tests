@@ -1,7 +1,10 @@
+import ./ground { Ground }
+
 test "the map's labels line up with its cells, and it fits a terminal" {
-  var ground = Ground.bare(Cell { x: 11, y: 1 })
-  ground.add_rock(Cell { x: 5, y: 0 })
-  page = draw(ground)
+  var colony = Colony(1, 0)
+  colony.ground = Ground.bare(Cell { x: 11, y: 1 })
+  colony.ground.add_rock(Cell { x: 5, y: 0 })
+  page = draw(colony)
   lines = page.lines()
   expect lines[0].starts_with("   0    5    10   15")
   expect lines[1].starts_with(" 0|     #    HHH    ")

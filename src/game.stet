@@ -1,18 +1,24 @@
 // The state that all connections share. A change runs on a draft, so if it fails or panics, the
 // game stays as it was and the other players carry on.
-import random
 import shared_state { SharedState, Table, Tx, Visitor }
 import tasks
-import ./ground { Ground }
+import ./colony { Colony }
 import ./name { Name }
+import ./pace { Pace }
 
+const colony_size = 3_000
 const max_outbox_size = 64 << 10  // A player who falls further behind than this is disconnected.
 const output_added = tasks.Notify.new()
 
 // What a player has yet to be sent. If `is_last` is set, the connection ends after that.
 pub data Outbox { text: Text = "", is_last: Bool = false }
 
-pub type Game { pub readonly ground: Ground, outboxes: Table<Name, Outbox> = Table() }
+pub type Game {
+  // It's frozen so that only a tick copies the ants, and not every change that a player makes.
+  pub readonly colony: Frozen<Colony>,
+  pub readonly pace: Pace,
+  outboxes: Table<Name, Outbox> = Table(),
+}
 
 pub shared port Shared = SharedState<Game>
 
@@ -20,9 +26,22 @@ fn Game.visit_tables(edit self, edit visitor: Visitor) { @outboxes.visit(edit vi
 
 pub fn share(take game: Game) -> SharedState<Game> { shared_state.new(game, Game.visit_tables) }
 
-pub fn Game.new(seed: Int) -> Game {
-  var rng = random.new(seed)
-  Game { ground: Ground.generate(edit rng) }
+pub fn Game.new(seed: Int, pace: Pace) -> Game {
+  Game { colony: Frozen.of(Colony(seed, colony_size)), pace }
+}
+
+// ## Time
+
+pub fn Game.tick(edit self) { @colony.edit_value(colony => colony.tick()) }
+
+// Runs until it's canceled. A server that falls behind slows the game down, and skips no tick.
+pub fn keep_time() {
+  interval = 1s / shared_state.read(Shared, game => game.pace)
+  var due = Clock.monotonic() + interval
+  while tasks.sleep(due - Clock.monotonic()) is :woke {
+    shared_state.change(Shared, (game, _) => game.tick())
+    due = max(due + interval, Clock.monotonic() + 1ms)
+  }
 }
 
 // ## Players

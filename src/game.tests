@@ -1,5 +1,5 @@
 test "a player who doesn't read is cut off, and the others aren't" {
-  var game = Game.new(1), tx = Tx.for_test()
+  var game = Game.new(1, 4), tx = Tx.for_test()
   expect game.join("ann") and game.join("bo")
   for _ in 0..100 { game.tell(edit tx, "ann", "x".repeat(1000)) }
   game.tell(edit tx, "bo", "hello")

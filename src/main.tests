@@ -76,3 +76,12 @@ test "look draws the map" {
     expect page.contains("HHH") and page.contains("FFF") and page.contains("###")
   })
 }
+
+test "the ants set out as time passes" {
+  with_server(() => {
+    join("ann")
+    wait(15s)
+    status = send("ann", "status\n")
+    expect status.starts_with("3000 ants: ") and not status.contains(" 0 carrying")
+  })
+}

@@ -1,9 +1,10 @@
 // The commands that a player can type.
 
-pub type Command = look | help | who | quit
+pub type Command = look | status | help | who | quit
 
 pub const help = """
   look            the map
+  status          a count of the colony
   who             the scouts who are here
   help            this page
   quit            leave
@@ -13,6 +14,7 @@ pub fn parse(line: [u8]) -> Command? {
   text = (try line.utf8()).lower_ascii()
   match text.words().list() {
     ["look"] | ["l"] => :look
+    ["status"] => :status
     ["help"] => :help
     ["who"] => :who
     ["quit"] => :quit

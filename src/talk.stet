@@ -7,6 +7,7 @@ import ./chart
 import ./game { Shared, outbox_filled }
 import ./name { Name, max_name_size, parse_name }
 import ./protocol
+import ./reports
 
 const max_line_size = 256
 
@@ -75,7 +76,8 @@ fn play(edit connection: listener.Connection, player: Player) {
 
 fn respond(command: protocol.Command) -> Text {
   match command {
-    :look => shared_state.read(Shared, game => chart.draw(game.ground))
+    :look => shared_state.read(Shared, game => chart.draw(game.colony))
+    :status => shared_state.read(Shared, game => reports.status(game.colony))
     :help => protocol.help
     :who => shared_state.read(Shared, game => game.names().join("\n"))
     :quit => "Goodbye."

@@ -1,0 +1,8 @@
+import ./grid { Cell }
+
+test "a hundred thousand ants in one cell are all counted" {
+  cell = Cell { x: 3, y: 4 }
+  ants = List.filled(100_000, Ant(cell, :n))
+  expect crowds(ants)[cell.index()] == 100_000
+  expect Census.of_ants(ants) == Census { searching: 100_000 }
+}
