@@ -41,6 +41,12 @@ pub fn Ant.hatch(camp: Cell, edit rng: Rng) -> Ant {
 
 pub fn Ant.is_resting(self) -> Bool { @rest_left > 0 }
 
+// The camp has gone from under it.
+pub fn Ant.wake(edit self) {
+  if @is_resting() { @is_explorer = false }
+  @rest_left = 0
+}
+
 // It will set out again in any direction.
 fn Ant.go_to_rest(edit self, edit rng: Rng) {
   @rest_left = 1 + rng.below(longest_rest)

@@ -1,10 +1,16 @@
 // The colony and the ground that it lives on, a tick at a time.
 import random { Rng }
 import ./ant { Ant }
+import ./grid { Cell }
 import ./ground { Ground }
 
+const ticks_per_camp = 720
+const warning_ticks = 60  // how long before a move the scouts are told
 const crumbs_per_egg = 10
 const ticks_per_free_egg = 4  // The queen lays a few eggs unfed, so a colony can always recover.
+
+// What every player is told as it happens.
+pub type News = rain_is_near(ticks: Int) | camp_moved(Cell)
 
 pub type Colony {
   pub ground: Ground,
@@ -27,8 +33,17 @@ pub fn Colony.new(seed: Int, full_size: Size) -> Colony {
   colony
 }
 
-pub fn Colony.tick(edit self) {
+pub fn Colony.ticks_until_move(self) -> Int { ticks_per_camp - @age % ticks_per_camp }
+
+pub fn Colony.tick(edit self) -> List<News> {
+  var news = List<News>()
   @age += 1
+  if @ticks_until_move() == warning_ticks { news.push(:rain_is_near(warning_ticks)) }
+  if @age % ticks_per_camp == 0 {
+    @move_camp()
+    news.push(:camp_moved(@ground.camp))
+  }
+
   @ground.fade_scents()
   for edit ant in @ants {
     if ant.live(edit @ground, edit @rng) { @larder += 1 }
@@ -36,6 +51,13 @@ pub fn Colony.tick(edit self) {
 
   @bury_starved()
   @lay_egg()
+  news
+}
+
+fn Colony.move_camp(edit self) {
+  @ground.move_camp(edit @rng)
+  @larder = 0  // It's eaten on the march.
+  for edit ant in @ants { ant.wake() }
 }
 
 fn Colony.bury_starved(edit self) {

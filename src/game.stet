@@ -5,6 +5,7 @@ import tasks
 import ./colony { Colony }
 import ./name { Name }
 import ./pace { Pace }
+import ./reports
 
 const colony_size = 3_000
 const max_outbox_size = 64 << 10  // A player who falls further behind than this is disconnected.
@@ -32,14 +33,19 @@ pub fn Game.new(seed: Int, pace: Pace) -> Game {
 
 // ## Time
 
-pub fn Game.tick(edit self) { @colony.edit_value(colony => colony.tick()) }
+pub fn Game.tick(edit self, edit tx: Tx) {
+  for news in @colony.edit_value(colony => colony.tick()) {
+    text = reports.announcement(news, @pace)
+    for name in @names() { @tell(edit tx, name, text) }
+  }
+}
 
 // Runs until it's canceled. A server that falls behind slows the game down, and skips no tick.
 pub fn keep_time() {
   interval = 1s / shared_state.read(Shared, game => game.pace)
   var due = Clock.monotonic() + interval
   while tasks.sleep(due - Clock.monotonic()) is :woke {
-    shared_state.change(Shared, (game, _) => game.tick())
+    shared_state.change(Shared, (game, tx) => game.tick(edit tx))
     due = max(due + interval, Clock.monotonic() + 1ms)
   }
 }

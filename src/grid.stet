@@ -91,3 +91,16 @@ pub fn walking_distances(goal: Cell, can_enter: fn(Cell) -> Bool) -> List<Int?> 
 
   distances
 }
+
+// A shortest way to `goal`, without the cell that it starts from. Of those, it's a straight one.
+pub fn route(start: Cell, goal: Cell, can_enter: fn(Cell) -> Bool) -> List<Cell>? {
+  distances = walking_distances(goal, cell => cell == start or can_enter(cell))
+  var cells = List<Cell>(), here = start
+  for steps_left in reverse 0..(try distances[start.index()]) {
+    closer = here.surroundings(1).filter(cell => distances[cell.index()] == steps_left)
+    here = closer.min_by(cell => cell.squared_distance_to(goal)) else panic("one led here")
+    cells.push(here)
+  }
+
+  cells
+}

@@ -12,3 +12,13 @@ test "a walk goes around a wall, and can't get past one with no gap" {
   expect walking_distances(goal, cell => cell.x != 1 or cell.y == 5)[beyond] == 10
   expect walking_distances(goal, cell => cell.x != 1)[beyond] is none
 }
+
+test "a route over open ground is as short as it can be" (start: Cell, goal: Cell) {
+  cells = route(start, goal, _ => true) else panic("nothing is in the way")
+  expect cells.size == start.steps_to(goal) and (cells.last() else start) == goal
+  var here = start
+  for cell in cells {
+    expect cell.steps_to(here) == 1
+    here = cell
+  }
+}

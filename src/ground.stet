@@ -1,6 +1,6 @@
 // The forest floor: its rocks, the camp, the food, and the scents that lie on it.
 import random { Rng }
-import ./grid { Cell, all_cells, cell_count, walking_distances }
+import ./grid { Cell, all_cells, cell_count, route, walking_distances }
 
 const rock_count = 14
 const pile_count = 6
@@ -9,6 +9,7 @@ const crumbs_per_pile = 2_500
 // An aroma is this strong at its source, and weakens by 2 for each cell.
 const home_aroma_strength = 16
 const food_aroma_strength = 12
+const queen_scent = 20_000
 const evaporation_percent = 3  // of each trail, at each tick
 
 pub type Terrain = soil | rock | camp | food
@@ -86,6 +87,23 @@ fn Ground.scatter_rocks(edit self, edit rng: Rng) {
   for cell in all_cells() {
     if distances[cell.index()] is none { @add_rock(cell) }
   }
+}
+
+// ## Moving camp
+
+// Rain washes every trail away, and the queen leaves a new one on her way to the next camp.
+pub fn Ground.move_camp(edit self, edit rng: Rng) {
+  site = @pick_site(edit rng, 16, 30)
+  for edit patch in @patches { patch.trail = 0 }
+
+  march = route(@camp, site, cell => @at(cell).terrain is not :rock)
+    else panic("all the soil is connected")
+  for cell in march { @strengthen_trail(cell, queen_scent) }
+
+  @cover(@camp, :soil)
+  @camp = site
+  @cover(site, :camp)
+  @spread_aromas()
 }
 
 // ## Food

@@ -85,3 +85,14 @@ test "the ants set out as time passes" {
     expect status.starts_with("3000 ants: ") and not status.contains(" 0 carrying")
   })
 }
+
+test "everyone is told when the camp moves" {
+  with_server(() => {
+    for name in ["ann", "bo"] { join(name) }
+    wait(181s)
+    for name in ["ann", "bo"] {
+      told = send(name, "")
+      expect told.contains("will move in 15s.") and told.contains("The new camp is at ")
+    }
+  })
+}

@@ -77,7 +77,7 @@ fn play(edit connection: listener.Connection, player: Player) {
 fn respond(command: protocol.Command) -> Text {
   match command {
     :look => shared_state.read(Shared, game => chart.draw(game.colony))
-    :status => shared_state.read(Shared, game => reports.status(game.colony))
+    :status => shared_state.read(Shared, game => reports.status(game.colony, game.pace))
     :help => protocol.help
     :who => shared_state.read(Shared, game => game.names().join("\n"))
     :quit => "Goodbye."
