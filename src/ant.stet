@@ -3,6 +3,7 @@ import random { Rng }
 import ./grid { Cell, Direction }
 import ./ground { Ground }
 import ./steering { Mood, next_step }
+import ./track { Track }
 
 // Food or home gives an ant between these many ticks to live.
 const least_full_stamina = 500
@@ -26,6 +27,7 @@ pub type Ant {
   pub readonly heading: Direction,
   pub readonly stamina: Size = most_full_stamina,  // It starves when this reaches 0.
   pub readonly is_laden: Bool = false,
+  pub readonly track: Track = Track.new(),
   rest_left: Int = 0,
   time_away: Int = 0,
   is_explorer: Bool = false,
@@ -80,12 +82,23 @@ pub fn Ant.walk(edit self, ground: Ground, luck: u64) -> Bool {
   if @is_resting() { return false }
   @heading = next_step(ground, @cell, @heading, @mood(), luck) else return false
   @cell = @cell.toward(@heading) else panic("an ant never steps off the map")
+  @track.add(@cell)
   true
 }
 
 // Passes one tick. Returns true if the ant brought a crumb home.
 pub fn Ant.live(edit self, edit ground: Ground, edit rng: Rng) -> Bool {
   require @stamina > 0
+
+  // **The track is true.** It gains each step, and starts again at food or home.
+  claim if (old ground).at(@cell).is_haven() {
+    @track.cells.size == 0
+  } else {
+    @track.cells == if @cell == old @cell { old @track.cells } else { old @track.cells + [@cell] }
+  }
+
+  // **Stamina is a countdown.** Away from food and home, an ant loses exactly 1 for each tick.
+  claim if (old ground).at(@cell).is_haven() { @stamina > 0 } else { @stamina == old @stamina - 1 }
 
   was_in_camp = ground.at(@cell).terrain is :camp
   if @walk(ground, rng.next()) { ground.strengthen_trail(@cell, @scent()) }
@@ -111,12 +124,10 @@ pub fn Ant.live(edit self, edit ground: Ground, edit rng: Rng) -> Bool {
 fn Ant.tire_or_feed(edit self, ground: Ground, edit rng: Rng) {
   require @stamina > 0
 
-  // **Stamina is a countdown.** Away from food and home, an ant loses exactly 1 for each tick.
-  claim if ground.at(@cell).is_haven() { @stamina > 0 } else { @stamina == old @stamina - 1 }
-
   if ground.at(@cell).is_haven() {
     @stamina = rng.between(least_full_stamina, most_full_stamina)
     @time_away = 0
+    @track.forget()
   } else {
     @stamina -= 1
     @time_away += 1

@@ -1,0 +1,50 @@
+// Where an ant has walked since it last touched food or home. The ant can't read this: it's the
+// server's evidence for a mill. It needs no limit, since the ant starves before it's long.
+import ./grid { Cell }
+
+pub type Track { pub readonly cells: List<Cell> = [] }
+
+// The walk ends with the same closed path of `lap` steps twice over, cell for cell.
+pub spec fn ends_in_two_laps(cells: [Cell], lap: Int) -> Bool {
+  2 <= lap
+    and 2 * lap < cells.size
+    and every i in cells.size - 1 - lap..cells.size { cells[i] == cells[i - lap] }
+}
+
+// A closed path that an ant has just repeated. Only `Track.ring` can make one.
+pub type Ring { pub readonly walk: [Cell], pub readonly lap: Size }
+  claim ends_in_two_laps(@walk, @lap)
+
+pub fn Ring.cells(self) -> [Cell] { @walk.last_items(@lap) }
+
+pub fn Track.new() -> Track { Track {} }
+
+pub fn Track.add(edit self, cell: Cell) { @cells.push(cell) }
+
+pub fn Track.forget(edit self) { @cells.clear() }
+
+// The shortest closed path that the walk has just gone around twice.
+pub fn Track.ring(self) -> Ring? {
+  // **A ring is real, and none is missed,** however long it is.
+  claim if result is some(ring) { ring.walk == @cells }
+  claim if result is none {
+    every lap in 0..@cells.size { not ends_in_two_laps(@cells, lap) }
+  }
+
+  for lap in 2..(@cells.size + 1) / 2 {
+    if repeats(@cells, lap) { return Ring { walk: @cells, lap } }
+  }
+
+  none
+}
+
+fn repeats(cells: [Cell], lap: Size) -> Bool {
+  require 2 <= lap and 2 * lap < cells.size
+  claim result == ends_in_two_laps(cells, lap)
+
+  for i in reverse cells.size - 1 - lap..cells.size {
+    if cells[i] != cells[i - lap] { return false }
+  }
+
+  true
+}
