@@ -3,7 +3,7 @@ import random { Rng }
 import ./grid { Cell, Direction }
 import ./ground { Ground }
 import ./steering { Mood, next_step }
-import ./track { Track }
+import ./track { Track, ends_in_two_laps }
 
 // Food or home gives an ant between these many ticks to live.
 const least_full_stamina = 500
@@ -28,6 +28,7 @@ pub type Ant {
   pub readonly stamina: Size = most_full_stamina,  // It starves when this reaches 0.
   pub readonly is_laden: Bool = false,
   pub readonly track: Track = Track.new(),
+  pub readonly caught_in: Int? = none,  // a mill's number
   rest_left: Int = 0,
   time_away: Int = 0,
   is_explorer: Bool = false,
@@ -133,3 +134,20 @@ fn Ant.tire_or_feed(edit self, ground: Ground, edit rng: Rng) {
     @time_away += 1
   }
 }
+
+pub fn Ant.has_just_fed(self) -> Bool { @time_away == 0 }
+
+// ## Mills
+
+pub fn Ant.is_caught(self) -> Bool { @caught_in is not none }
+
+pub fn Ant.is_caught_in(self, mill: Int) -> Bool { @caught_in == mill }
+
+pub fn Ant.get_caught(edit self, mill: Int, lap: Int) {
+  // **No false alarms.** This is the only way into a mill.
+  proved require ends_in_two_laps(@track.cells, lap)
+
+  @caught_in = mill
+}
+
+pub fn Ant.get_clear(edit self) { @caught_in = none }

@@ -4,7 +4,7 @@ import ./colony { Colony }
 import ./grid { Cell, height, width }
 import ./ground { Patch }
 
-const legend = "H home  F food  # rock  . : + ants (1, 3, 10 or more)"
+const legend = "H home  F food  # rock  O mill  . : + ants (1, 3, 10 or more)"
 
 table crowd_symbol(ants: Int) -> u8 {
   0     => ' '
@@ -41,6 +41,10 @@ fn frame(symbols: [u8]) -> Text {
 
 pub fn draw(colony: Colony) -> Text {
   counts = crowds(colony.ants)
-  symbols = List.filled_by(counts.size, i => symbol(colony.ground.patches[i], counts[i]))
+  var symbols = List.filled_by(counts.size, i => symbol(colony.ground.patches[i], counts[i]))
+  for mill in colony.mills.turning {
+    for cell in mill.ring.cells() { symbols[cell.index()] = 'O' }
+  }
+
   frame(symbols)
 }

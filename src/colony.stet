@@ -3,6 +3,7 @@ import random { Rng }
 import ./ant { Ant }
 import ./grid { Cell }
 import ./ground { Ground }
+import ./mills { Mills }
 
 const ticks_per_camp = 720
 const warning_ticks = 60  // how long before a move the scouts are told
@@ -10,11 +11,12 @@ const crumbs_per_egg = 10
 const ticks_per_free_egg = 4  // The queen lays a few eggs unfed, so a colony can always recover.
 
 // What every player is told as it happens.
-pub type News = rain_is_near(ticks: Int) | camp_moved(Cell)
+pub type News = rain_is_near(ticks: Int) | camp_moved(Cell) | mill(mills.News)
 
 pub type Colony {
   pub ground: Ground,
   pub readonly ants: List<Ant> = [],
+  pub readonly mills: Mills = Mills.new(),
   pub readonly hatched: Size = 0,
   pub readonly starved: Size = 0,
   pub readonly larder: Size = 0,  // in crumbs
@@ -50,6 +52,8 @@ pub fn Colony.tick(edit self) -> List<News> {
   }
 
   @bury_starved()
+  for event in @mills.review(edit @ants) { news.push(:mill(event)) }
+
   @lay_egg()
   news
 }
@@ -75,7 +79,9 @@ fn Colony.lay_egg(edit self) {
   }
 }
 
-fn Colony.hatch(edit self) {
-  @ants.push(Ant.hatch(@ground.camp, edit @rng))
+fn Colony.hatch(edit self) { @add_ant(Ant.hatch(@ground.camp, edit @rng)) }
+
+pub fn Colony.add_ant(edit self, take ant: Ant) {
+  @ants.push(ant)
   @hatched += 1
 }

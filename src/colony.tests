@@ -14,7 +14,9 @@ test "the camp moves on time, after a warning, and the ants find it again" {
   var colony = Colony(1, 200), told = List<(Int, News)>()
   first_camp = colony.ground.camp
   for _ in 0..1_000 {
-    for news in colony.tick() { told.push((colony.age, news)) }
+    for news in colony.tick() {
+      if news is not :mill(_) { told.push((colony.age, news)) }
+    }
   }
 
   expect told == [(660, :rain_is_near(60)), (720, :camp_moved(colony.ground.camp))]

@@ -1,21 +1,41 @@
 // The wording of what players are told about the colony.
 import ./census { Census }
 import ./colony { Colony, News }
+import ./mills { Toll, toll }
 import ./pace { Pace, in_seconds }
 
 pub fn status(colony: Colony, pace: Pace) -> Text {
   census = Census.of_ants(colony.ants)
   next_move = in_seconds(colony.ticks_until_move(), pace)
   """
-    {colony.ants.size} ants: {census.resting} resting, {census.searching} searching, {census.carrying} carrying.
+    {colony.ants.size} ants: {census.resting} resting, {census.searching} searching, {census.carrying} carrying, {census.caught} caught in mills.
     {colony.hatched} have hatched and {colony.starved} have starved. The larder has {colony.larder} crumbs.
     The camp is at {colony.ground.camp.label()}, and moves in {next_move}.
     """
+}
+
+fn describe_toll(held: Toll, pace: Pace) -> Text {
+  first = in_seconds(held.first_death, pace)
+  last = in_seconds(held.last_death, pace)
+  "{held.caught} caught. The first starves in {first}, the last in {last}."
+}
+
+pub fn turning_mills(colony: Colony, pace: Pace) -> Text {
+  if colony.mills.turning.is_empty() { return "No mill is turning." }
+  lines = colony.mills.turning.map(mill => {
+    held = toll(colony.ants, mill.number) else panic("a turning mill holds ants")
+    "Mill {mill.number} at {mill.place().label()}: {describe_toll(held, pace)}"
+  })
+
+  lines.join("\n")
 }
 
 pub fn announcement(news: News, pace: Pace) -> Text {
   match news {
     :rain_is_near(ticks) => "* The sky darkens. The colony will move in {in_seconds(ticks, pace)}."
     :camp_moved(camp) => "* Rain has washed the trails away! The new camp is at {camp.label()}."
+    :mill(:declared(number, place, held)) =>
+      "* MILL {number} at {place.label()}! {describe_toll(held, pace)}"
+    :mill(:stopped(number)) => "* Mill {number} has stopped turning."
   }
 }

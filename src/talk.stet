@@ -78,6 +78,7 @@ fn respond(command: protocol.Command) -> Text {
   match command {
     :look => shared_state.read(Shared, game => chart.draw(game.colony))
     :status => shared_state.read(Shared, game => reports.status(game.colony, game.pace))
+    :mills => shared_state.read(Shared, game => reports.turning_mills(game.colony, game.pace))
     :help => protocol.help
     :who => shared_state.read(Shared, game => game.names().join("\n"))
     :quit => "Goodbye."

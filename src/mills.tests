@@ -1,0 +1,85 @@
+import ./census { Census }
+import ./colony { Colony }
+import ./staging { at, empty_colony, run, stage_ring }
+
+test "a mill is declared at the step that completes the second lap, and not before" {
+  var colony = empty_colony()
+  stage_ring(edit colony, at(40, 10), 100)
+  expect run(edit colony, 32) == []
+  expect run(edit colony, 1)
+    == [:mill(:declared(1, at(40, 10), Toll { caught: 100, first_death: 567, last_death: 567 }))]
+  expect Census.of_ants(colony.ants) == Census { caught: 100 }
+}
+
+test "it takes ten ants to make a mill" {
+  ants = each(9, 10)
+  var colony = empty_colony()
+  stage_ring(edit colony, at(40, 10), ants)
+  expect run(edit colony, 40).size == if ants == 10 { 1 } else { 0 }
+}
+
+test "two rings are two mills, and a latecomer joins one only after its own two laps" {
+  var colony = empty_colony()
+  stage_ring(edit colony, at(30, 10), 40)
+  stage_ring(edit colony, at(50, 10), 60)
+  expect run(edit colony, 33).size == 2
+
+  stage_ring(edit colony, at(50, 10), 1)
+  expect run(edit colony, 32) == []
+  expect toll(colony.ants, 2)?.caught == 60
+  expect run(edit colony, 1) == []
+  expect toll(colony.ants, 1)?.caught == 40
+  expect toll(colony.ants, 2) == Toll { caught: 61, first_death: 534, last_death: 567 }
+}
+
+test "left alone, the ants starve just when the report said" {
+  var colony = empty_colony()
+  stage_ring(edit colony, at(40, 10), 100)
+  _ = run(edit colony, 50)
+  forecast = toll(colony.ants, 1) else panic("there's a mill")
+  expect run(edit colony, forecast.first_death - 1) == []
+  expect colony.starved == 0
+  expect run(edit colony, 1).has(:mill(:stopped(1)))
+  expect colony.starved == 100
+}
+
+test "a mill stops when its ants leave the ring" {
+  var colony = empty_colony()
+  stage_ring(edit colony, at(40, 10), 100)
+  _ = run(edit colony, 50)
+  for x in 43..65 { colony.ground.strengthen_trail(at(x, 10), 100_000) }
+
+  expect run(edit colony, 25) == [:mill(:stopped(1))]
+  expect Census.of_ants(colony.ants).caught == 0
+}
+
+// This is written from the spec's words, and uses none of the code's tracks.
+fn has_just_repeated_a_closed_path(walk: [Cell]) -> Bool {
+  for lap in 1..walk.size {
+    if 2 * lap >= walk.size { break }
+    if walk.last_items(lap + 1) == walk[..walk.size - lap].last_items(lap + 1) { return true }
+  }
+
+  false
+}
+
+test "in a living colony, mills form by themselves, and catch only ants that have repeated a path" {
+  var colony = Colony(each(1..=3), 500), catches = 0
+  var walks = List.filled(500, List<Cell>()), was_caught = List.filled(500, false)
+  for _ in 0..1_000 {
+    havens = colony.ground.patches.map(patch => patch.terrain is :camp | :food)
+    _ = colony.tick()
+    if colony.starved > 0 { break }  // After that, the ants' positions in the list change.
+    for index, ant in colony.ants {
+      if havens[ant.cell.index()] { walks[index].clear() } else { walks[index].push(ant.cell) }
+      if ant.is_caught() and not was_caught[index] {
+        expect has_just_repeated_a_closed_path(walks[index])
+        catches += 1
+      }
+
+      was_caught[index] = ant.is_caught()
+    }
+  }
+
+  expect catches >= 10
+}
