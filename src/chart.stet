@@ -4,7 +4,10 @@ import ./colony { Colony }
 import ./grid { Cell, height, width }
 import ./ground { Patch }
 
-const legend = "H home  F food  # rock  O mill  . : + ants (1, 3, 10 or more)"
+const legend = """
+  @ you  & scout  H home  F food  # rock
+  O mill  . : + ants (1, 3, 10 or more)
+  """
 
 table crowd_symbol(ants: Int) -> u8 {
   0     => ' '
@@ -39,12 +42,14 @@ fn frame(symbols: [u8]) -> Text {
   "{page}{ruler()}\n{legend}"
 }
 
-pub fn draw(colony: Colony) -> Text {
+pub fn draw(colony: Colony, you: Cell, scouts: [Cell]) -> Text {
   counts = crowds(colony.ants)
   var symbols = List.filled_by(counts.size, i => symbol(colony.ground.patches[i], counts[i]))
   for mill in colony.mills.turning {
     for cell in mill.ring.cells() { symbols[cell.index()] = 'O' }
   }
 
+  for cell in scouts { symbols[cell.index()] = '&' }
+  symbols[you.index()] = '@'
   frame(symbols)
 }

@@ -2,10 +2,13 @@
 // game stays as it was and the other players carry on.
 import shared_state { SharedState, Table, Tx, Visitor }
 import tasks
+import ./chart
 import ./colony { Colony }
 import ./name { Name }
+import ./orders { Order }
 import ./pace { Pace }
 import ./reports
+import ./scout { Scout }
 
 const colony_size = 3_000
 const max_outbox_size = 64 << 10  // A player who falls further behind than this is disconnected.
@@ -18,12 +21,16 @@ pub type Game {
   // It's frozen so that only a tick copies the ants, and not every change that a player makes.
   pub readonly colony: Frozen<Colony>,
   pub readonly pace: Pace,
+  scouts: Table<Name, Scout> = Table(),
   outboxes: Table<Name, Outbox> = Table(),
 }
 
 pub shared port Shared = SharedState<Game>
 
-fn Game.visit_tables(edit self, edit visitor: Visitor) { @outboxes.visit(edit visitor) }
+fn Game.visit_tables(edit self, edit visitor: Visitor) {
+  @scouts.visit(edit visitor)
+  @outboxes.visit(edit visitor)
+}
 
 pub fn share(take game: Game) -> SharedState<Game> { shared_state.new(game, Game.visit_tables) }
 
@@ -34,6 +41,11 @@ pub fn Game.new(seed: Int, pace: Pace) -> Game {
 // ## Time
 
 pub fn Game.tick(edit self, edit tx: Tx) {
+  for name in @names() {
+    outcome = @colony.edit_value(colony => @scouts.at_to_edit(name).act(edit colony))
+    if outcome is some(text) { @tell(edit tx, name, "> {text}") }
+  }
+
   for news in @colony.edit_value(colony => colony.tick()) {
     text = reports.announcement(news, @pace)
     for name in @names() { @tell(edit tx, name, text) }
@@ -55,13 +67,30 @@ pub fn keep_time() {
 // Returns false if someone is already playing under that name.
 pub fn Game.join(edit self, name: Name) -> Bool {
   if @outboxes.has(name) { return false }
+  @scouts.put(name, Scout(name, @colony.ground.camp))
   @outboxes.put(name, Outbox {})
   true
 }
 
-pub fn Game.leave(edit self, name: Name) { @outboxes.remove(name) }
+pub fn Game.leave(edit self, name: Name) {
+  @scouts.remove(name)
+  @outboxes.remove(name)
+}
 
 pub fn Game.names(self) -> List<Name> { @outboxes.keys().sorted() }
+
+pub fn Game.all_scouts(self) -> List<Scout> { @names().map(name => @scouts.at(name)) }
+
+// Returns false if the scout has too many orders waiting.
+pub fn Game.give_order(edit self, name: Name, order: Order) -> Bool {
+  @scouts.at_to_edit(name).give(order)
+}
+
+pub fn Game.stop_scout(edit self, name: Name) { @scouts.at_to_edit(name).stop() }
+
+pub fn Game.chart_for(self, name: Name) -> Text {
+  chart.draw(@colony, @scouts.at(name).cell, @all_scouts().map(scout => scout.cell))
+}
 
 // ## Notices
 

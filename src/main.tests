@@ -22,7 +22,7 @@ test "a name is held until its connection ends" {
     close("ann")
     wait(1s)
     expect send("other", "ann\n").starts_with("Welcome, ann.")
-    expect send("other", "who\n") == "ann\n"
+    expect send("other", "who\n") == "ann is at 36,14.\n"
   })
 }
 
@@ -94,5 +94,15 @@ test "everyone is told when the camp moves" {
       told = send(name, "")
       expect told.contains("will move in 15s.") and told.contains("The new camp is at ")
     }
+  })
+}
+
+test "a scout walks in real time, and only its player is told that it has arrived" {
+  with_server(() => {
+    for name in ["ann", "bo"] { join(name) }
+    expect send("ann", "go e 4\n") == "OK\n"
+    wait(2s)
+    expect send("ann", "") == "> You're at 40,14.\n"
+    expect send("bo", "who\n") == "ann is at 40,14.\nbo is at 36,14.\n"
   })
 }

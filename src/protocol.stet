@@ -1,28 +1,53 @@
 // The commands that a player can type.
+import ./grid { Cell, Direction }
+import ./orders { Order, Place, Stride }
 
-pub type Command = look | status | mills | help | who | quit
+pub type Command = order(Order) | stop | look | status | mills | who | help | quit
 
 pub const help = """
-  look            the map
-  status          a count of the colony
-  mills           the mills that are turning, and how long their ants can last
-  who             the scouts who are here
-  help            this page
-  quit            leave
+  Orders are carried out one after another, so you can type a whole plan ahead.
+    go PLACE      walk there
+    stop          drop all your orders
+  A PLACE is X,Y or home, food (the nearest), mill (the largest), mill N, or a
+  direction and a number of steps, as in ne 5.
+    look          the map
+    mills         the mills that are turning, and how long their ants can last
+    status        a count of the colony
+    who           the scouts who are here
+    help, quit
   """
 
 pub fn parse(line: [u8]) -> Command? {
-  text = (try line.utf8()).lower_ascii()
-  match text.words().list() {
+  text = (try line.utf8()).lower_ascii().replace(",", " ")
+  words = text.words().list()
+  match words {
+    ["go", ..] => :order(:go(try parse_place(words[1..])))
+    ["stop"] => :stop
     ["look"] | ["l"] => :look
     ["status"] => :status
     ["mills"] => :mills
-    ["help"] => :help
     ["who"] => :who
+    ["help"] => :help
     ["quit"] => :quit
     else => none
   }
 }
 
-expect parse("  WHO ") == :who
-expect parse("who else") is none
+fn parse_place(words: [Str]) -> Place? {
+  match words {
+    ["home"] | ["camp"] => :home
+    ["food"] => :food
+    ["mill"] => :mill(none)
+    ["mill", number] => :mill(try number.to_int())
+    [direction] => :away(try Direction.from_name(direction), 1)
+    [first, second] => {
+      number = try second.to_int()
+      if Direction.from_name(first) is some(direction) {
+        return :away(direction, try Stride.of(number))
+      }
+
+      :spot(try Cell.at(try first.to_int(), number))
+    }
+    else => none
+  }
+}

@@ -3,6 +3,7 @@ import ./census { Census }
 import ./colony { Colony, News }
 import ./mills { Toll, toll }
 import ./pace { Pace, in_seconds }
+import ./scout { Scout }
 
 pub fn status(colony: Colony, pace: Pace) -> Text {
   census = Census.of_ants(colony.ants)
@@ -12,6 +13,10 @@ pub fn status(colony: Colony, pace: Pace) -> Text {
     {colony.hatched} have hatched and {colony.starved} have starved. The larder has {colony.larder} crumbs.
     The camp is at {colony.ground.camp.label()}, and moves in {next_move}.
     """
+}
+
+pub fn who(scouts: [Scout]) -> Text {
+  scouts.map(scout => "{scout.name} is at {scout.cell.label()}.").join("\n")
 }
 
 fn describe_toll(held: Toll, pace: Pace) -> Text {

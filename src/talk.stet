@@ -3,7 +3,6 @@ import net
 import shared_state
 import tasks
 import server/listener
-import ./chart
 import ./game { Shared, outbox_filled }
 import ./name { Name, max_name_size, parse_name }
 import ./protocol
@@ -69,18 +68,26 @@ fn play(edit connection: listener.Connection, player: Player) {
       continue
     }
 
-    connection.send("{respond(command)}\n")
+    connection.send("{respond(name, command)}\n")
     if command is :quit { return }
   }
 }
 
-fn respond(command: protocol.Command) -> Text {
+fn respond(name: Name, command: protocol.Command) -> Text {
   match command {
-    :look => shared_state.read(Shared, game => chart.draw(game.colony))
+    :order(order) => {
+      is_accepted = shared_state.change(Shared, (game, _) => game.give_order(name, order))
+      if is_accepted { "OK" } else { "You have too many orders waiting. Type stop to drop them." }
+    }
+    :stop => {
+      shared_state.change(Shared, (game, _) => game.stop_scout(name))
+      "OK"
+    }
+    :look => shared_state.read(Shared, game => game.chart_for(name))
     :status => shared_state.read(Shared, game => reports.status(game.colony, game.pace))
     :mills => shared_state.read(Shared, game => reports.turning_mills(game.colony, game.pace))
     :help => protocol.help
-    :who => shared_state.read(Shared, game => game.names().join("\n"))
+    :who => shared_state.read(Shared, game => reports.who(game.all_scouts()))
     :quit => "Goodbye."
   }
 }

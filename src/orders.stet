@@ -1,0 +1,38 @@
+// What a player can have a scout do, and the places that an order can name.
+import ./colony { Colony }
+import ./grid { Cell, Direction }
+import ./mills { toll }
+
+pub type Stride = Int where 1 <= it <= grid.width
+
+// `mill(none)` is the one with the most ants.
+pub type Place = spot(Cell) | away(Direction, Stride) | home | food | mill(Int?)
+
+pub type Order = go(Place)
+
+// Why an order can't be carried out.
+pub table Setback | reason: Str {
+  off_the_map     | "That's off the map."
+  solid_rock      | "That's solid rock."
+  no_such_mill    | "No such mill is turning."
+}
+
+// Mills and camps come and go, so a place is looked up when its order begins.
+pub fn Place.find(self, from: Cell, colony: Colony) -> Cell {
+  cell = match self {
+    :spot(spot) => spot
+    :away(direction, stride) => from.toward(direction, stride) else fail Setback.off_the_map
+    :home => colony.ground.camp
+    :food => colony.ground.piles.min_by(pile => pile.center.squared_distance_to(from))?.center
+      else panic("an eaten pile is replaced")
+    :mill(number) => ring_cell(number, from, colony) else fail Setback.no_such_mill
+  }
+
+  if colony.ground.at(cell).terrain is :rock { fail Setback.solid_rock }
+  cell
+}
+
+fn ring_cell(number: Int?, from: Cell, colony: Colony) -> Cell? {
+  largest = colony.mills.turning.max_by(mill => toll(colony.ants, mill.number)?.caught else 0)
+  (try colony.mills.get(try (number else largest?.number))).ring.nearest_to(from)
+}

@@ -1,0 +1,71 @@
+// A player's ant. It can see, so it goes where it's told. It carries out its orders in turn, and
+// takes at most one step in a tick, however fast its player types.
+import ./colony { Colony }
+import ./grid { Cell, route }
+import ./ground { Ground }
+import ./name { Name }
+import ./orders { Order, Setback }
+
+pub const max_waiting_orders = 16
+
+// The order that's under way. A path has the cells still to walk, with the next one last.
+type Task = walk(path: List<Cell>)
+
+pub type Scout {
+  pub readonly name: Name,
+  pub readonly cell: Cell,
+  waiting: List<Order> = [],
+  task: Task? = none,
+}
+
+pub fn Scout.new(name: Name, cell: Cell) -> Scout { Scout { name, cell } }
+
+// Returns false if too many orders are waiting already.
+pub fn Scout.give(edit self, order: Order) -> Bool {
+  if @waiting.size >= max_waiting_orders { return false }
+  @waiting.push(order)
+  true
+}
+
+pub fn Scout.stop(edit self) {
+  @waiting.clear()
+  @task = none
+}
+
+// Passes one tick. Returns what to tell the player, if an order has ended.
+pub fn Scout.act(edit self, edit colony: Colony) -> Text? {
+  @follow_orders(edit colony) catch setback {
+    // The later orders were given with this one's success in mind.
+    had_more = not @waiting.is_empty()
+    @stop()
+    if had_more { "{setback.reason} Your other orders are dropped." } else { "{setback.reason}" }
+  }
+}
+
+fn Scout.follow_orders(edit self, edit colony: Colony) -> Text? {
+  if @task is none and not @waiting.is_empty() { @task = @begin(@waiting.remove(0), colony) }
+  match take (try @task.take()) {
+    :walk(path) => @walk(path)
+  }
+}
+
+fn Scout.begin(self, order: Order, colony: Colony) -> Task {
+  match order {
+    :go(place) => :walk(@path_to(place.find(@cell, colony), colony.ground))
+  }
+}
+
+fn Scout.path_to(self, goal: Cell, ground: Ground) -> List<Cell> {
+  cells = route(@cell, goal, cell => ground.at(cell).terrain is not :rock)
+    else panic("all the soil is connected")
+  cells.reversed()
+}
+
+// Each of these does a tick of a task, and puts the task back if there's more to do.
+
+fn Scout.walk(edit self, take path: List<Cell>) -> Text? {
+  if path.pop() is some(next) { @cell = next }
+  if path.is_empty() { return "You're at {@cell.label()}." }
+  @task = :walk(path)
+  none
+}

@@ -1,0 +1,60 @@
+import ./ground { Pile }
+import ./staging { at, empty_colony, run, stage_ring }
+
+// Gives the orders, lets time pass, and returns what the player is told.
+fn play(edit scout: Scout, edit colony: Colony, plan: [Order], ticks: Int) -> List<Text> {
+  for order in plan { expect scout.give(order) }
+
+  var told = List<Text>()
+  for _ in 0..ticks {
+    if scout.act(edit colony) is some(text) { told.push(text) }
+    _ = colony.tick()
+  }
+
+  told
+}
+
+test "a scout takes a step a tick, and follows its orders in turn" {
+  var colony = empty_colony(), scout = Scout("ann", at(10, 10))
+  colony.ground.add_pile(Pile { center: at(20, 20), crumbs: 9 })
+  expect play(edit scout, edit colony, [:go(:spot(at(20, 10))), :go(:away(:s, 2))], 9) == []
+  expect scout.cell == at(19, 10)
+  expect play(edit scout, edit colony, [:go(:food), :go(:home)], 21)
+    == ["You're at 20,10.", "You're at 20,12.", "You're at 20,20.", "You're at 10,10."]
+}
+
+test "a scout walks around rocks" {
+  var colony = empty_colony(), scout = Scout("ann", at(19, 0))
+  for y in 0..5 { colony.ground.add_rock(at(20, y)) }
+  expect play(edit scout, edit colony, [:go(:spot(at(21, 0)))], 5) == []
+  expect scout.cell == at(20, 5)
+}
+
+test "an order that can't be carried out drops the ones after it" {
+  var colony = empty_colony(), scout = Scout("ann", at(10, 10))
+  colony.ground.add_rock(at(20, 5))
+  expect play(edit scout, edit colony, [:go(:spot(at(20, 5))), :go(:away(:e, 1))], 5)
+    == ["That's solid rock. Your other orders are dropped."]
+  expect play(edit scout, edit colony, [:go(:away(:n, 11))], 5) == ["That's off the map."]
+  expect play(edit scout, edit colony, [:go(:mill(each(none, 1)))], 5)
+    == ["No such mill is turning."]
+  expect scout.cell == at(10, 10)
+}
+
+test "a mill without a number is the largest" {
+  var colony = empty_colony(), scout = Scout("ann", at(10, 13))
+  stage_ring(edit colony, at(30, 10), 40)
+  stage_ring(edit colony, at(50, 10), 60)
+  _ = run(edit colony, 40)
+  expect play(edit scout, edit colony, [:go(:mill(1)), :go(:mill(none))], 60)
+    == ["You're at 28,13.", "You're at 48,13."]
+}
+
+test "only so many orders can wait, and stop drops them" {
+  var colony = empty_colony(), scout = Scout("ann", at(10, 10))
+  for _ in 0..max_waiting_orders { expect scout.give(:go(:away(:e, 2))) }
+  expect not scout.give(:go(:home))
+  expect play(edit scout, edit colony, [], 1) == []
+  scout.stop()
+  expect play(edit scout, edit colony, [], 5) == [] and scout.cell == at(11, 10)
+}
