@@ -6,7 +6,7 @@ import ./ground { Patch }
 
 const legend = """
   @ you  & scout  H home  F food  # rock
-  O mill  . : + ants (1, 3, 10 or more)
+  O mill  ~ fresh scent  . : + ants (1, 3, 10 or more)
   """
 
 table crowd_symbol(ants: Int) -> u8 {
@@ -21,6 +21,7 @@ fn symbol(patch: Patch, ants: Int) -> u8 {
     :rock => '#'
     :camp => 'H'
     :food => 'F'
+    :soil if patch.lure is not none => '~'
     :soil => crowd_symbol(ants)
   }
 }

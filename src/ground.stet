@@ -1,6 +1,7 @@
 // The forest floor: its rocks, the camp, the food, and the scents that lie on it.
 import random { Rng }
 import ./grid { Cell, all_cells, cell_count, route, walking_distances }
+import ./name { Name }
 
 const rock_count = 14
 const pile_count = 6
@@ -9,15 +10,20 @@ const crumbs_per_pile = 2_500
 // An aroma is this strong at its source, and weakens by 2 for each cell.
 const home_aroma_strength = 16
 const food_aroma_strength = 12
+const lure_ticks = 160
 const queen_scent = 20_000
 const evaporation_percent = 3  // of each trail, at each tick
 
 pub type Terrain = soil | rock | camp | food
 
+// Scent that a scout has left. Its strength is the number of ticks until it has faded.
+pub data Mark { scout: Name, strength: Int }
+
 // All that there is in one cell, apart from ants and scouts.
 pub data Patch {
   terrain: Terrain = :soil,
-  trail: Int = 0,  // the scent that followers have left
+  trail: Int = 0,      // the scent that followers have left
+  lure: Mark? = none,  // the fresh scent that a scout has laid
   home_aroma: Int = 0,
   food_aroma: Int = 0,
 }
@@ -94,7 +100,7 @@ fn Ground.scatter_rocks(edit self, edit rng: Rng) {
 // Rain washes every trail away, and the queen leaves a new one on her way to the next camp.
 pub fn Ground.move_camp(edit self, edit rng: Rng) {
   site = @pick_site(edit rng, 16, 30)
-  for edit patch in @patches { patch.trail = 0 }
+  for edit patch in @patches { patch.wipe() }
 
   march = route(@camp, site, cell => @at(cell).terrain is not :rock)
     else panic("all the soil is connected")
@@ -156,8 +162,19 @@ pub fn Ground.strengthen_trail(edit self, cell: Cell, amount: Int) {
   if cell.margin() > 0 { @patches[cell.index()].trail += amount }
 }
 
+pub fn Ground.lay_lure(edit self, cell: Cell, scout: Name) {
+  @patches[cell.index()].lure = Mark { scout, strength: lure_ticks }
+}
+
+fn Patch.wipe(edit self) {
+  @trail = 0
+  @lure = none
+}
+
 pub fn Ground.fade_scents(edit self) {
   for edit patch in @patches {
     patch.trail -= (patch.trail * evaporation_percent).ceil_div(100)
+    if edit patch.lure is some(lure) { lure.strength -= 1 }
+    if patch.lure?.strength == 0 { patch.lure = none }
   }
 }

@@ -38,3 +38,13 @@ test "an eaten pile is replaced somewhere else" {
   expect ground.piles.size == 1 and ground.piles[0].crumbs == crumbs_per_pile
   expect ground.patches.count(patch => patch.terrain is :food) == 9
 }
+
+test "a lure lasts for its time" {
+  cell = Cell { x: 5, y: 5 }
+  var ground = Ground.bare(Cell { x: 30, y: 10 })
+  ground.lay_lure(cell, "ann")
+  for _ in 1..lure_ticks { ground.fade_scents() }
+  expect ground.at(cell).lure == Mark { scout: "ann", strength: 1 }
+  ground.fade_scents()
+  expect ground.at(cell).lure is none
+}

@@ -22,7 +22,7 @@ test "a name is held until its connection ends" {
     close("ann")
     wait(1s)
     expect send("other", "ann\n").starts_with("Welcome, ann.")
-    expect send("other", "who\n") == "ann is at 36,14.\n"
+    expect send("other", "who\n") == "ann is at 36,14, with scent for 30 cells.\n"
   })
 }
 
@@ -103,6 +103,7 @@ test "a scout walks in real time, and only its player is told that it has arrive
     expect send("ann", "go e 4\n") == "OK\n"
     wait(2s)
     expect send("ann", "") == "> You're at 40,14.\n"
-    expect send("bo", "who\n") == "ann is at 40,14.\nbo is at 36,14.\n"
+    expect send("bo", "who\n")
+      == "ann is at 40,14, with scent for 30 cells.\nbo is at 36,14, with scent for 30 cells.\n"
   })
 }

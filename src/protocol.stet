@@ -7,6 +7,7 @@ pub type Command = order(Order) | stop | look | status | mills | who | help | qu
 pub const help = """
   Orders are carried out one after another, so you can type a whole plan ahead.
     go PLACE      walk there
+    lay PLACE     walk there, laying fresh scent that any follower will take
     stop          drop all your orders
   A PLACE is X,Y or home, food (the nearest), mill (the largest), mill N, or a
   direction and a number of steps, as in ne 5.
@@ -22,6 +23,7 @@ pub fn parse(line: [u8]) -> Command? {
   words = text.words().list()
   match words {
     ["go", ..] => :order(:go(try parse_place(words[1..])))
+    ["lay", ..] => :order(:lay(try parse_place(words[1..])))
     ["stop"] => :stop
     ["look"] | ["l"] => :look
     ["status"] => :status

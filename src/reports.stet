@@ -16,7 +16,9 @@ pub fn status(colony: Colony, pace: Pace) -> Text {
 }
 
 pub fn who(scouts: [Scout]) -> Text {
-  scouts.map(scout => "{scout.name} is at {scout.cell.label()}.").join("\n")
+  scouts
+    .map(scout => "{scout.name} is at {scout.cell.label()}, with scent for {scout.scent} cells.")
+    .join("\n")
 }
 
 fn describe_toll(held: Toll, pace: Pace) -> Text {

@@ -7,13 +7,15 @@ import ./name { Name }
 import ./orders { Order, Setback }
 
 pub const max_waiting_orders = 16
+const full_scent = 30  // A drop marks one cell.
 
 // The order that's under way. A path has the cells still to walk, with the next one last.
-type Task = walk(path: List<Cell>)
+type Task = walk(path: List<Cell>) | lay(path: List<Cell>)
 
 pub type Scout {
   pub readonly name: Name,
   pub readonly cell: Cell,
+  pub readonly scent: Size = full_scent,
   waiting: List<Order> = [],
   task: Task? = none,
 }
@@ -34,6 +36,7 @@ pub fn Scout.stop(edit self) {
 
 // Passes one tick. Returns what to tell the player, if an order has ended.
 pub fn Scout.act(edit self, edit colony: Colony) -> Text? {
+  if colony.ground.at(@cell).is_haven() { @scent = full_scent }
   @follow_orders(edit colony) catch setback {
     // The later orders were given with this one's success in mind.
     had_more = not @waiting.is_empty()
@@ -46,12 +49,14 @@ fn Scout.follow_orders(edit self, edit colony: Colony) -> Text? {
   if @task is none and not @waiting.is_empty() { @task = @begin(@waiting.remove(0), colony) }
   match take (try @task.take()) {
     :walk(path) => @walk(path)
+    :lay(path) => @lay(path, edit colony.ground)
   }
 }
 
 fn Scout.begin(self, order: Order, colony: Colony) -> Task {
   match order {
     :go(place) => :walk(@path_to(place.find(@cell, colony), colony.ground))
+    :lay(place) => :lay(@path_to(place.find(@cell, colony), colony.ground))
   }
 }
 
@@ -67,5 +72,14 @@ fn Scout.walk(edit self, take path: List<Cell>) -> Text? {
   if path.pop() is some(next) { @cell = next }
   if path.is_empty() { return "You're at {@cell.label()}." }
   @task = :walk(path)
+  none
+}
+
+fn Scout.lay(edit self, take path: List<Cell>, edit ground: Ground) -> Text? {
+  if @scent == 0 { fail Setback.out_of_scent }
+  @scent -= 1
+  ground.lay_lure(@cell, @name)
+  @cell = path.pop() else return "Your scent reaches {@cell.label()}. Drops left: {@scent}."
+  @task = :lay(path)
   none
 }

@@ -58,3 +58,21 @@ test "only so many orders can wait, and stop drops them" {
   scout.stop()
   expect play(edit scout, edit colony, [], 5) == [] and scout.cell == at(11, 10)
 }
+
+test "scent laid from a mill to the camp draws the ants out" {
+  var colony = empty_colony(), scout = Scout("ann", at(25, 13))
+  stage_ring(edit colony, at(30, 10), 100)
+  _ = run(edit colony, 40)
+  expect play(edit scout, edit colony, [:go(:mill(1)), :lay(:home)], 60)
+    == ["You're at 28,13.", "Your scent reaches 10,10. Drops left: 29."]
+  expect colony.mills.turning.is_empty()
+}
+
+test "scent runs out after thirty cells, and home refills it" {
+  var colony = empty_colony(), scout = Scout("ann", at(20, 20))
+  expect play(edit scout, edit colony, [:lay(:away(:e, 40))], 50)
+    == ["You've run out of scent. Food or home will refill it."]
+  expect colony.ground.patches.count(patch => patch.lure is not none) == 30
+  _ = play(edit scout, edit colony, [:go(:home)], 50)
+  expect scout.scent == 30
+}

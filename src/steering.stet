@@ -8,6 +8,7 @@ import ./ground { Ground, Patch }
 const straight_ahead_weight = 115
 const lost_right_turn_weight = 150
 
+const lure_pull = 100    // This is more than any aroma.
 const faint_scent = 100  // A trail weaker than this is lost in the noise.
 const misjudgment = 40   // An ant may overrate a trail by up to this many percent.
 
@@ -24,7 +25,10 @@ fn sniff(patch: Patch, mood: Mood) -> Whiff? {
   if patch.is_blocked() { return none }
   home = if mood.seeks_home { patch.home_aroma } else { 0 }
   food = if mood.seeks_food { patch.food_aroma } else { 0 }
-  Whiff { pull: max(home, food), trail: if mood.follows_trail { patch.trail } else { 0 } }
+
+  // The freshest lure pulls hardest, so ants follow it the way that the scout went.
+  pull = if patch.lure is some(lure) { lure_pull + lure.strength } else { max(home, food) }
+  Whiff { pull, trail: if mood.follows_trail { patch.trail } else { 0 } }
 }
 
 fn sniff_toward(ground: Ground, cell: Cell, direction: Direction, mood: Mood) -> Whiff? {

@@ -45,3 +45,12 @@ test "on bare soil, an ant mostly goes straight, and a lost one turns right" {
 
   expect straight > 380 and right > 450
 }
+
+test "a lure outweighs any trail or aroma, and the fresher of two wins" (luck: u64) {
+  var ground = Ground.bare(Cell { x: 33, y: 13 })
+  ground.strengthen_trail(beside(:e), 10_000_000)
+  ground.lay_lure(beside(:e), "ann")
+  ground.fade_scents()
+  ground.lay_lure(beside(:ne), "bo")
+  expect next_step(ground, here, :e, Mood { ..calm, seeks_home: true }, luck) == :ne
+}
