@@ -5,7 +5,7 @@ import ./grid { Cell, height, width }
 import ./ground { Patch }
 
 const legend = """
-  @ you  & scout  H home  F food  # rock
+  @ you  & scout  H home  F food  # rock  % leaf
   O mill  ~ fresh scent  . : + ants (1, 3, 10 or more)
   """
 
@@ -21,6 +21,7 @@ fn symbol(patch: Patch, ants: Int) -> u8 {
     :rock => '#'
     :camp => 'H'
     :food => 'F'
+    :soil if patch.leaves > 0 => '%'
     :soil if patch.lure is not none => '~'
     :soil => crowd_symbol(ants)
   }
@@ -47,7 +48,9 @@ pub fn draw(colony: Colony, you: Cell, scouts: [Cell]) -> Text {
   counts = crowds(colony.ants)
   var symbols = List.filled_by(counts.size, i => symbol(colony.ground.patches[i], counts[i]))
   for mill in colony.mills.turning {
-    for cell in mill.ring.cells() { symbols[cell.index()] = 'O' }
+    for cell in mill.ring.cells() {
+      if not colony.ground.at(cell).is_blocked() { symbols[cell.index()] = 'O' }
+    }
   }
 
   for cell in scouts { symbols[cell.index()] = '&' }

@@ -1,9 +1,10 @@
-// The forest floor: its rocks, the camp, the food, and the scents that lie on it.
+// The forest floor: its rocks and leaves, the camp, the food, and the scents that lie on it.
 import random { Rng }
 import ./grid { Cell, all_cells, cell_count, route, walking_distances }
 import ./name { Name }
 
 const rock_count = 14
+const leaf_count = 12
 const pile_count = 6
 const crumbs_per_pile = 2_500
 
@@ -22,23 +23,33 @@ pub data Mark { scout: Name, strength: Int }
 // All that there is in one cell, apart from ants and scouts.
 pub data Patch {
   terrain: Terrain = :soil,
+  leaves: Size = 0,    // how many lie over it
   trail: Int = 0,      // the scent that followers have left
   lure: Mark? = none,  // the fresh scent that a scout has laid
   home_aroma: Int = 0,
   food_aroma: Int = 0,
 }
 
-pub fn Patch.is_blocked(self) -> Bool { @terrain is :rock }
+// A leaf never keeps ants out of the camp or the food that it overlaps.
+pub fn Patch.is_blocked(self) -> Bool { @terrain is :rock or (@terrain is :soil and @leaves > 0) }
 
 pub fn Patch.is_haven(self) -> Bool { @terrain is :camp | :food }
 
 // A pile of food covers the cells around its center, as the camp does.
 pub data Pile { center: Cell, crumbs: Int }
 
+// A leaf covers its center and the four cells beside it.
+pub data Leaf { center: Cell, dragged_by: Name? = none }
+
+pub fn Leaf.cells(self) -> List<Cell> {
+  @center.surroundings(1).filter(cell => cell.squared_distance_to(@center) <= 1)
+}
+
 pub type Ground {
   pub readonly patches: List<Patch>,
   pub readonly camp: Cell,
   pub readonly piles: List<Pile> = [],
+  pub readonly leaves: List<Leaf> = [],
 } where patches.size == cell_count
 
 // Flat soil, with nothing on it but the camp.
@@ -53,6 +64,7 @@ pub fn Ground.generate(edit rng: Rng) -> Ground {
   var ground = Ground.bare(Cell { x: grid.width / 2, y: grid.height / 2 })
   ground.scatter_rocks(edit rng)
   for _ in 0..pile_count { ground.drop_food(edit rng) }
+  for _ in 0..leaf_count { ground.add_leaf(ground.pick_leaf_site(edit rng)) }
 
   ground
 }
@@ -63,7 +75,7 @@ fn Ground.cover(edit self, center: Cell, terrain: Terrain) {
   for cell in center.surroundings(1) { @patches[cell.index()].terrain = terrain }
 }
 
-// Picks the center for a camp or a pile, with clear soil around it. It's `nearest` to `farthest`
+// Picks the center for a camp, a pile or a leaf, with soil around it. It's `nearest` to `farthest`
 // steps from the camp, or as close to that as there's room for.
 fn Ground.pick_site(self, edit rng: Rng, nearest: Int, farthest: Int) -> Cell {
   var sites = all_cells().filter(
@@ -72,6 +84,13 @@ fn Ground.pick_site(self, edit rng: Rng, nearest: Int, farthest: Int) -> Cell {
   rng.shuffle(edit sites)
   sites.min_by(site => max(0, max(nearest - site.steps_to(@camp), site.steps_to(@camp) - farthest)))
     else panic("the rocks and piles are too few to fill the map")
+}
+
+// A way that followers can walk if there is one, and otherwise one that climbs over leaves.
+pub fn Ground.way(self, start: Cell, goal: Cell) -> List<Cell> {
+  route(start, goal, cell => not @at(cell).is_blocked())
+    else route(start, goal, cell => @at(cell).terrain is not :rock)
+    else panic("all that isn't rock is connected")
 }
 
 // ## Rocks
@@ -95,21 +114,49 @@ fn Ground.scatter_rocks(edit self, edit rng: Rng) {
   }
 }
 
+// ## Leaves
+
+fn Ground.pick_leaf_site(self, edit rng: Rng) -> Cell { @pick_site(edit rng, 6, grid.width) }
+
+pub fn Ground.add_leaf(edit self, center: Cell) {
+  leaf = Leaf { center }
+  @leaves.push(leaf)
+  @lay_down(leaf)
+}
+
+pub fn Ground.move_leaf(edit self, index: Size, leaf: Leaf) {
+  for cell in @leaves[index].cells() { @patches[cell.index()].leaves -= 1 }
+  @leaves[index] = leaf
+  @lay_down(leaf)
+}
+
+// A leaf wipes out the scent under it.
+fn Ground.lay_down(edit self, leaf: Leaf) {
+  for cell in leaf.cells() {
+    edit patch = @patches[cell.index()]
+    patch.leaves += 1
+    patch.wipe()
+  }
+}
+
 // ## Moving camp
 
-// Rain washes every trail away, and the queen leaves a new one on her way to the next camp.
+// Rain washes every trail away, and the wind scatters the leaves. The queen leaves a new trail on
+// her way to the next camp.
 pub fn Ground.move_camp(edit self, edit rng: Rng) {
   site = @pick_site(edit rng, 16, 30)
   for edit patch in @patches { patch.wipe() }
 
-  march = route(@camp, site, cell => @at(cell).terrain is not :rock)
-    else panic("all the soil is connected")
-  for cell in march { @strengthen_trail(cell, queen_scent) }
-
-  @cover(@camp, :soil)
+  old_camp = @camp
+  @cover(old_camp, :soil)
   @camp = site
   @cover(site, :camp)
   @spread_aromas()
+  for index in 0..@leaves.size {
+    @move_leaf(index, Leaf { center: @pick_leaf_site(edit rng) })
+  }
+
+  for cell in @way(old_camp, site) { @strengthen_trail(cell, queen_scent) }
 }
 
 // ## Food

@@ -48,3 +48,15 @@ test "a lure lasts for its time" {
   ground.fade_scents()
   expect ground.at(cell).lure is none
 }
+
+test "a cell stays blocked until the last leaf is off it" {
+  cell = Cell { x: 5, y: 5 }
+  var ground = Ground.bare(Cell { x: 30, y: 10 })
+  ground.strengthen_trail(cell, 1_000)
+  ground.add_leaf(Cell { x: 4, y: 5 })
+  ground.add_leaf(Cell { x: 5, y: 6 })
+  ground.move_leaf(0, Leaf { center: ground.camp })
+  expect ground.at(cell).is_blocked() and ground.at(cell).trail == 0
+  ground.move_leaf(1, Leaf { center: ground.camp })
+  expect ground.patches.all(patch => not patch.is_blocked())
+}

@@ -67,11 +67,13 @@ test "in a living colony, mills form by themselves, and catch only ants that hav
   var colony = Colony(each(1..=3), 500), catches = 0
   var walks = List.filled(500, List<Cell>()), was_caught = List.filled(500, false)
   for _ in 0..1_000 {
-    havens = colony.ground.patches.map(patch => patch.terrain is :camp | :food)
+    was_food = colony.ground.patches.map(patch => patch.terrain is :food)
     _ = colony.tick()
     if colony.starved > 0 { break }  // After that, the ants' positions in the list change.
     for index, ant in colony.ants {
-      if havens[ant.cell.index()] { walks[index].clear() } else { walks[index].push(ant.cell) }
+      // The camp moves before the ants step, and a pile goes only once one has reached it.
+      is_fed = was_food[ant.cell.index()] or ant.cell.steps_to(colony.ground.camp) <= 1
+      if is_fed { walks[index].clear() } else { walks[index].push(ant.cell) }
       if ant.is_caught() and not was_caught[index] {
         expect has_just_repeated_a_closed_path(walks[index])
         catches += 1

@@ -8,7 +8,7 @@ pub type Stride = Int where 1 <= it <= grid.width
 // `mill(none)` is the one with the most ants.
 pub type Place = spot(Cell) | away(Direction, Stride) | home | food | mill(Int?)
 
-pub type Order = go(Place) | lay(Place)
+pub type Order = go(Place) | lay(Place) | drag(Place)
 
 // Why an order can't be carried out.
 pub table Setback | reason: Str {
@@ -16,6 +16,7 @@ pub table Setback | reason: Str {
   solid_rock      | "That's solid rock."
   no_such_mill    | "No such mill is turning."
   out_of_scent    | "You've run out of scent. Food or home will refill it."
+  leaf_gone       | "The leaf has been taken from you."
 }
 
 // Mills and camps come and go, so a place is looked up when its order begins.

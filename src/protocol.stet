@@ -8,6 +8,7 @@ pub const help = """
   Orders are carried out one after another, so you can type a whole plan ahead.
     go PLACE      walk there
     lay PLACE     walk there, laying fresh scent that any follower will take
+    drag PLACE    fetch the nearest leaf and drag it there, to block a path
     stop          drop all your orders
   A PLACE is X,Y or home, food (the nearest), mill (the largest), mill N, or a
   direction and a number of steps, as in ne 5.
@@ -24,6 +25,7 @@ pub fn parse(line: [u8]) -> Command? {
   match words {
     ["go", ..] => :order(:go(try parse_place(words[1..])))
     ["lay", ..] => :order(:lay(try parse_place(words[1..])))
+    ["drag", ..] => :order(:drag(try parse_place(words[1..])))
     ["stop"] => :stop
     ["look"] | ["l"] => :look
     ["status"] => :status

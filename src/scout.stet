@@ -1,8 +1,8 @@
 // A player's ant. It can see, so it goes where it's told. It carries out its orders in turn, and
 // takes at most one step in a tick, however fast its player types.
 import ./colony { Colony }
-import ./grid { Cell, route }
-import ./ground { Ground }
+import ./grid { Cell }
+import ./ground { Ground, Leaf }
 import ./name { Name }
 import ./orders { Order, Setback }
 
@@ -10,7 +10,11 @@ pub const max_waiting_orders = 16
 const full_scent = 30  // A drop marks one cell.
 
 // The order that's under way. A path has the cells still to walk, with the next one last.
-type Task = walk(path: List<Cell>) | lay(path: List<Cell>)
+type Task =
+  | walk(path: List<Cell>)
+  | lay(path: List<Cell>)
+  | fetch(path: List<Cell>, leaf: Size, goal: Cell)
+  | haul(path: List<Cell>, leaf: Size)
 
 pub type Scout {
   pub readonly name: Name,
@@ -50,6 +54,8 @@ fn Scout.follow_orders(edit self, edit colony: Colony) -> Text? {
   match take (try @task.take()) {
     :walk(path) => @walk(path)
     :lay(path) => @lay(path, edit colony.ground)
+    :fetch(path, leaf, goal) => @fetch(path, leaf, goal, colony.ground)
+    :haul(path, leaf) => @haul(path, leaf, edit colony)
   }
 }
 
@@ -57,13 +63,17 @@ fn Scout.begin(self, order: Order, colony: Colony) -> Task {
   match order {
     :go(place) => :walk(@path_to(place.find(@cell, colony), colony.ground))
     :lay(place) => :lay(@path_to(place.find(@cell, colony), colony.ground))
+    :drag(place) => {
+      leaves = colony.ground.leaves
+      leaf = leaves.find_min_by(each => each.center.squared_distance_to(@cell))
+        else panic("leaves are never removed")
+      :fetch(@path_to(leaves[leaf].center, colony.ground), leaf, place.find(@cell, colony))
+    }
   }
 }
 
 fn Scout.path_to(self, goal: Cell, ground: Ground) -> List<Cell> {
-  cells = route(@cell, goal, cell => ground.at(cell).terrain is not :rock)
-    else panic("all the soil is connected")
-  cells.reversed()
+  ground.way(@cell, goal).reversed()
 }
 
 // Each of these does a tick of a task, and puts the task back if there's more to do.
@@ -81,5 +91,29 @@ fn Scout.lay(edit self, take path: List<Cell>, edit ground: Ground) -> Text? {
   ground.lay_lure(@cell, @name)
   @cell = path.pop() else return "Your scent reaches {@cell.label()}. Drops left: {@scent}."
   @task = :lay(path)
+  none
+}
+
+fn Scout.fetch(edit self, take path: List<Cell>, leaf: Size, goal: Cell, ground: Ground) -> Text? {
+  if path.pop() is some(next) { @cell = next }
+  @task = if path.is_empty() {
+    :haul(@path_to(goal, ground), leaf)
+  } else {
+    :fetch(path, leaf, goal)
+  }
+
+  none
+}
+
+// A leaf is heavy, so it moves at every other tick.
+fn Scout.haul(edit self, take path: List<Cell>, leaf: Size, edit colony: Colony) -> Text? {
+  if colony.ground.leaves[leaf].center != @cell { fail Setback.leaf_gone }
+  if colony.age % 2 == 0 and path.pop() is some(next) {
+    @cell = next
+    colony.ground.move_leaf(leaf, Leaf { center: next, dragged_by: @name })
+  }
+
+  if path.is_empty() { return "The leaf lies at {@cell.label()}." }
+  @task = :haul(path, leaf)
   none
 }

@@ -76,3 +76,37 @@ test "scent runs out after thirty cells, and home refills it" {
   _ = play(edit scout, edit colony, [:go(:home)], 50)
   expect scout.scent == 30
 }
+
+test "a scout fetches the nearest leaf, and drags it at half speed" {
+  var colony = empty_colony(), scout = Scout("ann", at(20, 20))
+  for x in [10, 24] { colony.ground.add_leaf(at(x, 20)) }
+  expect play(edit scout, edit colony, [:drag(:spot(at(34, 20)))], 22) == []
+  expect play(edit scout, edit colony, [], 1) == ["The leaf lies at 34,20."]
+  expect colony.ground.leaves
+    == [Leaf { center: at(10, 20) }, Leaf { center: at(34, 20), dragged_by: "ann" }]
+}
+
+test "of two scouts who pull at a leaf, one gets it" {
+  var colony = empty_colony(), ann = Scout("ann", at(20, 20)), bo = Scout("bo", at(20, 20))
+  colony.ground.add_leaf(at(20, 20))
+  expect ann.give(:drag(:away(:e, 3))) and bo.give(:drag(:away(:w, 3)))
+  var told = List<Text?>()
+  for _ in 0..10 {
+    told.push(ann.act(edit colony))
+    told.push(bo.act(edit colony))
+    _ = colony.tick()
+  }
+
+  expect told.filter_map(text => text)
+    == ["The leaf has been taken from you.", "The leaf lies at 23,20."]
+}
+
+test "a leaf across a ring turns the ants off it" {
+  var colony = empty_colony(), scout = Scout("ann", at(22, 13))
+  colony.ground.add_leaf(at(22, 13))
+  stage_ring(edit colony, at(30, 10), 100)
+  _ = run(edit colony, 40)
+  expect play(edit scout, edit colony, [:drag(:mill(1))], 35) == ["The leaf lies at 28,13."]
+  expect colony.ants.count(ant => ant.is_caught()) < 100
+  expect colony.ants.all(ant => not colony.ground.at(ant.cell).is_blocked())
+}
