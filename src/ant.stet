@@ -2,7 +2,8 @@
 import random { Rng }
 import ./grid { Cell, Direction }
 import ./ground { Ground }
-import ./steering { Mood, next_step }
+import ./name { Name }
+import ./steering { Mood, next_step, next_step_behind }
 import ./track { Track, ends_in_two_laps }
 
 // Food or home gives an ant between these many ticks to live.
@@ -29,6 +30,7 @@ pub type Ant {
   pub readonly is_laden: Bool = false,
   pub readonly track: Track = Track.new(),
   pub readonly caught_in: Int? = none,  // a mill's number
+  pub readonly leader: Name? = none,    // the scout whose party it's in
   rest_left: Int = 0,
   time_away: Int = 0,
   is_explorer: Bool = false,
@@ -44,7 +46,6 @@ pub fn Ant.hatch(camp: Cell, edit rng: Rng) -> Ant {
 
 pub fn Ant.is_resting(self) -> Bool { @rest_left > 0 }
 
-// The camp has gone from under it.
 pub fn Ant.wake(edit self) {
   if @is_resting() { @is_explorer = false }
   @rest_left = 0
@@ -71,7 +72,8 @@ fn Ant.scent(self) -> Int {
   base_scent + if @is_laden { 2 * freshness } else { freshness }
 }
 
-// Moves a step, unless the ant is resting or boxed in. Returns whether it moved.
+// Moves a step, unless the ant is resting, boxed in or waiting with its leader. Returns whether it
+// moved.
 pub fn Ant.walk(edit self, ground: Ground, luck: u64) -> Bool {
   // **No jumps.** An ant moves one cell at a time, and never into an obstacle.
   claim if result {
@@ -80,11 +82,33 @@ pub fn Ant.walk(edit self, ground: Ground, luck: u64) -> Bool {
     @cell == old @cell
   }
 
+  // It takes only a step that steering chose, from what's beside it.
+  claim if result {
+    (old @cell).toward(@heading) == @cell
+      and if @leader is some(leader) {
+        next_step_behind(ground, old @cell, leader) == :step(@heading)
+      } else {
+        next_step(ground, old @cell, old @heading, (old self).mood(), luck) == @heading
+      }
+  }
+
   if @is_resting() { return false }
-  @heading = next_step(ground, @cell, @heading, @mood(), luck) else return false
+  @heading = @pick_direction(ground, luck) else return false
   @cell = @cell.toward(@heading) else panic("an ant never steps off the map")
   @track.add(@cell)
   true
+}
+
+fn Ant.pick_direction(edit self, ground: Ground, luck: u64) -> Direction? {
+  if @leader is some(leader) {
+    match next_step_behind(ground, @cell, leader) {
+      :step(direction) => return direction
+      :stay => return none
+      :lost => @leader = none
+    }
+  }
+
+  next_step(ground, @cell, @heading, @mood(), luck)
 }
 
 // Passes one tick. Returns true if the ant brought a crumb home.
@@ -101,13 +125,16 @@ pub fn Ant.live(edit self, edit ground: Ground, edit rng: Rng) -> Bool {
   // **Stamina is a countdown.** Away from food and home, an ant loses exactly 1 for each tick.
   claim if (old ground).at(@cell).is_haven() { @stamina > 0 } else { @stamina == old @stamina - 1 }
 
-  was_in_camp = ground.at(@cell).terrain is :camp
+  came_from = ground.at(@cell).terrain
   if @walk(ground, rng.next()) { ground.strengthen_trail(@cell, @scent()) }
   if @is_resting() { @rest_left -= 1 }
   @tire_or_feed(ground, edit rng)
 
-  match ground.at(@cell).terrain {
-    :camp if not was_in_camp => {
+  // A party breaks up when it gets to food or home.
+  terrain = ground.at(@cell).terrain
+  if terrain is :camp | :food and terrain != came_from { @leader = none }
+  match terrain {
+    :camp if came_from is not :camp => {
       @go_to_rest(edit rng)
       return replace(edit @is_laden, false)
     }
@@ -136,6 +163,16 @@ fn Ant.tire_or_feed(edit self, ground: Ground, edit rng: Rng) {
 }
 
 pub fn Ant.has_just_fed(self) -> Bool { @time_away == 0 }
+
+// ## Parties
+
+pub fn Ant.join_party(edit self, leader: Name) {
+  @wake()
+  @get_clear()
+  @leader = leader
+}
+
+pub fn Ant.leave_party(edit self) { @leader = none }
 
 // ## Mills
 

@@ -2,16 +2,25 @@
 import ./ant { Ant }
 import ./grid { cell_count }
 
-pub data Census { resting: Size = 0, searching: Size = 0, carrying: Size = 0, caught: Size = 0 }
+pub data Census {
+  resting: Size = 0,
+  searching: Size = 0,
+  carrying: Size = 0,
+  led: Size = 0,
+  caught: Size = 0,
+}
 
 pub fn Census.of_ants(ants: [Ant]) -> Census {
   // **Every ant is counted once.**
-  claim result.resting + result.searching + result.carrying + result.caught == ants.size
+  claim result.resting + result.searching + result.carrying + result.led + result.caught
+    == ants.size
 
   var census = Census {}
   for ant in ants {
     if ant.is_caught() {
       census.caught += 1
+    } else if ant.leader is not none {
+      census.led += 1
     } else if ant.is_resting() {
       census.resting += 1
     } else if ant.is_laden {

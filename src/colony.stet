@@ -4,9 +4,11 @@ import ./ant { Ant }
 import ./grid { Cell }
 import ./ground { Ground }
 import ./mills { Mills }
+import ./name { Name }
 
 const ticks_per_camp = 720
 const warning_ticks = 60  // how long before a move the scouts are told
+pub const full_party = 40
 const crumbs_per_egg = 10
 const ticks_per_free_egg = 4  // The queen lays a few eggs unfed, so a colony can always recover.
 
@@ -84,4 +86,28 @@ fn Colony.hatch(edit self) { @add_ant(Ant.hatch(@ground.camp, edit @rng)) }
 pub fn Colony.add_ant(edit self, take ant: Ant) {
   @ants.push(ant)
   @hatched += 1
+}
+
+// ## Parties
+
+pub fn Colony.party_size(self, leader: Name) -> Size { @ants.count(ant => ant.leader == leader) }
+
+// Adds the ants beside `cell` to a scout's party, as far as there's room. The weakest come first.
+pub fn Colony.recruit(edit self, leader: Name, cell: Cell) {
+  room = full_party - @party_size(leader)
+  if room == 0 { return }
+
+  var willing = List<Size>()
+  for index, ant in @ants {
+    if ant.leader is none and ant.cell.steps_to(cell) <= 1 { willing.push(index) }
+  }
+
+  willing.sort_by_int(index => @ants[index].stamina)
+  for index in willing.first_items(room) { @ants[index].join_party(leader) }
+}
+
+pub fn Colony.dismiss(edit self, leader: Name) {
+  for edit ant in @ants {
+    if ant.leader == leader { ant.leave_party() }
+  }
 }

@@ -12,26 +12,32 @@ const crumbs_per_pile = 2_500
 const home_aroma_strength = 16
 const food_aroma_strength = 12
 const lure_ticks = 160
+const footprint_ticks = 8
 const queen_scent = 20_000
 const evaporation_percent = 3  // of each trail, at each tick
 
 pub type Terrain = soil | rock | camp | food
 
 // Scent that a scout has left. Its strength is the number of ticks until it has faded.
-pub data Mark { scout: Name, strength: Int }
+pub data Mark { scout: Name, strength: u8 }
 
 // All that there is in one cell, apart from ants and scouts.
 pub data Patch {
   terrain: Terrain = :soil,
-  leaves: Size = 0,    // how many lie over it
-  trail: Int = 0,      // the scent that followers have left
-  lure: Mark? = none,  // the fresh scent that a scout has laid
+  leaves: Size = 0,             // how many lie over it
+  trail: Int = 0,               // the scent that followers have left
+  lure: Mark? = none,           // the fresh scent that a scout has laid
+  footprints: List<Mark> = [],  // of each scout that has just been here
   home_aroma: Int = 0,
   food_aroma: Int = 0,
 }
 
 // A leaf never keeps ants out of the camp or the food that it overlaps.
 pub fn Patch.is_blocked(self) -> Bool { @terrain is :rock or (@terrain is :soil and @leaves > 0) }
+
+pub fn Patch.footprint_of(self, scout: Name) -> Int {
+  @footprints.first_where(mark => mark.scout == scout)?.strength else 0
+}
 
 pub fn Patch.is_haven(self) -> Bool { @terrain is :camp | :food }
 
@@ -213,6 +219,12 @@ pub fn Ground.lay_lure(edit self, cell: Cell, scout: Name) {
   @patches[cell.index()].lure = Mark { scout, strength: lure_ticks }
 }
 
+pub fn Ground.leave_footprint(edit self, cell: Cell, scout: Name) {
+  edit footprints = @patches[cell.index()].footprints
+  footprints.retain(mark => mark.scout != scout)
+  footprints.push(Mark { scout, strength: footprint_ticks })
+}
+
 fn Patch.wipe(edit self) {
   @trail = 0
   @lure = none
@@ -223,5 +235,7 @@ pub fn Ground.fade_scents(edit self) {
     patch.trail -= (patch.trail * evaporation_percent).ceil_div(100)
     if edit patch.lure is some(lure) { lure.strength -= 1 }
     if patch.lure?.strength == 0 { patch.lure = none }
+    for edit mark in patch.footprints { mark.strength -= 1 }
+    patch.footprints.retain(mark => mark.strength > 0)
   }
 }

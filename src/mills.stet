@@ -78,6 +78,11 @@ pub fn Mills.review(edit self, edit ants: [Ant]) -> List<News> {
   news
 }
 
+// A party that its scout leads in circles isn't a mill.
+fn ring_of(ant: Ant) -> Ring? {
+  if ant.leader is none { ant.track.ring() } else { none }
+}
+
 // The position of the mill that a circling ant belongs in: the one that holds it already, or else
 // the oldest that its ring touches.
 fn Mills.find_for(self, ant: Ant, ring: Ring) -> Size? {
@@ -95,7 +100,7 @@ fn Mills.declare_new(edit self, ants: [Ant]) {
   var gatherings = List<Gathering>()
   for index, ant in ants {
     if ant.is_caught() { continue }
-    ring = ant.track.ring() else continue
+    ring = ring_of(ant) else continue
     if @find_for(ant, ring) is not none { continue }
     if edit gatherings.first_where(each => each.ring.has_any(ring.cells())) is some(gathering) {
       gathering.ants += 1
@@ -116,7 +121,7 @@ fn Mills.declare_new(edit self, ants: [Ant]) {
 fn Mills.catch_circling(edit self, edit ants: [Ant]) {
   var redrawn = List<Area?>.filled(@turning.size, none)
   for edit ant in ants {
-    ring = ant.track.ring() else continue
+    ring = ring_of(ant) else continue
     index = @find_for(ant, ring) else continue
     if edit redrawn[index] is some(area) {
       area.add_all(ring.cells())

@@ -8,7 +8,7 @@ pub type Stride = Int where 1 <= it <= grid.width
 // `mill(none)` is the one with the most ants.
 pub type Place = spot(Cell) | away(Direction, Stride) | home | food | mill(Int?)
 
-pub type Order = go(Place) | lay(Place) | drag(Place)
+pub type Order = go(Place) | lay(Place) | drag(Place) | lead | dismiss
 
 // Why an order can't be carried out.
 pub table Setback | reason: Str {
@@ -17,6 +17,7 @@ pub table Setback | reason: Str {
   no_such_mill    | "No such mill is turning."
   out_of_scent    | "You've run out of scent. Food or home will refill it."
   leaf_gone       | "The leaf has been taken from you."
+  nobody_came     | "No ant came near enough to follow you."
 }
 
 // Mills and camps come and go, so a place is looked up when its order begins.

@@ -9,6 +9,8 @@ pub const help = """
     go PLACE      walk there
     lay PLACE     walk there, laying fresh scent that any follower will take
     drag PLACE    fetch the nearest leaf and drag it there, to block a path
+    lead          gather up to 40 of the ants beside you, to follow your scent
+    dismiss       let your party go
     stop          drop all your orders
   A PLACE is X,Y or home, food (the nearest), mill (the largest), mill N, or a
   direction and a number of steps, as in ne 5.
@@ -26,6 +28,8 @@ pub fn parse(line: [u8]) -> Command? {
     ["go", ..] => :order(:go(try parse_place(words[1..])))
     ["lay", ..] => :order(:lay(try parse_place(words[1..])))
     ["drag", ..] => :order(:drag(try parse_place(words[1..])))
+    ["lead"] => :order(:lead)
+    ["dismiss"] => :order(:dismiss)
     ["stop"] => :stop
     ["look"] | ["l"] => :look
     ["status"] => :status

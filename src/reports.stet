@@ -6,19 +6,23 @@ import ./pace { Pace, in_seconds }
 import ./scout { Scout }
 
 pub fn status(colony: Colony, pace: Pace) -> Text {
-  census = Census.of_ants(colony.ants)
+  Census { resting, searching, carrying, led, caught } = Census.of_ants(colony.ants)
   next_move = in_seconds(colony.ticks_until_move(), pace)
   """
-    {colony.ants.size} ants: {census.resting} resting, {census.searching} searching, {census.carrying} carrying, {census.caught} caught in mills.
+    {colony.ants.size} ants: {resting} resting, {searching} searching, {carrying} carrying, {led} led, {caught} in mills.
     {colony.hatched} have hatched and {colony.starved} have starved. The larder has {colony.larder} crumbs.
     The camp is at {colony.ground.camp.label()}, and moves in {next_move}.
     """
 }
 
-pub fn who(scouts: [Scout]) -> Text {
-  scouts
-    .map(scout => "{scout.name} is at {scout.cell.label()}, with scent for {scout.scent} cells.")
-    .join("\n")
+fn describe_scout(scout: Scout, colony: Colony) -> Text {
+  party = colony.party_size(scout.name)
+  leading = if party > 0 { " and a party of {party}" } else { "" }
+  "{scout.name} is at {scout.cell.label()}, with scent for {scout.scent} cells{leading}."
+}
+
+pub fn who(scouts: [Scout], colony: Colony) -> Text {
+  scouts.map(scout => describe_scout(scout, colony)).join("\n")
 }
 
 fn describe_toll(held: Toll, pace: Pace) -> Text {

@@ -1,12 +1,13 @@
 // A player's ant. It can see, so it goes where it's told. It carries out its orders in turn, and
 // takes at most one step in a tick, however fast its player types.
-import ./colony { Colony }
+import ./colony { Colony, full_party }
 import ./grid { Cell }
 import ./ground { Ground, Leaf }
 import ./name { Name }
 import ./orders { Order, Setback }
 
 pub const max_waiting_orders = 16
+const recruiting_ticks = 24
 const full_scent = 30  // A drop marks one cell.
 
 // The order that's under way. A path has the cells still to walk, with the next one last.
@@ -15,6 +16,8 @@ type Task =
   | lay(path: List<Cell>)
   | fetch(path: List<Cell>, leaf: Size, goal: Cell)
   | haul(path: List<Cell>, leaf: Size)
+  | recruit(ticks_left: Int)
+  | dismiss
 
 pub type Scout {
   pub readonly name: Name,
@@ -41,12 +44,15 @@ pub fn Scout.stop(edit self) {
 // Passes one tick. Returns what to tell the player, if an order has ended.
 pub fn Scout.act(edit self, edit colony: Colony) -> Text? {
   if colony.ground.at(@cell).is_haven() { @scent = full_scent }
-  @follow_orders(edit colony) catch setback {
+  outcome = @follow_orders(edit colony) catch setback {
     // The later orders were given with this one's success in mind.
     had_more = not @waiting.is_empty()
     @stop()
     if had_more { "{setback.reason} Your other orders are dropped." } else { "{setback.reason}" }
   }
+
+  colony.ground.leave_footprint(@cell, @name)
+  outcome
 }
 
 fn Scout.follow_orders(edit self, edit colony: Colony) -> Text? {
@@ -56,6 +62,11 @@ fn Scout.follow_orders(edit self, edit colony: Colony) -> Text? {
     :lay(path) => @lay(path, edit colony.ground)
     :fetch(path, leaf, goal) => @fetch(path, leaf, goal, colony.ground)
     :haul(path, leaf) => @haul(path, leaf, edit colony)
+    :recruit(ticks_left) => @recruit(ticks_left, edit colony)
+    :dismiss => {
+      colony.dismiss(@name)
+      "Your party goes its own way."
+    }
   }
 }
 
@@ -63,6 +74,8 @@ fn Scout.begin(self, order: Order, colony: Colony) -> Task {
   match order {
     :go(place) => :walk(@path_to(place.find(@cell, colony), colony.ground))
     :lay(place) => :lay(@path_to(place.find(@cell, colony), colony.ground))
+    :lead => :recruit(recruiting_ticks)
+    :dismiss => :dismiss
     :drag(place) => {
       leaves = colony.ground.leaves
       leaf = leaves.find_min_by(each => each.center.squared_distance_to(@cell))
@@ -116,4 +129,17 @@ fn Scout.haul(edit self, take path: List<Cell>, leaf: Size, edit colony: Colony)
   if path.is_empty() { return "The leaf lies at {@cell.label()}." }
   @task = :haul(path, leaf)
   none
+}
+
+// The scout waits for a while, and gathers the ants that pass.
+fn Scout.recruit(edit self, ticks_left: Int, edit colony: Colony) -> Text? {
+  colony.recruit(@name, @cell)
+  party = colony.party_size(@name)
+  if party < full_party and ticks_left > 1 {
+    @task = :recruit(ticks_left - 1)
+    return none
+  }
+
+  if party == 0 { fail Setback.nobody_came }
+  "You lead a party of {party}. Take it to food or home."
 }

@@ -1,3 +1,5 @@
+import ./ant { Ant }
+import ./census { Census }
 import ./ground { Pile }
 import ./staging { at, empty_colony, run, stage_ring }
 
@@ -109,4 +111,68 @@ test "a leaf across a ring turns the ants off it" {
   expect play(edit scout, edit colony, [:drag(:mill(1))], 35) == ["The leaf lies at 28,13."]
   expect colony.ants.count(ant => ant.is_caught()) < 100
   expect colony.ants.all(ant => not colony.ground.at(ant.cell).is_blocked())
+}
+
+test "a party follows its scout out of a mill, and breaks up at the food" {
+  var colony = empty_colony(), scout = Scout("ann", at(28, 13))
+  colony.ground.add_pile(Pile { center: at(10, 22), crumbs: 999 })
+  for y in 12..25 { colony.ground.add_rock(at(20, y)) }
+  stage_ring(edit colony, at(30, 10), 100)
+  _ = run(edit colony, 40)
+  expect play(edit scout, edit colony, [:lead], 24)
+    == ["You lead a party of 40. Take it to food or home."]
+  expect Census.of_ants(colony.ants) == Census { led: 40, caught: 60 }
+
+  _ = play(edit scout, edit colony, [:go(:food)], 22)
+  expect colony.party_size("ann") == 0 and colony.ground.piles[0].crumbs == 999 - 40
+}
+
+test "two scouts can lead parties along the same way, and don't share an ant" {
+  var colony = empty_colony(), scouts = ["ann", "bo"].map(name => Scout(name, at(10, 10)))
+  for _ in 0..70 { colony.add_ant(Ant(at(10, 10), :n)) }
+  for edit scout in scouts { expect scout.give(:lead) and scout.give(:go(:away(:e, 30))) }
+  for _ in 0..60 {
+    for edit scout in scouts { _ = scout.act(edit colony) }
+    _ = colony.tick()
+  }
+
+  expect colony.party_size("ann") == 40 and colony.party_size("bo") == 30
+  expect colony.ants.all(ant => ant.cell == at(40, 10))
+}
+
+test "a party breaks up when it's dismissed, or its scout has gone" {
+  var colony = empty_colony(), scout = Scout("ann", at(30, 20))
+  for _ in 0..40 { colony.add_ant(Ant(at(30, 20), :n)) }
+  _ = play(edit scout, edit colony, [:lead], 1)
+  expect colony.party_size("ann") == 40
+  if each(true, false) {
+    _ = play(edit scout, edit colony, [:dismiss], 1)
+  } else {
+    _ = run(edit colony, 8)
+  }
+
+  expect colony.party_size("ann") == 0
+}
+
+test "a party that's led in circles isn't a mill" {
+  var colony = empty_colony(), scout = Scout("ann", at(30, 20))
+  for _ in 0..40 { colony.add_ant(Ant(at(30, 20), :n)) }
+  _ = play(edit scout, edit colony, [:lead], 1)
+  for _ in 0..4 {
+    square: List<Order> = [
+      :go(:away(:n, 4)),
+      :go(:away(:e, 4)),
+      :go(:away(:s, 4)),
+      :go(:away(:w, 4)),
+    ]
+    _ = play(edit scout, edit colony, square, 16)
+    expect colony.mills.turning.is_empty()
+  }
+
+  expect colony.ants[0].track.ring()?.lap == 16
+}
+
+test "with no ant near, there's no party" {
+  var colony = empty_colony(), scout = Scout("ann", at(30, 20))
+  expect play(edit scout, edit colony, [:lead], 24) == ["No ant came near enough to follow you."]
 }

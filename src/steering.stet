@@ -3,6 +3,7 @@
 import arrays
 import ./grid { Cell, Direction }
 import ./ground { Ground, Patch }
+import ./name { Name }
 
 // These are in percent. A lost ant's lean to the right is what bends a trail until it meets itself.
 const straight_ahead_weight = 115
@@ -27,7 +28,7 @@ fn sniff(patch: Patch, mood: Mood) -> Whiff? {
   food = if mood.seeks_food { patch.food_aroma } else { 0 }
 
   // The freshest lure pulls hardest, so ants follow it the way that the scout went.
-  pull = if patch.lure is some(lure) { lure_pull + lure.strength } else { max(home, food) }
+  pull = if patch.lure is some(lure) { lure_pull + Int(lure.strength) } else { max(home, food) }
   Whiff { pull, trail: if mood.follows_trail { patch.trail } else { 0 } }
 }
 
@@ -105,6 +106,39 @@ pub fn next_step(
   choose(sense(ground, cell, mood), heading, mood.is_lost, luck)
 }
 
+// What an ant in a scout's party does: it has lost the scout's scent, or it stays where that's
+// freshest, or it steps toward it.
+pub type Following = lost | stay | step(Direction)
+
+fn sniff_footprint(ground: Ground, cell: Cell, direction: Direction, leader: Name) -> Int {
+  patch = ground.at(cell.toward(direction) else return 0)
+  if patch.is_blocked() { 0 } else { patch.footprint_of(leader) }
+}
+
+// `underfoot` and `around` are the strengths of the leader's footprints, here and in each
+// Direction.
+fn choose_footprint(underfoot: Int, around: [Int; 8]) -> Following {
+  freshest = around.find_max_by(strength => strength) else panic("there are eight")
+  if around[freshest] > max(underfoot, 0) { return :step(Direction.all[freshest]) }
+  if underfoot > 0 { :stay } else { :lost }
+}
+
+fn sense_footprints(ground: Ground, cell: Cell, leader: Name) -> [Int; 8] {
+  claim every i in 0..8 {
+    result[i] == sniff_footprint(ground, cell, Direction.all[i], leader)
+  }
+
+  arrays.map(Direction.all, direction => sniff_footprint(ground, cell, direction, leader))
+}
+
+pub fn next_step_behind(ground: Ground, cell: Cell, leader: Name) -> Following {
+  claim if result is :step(direction) {
+    cell.toward(direction) is some(next) and not ground.at(next).is_blocked()
+  }
+
+  choose_footprint(ground.at(cell).footprint_of(leader), sense_footprints(ground, cell, leader))
+}
+
 // **Followers are blind.** Nothing that's more than a step away makes any difference to an ant.
 pub proof fn only_what_is_near_matters(
   one: Ground,
@@ -130,4 +164,25 @@ pub proof fn only_what_is_near_matters(
   }
 
   prove sense(one, cell, mood) == sense(other, cell, mood)
+}
+
+// **So are those in a party.** They don't know where their leader is, only where it smells.
+pub proof fn only_near_footprints_matter(one: Ground, other: Ground, cell: Cell, leader: Name) {
+  require every near: Cell {
+    if near.steps_to(cell) <= 1 { identical(one.at(near), other.at(near)) }
+  }
+
+  claim next_step_behind(one, cell, leader) == next_step_behind(other, cell, leader)
+
+  prove identical(one.at(cell), other.at(cell))
+  prove every direction: Direction {
+    sniff_footprint(one, cell, direction, leader) == sniff_footprint(other, cell, direction, leader)
+  } by {
+    if cell.toward(direction) is some(next) {
+      prove next.steps_to(cell) <= 1
+      prove identical(one.at(next), other.at(next))
+    }
+  }
+
+  prove sense_footprints(one, cell, leader) == sense_footprints(other, cell, leader)
 }
