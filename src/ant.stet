@@ -3,6 +3,7 @@ import random { Rng }
 import ./grid { Cell, Direction }
 import ./ground { Ground }
 import ./name { Name }
+import ./record { Fate }
 import ./steering { Mood, next_step, next_step_behind }
 import ./track { Track, ends_in_two_laps }
 
@@ -23,16 +24,19 @@ const explorer_chance = 0.4  // that an ant leaving camp ignores the trails for 
 const base_scent = 20
 const fresh_scent = 40
 
+// A mill is concerned with an ant from when it's caught until it's safe or dead.
+pub data Plight { mill: Int, is_caught: Bool = true, drawn_by: Name? = none }
+
 pub type Ant {
   pub readonly cell: Cell,
   pub readonly heading: Direction,
   pub readonly stamina: Size = most_full_stamina,  // It starves when this reaches 0.
   pub readonly is_laden: Bool = false,
   pub readonly track: Track = Track.new(),
-  pub readonly caught_in: Int? = none,  // a mill's number
-  pub readonly leader: Name? = none,    // the scout whose party it's in
+  pub readonly plight: Plight? = none,
+  pub readonly leader: Name? = none,  // the scout whose party it's in
   rest_left: Int = 0,
-  time_away: Int = 0,
+  time_away: Size = 0,
   is_explorer: Bool = false,
 }
 
@@ -124,6 +128,7 @@ pub fn Ant.live(edit self, edit ground: Ground, edit rng: Rng) -> Bool {
 
   // **Stamina is a countdown.** Away from food and home, an ant loses exactly 1 for each tick.
   claim if (old ground).at(@cell).is_haven() { @stamina > 0 } else { @stamina == old @stamina - 1 }
+  claim (@time_away == 0) == (old ground).at(@cell).is_haven()
 
   came_from = ground.at(@cell).terrain
   if @walk(ground, rng.next()) { ground.strengthen_trail(@cell, @scent()) }
@@ -162,12 +167,11 @@ fn Ant.tire_or_feed(edit self, ground: Ground, edit rng: Rng) {
   }
 }
 
-pub fn Ant.has_just_fed(self) -> Bool { @time_away == 0 }
-
 // ## Parties
 
 pub fn Ant.join_party(edit self, leader: Name) {
   @wake()
+  @feel_pull_of(leader)
   @get_clear()
   @leader = leader
 }
@@ -176,15 +180,40 @@ pub fn Ant.leave_party(edit self) { @leader = none }
 
 // ## Mills
 
-pub fn Ant.is_caught(self) -> Bool { @caught_in is not none }
+pub fn Ant.is_caught(self) -> Bool { @plight?.is_caught else false }
 
-pub fn Ant.is_caught_in(self, mill: Int) -> Bool { @caught_in == mill }
+pub fn Ant.is_caught_in(self, mill: Int) -> Bool { @is_caught() and @plight?.mill == mill }
 
 pub fn Ant.get_caught(edit self, mill: Int, lap: Int) {
   // **No false alarms.** This is the only way into a mill.
   proved require ends_in_two_laps(@track.cells, lap)
 
-  @caught_in = mill
+  @plight = Plight { mill }  // It's still circling, so no scout has drawn it out yet.
 }
 
-pub fn Ant.get_clear(edit self) { @caught_in = none }
+// Of the scouts who act on an ant while it's caught, the last is the one who drew it out.
+pub fn Ant.feel_pull_of(edit self, scout: Name) {
+  if edit @plight is some(plight) and plight.is_caught { plight.drawn_by = scout }
+}
+
+pub fn Ant.get_clear(edit self) {
+  if edit @plight is some(plight) { plight.is_caught = false }
+}
+
+// Ends the plight of an ant that has just starved or fed, and returns its mill's number and its
+// fate.
+pub fn Ant.settle(edit self) -> (Int, Fate)? {
+  // **An ant is settled once,** and it's a rescue only if it's alive and has just fed.
+  claim (result is not none) == (old @plight is not none and (@stamina == 0 or @time_away == 0))
+  claim if result is some((mill, fate)) {
+    @plight is none
+      and (old @plight)?.mill == mill
+      and (fate is :starved) == (@stamina == 0)
+      and if fate is :rescued(scout) { (old @plight)?.drawn_by == scout }
+  }
+
+  if @stamina > 0 and @time_away > 0 { return none }
+  plight = try @plight.take()
+  if @stamina == 0 { return (plight.mill, :starved) }
+  (plight.mill, if plight.drawn_by is some(scout) { :rescued(scout) } else { :escaped_alone })
+}

@@ -53,9 +53,9 @@ pub fn Colony.tick(edit self) -> List<News> {
     if ant.live(edit @ground, edit @rng) { @larder += 1 }
   }
 
-  @bury_starved()
-  for event in @mills.review(edit @ants) { news.push(:mill(event)) }
+  for event in @mills.review(edit @ants, @ground) { news.push(:mill(event)) }
 
+  @bury_starved()
   @lay_egg()
   news
 }

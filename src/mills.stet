@@ -1,7 +1,10 @@
-// Watches the ants for mills, and follows each one until its ants are out or dead.
+// Watches the ants for mills, and follows each one until its ants are safe or dead.
 import ./ant { Ant }
 import ./area { Area }
 import ./grid { Cell }
+import ./ground { Ground }
+import ./name { Name }
+import ./record { Record }
 import ./track { Ring }
 
 const fewest_ants = 10  // Fewer than this on a ring are just lost.
@@ -47,9 +50,13 @@ pub fn toll(ants: [Ant], mill: Int) -> Toll? {
   if caught == 0 { none } else { Toll { caught, first_death, last_death } }
 }
 
-pub type News = declared(number: Int, place: Cell, toll: Toll) | stopped(number: Int)
+pub type News = declared(number: Int, place: Cell, toll: Toll) | stopped(number: Int) | over(Record)
 
-pub type Mills { pub readonly turning: List<Mill> = [], last_number: Int = 0 }
+pub type Mills {
+  pub readonly turning: List<Mill> = [],
+  pub readonly open_records: List<Record> = [],  // of the mills that have ants still to be settled
+  last_number: Int = 0,
+}
 
 pub fn Mills.new() -> Mills { Mills {} }
 
@@ -57,20 +64,37 @@ pub fn Mills.get(self, number: Int) -> read Mill? {
   @turning.first_where(mill => mill.number == number)
 }
 
-// Call this after every tick's steps.
-pub fn Mills.review(edit self, edit ants: [Ant]) -> List<News> {
+fn Mills.record_of(edit self, number: Int) -> edit Record {
+  edit record = @open_records.first_where(each => each.number == number)
+    else panic("a record stays open while it has ants")
+  record
+}
+
+// Call this after every tick's steps, while the ants that have just starved are still there.
+pub fn Mills.review(edit self, edit ants: [Ant], ground: Ground) -> List<News> {
+  for edit ant in ants {
+    if ant.settle() is some((number, fate)) { @record_of(number).add(fate) }
+  }
+
   last_known = @last_number
   @declare_new(ants)
+  @notice_scouts(edit ants, ground)
   @catch_circling(edit ants)
   @release_clear(edit ants)
+  @take_stock(ants, last_known) + @close_records(ants)
+}
 
+// Announces the mills that are newer than `last_known`, and drops those that hold no ants.
+fn Mills.take_stock(edit self, ants: [Ant], last_known: Int) -> List<News> {
   var news = List<News>()
   for mill in replace(edit @turning, []) {
     is_new = mill.number > last_known
     if toll(ants, mill.number) is some(held) {
       if is_new { news.push(:declared(mill.number, mill.place(), held)) }
+      edit record = @record_of(mill.number)
+      record.most_caught = max(record.most_caught, held.caught)
       @turning.push(mill)
-    } else if not is_new {
+    } else {
       news.push(:stopped(mill.number))
     }
   }
@@ -78,9 +102,23 @@ pub fn Mills.review(edit self, edit ants: [Ant]) -> List<News> {
   news
 }
 
-// A party that its scout leads in circles isn't a mill.
+fn Mills.close_records(edit self, ants: [Ant]) -> List<News> {
+  var news = List<News>()
+  for record in replace(edit @open_records, []) {
+    if ants.any(ant => ant.plight?.mill == record.number) {
+      @open_records.push(record)
+    } else {
+      news.push(:over(record))
+    }
+  }
+
+  news
+}
+
+// A party that its scout leads in circles isn't a mill, and an ant that has starved is past
+// catching.
 fn ring_of(ant: Ant) -> Ring? {
-  if ant.leader is none { ant.track.ring() } else { none }
+  if ant.leader is none and ant.stamina > 0 { ant.track.ring() } else { none }
 }
 
 // The position of the mill that a circling ant belongs in: the one that holds it already, or else
@@ -114,6 +152,7 @@ fn Mills.declare_new(edit self, ants: [Ant]) {
     evidence = ants[gathering.first_ant].track.ring() else panic("it was just seen circling")
     @last_number += 1
     @turning.push(Mill(@last_number, evidence))
+    @open_records.push(Record { number: @last_number })
   }
 }
 
@@ -137,9 +176,27 @@ fn Mills.catch_circling(edit self, edit ants: [Ant]) {
   }
 }
 
+// The scout whose scent has taken an ant off the ring, or whose leaf blocks the ring beside it.
+fn Mill.scout_acting_at(self, cell: Cell, ground: Ground) -> Name? {
+  if ground.at(cell).lure is some(lure) and not @ring.has(cell) { return lure.scout }
+  for leaf in ground.leaves {
+    if leaf.dragged_by is none or leaf.center.steps_to(cell) > 2 { continue }
+    if @ring.has_any(leaf.cells()) { return leaf.dragged_by }
+  }
+
+  none
+}
+
+fn Mills.notice_scouts(self, edit ants: [Ant], ground: Ground) {
+  for edit ant in ants {
+    mill = @turning.first_where(each => ant.is_caught_in(each.number)) else continue
+    if mill.scout_acting_at(ant.cell, ground) is some(scout) { ant.feel_pull_of(scout) }
+  }
+}
+
 fn Mills.release_clear(self, edit ants: [Ant]) {
   for edit ant in ants {
     mill = @turning.first_where(each => ant.is_caught_in(each.number)) else continue
-    if ant.has_just_fed() or not mill.ring.is_within(ring_reach, ant.cell) { ant.get_clear() }
+    if not mill.ring.is_within(ring_reach, ant.cell) { ant.get_clear() }
   }
 }

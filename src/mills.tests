@@ -39,7 +39,8 @@ test "left alone, the ants starve just when the report said" {
   forecast = toll(colony.ants, 1) else panic("there's a mill")
   expect run(edit colony, forecast.first_death - 1) == []
   expect colony.starved == 0
-  expect run(edit colony, 1).has(:mill(:stopped(1)))
+  record = Record { number: 1, most_caught: 100, starved: 100 }
+  expect run(edit colony, 1) == [:mill(:stopped(1)), :mill(:over(record))]
   expect colony.starved == 100
 }
 

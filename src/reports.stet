@@ -3,6 +3,7 @@ import ./census { Census }
 import ./colony { Colony, News }
 import ./mills { Toll, toll }
 import ./pace { Pace, in_seconds }
+import ./record { Record }
 import ./scout { Scout }
 
 pub fn status(colony: Colony, pace: Pace) -> Text {
@@ -31,14 +32,29 @@ fn describe_toll(held: Toll, pace: Pace) -> Text {
   "{held.caught} caught. The first starves in {first}, the last in {last}."
 }
 
-pub fn turning_mills(colony: Colony, pace: Pace) -> Text {
-  if colony.mills.turning.is_empty() { return "No mill is turning." }
-  lines = colony.mills.turning.map(mill => {
-    held = toll(colony.ants, mill.number) else panic("a turning mill holds ants")
-    "Mill {mill.number} at {mill.place().label()}: {describe_toll(held, pace)}"
-  })
+// For example, "ann drew out 40, 3 got out alone, 12 starved".
+fn describe_fates(record: Record) -> Text {
+  rescuers = record.rescued.keys().sorted_by(scout => (-record.rescued_by(scout), scout[..]))
+  var parts = rescuers.map(scout => "{scout} drew out {record.rescued_by(scout)}")
+  if record.escaped_alone > 0 { parts.push("{record.escaped_alone} got out alone") }
+  if record.starved > 0 { parts.push("{record.starved} starved") }
+  if parts.is_empty() { "none saved or starved" } else { parts.join(", ") }
+}
 
-  lines.join("\n")
+fn describe_open_mill(record: Record, colony: Colony, pace: Pace) -> Text {
+  so_far = "\n  So far: {describe_fates(record)}."
+  mill = colony.mills.get(record.number) else {
+    astray = colony.ants.count(ant => ant.plight?.mill == record.number)
+    return "Mill {record.number} has stopped, with {astray} yet to reach food or home.{so_far}"
+  }
+
+  held = toll(colony.ants, mill.number) else panic("a turning mill holds ants")
+  "Mill {mill.number} at {mill.place().label()}: {describe_toll(held, pace)}{so_far}"
+}
+
+pub fn open_mills(colony: Colony, pace: Pace) -> Text {
+  if colony.mills.open_records.is_empty() { return "No mill is turning." }
+  colony.mills.open_records.map(record => describe_open_mill(record, colony, pace)).join("\n")
 }
 
 pub fn announcement(news: News, pace: Pace) -> Text {
@@ -48,5 +64,6 @@ pub fn announcement(news: News, pace: Pace) -> Text {
     :mill(:declared(number, place, held)) =>
       "* MILL {number} at {place.label()}! {describe_toll(held, pace)}"
     :mill(:stopped(number)) => "* Mill {number} has stopped turning."
+    :mill(:over(record)) => "* Mill {record.number} is over: {describe_fates(record)}."
   }
 }

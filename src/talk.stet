@@ -85,7 +85,7 @@ fn respond(name: Name, command: protocol.Command) -> Text {
     }
     :look => shared_state.read(Shared, game => game.chart_for(name))
     :status => shared_state.read(Shared, game => reports.status(game.colony, game.pace))
-    :mills => shared_state.read(Shared, game => reports.turning_mills(game.colony, game.pace))
+    :mills => shared_state.read(Shared, game => reports.open_mills(game.colony, game.pace))
     :help => protocol.help
     :who => shared_state.read(Shared, game => reports.who(game.all_scouts(), game.colony))
     :quit => "Goodbye."

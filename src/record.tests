@@ -1,0 +1,115 @@
+// These play out whole rescues, and look at who is credited.
+import ./colony { Colony }
+import ./ground { Leaf, Pile }
+import ./orders { Order }
+import ./scout { Scout }
+import ./staging { at, empty_colony, run, stage_ring }
+
+// A mill of 100 ants whose west side is at 28,13.
+fn colony_with_mill() -> Colony {
+  var colony = empty_colony()
+  stage_ring(edit colony, at(30, 10), 100)
+  _ = run(edit colony, 40)
+  colony
+}
+
+fn scout_with(name: Name, x: Int, y: Int, plan: [Order]) -> Scout {
+  var scout = Scout(name, at(x, y))
+  for order in plan { expect scout.give(order) }
+
+  scout
+}
+
+fn final_record(take colony: Colony, take scouts: List<Scout>) -> Record {
+  loop {
+    for edit scout in scouts { _ = scout.act(edit colony) }
+    for news in colony.tick() {
+      if news is :mill(:over(record)) and record.number == 1 { return record }
+    }
+  }
+}
+
+test "the scout who lays the scent is credited, and not one who stands by" {
+  scouts: List<Scout> = [scout_with("ann", 28, 13, [:lay(:home)]), scout_with("bo", 28, 13, [])]
+  expect final_record(colony_with_mill(), scouts)
+    == Record { number: 1, most_caught: 100, rescued: Map.of_pairs([("ann", 100)]) }
+}
+
+test "two scouts who work on one mill are each credited with their own ants" {
+  var ann = scout_with("ann", 28, 13, [:lead, :go(:home)])
+  var bo = scout_with("bo", 34, 13, [:lead, :go(:home)])
+  var colony = colony_with_mill()
+  for _ in 0..45 {
+    _ = ann.act(edit colony)
+    _ = bo.act(edit colony)
+    _ = colony.tick()
+  }
+
+  rescued = Map<Name, Int>.of_pairs([("ann", 40), ("bo", 40)])
+  expect colony.mills.open_records == [Record { number: 1, most_caught: 100, rescued }]
+  expect colony.ants.count(ant => ant.plight is not none) == 20
+}
+
+test "a party that starves on the way earns nothing" {
+  record = final_record(colony_with_mill(), [scout_with("ann", 28, 13, [:lead, :go(:away(:s, 9))])])
+  expect record == Record { number: 1, most_caught: 100, starved: 100 }
+}
+
+test "a leaf earns credit only for a scout who dragged it there" {
+  var colony = colony_with_mill()
+  colony.ground.add_pile(Pile { center: at(22, 9), crumbs: 999 })
+  colony.ground.add_leaf(at(60, 20))
+  dragged_by = each<Name?>("ann", none)
+  colony.ground.move_leaf(0, Leaf { center: at(29, 12), dragged_by })
+  record = final_record(colony, [])
+  if dragged_by is none {
+    expect record.rescued.is_empty() and record.escaped_alone > 0
+  } else {
+    expect record.rescued_by("ann") > 0
+  }
+}
+
+test "scent that the ants only meet once they're out earns nothing" {
+  var colony = colony_with_mill()
+  for x in 22..=29 {
+    colony.ground.strengthen_trail(at(x, 13 - (29 - x) / 3), 1_000_000)
+  }
+
+  record = final_record(colony, [scout_with("ann", 22, 11, [:lay(:home)])])
+  expect record.rescued.is_empty() and record.escaped_alone > 0
+}
+
+// Rescued ants can follow their own trail back into the mill, which is then a second catch.
+test "each catch ends in exactly one fate" {
+  var colony = colony_with_mill(), catches = 100
+  var ann = scout_with("ann", 28, 13, [:lead, :go(:home)])
+  var bo = scout_with("bo", 34, 13, [:lead, :go(:home)])
+  var fates = 0
+  for _ in 0..2_000 {
+    _ = ann.act(edit colony)
+    _ = bo.act(edit colony)
+    before = copy colony.ants
+    for news in colony.tick() {
+      if news is :mill(:over(record)) { fates += record.total() }
+    }
+
+    // Those that were about to starve are gone, unless they've just fed.
+    survivors = if colony.ants.size == before.size {
+      before
+    } else {
+      before.filter(ant => ant.stamina > 1)
+    }
+
+    expect survivors.size == colony.ants.size
+    for index, ant in colony.ants {
+      if survivors[index].plight is none and ant.plight is not none { catches += 1 }
+    }
+
+    unsettled = colony.ants.count(ant => ant.plight is not none)
+    expect catches == fates + colony.mills.open_records.sum(record => record.total()) + unsettled
+  }
+
+  expect catches > 100
+}
+
+fn Record.total(self) -> Int { @starved + @escaped_alone + @rescued.values().sum() }
