@@ -97,8 +97,11 @@ pub fn Colony.recruit(edit self, leader: Name, cell: Cell) {
   room = full_party - @party_size(leader)
   if room == 0 { return }
 
+  // At a mill, passers-by would take the places of the ants that the scout came for.
+  is_at_mill = @mills.turning.any(mill => mill.ring.is_within(1, cell))
   var willing = List<Size>()
   for index, ant in @ants {
+    if is_at_mill and not ant.is_caught() { continue }
     if ant.leader is none and ant.cell.steps_to(cell) <= 1 { willing.push(index) }
   }
 

@@ -127,6 +127,17 @@ test "a party follows its scout out of a mill, and breaks up at the food" {
   expect colony.party_size("ann") == 0 and colony.ground.piles[0].crumbs == 999 - 40
 }
 
+test "at a mill, a scout gathers the caught ants before any passer-by" {
+  var colony = empty_colony(), scout = Scout("ann", at(28, 13))
+  stage_ring(edit colony, at(30, 10), 20)
+  _ = run(edit colony, 40)
+  stage_ring(edit colony, at(30, 10), 100)
+  expect play(edit scout, edit colony, [:lead], 24)
+    == ["You lead a party of 40. Take it to food or home."]
+  expect colony.ants[..20].all(ant => ant.leader == "ann")
+  expect Census.of_ants(colony.ants) == Census { led: 40, searching: 80 }
+}
+
 test "two scouts can lead parties along the same way, and don't share an ant" {
   var colony = empty_colony(), scouts = ["ann", "bo"].map(name => Scout(name, at(10, 10)))
   for _ in 0..70 { colony.add_ant(Ant(at(10, 10), :n)) }
