@@ -18,7 +18,7 @@ pub type News = rain_is_near(ticks: Int) | camp_moved(Cell) | mill(mills.News)
 pub type Colony {
   pub ground: Ground,
   pub readonly ants: List<Ant> = [],
-  pub readonly mills: Mills = Mills.new(),
+  pub readonly mills: Mills,
   pub readonly hatched: Size = 0,
   pub readonly starved: Size = 0,
   pub readonly larder: Size = 0,  // in crumbs
@@ -29,9 +29,16 @@ pub type Colony {
   // **No ant vanishes or is doubled.** Each that has hatched is either alive or counted as starved.
   claim @ants.size + @starved == @hatched
 
-pub fn Colony.new(seed: Int, full_size: Size) -> Colony {
+// Its mills are numbered from after `last_mill_number`.
+pub fn Colony.new(seed: Int, full_size: Size, last_mill_number: Int = 0) -> Colony {
   var rng = random.new(seed)
-  var colony = Colony { ground: Ground.generate(edit rng), full_size, rng }
+  var colony = Colony {
+    ground: Ground.generate(edit rng),
+    mills: Mills(last_mill_number),
+    full_size,
+    rng,
+  }
+
   for _ in 0..full_size { colony.hatch() }
 
   colony

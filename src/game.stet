@@ -7,10 +7,10 @@ import ./colony { Colony }
 import ./name { Name }
 import ./orders { Order }
 import ./pace { Pace }
+import ./record { Record }
 import ./reports
 import ./scout { Scout }
 
-const colony_size = 3_000
 const max_outbox_size = 64 << 10  // A player who falls further behind than this is disconnected.
 const output_added = tasks.Notify.new()
 
@@ -23,6 +23,7 @@ pub type Game {
   pub readonly pace: Pace,
   scouts: Table<Name, Scout> = Table(),
   outboxes: Table<Name, Outbox> = Table(),
+  unsaved: Table<Int, Record> = Table(),  // the records of mills that are over, by number
 }
 
 pub shared port Shared = SharedState<Game>
@@ -30,12 +31,13 @@ pub shared port Shared = SharedState<Game>
 fn Game.visit_tables(edit self, edit visitor: Visitor) {
   @scouts.visit(edit visitor)
   @outboxes.visit(edit visitor)
+  @unsaved.visit(edit visitor)
 }
 
 pub fn share(take game: Game) -> SharedState<Game> { shared_state.new(game, Game.visit_tables) }
 
-pub fn Game.new(seed: Int, pace: Pace) -> Game {
-  Game { colony: Frozen.of(Colony(seed, colony_size)), pace }
+pub fn Game.new(seed: Int, colony_size: Size, pace: Pace, last_mill_number: Int) -> Game {
+  Game { colony: Frozen.of(Colony(seed, colony_size, last_mill_number)), pace }
 }
 
 // ## Time
@@ -47,6 +49,7 @@ pub fn Game.tick(edit self, edit tx: Tx) {
   }
 
   for news in @colony.edit_value(colony => colony.tick()) {
+    if news is :mill(:over(record)) { @unsaved.put(record.number, record) }
     text = reports.announcement(news, @pace)
     for name in @names() { @tell(edit tx, name, text) }
   }
@@ -60,6 +63,17 @@ pub fn keep_time() {
     shared_state.change(Shared, (game, tx) => game.tick(edit tx))
     due = max(due + interval, Clock.monotonic() + 1ms)
   }
+}
+
+// ## Records
+
+pub fn Game.records_to_save(self) -> List<Record> {
+  @unsaved.keys().map(number => @unsaved.at(number)) + @colony.mills.open_records
+}
+
+// A mill may have ended while an earlier record of it was being saved. Its last one is then kept.
+pub fn Game.forget_saved(edit self, saved: [Record]) {
+  @unsaved.retain((_, record) => not saved.has(record))
 }
 
 // ## Players

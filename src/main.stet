@@ -1,4 +1,4 @@
-// antmill --listen HOST:PORT [--seed N] [--pace N]
+// antmill --listen HOST:PORT [--data DIR] [--ants N] [--seed N] [--pace N]
 //
 // Break the Ant Mill: a living colony, with players as its scouts. README.md says how to play.
 import cli
@@ -6,34 +6,48 @@ import net
 import system
 import tasks
 import server/listener
+import server/saved_state
+import ./chronicle { database }
 import ./game { Game, Shared }
 import ./pace { Pace, usual_pace }
+import ./scribe
 import ./talk
 
+type ColonySize = Int where 100 <= it <= 20_000
+
 data Options is cli.Cli {
-  listen: net.Address,  // where players connect
-  seed: Int?,  // picks the map and all that happens by chance (a random one by default)
-  pace: Pace = usual_pace,  // ticks a second, from 1 to 100
+  listen: net.Address,       // where players connect
+  data: cli.File?,           // the folder for the records and scores (data by default)
+  ants: ColonySize = 3_000,  // the colony's full size, from 100 to 20000
+  seed: Int?,                // picks the map and all that happens by chance (random by default)
+  pace: Pace = usual_pace,   // ticks a second, from 1 to 100
 }
 
-fn serve(address: net.Address) -> Bool {
-  listener.serve(
+fn serve(address: net.Address) {
+  has_listened = listener.serve(
     address.host,
     address.port,
     talk.options,
     port => Console.line("listening on {address.line_with_port(port)}"),
     connection => talk.handle_connection(edit connection),
     talk.send_goodbye,
-    background: game.keep_time,
+    background: () => { _ = tasks.all(game.keep_time, scribe.keep_saving) },
   )
+  if not has_listened { tasks.quit(1) }
+  scribe.save_records()
 }
 
-// The exit code is 2 for a bad option, and 1 for any other failure.
+// The exit code is 2 for a bad option, 3 if the data is in use, 4 if it's damaged, and 1 for any
+// other failure.
 fn main() {
   system.private_file_modes()  // so that this machine's other users can't read what it saves
   options = cli.read<Options>("antmill")
+  folder: Path = options.data?.path() else "data"
   seed = options.seed else Random.below(1 << 40)
-  with Shared = game.share(Game.new(seed, options.pace)) {
-    if not serve(options.listen) { tasks.quit(1) }
+  with saved_state.Store = database.open_in(folder, saved_state.Options {}) {
+    last_mill_number = database.state().last_mill_number()
+    with Shared = game.share(Game.new(seed, options.ants, options.pace, last_mill_number)) {
+      database.upkeep().run(() => serve(options.listen))
+    }
   }
 }

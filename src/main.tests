@@ -1,12 +1,20 @@
 // These tests run the real main on a simulated network and clock.
 import tasks
-import server/scenarios { checkpoint, close, send_sigterm, wait, write_bytes }
+import server/scenarios {
+  checkpoint, close, power_loss, send_sigterm, set_disk_fault, start, wait, write_bytes,
+}
 
 with scenarios
 
-fn with_server(scenario: fn()) {
-  scenarios.run(main, settings: ["--listen", "127.0.0.1:8090", "--seed", "1"], scenario)
+fn with_colony(seed: Str, ants: Str, scenario: fn()) {
+  scenarios.run(
+    main,
+    settings: ["--listen", "127.0.0.1:8090", "--seed", seed, "--ants", ants],
+    scenario,
+  )
 }
+
+fn with_server(scenario: fn()) { with_colony("1", "3000", scenario) }
 
 // Sends text on the named connection, which stays open, and returns what arrives within a second.
 fn send(connection: Str, text: Str) -> Text {
@@ -105,5 +113,101 @@ test "a scout walks in real time, and only its player is told that it has arrive
     expect send("ann", "") == "> You're at 40,14.\n"
     expect send("bo", "who\n")
       == "ann is at 40,14, with scent for 30 cells.\nbo is at 36,14, with scent for 30 cells.\n"
+  })
+}
+
+// ## Rescues
+
+// Asks a question, and returns the answer without any notices that came with it.
+fn ask(name: Str, command: Str) -> Text {
+  lines = send(name, "{command}\n").lines().map(line => copy line)
+  lines.filter(line => not line.starts_with("* ") and not line.starts_with("> ")).join("\n")
+}
+
+fn wait_for_notice(name: Str, notice: Str) {
+  for _ in 0..300 {
+    if send(name, "").contains(notice) { return }
+  }
+
+  panic("the notice never came")
+}
+
+// Plays until a party from the first mill has just got home.
+fn rescue_a_party(name: Str) {
+  join(name)
+  wait_for_notice(name, "* MILL 1 at ")
+  wait(20s)
+  _ = send(name, "go mill 1\nlead\ngo home\n")
+  wait_for_notice(name, "> You're at 36,14.")
+}
+
+const one_party = "1. ann: 40 ants from 1 mill\nYou have drawn out 40 ants from 1 mill."
+
+test "a rescue is reported and scored, and outlives a power failure" {
+  with_server(() => {
+    rescue_a_party("ann")
+    wait(2s)
+    expect ask("ann", "mills").contains("So far: ann drew out 40")
+    expect ask("ann", "scores") == one_party
+    history = ask("ann", "history")
+    expect history.contains("Mill 1, ") and history.contains("ann drew out 40")
+
+    power_loss()
+    start([])
+    close("ann")
+    join("ann")
+    expect ask("ann", "scores") == one_party
+
+    // The new colony's mills don't take the old ones' numbers.
+    wait_for_notice("ann", "* MILL {history.lines().size + 1} at ")
+    expect ask("ann", "scores") == one_party
+  })
+}
+
+test "a shutdown saves the latest rescues" {
+  with_server(() => {
+    set_disk_fault(:full)
+    rescue_a_party("ann")
+    expect ask("ann", "scores") == "You have drawn out 0 ants from 0 mills."
+    set_disk_fault(:ok)
+    send_sigterm()
+    start([])
+    close("ann")
+    join("ann")
+    expect ask("ann", "scores") == one_party
+  })
+}
+
+test "the game goes on while the disk is full, and the scores catch up" {
+  with_server(() => {
+    set_disk_fault(:full)
+    rescue_a_party("ann")
+    wait(30s)
+    expect ask("ann", "scores") == "You have drawn out 0 ants from 0 mills."
+    set_disk_fault(:ok)
+    wait(30s)
+    expect ask("ann", "scores") == one_party
+  })
+}
+
+// This runs many times, with a crash, a power loss or a disk error at each step of the save.
+test "whatever fails, a rescue that the scores have shown is kept, and none counts twice" {
+  set_time_limit(120s)
+  with_colony("23", "300", () => {
+    set_disk_fault(:full)
+    rescue_a_party("ann")
+    expect ask("ann", "mills").contains("ann drew out 40")
+    set_disk_fault(:ok)
+    shown = simulate(only: [:crash, :power_loss, :error], () => {
+      wait(2s)
+      ask("ann", "scores")
+    })
+
+    power_loss()
+    start([])
+    _ = send("later", "ann\n")
+    kept = ask("later", "scores")
+    nothing = "You have drawn out 0 ants from 0 mills."
+    expect kept == one_party or (kept == nothing and shown != one_party)
   })
 }

@@ -55,10 +55,10 @@ pub type News = declared(number: Int, place: Cell, toll: Toll) | stopped(number:
 pub type Mills {
   pub readonly turning: List<Mill> = [],
   pub readonly open_records: List<Record> = [],  // of the mills that have ants still to be settled
-  last_number: Int = 0,
+  last_number: Int,
 }
 
-pub fn Mills.new() -> Mills { Mills {} }
+pub fn Mills.new(last_number: Int) -> Mills { Mills { last_number } }
 
 pub fn Mills.get(self, number: Int) -> read Mill? {
   @turning.first_where(mill => mill.number == number)

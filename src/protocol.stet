@@ -2,7 +2,17 @@
 import ./grid { Cell, Direction }
 import ./orders { Order, Place, Stride }
 
-pub type Command = order(Order) | stop | look | status | mills | who | help | quit
+pub type Command =
+  | order(Order)
+  | stop
+  | look
+  | status
+  | mills
+  | history
+  | scores
+  | who
+  | help
+  | quit
 
 pub const help = """
   Orders are carried out one after another, so you can type a whole plan ahead.
@@ -16,6 +26,8 @@ pub const help = """
   direction and a number of steps, as in ne 5.
     look          the map
     mills         the mills that are turning, and how long their ants can last
+    history       the latest mills, and who drew their ants out
+    scores        the scouts who have saved the most ants
     status        a count of the colony
     who           the scouts who are here
     help, quit
@@ -34,6 +46,8 @@ pub fn parse(line: [u8]) -> Command? {
     ["look"] | ["l"] => :look
     ["status"] => :status
     ["mills"] => :mills
+    ["history"] => :history
+    ["scores"] => :scores
     ["who"] => :who
     ["help"] => :help
     ["quit"] => :quit

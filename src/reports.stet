@@ -1,10 +1,15 @@
 // The wording of what players are told about the colony.
+import time
 import ./census { Census }
+import ./chronicle { Chronicle, Entry, Score }
 import ./colony { Colony, News }
 import ./mills { Toll, toll }
+import ./name { Name }
 import ./pace { Pace, in_seconds }
 import ./record { Record }
 import ./scout { Scout }
+
+const listed = 10  // scouts in the scores, and mills in the history
 
 pub fn status(colony: Colony, pace: Pace) -> Text {
   Census { resting, searching, carrying, led, caught } = Census.of_ants(colony.ants)
@@ -65,5 +70,33 @@ pub fn announcement(news: News, pace: Pace) -> Text {
       "* MILL {number} at {place.label()}! {describe_toll(held, pace)}"
     :mill(:stopped(number)) => "* Mill {number} has stopped turning."
     :mill(:over(record)) => "* Mill {record.number} is over: {describe_fates(record)}."
+  }
+}
+
+fn describe_score(score: Score) -> Text {
+  "{score.ants.with_noun("ant", "ants")} from {score.mills.with_noun("mill", "mills")}"
+}
+
+pub fn scores(chronicle: Chronicle, asker: Name) -> Text {
+  var page = ""
+  for rank, (scout, score) in chronicle.best_scouts(listed) {
+    page.add("{rank + 1}. {scout}: {describe_score(score)}\n")
+  }
+
+  "{page}You have drawn out {describe_score(chronicle.score_of(asker))}."
+}
+
+fn describe_entry(entry: Entry) -> Text {
+  Entry { began, record } = entry
+  minute = time.format(began).first_bytes(16).replace("T", " ")
+  "Mill {record.number}, {minute} UTC, held up to {record.most_caught}: {describe_fates(record)}."
+}
+
+pub fn history(chronicle: Chronicle) -> Text {
+  entries = chronicle.latest_entries(listed)
+  if entries.is_empty() {
+    "There has been no mill yet."
+  } else {
+    entries.map(describe_entry).join("\n")
   }
 }

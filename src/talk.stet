@@ -3,6 +3,7 @@ import net
 import shared_state
 import tasks
 import server/listener
+import ./chronicle { database }
 import ./game { Shared, outbox_filled }
 import ./name { Name, max_name_size, parse_name }
 import ./protocol
@@ -86,6 +87,8 @@ fn respond(name: Name, command: protocol.Command) -> Text {
     :look => shared_state.read(Shared, game => game.chart_for(name))
     :status => shared_state.read(Shared, game => reports.status(game.colony, game.pace))
     :mills => shared_state.read(Shared, game => reports.open_mills(game.colony, game.pace))
+    :history => reports.history(database.state())
+    :scores => reports.scores(database.state(), name)
     :help => protocol.help
     :who => shared_state.read(Shared, game => reports.who(game.all_scouts(), game.colony))
     :quit => "Goodbye."

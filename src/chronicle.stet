@@ -1,0 +1,81 @@
+// What's saved: each mill's record, and each scout's score.
+import server/saved_state
+import server/store
+import ./name { Name }
+import ./record { Record }
+
+const max_entries = 10_000  // Older mills are forgotten, but their rescues stay in the scores.
+
+pub data Entry { began: Moment, record: Record }
+
+// The ants that a scout has drawn out, and the number of mills that they came from.
+pub data Score { ants: Int = 0, mills: Int = 0 }
+
+data ScoreIndexes { best_first: store.Index<Int> }
+
+ScoreIndexes is store.Indexes<Name, Score> {
+  fn add_keys(edit self, _scout: Name, score: Score) { @best_first.add(-score.ants) }
+}
+
+pub type Chronicle {
+  entries: store.Table<Int, Entry> = store.Table(),
+  scores: store.Table<Name, Score, store.InMemory, ScoreIndexes> = store.Table(),
+}
+
+pub Chronicle is store.Tables
+
+pub const database = saved_state.Database<Chronicle>.new()
+
+pub Chronicle is saved_state.Stored {
+  // This runs after every change, and nothing is saved if a rule is broken.
+  fn rules(before: Chronicle, after: Chronicle, edit tx: saved_state.Tx) {
+    only_rise = after.scores.all_changes(
+      before.scores,
+      (_, was, now) => (now?.ants else 0) >= (was?.ants else 0),
+    )
+    tx.guard_rule("a score never falls", only_rise)
+  }
+}
+
+pub fn Chronicle.last_mill_number(self) -> Int {
+  @entries.all().reversed().limit(1).keys().first() else 0
+}
+
+pub fn Chronicle.has(self, record: Record) -> Bool { @entries.get(record.number)?.record == record }
+
+pub fn Chronicle.score_of(self, scout: Name) -> Score { @scores.get(scout) else Score {} }
+
+pub fn Chronicle.best_scouts(self, count: Size) -> List<(Name, Score)> {
+  @scores.all_by(it => it.best_first).limit(count).to_list()
+}
+
+pub fn Chronicle.latest_entries(self, count: Size) -> List<Entry> {
+  @entries.all().reversed().limit(count).values()
+}
+
+// Brings the entries up to date. `records` has to include every record that may be entered again.
+pub fn Chronicle.enter(edit self, records: [Record], now: Moment, limit: Size = max_entries) {
+  for record in records {
+    if not @has(record) { @enter_one(record, now) }
+  }
+
+  // A forgotten record would be scored afresh if it were entered again.
+  for number in @entries.all().limit(max(0, @entries.size() - limit)).keys() {
+    if not records.any(record => record.number == number) { @entries.remove(number) }
+  }
+}
+
+// Scores gain only what's new since the record was last entered, so it's safe to repeat this.
+fn Chronicle.enter_one(edit self, record: Record, now: Moment) {
+  earlier = @entries.get(record.number)
+    else Entry { began: now, record: Record { number: record.number } }
+  for scout, ants in record.rescued {
+    counted = earlier.record.rescued_by(scout)
+    var score = @score_of(scout)
+    score.ants += ants - counted
+    if counted == 0 { score.mills += 1 }
+    @scores.put(scout, score)
+  }
+
+  @entries.put(record.number, Entry { began: earlier.began, record })
+}

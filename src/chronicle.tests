@@ -1,0 +1,41 @@
+fn rescue(number: Int, rescued: [(Name, Int)]) -> Record {
+  Record { number, rescued: Map.of_pairs(rescued) }
+}
+
+test "a record that's entered again adds only what's new" {
+  var chronicle = Chronicle {}
+  for _ in 0..2 { chronicle.enter([rescue(1, [("ann", 5)])], Moment.epoch()) }
+  for _ in 0..2 {
+    later = [rescue(1, [("ann", 7), ("bo", 9)]), rescue(2, [("ann", 1)])]
+    chronicle.enter(later, Moment.epoch() + 1m)
+  }
+
+  expect chronicle.best_scouts(10)
+    == [("bo", Score { ants: 9, mills: 1 }), ("ann", Score { ants: 8, mills: 2 })]
+  expect chronicle.latest_entries(10).map(entry => entry.began)
+    == [Moment.epoch() + 1m, Moment.epoch()]
+  expect chronicle.last_mill_number() == 2
+}
+
+test "old mills are forgotten, but not their scores, nor a mill that's still open" {
+  var chronicle = Chronicle {}
+  for number in 2..10 {
+    chronicle.enter(
+      [rescue(1, [("ann", 5)]), rescue(number, [("bo", 1)])],
+      Moment.epoch(),
+      limit: 3,
+    )
+  }
+
+  expect chronicle.latest_entries(10).map(entry => entry.record.number) == [9, 8, 7, 1]
+  expect chronicle.score_of("ann").ants == 5 and chronicle.score_of("bo").ants == 8
+}
+
+test "a change that lowers a score is refused" {
+  var before = Chronicle {}
+  before.enter([rescue(1, [("ann", 5)])], Moment.epoch())
+  var after = copy before, tx = saved_state.fake_tx("", Moment.epoch())
+  after.enter([rescue(1, [("ann", 4)])], Moment.epoch())
+  saved_state.run_rules(before, after, edit tx)
+  expect tx.broken_rule is not none
+}
