@@ -44,7 +44,10 @@ fn frame(symbols: [u8]) -> Text {
   "{page}{ruler()}\n{legend}"
 }
 
-pub fn draw(colony: Colony, you: Cell, scouts: [Cell]) -> Text {
+// What all players see alike.
+pub type Chart { symbols: List<u8> }
+
+pub fn Chart.new(colony: Colony, scouts: [Cell]) -> Chart {
   counts = crowds(colony.ants)
   var symbols = List.filled_by(counts.size, i => symbol(colony.ground.patches[i], counts[i]))
   for mill in colony.mills.turning {
@@ -54,6 +57,11 @@ pub fn draw(colony: Colony, you: Cell, scouts: [Cell]) -> Text {
   }
 
   for cell in scouts { symbols[cell.index()] = '&' }
+  Chart { symbols }
+}
+
+pub fn Chart.seen_from(self, you: Cell) -> Text {
+  var symbols = copy @symbols
   symbols[you.index()] = '@'
   frame(symbols)
 }

@@ -2,7 +2,7 @@
 // game stays as it was and the other players carry on.
 import shared_state { SharedState, Table, Tx, Visitor }
 import tasks
-import ./chart
+import ./chart { Chart }
 import ./colony { Colony }
 import ./name { Name }
 import ./orders { Order }
@@ -11,6 +11,7 @@ import ./record { Record }
 import ./reports
 import ./scout { Scout }
 
+const seconds_per_frame = 2       // for a player who is watching
 const max_outbox_size = 64 << 10  // A player who falls further behind than this is disconnected.
 const output_added = tasks.Notify.new()
 
@@ -23,6 +24,7 @@ pub type Game {
   pub readonly pace: Pace,
   scouts: Table<Name, Scout> = Table(),
   outboxes: Table<Name, Outbox> = Table(),
+  watchers: Set<Name> = Set(),
   unsaved: Table<Int, Record> = Table(),  // the records of mills that are over, by number
 }
 
@@ -52,6 +54,17 @@ pub fn Game.tick(edit self, edit tx: Tx) {
     if news is :mill(:over(record)) { @unsaved.put(record.number, record) }
     text = reports.announcement(news, @pace)
     for name in @names() { @tell(edit tx, name, text) }
+  }
+
+  if @colony.age % (seconds_per_frame * @pace) == 0 { @send_frames(edit tx) }
+}
+
+fn Game.send_frames(edit self, edit tx: Tx) {
+  if @watchers.is_empty() { return }
+  chart = @chart()
+  for name in @watchers.keys() {
+    // A player who hasn't read the last frame skips this one.
+    if not @has_output(name) { @tell(edit tx, name, chart.seen_from(@scouts.at(name).cell)) }
   }
 }
 
@@ -89,6 +102,7 @@ pub fn Game.join(edit self, name: Name) -> Bool {
 pub fn Game.leave(edit self, name: Name) {
   @scouts.remove(name)
   @outboxes.remove(name)
+  @watchers.swap_remove(name)
 }
 
 pub fn Game.names(self) -> List<Name> { @outboxes.keys().sorted() }
@@ -102,8 +116,17 @@ pub fn Game.give_order(edit self, name: Name, order: Order) -> Bool {
 
 pub fn Game.stop_scout(edit self, name: Name) { @scouts.at_to_edit(name).stop() }
 
-pub fn Game.chart_for(self, name: Name) -> Text {
-  chart.draw(@colony, @scouts.at(name).cell, @all_scouts().map(scout => scout.cell))
+fn Game.chart(self) -> Chart {
+  Chart(@colony, @scouts.keys().map(name => @scouts.at(name).cell))
+}
+
+pub fn Game.chart_for(self, name: Name) -> Text { @chart().seen_from(@scouts.at(name).cell) }
+
+// Returns whether the player is now watching.
+pub fn Game.toggle_watching(edit self, name: Name) -> Bool {
+  if @watchers.add(name) { return true }
+  @watchers.swap_remove(name)
+  false
 }
 
 // ## Notices

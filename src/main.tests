@@ -116,6 +116,25 @@ test "a scout walks in real time, and only its player is told that it has arrive
   })
 }
 
+test "watch sends the map every two seconds, until it's typed again or the player leaves" {
+  with_server(() => {
+    for name in ["ann", "bo"] { join(name) }
+    expect send("ann", "watch\n") == "Watching. Type watch again to stop.\n"
+    wait(6s)
+    expect send("ann", "").count("@ you") == 3
+    if each(true, false) {
+      expect send("ann", "watch\n") == "No longer watching.\n"
+    } else {
+      close("ann")
+      wait(3s)
+      join("ann")
+    }
+
+    wait(6s)
+    expect not (send("ann", "") + send("bo", "")).contains("@ you")
+  })
+}
+
 // ## Rescues
 
 // Asks a question, and returns the answer without any notices that came with it.

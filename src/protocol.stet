@@ -6,6 +6,7 @@ pub type Command =
   | order(Order)
   | stop
   | look
+  | watch
   | status
   | mills
   | history
@@ -15,6 +16,10 @@ pub type Command =
   | quit
 
 pub const help = """
+  The ants are blind, and follow each other's scent. When a trail meets itself
+  they march in a circle, a mill, until they starve. You can see. Draw them out,
+  and you score each one that then reaches food or home.
+
   Orders are carried out one after another, so you can type a whole plan ahead.
     go PLACE      walk there
     lay PLACE     walk there, laying fresh scent that any follower will take
@@ -23,14 +28,16 @@ pub const help = """
     dismiss       let your party go
     stop          drop all your orders
   A PLACE is X,Y or home, food (the nearest), mill (the largest), mill N, or a
-  direction and a number of steps, as in ne 5.
+  direction and a number of steps, as in ne 5. Try: go mill, and then lay food.
+
     look          the map
-    mills         the mills that are turning, and how long their ants can last
+    watch         the map every two seconds, until you type watch again
+    mills         how many ants each mill holds, and how long they can last
     history       the latest mills, and who drew their ants out
     scores        the scouts who have saved the most ants
     status        a count of the colony
     who           the scouts who are here
-    help, quit
+    quit          leave
   """
 
 pub fn parse(line: [u8]) -> Command? {
@@ -44,6 +51,7 @@ pub fn parse(line: [u8]) -> Command? {
     ["dismiss"] => :order(:dismiss)
     ["stop"] => :stop
     ["look"] | ["l"] => :look
+    ["watch"] => :watch
     ["status"] => :status
     ["mills"] => :mills
     ["history"] => :history

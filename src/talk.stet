@@ -85,6 +85,10 @@ fn respond(name: Name, command: protocol.Command) -> Text {
       "OK"
     }
     :look => shared_state.read(Shared, game => game.chart_for(name))
+    :watch => {
+      is_watching = shared_state.change(Shared, (game, _) => game.toggle_watching(name))
+      if is_watching { "Watching. Type watch again to stop." } else { "No longer watching." }
+    }
     :status => shared_state.read(Shared, game => reports.status(game.colony, game.pace))
     :mills => shared_state.read(Shared, game => reports.open_mills(game.colony, game.pace))
     :history => reports.history(database.state())
