@@ -10,7 +10,7 @@ const ticks_per_camp = 720
 const warning_ticks = 60  // how long before a move the scouts are told
 pub const full_party = 40
 const crumbs_per_egg = 10
-const ticks_per_free_egg = 4  // The queen lays a few eggs unfed, so a colony can always recover.
+const most_eggs = 3  // in a tick
 
 // What every player is told as it happens.
 pub type News = rain_is_near(ticks: Int) | camp_moved(Cell) | mill(mills.News)
@@ -63,7 +63,7 @@ pub fn Colony.tick(edit self) -> List<News> {
   for event in @mills.review(edit @ants, @ground) { news.push(:mill(event)) }
 
   @bury_starved()
-  @lay_egg()
+  @lay_eggs()
   news
 }
 
@@ -78,12 +78,12 @@ fn Colony.bury_starved(edit self) {
   @ants.retain(ant => ant.stamina > 0)
 }
 
-fn Colony.lay_egg(edit self) {
-  if @ants.size >= @full_size { return }
-  if @larder >= crumbs_per_egg {
-    @larder -= crumbs_per_egg
-    @hatch()
-  } else if @age % ticks_per_free_egg == 0 {
+// The first egg needs no food, so that a colony that nobody looks after doesn't dwindle for good.
+fn Colony.lay_eggs(edit self) {
+  for egg in 0..most_eggs {
+    cost = if egg == 0 { 0 } else { crumbs_per_egg }
+    if @ants.size >= @full_size or @larder < cost { return }
+    @larder -= cost
     @hatch()
   }
 }

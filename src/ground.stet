@@ -9,7 +9,7 @@ const pile_count = 6
 const crumbs_per_pile = 2_500
 
 // An aroma is this strong at its source, and weakens by 2 for each cell.
-const home_aroma_strength = 16
+const home_aroma_strength = 26
 const food_aroma_strength = 12
 const lure_ticks = 160
 const footprint_ticks = 8
@@ -174,7 +174,7 @@ pub fn Ground.add_pile(edit self, pile: Pile) {
 }
 
 fn Ground.drop_food(edit self, edit rng: Rng) {
-  @add_pile(Pile { center: @pick_site(edit rng, 10, 26), crumbs: crumbs_per_pile })
+  @add_pile(Pile { center: @pick_site(edit rng, 12, 22), crumbs: crumbs_per_pile })
 }
 
 // When a pile has been eaten, another falls somewhere else.

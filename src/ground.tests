@@ -20,11 +20,11 @@ test "a trail that nobody walks fades to nothing" {
   expect ground.at(cell).trail == 0
 }
 
-test "home can be smelled from seven cells away, and food from five" {
+test "home can be smelled from twelve cells away, and food from five" {
   var ground = Ground.bare(Cell { x: 10, y: 10 })
   ground.add_pile(Pile { center: Cell { x: 40, y: 10 }, crumbs: 1 })
-  expect ground.at(Cell { x: 17, y: 10 }).home_aroma > 0
-  expect ground.at(Cell { x: 18, y: 10 }).home_aroma == 0
+  expect ground.at(Cell { x: 22, y: 10 }).home_aroma > 0
+  expect ground.at(Cell { x: 23, y: 10 }).home_aroma == 0
   expect ground.at(Cell { x: 45, y: 10 }).food_aroma > 0
   expect ground.at(Cell { x: 46, y: 10 }).food_aroma == 0
 }

@@ -14,7 +14,7 @@ fn with_colony(seed: Str, ants: Str, scenario: fn()) {
   )
 }
 
-fn with_server(scenario: fn()) { with_colony("1", "3000", scenario) }
+fn with_server(scenario: fn()) { with_colony("9", "3000", scenario) }
 
 // Sends text on the named connection, which stays open, and returns what arrives within a second.
 fn send(connection: Str, text: Str) -> Text {
@@ -212,7 +212,7 @@ test "the game goes on while the disk is full, and the scores catch up" {
 // This runs many times, with a crash, a power loss or a disk error at each step of the save.
 test "whatever fails, a rescue that the scores have shown is kept, and none counts twice" {
   set_time_limit(120s)
-  with_colony("23", "300", () => {
+  with_colony("6", "300", () => {
     set_disk_fault(:full)
     rescue_a_party("ann")
     expect ask("ann", "mills").contains("ann drew out 40")

@@ -1,4 +1,5 @@
 // These play out whole rescues, and look at who is credited.
+import random
 import ./colony { Colony }
 import ./ground { Leaf, Pile }
 import ./orders { Order }
@@ -81,35 +82,31 @@ test "scent that the ants only meet once they're out earns nothing" {
 
 // Rescued ants can follow their own trail back into the mill, which is then a second catch.
 test "each catch ends in exactly one fate" {
-  var colony = colony_with_mill(), catches = 100
-  var ann = scout_with("ann", 28, 13, [:lead, :go(:home)])
-  var bo = scout_with("bo", 34, 13, [:lead, :go(:home)])
-  var fates = 0
+  colony = colony_with_mill()
+  var ants = copy colony.ants, ground = copy colony.ground, mills = copy colony.mills
+  var rng = random.new(each(1..=3)), catches = 100, fates = 0
+  for x in 10..=28 { ground.lay_lure(at(x, 11), "ann") }
   for _ in 0..2_000 {
-    _ = ann.act(edit colony)
-    _ = bo.act(edit colony)
-    before = copy colony.ants
-    for news in colony.tick() {
-      if news is :mill(:over(record)) { fates += record.total() }
+    // The starved aren't buried here, so each ant keeps its position in the list.
+    had_plight = ants.map(ant => ant.plight is not none)
+    ground.fade_scents()
+    for edit ant in ants {
+      if ant.stamina > 0 { _ = ant.live(edit ground, edit rng) }
     }
 
-    // Those that were about to starve are gone, unless they've just fed.
-    survivors = if colony.ants.size == before.size {
-      before
-    } else {
-      before.filter(ant => ant.stamina > 1)
+    for news in mills.review(edit ants, ground) {
+      if news is :over(record) { fates += record.total() }
     }
 
-    expect survivors.size == colony.ants.size
-    for index, ant in colony.ants {
-      if survivors[index].plight is none and ant.plight is not none { catches += 1 }
+    for index, ant in ants {
+      if ant.plight is not none and not had_plight[index] { catches += 1 }
     }
 
-    unsettled = colony.ants.count(ant => ant.plight is not none)
-    expect catches == fates + colony.mills.open_records.sum(record => record.total()) + unsettled
+    unsettled = ants.count(ant => ant.plight is not none)
+    expect catches == fates + mills.open_records.sum(record => record.total()) + unsettled
   }
 
-  expect catches > 100
+  expect catches > 100 and fates >= 100
 }
 
 fn Record.total(self) -> Int { @starved + @escaped_alone + @rescued.values().sum() }
