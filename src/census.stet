@@ -1,6 +1,7 @@
 // Counts the ants, by what they're doing and by where they are.
 import ./ant { Ant }
 import ./grid { cell_count }
+import ./name { Name }
 
 pub data Census {
   resting: Size = 0,
@@ -43,4 +44,14 @@ pub fn crowds(ants: [Ant]) -> List<Int> {
   for ant in ants { counts[ant.cell.index()] += 1 }
 
   counts
+}
+
+// The size of each party, by its leader.
+pub fn parties(ants: [Ant]) -> Map<Name, Int> {
+  var sizes = Map<Name, Int>()
+  for ant in ants {
+    if ant.leader is some(leader) { sizes.increment(leader) }
+  }
+
+  sizes
 }

@@ -73,8 +73,12 @@ pub fn keep_time() {
   interval = 1s / shared_state.read(Shared, game => game.pace)
   var due = Clock.monotonic() + interval
   while tasks.sleep(due - Clock.monotonic()) is :woke {
+    began = Clock.monotonic()
     shared_state.change(Shared, (game, tx) => game.tick(edit tx))
-    due = max(due + interval, Clock.monotonic() + 1ms)
+
+    // However slow the ticks are, the players get as much time as they do.
+    now = Clock.monotonic()
+    due = max(due + interval, now + (now - began))
   }
 }
 

@@ -19,3 +19,27 @@ test "a mill's last record is kept until that very record has been saved" {
   game.forget_saved([last])
   expect game.records_to_save() == []
 }
+
+// Three scouts act at once. It ends before any ant can starve, so they keep their positions.
+test "whatever the scouts do, no ant jumps or is lost, and no scout stands in a rock" (
+  seed: u8,
+  plans: [List<Order>; 3],
+) {
+  names: List<Name> = ["ann", "bo", "cy"]
+  var game = Game.new(seed, 50, 4, 0), tx = Tx.for_test()
+  for index, name in names {
+    expect game.join(name)
+    for order in plans[index] { _ = game.give_order(name, order) }
+  }
+
+  for _ in 0..100 {
+    (ants, scouts) = (game.colony.ants.map(ant => ant.cell), game.all_scouts())
+    game.tick(edit tx)
+    for index, cell in ants { expect game.colony.ants[index].cell.steps_to(cell) <= 1 }
+    for index, scout in game.all_scouts() {
+      expect scout.cell.steps_to(scouts[index].cell) <= 1
+      expect game.colony.ground.at(scout.cell).terrain is not :rock
+      expect game.colony.party_size(scout.name) <= 40
+    }
+  }
+}

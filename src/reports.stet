@@ -1,6 +1,6 @@
 // The wording of what players are told about the colony.
 import time
-import ./census { Census }
+import ./census { Census, parties }
 import ./chronicle { Chronicle, Entry, Score }
 import ./colony { Colony, News }
 import ./mills { Toll, toll }
@@ -21,14 +21,14 @@ pub fn status(colony: Colony, pace: Pace) -> Text {
     """
 }
 
-fn describe_scout(scout: Scout, colony: Colony) -> Text {
-  party = colony.party_size(scout.name)
+fn describe_scout(scout: Scout, party: Int) -> Text {
   leading = if party > 0 { " and a party of {party}" } else { "" }
   "{scout.name} is at {scout.cell.label()}, with scent for {scout.scent} cells{leading}."
 }
 
 pub fn who(scouts: [Scout], colony: Colony) -> Text {
-  scouts.map(scout => describe_scout(scout, colony)).join("\n")
+  sizes = parties(colony.ants)
+  scouts.map(scout => describe_scout(scout, sizes.get(scout.name) else 0)).join("\n")
 }
 
 fn describe_toll(held: Toll, pace: Pace) -> Text {
