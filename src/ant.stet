@@ -119,6 +119,9 @@ fn Ant.pick_direction(edit self, ground: Ground, luck: u64) -> Direction? {
 pub fn Ant.live(edit self, edit ground: Ground, edit rng: Rng) -> Bool {
   require @stamina > 0
 
+  claim @cell == old @cell
+    or (@cell.steps_to(old @cell) == 1 and not (old ground).at(@cell).is_blocked())
+
   // **The track is true.** It gains each step, and starts again at food or home.
   claim if (old ground).at(@cell).is_haven() {
     @track.cells.size == 0

@@ -16,6 +16,8 @@ pub fn Census.of_ants(ants: [Ant]) -> Census {
   claim result.resting + result.searching + result.carrying + result.led + result.caught
     == ants.size
 
+  claim result.caught == ants.count(ant => ant.is_caught())
+
   var census = Census {}
   for ant in ants {
     if ant.is_caught() {
