@@ -1,8 +1,85 @@
 # Break the Ant Mill
 
-A TCP server with a living ant colony, whose blind followers can lock into a fatal circle.
-Players are the scouts who draw them out.
+Three thousand blind ants follow scent and strengthen it as they walk. That works until a trail meets
+itself, and then they march in a circle, a *mill*, until they starve. You're a scout, and you can see.
+This is a TCP server for that game, which you play with any line-by-line client, such as nc or telnet.
+
+## Running it
 
     stet build
     tmp/main --listen 127.0.0.1:9000
-    nc 127.0.0.1 9000
+
+Then, in another terminal, `nc 127.0.0.1 9000`. Type a name, and then `help`.
+
+| Option | |
+|-|-|
+| `--data DIR` | where the mills' records and the scores are saved (`data`) |
+| `--ants N` | the colony's full size, from 100 to 20000 (3000) |
+| `--pace N` | ticks a second, from 1 to 100 (4). An ant takes a step in each |
+| `--seed N` | the map and all that happens by chance (random) |
+
+There are no passwords, so anyone who can reach the port can play under any free name.
+
+## Playing
+
+News begins with `*`, and your own scout's reports with `>`. With `--seed 9`, the first mill forms in
+about 20 seconds, and a rescue goes much like this:
+
+    * MILL 1 at 32,16! 11 caught. The first starves in 109s, the last in 129s.
+    go mill
+    OK
+    lay food
+    OK
+    > You're at 33,16.
+    > Your scent reaches 19,10. Drops left: 29.
+    * Mill 1 has stopped turning.
+    * Mill 1 is over: ann drew out 1121, 420 got out alone.
+
+| Type | To |
+|-|-|
+| `go PLACE` | walk there |
+| `lay PLACE` | walk there, laying fresh scent that ants prefer to any trail. It lasts 40 seconds. You carry enough for 30 cells, and refill at food or home |
+| `drag PLACE` | fetch the nearest leaf and drag it there, at half speed. Ants can't cross it |
+| `lead`, `dismiss` | gather up to 40 ants from beside you, who then follow your scent, or let them go |
+| `stop` | drop your orders, which otherwise run one after another |
+| `look`, `watch` | see the map once, or every two seconds |
+| `mills` | see how many ants each mill holds, and how long they can last |
+| `history`, `scores` | see who drew them out |
+| `status`, `who`, `help`, `quit` | |
+
+A PLACE is `X,Y`, `home`, `food` (the nearest), `mill` (the largest), `mill 3`, or a way to go, such as `ne 5`.
+
+- An ant lives a little over two minutes without food or home. Every three minutes, rain washes the
+  trails away and the camp moves. Lost ants lean to the right, and that's how mills begin.
+- A mill is declared when ten ants have each walked a closed path twice over, cell for cell. A loop
+  that passes through food or home isn't one, however it looks.
+- You score an ant if you were the last scout to act on it while it was caught, and it then reaches
+  food or home. A trail that ends nowhere may only start another mill.
+
+## What's proved
+
+- A follower's step, in a party or not, depends on nothing on the ground that's more than one cell
+  away. It moves one cell at a time, and never onto a blocked cell.
+- An ant is caught only when its steps since it last touched food or home end in the same closed path
+  twice over, and a mill can't be created without such a path. The search for that path misses none.
+  Grouping the ants into mills, the threshold of ten, and letting ants go are only tested.
+- The living and the starved always add up to the hatched. The census puts each living ant in exactly
+  one group, and the count for each cell is exact, however crowded it is.
+- A mill's count is exactly its caught ants, and its two times are the least and the most stamina among
+  them. Stamina falls by exactly one at each tick away from food and home.
+- A caught ant's fate is settled only when it starves or feeds, and only once for that catch. A starved
+  ant is never a rescue. Recording a fate adds one to that tally and to no other. Working out which
+  scout drew the ant out is only tested.
+
+That a saved score never falls is checked on every save.
+
+The rest is only tested. That includes the scouts' orders, the wording of the reports and the map, that
+mills form by themselves, and that a score that has been shown survives crashes, power cuts and a full
+disk. test/run.py plays the built server with 256 players and 20,000 ants.
+
+## The code
+
+In src/, `grid`, `ground`, `steering`, `ant` and `colony` are the living world. `track`, `mills`,
+`record` and `census` watch it, and `scout` and `orders` act on it. None of those does any input or
+output. `game` is the state that connections share, `talk` and `protocol` serve a player, `chart` and
+`reports` word the answers, and `scribe` saves to the `chronicle`.
