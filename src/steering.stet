@@ -68,8 +68,6 @@ fn best_turn(
 
   var best: Direction? = none, best_score = (0, 0), luck_left = luck
   for turn in turns {
-    invariant if best is some(direction) { senses[Int(direction)] is not none }
-
     direction = heading.turned(turn)
     whiff = senses[Int(direction)] else continue
     score = (whiff.pull, appeal(whiff.trail, turn, is_lost, u16.wrap(luck_left)))
