@@ -1,6 +1,5 @@
 // How a blind follower picks its next step. `choose` is given what the ant smells in the eight
 // cells around it, and never the map.
-import arrays
 import ./grid { Cell, Direction }
 import ./ground { Ground, Patch }
 import ./name { Name }
@@ -41,7 +40,12 @@ fn sense(ground: Ground, cell: Cell, mood: Mood) -> Senses {
     result[i] == sniff_toward(ground, cell, Direction.all[i], mood)
   }
 
-  arrays.map(Direction.all, direction => sniff_toward(ground, cell, direction, mood))
+  var senses: Senses = [none; 8]
+  for i in 0..8 {
+    senses[i] = sniff_toward(ground, cell, Direction.all[i], mood)
+  }
+
+  senses
 }
 
 // How strong a trail seems, to an ant that would have to make that turn to follow it.
@@ -126,7 +130,12 @@ fn sense_footprints(ground: Ground, cell: Cell, leader: Name) -> [Int; 8] {
     result[i] == sniff_footprint(ground, cell, Direction.all[i], leader)
   }
 
-  arrays.map(Direction.all, direction => sniff_footprint(ground, cell, direction, leader))
+  var strengths = [0; 8]
+  for i in 0..8 {
+    strengths[i] = sniff_footprint(ground, cell, Direction.all[i], leader)
+  }
+
+  strengths
 }
 
 pub fn next_step_behind(ground: Ground, cell: Cell, leader: Name) -> Following {
