@@ -80,6 +80,28 @@ test "scent that the ants only meet once they're out earns nothing" {
   expect record.rescued.is_empty() and record.escaped_alone > 0
 }
 
+test "scent on the ring itself draws nobody out" {
+  var colony = colony_with_mill()
+  ring = colony.mills.turning[0].ring.cells()
+  for cell in ring { colony.ground.lay_lure(cell, "ann") }
+  _ = run(edit colony, 20)
+  expect colony.ants.all(ant => ant.is_caught() and ant.plight?.drawn_by is none)
+}
+
+test "a party that's dropped back into its mill is caught again, and has no helper" {
+  var colony = colony_with_mill(), ann = scout_with("ann", 28, 13, [:lead, :dismiss])
+  var helped = 0
+  for _ in 0..120 {
+    _ = ann.act(edit colony)
+    _ = colony.tick()
+    helped = max(helped, colony.ants.count(ant => ant.plight?.drawn_by == "ann"))
+  }
+
+  expect helped == 40
+  expect colony.ants.count(ant => ant.is_caught()) > 60
+  expect colony.ants.all(ant => not ant.is_caught() or ant.plight?.drawn_by is none)
+}
+
 // Rescued ants can follow their own trail back into the mill, which is then a second catch.
 test "each catch ends in exactly one fate" {
   colony = colony_with_mill()
