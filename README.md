@@ -25,7 +25,7 @@ There are no passwords, so anyone who can reach the port can play under any free
 News begins with `*`, and your own scout's reports with `>`. With `--seed 9`, the first mill forms in
 about 20 seconds, and a rescue goes much like this:
 
-    * MILL 1 at 32,16! 11 caught. The first starves in 109s, the last in 129s.
+    * MILL 1 at 32,16! 11 caught. The first starves in 106s, the last in 126s.
     go mill
     OK
     lay food

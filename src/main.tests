@@ -35,7 +35,7 @@ test "a name is held until its connection ends" {
 }
 
 test "when several players ask for a name at once, one gets it" {
-  with_server(() => {
+  with_colony("1", "100", () => {
     replies = simulate(only: [], () => tasks.map_index(3, i => send("client-{i}", "ann\n")))
     expect replies.count(reply => reply.contains("Welcome")) == 1
   })
