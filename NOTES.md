@@ -6,6 +6,8 @@
 - **Do scouts need passwords?** The spec has none, so a name belongs to whoever is connected under it.
   Someone who borrows a name can only add to its score.
 - **May a scout cause a mill and then be credited for breaking it?** The spec doesn't forbid it, so yes.
+- **Do laps that a party walks behind its scout count toward a mill?** The spec's words would allow
+  it, but those ants weren't trapped, and a scout could have a mill declared at will. So they don't.
 
 ## Rules that must always hold
 1. Followers choose their steps only from nearby scent and obstacles, even when a scout leads them.
@@ -31,7 +33,8 @@ Times are at the usual pace.
 - Where two scouts lay scent on one cell, it's the later one's.
 - `lead` waits up to 6 seconds for its 40 ants. Beside a turning mill, it takes only caught ants.
   A party breaks up at food or home, or when it loses its scout's scent. Its ants can starve.
-- A party that's led in circles isn't a mill.
+- A party that's led in circles isn't a mill. An ant that leaves a party needs two whole laps of its
+  own before it can be caught, even if it was circling when it joined.
 - Once a mill is declared, an ant joins it by repeating a ring that touches the mill's. It's caught
   until it's more than two cells from the ring, joins a party, feeds or starves.
 - A leaf earns credit only if a scout dragged it and it covers part of the ring. Scent earns credit

@@ -39,6 +39,10 @@ pub type Ant {
   time_away: Size = 0,
   is_explorer: Bool = false,
 }
+  // **A party isn't a mill.** An ant in one isn't caught, and leaves it with no laps to its name.
+  claim if @leader is not none {
+    @track.cells.is_empty() and not (@plight?.is_caught else false)
+  }
 
 pub fn Ant.new(cell: Cell, heading: Direction) -> Ant { Ant { cell, heading } }
 
@@ -99,7 +103,7 @@ pub fn Ant.walk(edit self, ground: Ground, luck: u64) -> Bool {
   if @is_resting() { return false }
   @heading = @pick_direction(ground, luck) else return false
   @cell = @cell.toward(@heading) else panic("an ant never steps off the map")
-  @track.add(@cell)
+  if @leader is none { @track.add(@cell) }
   true
 }
 
@@ -122,8 +126,8 @@ pub fn Ant.live(edit self, edit ground: Ground, edit rng: Rng) -> Bool {
   claim @cell == old @cell
     or (@cell.steps_to(old @cell) == 1 and not (old ground).at(@cell).is_blocked())
 
-  // **The track is true.** It gains each step, and starts again at food or home.
-  claim if (old ground).at(@cell).is_haven() {
+  // **The track is true.** It gains each step, and starts again at food or home or in a party.
+  claim if (old ground).at(@cell).is_haven() or @leader is not none {
     @track.cells.size == 0
   } else {
     @track.cells == if @cell == old @cell { old @track.cells } else { old @track.cells + [@cell] }
@@ -176,6 +180,7 @@ pub fn Ant.join_party(edit self, leader: Name) {
   @wake()
   @feel_pull_of(leader)
   @get_clear()
+  @track.forget()
   @leader = leader
 }
 

@@ -115,10 +115,9 @@ fn Mills.close_records(edit self, ants: [Ant]) -> List<News> {
   news
 }
 
-// A party that its scout leads in circles isn't a mill, and an ant that has starved is past
-// catching.
+// An ant that has starved is past catching.
 fn ring_of(ant: Ant) -> Ring? {
-  if ant.leader is none and ant.stamina > 0 { ant.track.ring() } else { none }
+  if ant.stamina > 0 { ant.track.ring() } else { none }
 }
 
 // The position of the mill that a circling ant belongs in: the one that holds it already, or else

@@ -1,5 +1,6 @@
 import ./ant { Ant }
 import ./census { Census }
+import ./grid { Direction }
 import ./ground { Pile }
 import ./staging { at, empty_colony, run, stage_ring }
 
@@ -176,11 +177,32 @@ test "a party that's led in circles isn't a mill" {
       :go(:away(:s, 4)),
       :go(:away(:w, 4)),
     ]
-    _ = play(edit scout, edit colony, square, 16)
+    _ = play(edit scout, edit colony, square, 8)
+    expect colony.ants.all(ant => ant.cell == at(34, 16))
+    _ = play(edit scout, edit colony, [], 8)
     expect colony.mills.turning.is_empty()
+    expect colony.ants.all(ant => ant.leader == "ann" and ant.cell == at(30, 20))
+  }
+}
+
+// Leads 40 ants that many steps around a ring of eight cells, and lets them go.
+fn lead_in_circles(edit colony: Colony, steps: Int) {
+  var scout = Scout("ann", at(40, 15))
+  for _ in 0..40 { colony.add_ant(Ant(at(40, 15), :n)) }
+  _ = play(edit scout, edit colony, [:lead], 1)
+  for step in 0..steps {
+    _ = play(edit scout, edit colony, [:go(:away(Direction.e.turned(step), 1))], 1)
+    expect colony.ants.all(ant => ant.cell == scout.cell)
   }
 
-  expect colony.ants[0].track.ring()?.lap == 16
+  expect scout.give(:dismiss) and scout.act(edit colony) is not none
+}
+
+test "laps behind a scout don't count toward a mill, but the ants' own laps after that do" {
+  var colony = empty_colony()
+  lead_in_circles(edit colony, each(15, 16, 17, 23, 40))
+  expect run(edit colony, 16) == []
+  expect run(edit colony, 1) is [:mill(:declared(1, _, _))]
 }
 
 test "with no ant near, there's no party" {

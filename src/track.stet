@@ -1,5 +1,6 @@
-// Where an ant has walked since it last touched food or home. The ant can't read this: it's the
-// server's evidence for a mill. It needs no limit, since the ant starves before it's long.
+// Where an ant has walked since it last touched food or home, or left a party. The ant can't read
+// this: it's the server's evidence for a mill. It needs no limit, since the ant starves before it's
+// long.
 import ./grid { Cell }
 
 pub type Track { pub readonly cells: List<Cell> = [] }
