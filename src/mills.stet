@@ -72,13 +72,14 @@ fn Mills.record_of(edit self, number: Int) -> edit Record {
 
 // Call this after every tick's steps, while the ants that have just starved are still there.
 pub fn Mills.review(edit self, edit ants: [Ant], ground: Ground) -> List<News> {
+  // This comes first, since one step can both leave the ring and reach food or home.
+  @notice_scouts(edit ants, ground)
   for edit ant in ants {
     if ant.settle() is some((number, fate)) { @record_of(number).add(fate) }
   }
 
   last_known = @last_number
   @declare_new(ants)
-  @notice_scouts(edit ants, ground)
   @catch_circling(edit ants)
   @release_clear(edit ants)
   @take_stock(ants, last_known) + @close_records(ants)

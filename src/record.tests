@@ -88,6 +88,14 @@ test "scent on the ring itself draws nobody out" {
   expect colony.ants.all(ant => ant.is_caught() and ant.plight?.drawn_by is none)
 }
 
+test "scent earns credit even if the step off the ring is the one that gets home" {
+  var colony = empty_colony()
+  stage_ring(edit colony, at(14, 7), 100)  // Its west side runs along the camp.
+  _ = run(edit colony, 40)
+  expect final_record(colony, [scout_with("ann", 12, 10, [:lay(:home)])])
+    == Record { number: 1, most_caught: 100, rescued: Map.of_pairs([("ann", 100)]) }
+}
+
 test "a party that's dropped back into its mill is caught again, and has no helper" {
   var colony = colony_with_mill(), ann = scout_with("ann", 28, 13, [:lead, :dismiss])
   var helped = 0
