@@ -1,7 +1,9 @@
 // One follower: how it walks, feeds, rests and tires. Times are in ticks, and a step takes one.
+part blindness
+
 import random { Rng }
 import ./grid { Cell, Direction }
-import ./ground { Ground }
+import ./ground { Ground, Terrain }
 import ./name { Name }
 import ./record { Fate }
 import ./steering { Mood, next_step, next_step_behind }
@@ -80,9 +82,26 @@ fn Ant.scent(self) -> Int {
   base_scent + if @is_laden { 2 * freshness } else { freshness }
 }
 
+spec fn Ant.is_following(self, ground: Ground) -> Bool {
+  @leader is some(leader) and next_step_behind(ground, @cell, leader) is not :lost
+}
+
+spec fn Ant.chosen_step(self, ground: Ground, luck: u64) -> Direction? {
+  if @is_resting() { return none }
+  if @leader is some(leader) and @is_following(ground) {
+    return if next_step_behind(ground, @cell, leader) is :step(direction) {
+      direction
+    } else {
+      none
+    }
+  }
+
+  next_step(ground, @cell, @heading, @mood(), luck)
+}
+
 // Moves a step, unless the ant is resting, boxed in or waiting with its leader. Returns whether it
 // moved.
-pub fn Ant.walk(edit self, ground: Ground, luck: u64) -> Bool {
+fn Ant.walk(edit self, ground: Ground, luck: u64) -> Bool {
   // **No jumps.** An ant moves one cell at a time, and never into an obstacle.
   claim if result {
     @cell.steps_to(old @cell) == 1 and not ground.at(@cell).is_blocked()
@@ -90,15 +109,13 @@ pub fn Ant.walk(edit self, ground: Ground, luck: u64) -> Bool {
     @cell == old @cell
   }
 
-  // It takes only a step that steering chose, from what's beside it.
-  claim if result {
-    (old @cell).toward(@heading) == @cell
-      and if @leader is some(leader) {
-        next_step_behind(ground, old @cell, leader) == :step(@heading)
-      } else {
-        next_step(ground, old @cell, old @heading, (old self).mood(), luck) == @heading
-      }
-  }
+  // It takes just the step that steering chose, from what's beside it, and never stays for any
+  // other reason.
+  claim result == ((old self).chosen_step(ground, luck) is not none)
+  claim @heading == ((old self).chosen_step(ground, luck) else old @heading)
+  claim if result { (old @cell).toward(@heading) == @cell }
+  claim @leader
+    == if old @is_resting() or (old self).is_following(ground) { old @leader } else { none }
 
   if @is_resting() { return false }
   @heading = @pick_direction(ground, luck) else return false
@@ -137,34 +154,43 @@ pub fn Ant.live(edit self, edit ground: Ground, edit rng: Rng) -> Bool {
   claim if (old ground).at(@cell).is_haven() { @stamina > 0 } else { @stamina == old @stamina - 1 }
   claim (@time_away == 0) == (old ground).at(@cell).is_haven()
 
+  // **It's blind.** `twins_stay_twins` proves that of `a_tick_later`.
+  claim identical(self, (old self).a_tick_later(old ground, old rng))
+
   came_from = ground.at(@cell).terrain
   if @walk(ground, rng.next()) { ground.strengthen_trail(@cell, @scent()) }
+  was_laden = @is_laden
+  @respond_to(ground.at(@cell).terrain, came_from, edit rng)
+  if @is_laden and not was_laden { ground.take_crumb(@cell, edit rng) }
+  was_laden and not @is_laden
+}
+
+// The part of a tick that comes after the step. It's given what's underfoot, and never the map.
+fn Ant.respond_to(edit self, terrain: Terrain, came_from: Terrain, edit rng: Rng) {
+  require @stamina > 0
+
   if @is_resting() { @rest_left -= 1 }
-  @tire_or_feed(ground, edit rng)
+  @tire_or_feed(terrain, edit rng)
 
   // A party breaks up when it gets to food or home.
-  terrain = ground.at(@cell).terrain
   if terrain is :camp | :food and terrain != came_from { @leader = none }
   match terrain {
     :camp if came_from is not :camp => {
       @go_to_rest(edit rng)
-      return replace(edit @is_laden, false)
+      @is_laden = false
     }
     :food if not @is_laden => {
-      ground.take_crumb(@cell, edit rng)
       @is_laden = true
       @heading = @heading.turned(4)
     }
     :camp | :food | :soil | :rock => {}
   }
-
-  false
 }
 
-fn Ant.tire_or_feed(edit self, ground: Ground, edit rng: Rng) {
+fn Ant.tire_or_feed(edit self, terrain: Terrain, edit rng: Rng) {
   require @stamina > 0
 
-  if ground.at(@cell).is_haven() {
+  if terrain is :camp | :food {
     @stamina = rng.between(least_full_stamina, most_full_stamina)
     @time_away = 0
     @track.forget()

@@ -48,6 +48,12 @@ pub fn Cell.toward(self, direction: Direction, steps: Int = 1) -> Cell? {
 
 // The number of steps between two cells, if nothing is in the way.
 pub fn Cell.steps_to(self, other: Cell) -> Int {
+  // The claims about ants rely on this for what "beside" and "within two cells" mean.
+  claim every reach: Size {
+    (result <= reach)
+      == (@x - reach <= other.x <= @x + reach and @y - reach <= other.y <= @y + reach)
+  }
+
   max((Int(@x) - Int(other.x)).abs(), (Int(@y) - Int(other.y)).abs())
 }
 

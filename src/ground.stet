@@ -33,7 +33,16 @@ pub data Patch {
 }
 
 // A leaf never keeps ants out of the camp or the food that it overlaps.
-pub fn Patch.is_blocked(self) -> Bool { @terrain is :rock or (@terrain is :soil and @leaves > 0) }
+pub fn Patch.is_blocked(self) -> Bool {
+  // The claims that no ant walks into an obstacle rely on this.
+  claim match @terrain {
+    :rock => result
+    :soil => result == (@leaves > 0)
+    :camp | :food => not result
+  }
+
+  @terrain is :rock or (@terrain is :soil and @leaves > 0)
+}
 
 pub fn Patch.footprint_of(self, scout: Name) -> Int {
   @footprints.first_where(mark => mark.scout == scout)?.strength else 0

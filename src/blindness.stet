@@ -1,0 +1,93 @@
+// The proof that an ant's whole tick depends only on what's beside it. The game never runs this.
+part of ant
+
+// The two are alike in all but `track` and `plight`, which are the server's notes on an ant.
+pub spec fn Ant.is_twin_of(self, other: Ant) -> Bool {
+  @cell == other.cell
+    and @heading == other.heading
+    and @stamina == other.stamina
+    and @is_laden == other.is_laden
+    and @leader == other.leader
+    and @rest_left == other.rest_left
+    and @time_away == other.time_away
+    and @is_explorer == other.is_explorer
+}
+
+// The ant as it will be after its next tick. `live` is proved to agree.
+fn Ant.a_tick_later(self, ground: Ground, rng: Rng) -> Ant {
+  require @stamina > 0
+
+  (luck, rng_left) = draw(rng)
+  walked = @after_walking(ground, luck)
+  walked.after_responding(ground.at(walked.cell).terrain, ground.at(@cell).terrain, rng_left)
+}
+
+fn draw(take rng: Rng) -> (u64, Rng) {
+  luck = rng.next()
+  (luck, rng)
+}
+
+fn Ant.after_walking(self, ground: Ground, luck: u64) -> Ant {
+  var ant = copy self
+  _ = ant.walk(ground, luck)
+  ant
+}
+
+fn Ant.after_responding(self, terrain: Terrain, came_from: Terrain, rng: Rng) -> Ant {
+  require @stamina > 0
+
+  var ant = copy self, luck = copy rng
+  ant.respond_to(terrain, came_from, edit luck)
+  ant
+}
+
+pub spec fn look_alike_around(cell: Cell, one: Ground, other: Ground) -> Bool {
+  every near: Cell {
+    if near.steps_to(cell) <= 1 { identical(one.at(near), other.at(near)) }
+  }
+}
+
+proof fn twins_walk_alike(ant: Ant, ground: Ground, twin: Ant, other: Ground, luck: u64) {
+  require ant.is_twin_of(twin), look_alike_around(ant.cell, ground, other)
+  require ant.after_walking(ground, luck) returns _, twin.after_walking(other, luck) returns _
+  claim ant.after_walking(ground, luck).is_twin_of(twin.after_walking(other, luck))
+
+  steering.only_what_is_near_matters(ground, other, ant.cell, ant.heading, ant.mood(), luck)
+  if ant.leader is some(leader) {
+    steering.only_near_footprints_matter(ground, other, ant.cell, leader)
+  }
+
+  prove ant.mood() == twin.mood()
+  prove ant.is_following(ground) == twin.is_following(other)
+  prove ant.chosen_step(ground, luck) == twin.chosen_step(other, luck)
+}
+
+proof fn twins_respond_alike(ant: Ant, twin: Ant, terrain: Terrain, came_from: Terrain, rng: Rng) {
+  require ant.is_twin_of(twin), ant.stamina > 0
+  claim if ant.after_responding(terrain, came_from, rng) returns one {
+    if twin.after_responding(terrain, came_from, rng) returns other { one.is_twin_of(other) }
+  }
+}
+
+// **Followers are blind for the whole of a tick.** Put twins on two grounds that differ in any way
+// beyond the cells beside them, give them the same luck, and they're still twins afterward.
+pub proof fn twins_stay_twins(ant: Ant, ground: Ground, twin: Ant, other: Ground, rng: Rng) {
+  require ant.stamina > 0, ant.is_twin_of(twin), look_alike_around(ant.cell, ground, other)
+  require ant.a_tick_later(ground, rng) returns _, twin.a_tick_later(other, rng) returns _
+  claim ant.a_tick_later(ground, rng).is_twin_of(twin.a_tick_later(other, rng))
+
+  (luck, rng_left) = draw(rng)
+  twins_walk_alike(ant, ground, twin, other, luck)
+  walked = ant.after_walking(ground, luck)
+  twin_walked = twin.after_walking(other, luck)
+  prove walked.cell.steps_to(ant.cell) <= 1
+  prove identical(ground.at(ant.cell), other.at(ant.cell))
+  prove identical(ground.at(walked.cell), other.at(walked.cell))
+  twins_respond_alike(
+    walked,
+    twin_walked,
+    ground.at(walked.cell).terrain,
+    ground.at(ant.cell).terrain,
+    rng_left,
+  )
+}
