@@ -11,12 +11,18 @@ pub data Census {
   caught: Size = 0,
 }
 
+spec fn is_free(ant: Ant) -> Bool { not ant.is_caught() and ant.leader is none }
+
 pub fn Census.of_ants(ants: [Ant]) -> Census {
   // **Every ant is counted once.**
   claim result.resting + result.searching + result.carrying + result.led + result.caught
     == ants.size
 
+  // **And in the right group.**
   claim result.caught == ants.count(ant => ant.is_caught())
+  claim result.led == ants.count(ant => ant.leader is not none)
+  claim result.resting == ants.count(ant => is_free(ant) and ant.is_resting())
+  claim result.carrying == ants.count(ant => is_free(ant) and not ant.is_resting() and ant.is_laden)
 
   var census = Census {}
   for ant in ants {
@@ -50,6 +56,10 @@ pub fn crowds(ants: [Ant]) -> List<Int> {
 
 // The size of each party, by its leader.
 pub fn parties(ants: [Ant]) -> Map<Name, Int> {
+  claim every leader: Name {
+    (result.get(leader) else 0) == ants.count(ant => ant.leader == leader)
+  }
+
   var sizes = Map<Name, Int>()
   for ant in ants {
     if ant.leader is some(leader) { sizes.increment(leader) }

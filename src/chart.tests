@@ -1,4 +1,6 @@
+import ./ant { Ant }
 import ./ground { Ground }
+import ./staging { at, empty_colony, run, stage_ring }
 
 test "the map's labels line up with its cells, and it fits a terminal" {
   var colony = Colony(1, 0)
@@ -9,4 +11,18 @@ test "the map's labels line up with its cells, and it fits a terminal" {
   expect lines[0].starts_with("   0    5    10   15")
   expect lines[1].starts_with(" 0|@ &  #    HHH    ")
   expect lines.all(line => line.size < 80)
+}
+
+test "the map shows a mill, fresh scent, a leaf, and crowds as its legend says" {
+  var colony = empty_colony()
+  stage_ring(edit colony, at(20, 10), 10)
+  _ = run(edit colony, 40)
+  for x, ants in [1, 2, 3, 9, 10] {
+    for _ in 0..ants { colony.add_ant(Ant(at(x, 13), :n)) }
+  }
+
+  colony.ground.lay_lure(at(6, 13), "ann")
+  colony.ground.add_leaf(at(9, 13))
+  lines = Chart(colony, []).seen_from(at(0, 0)).lines()
+  expect lines[14].starts_with("13|..::+ ~ %%%       O     O ")
 }

@@ -1,3 +1,5 @@
+import ./reports
+
 fn rescue(number: Int, rescued: [(Name, Int)]) -> Record {
   Record { number, rescued: Map.of_pairs(rescued) }
 }
@@ -38,4 +40,22 @@ test "a change that lowers a score is refused" {
   after.enter([rescue(1, [("ann", 4)])], Moment.epoch())
   saved_state.run_rules(before, after, edit tx)
   expect tx.broken_rule is not none
+}
+
+test "history and scores show what was saved" {
+  var chronicle = Chronicle {}
+  expect reports.history(chronicle) == "There has been no mill yet."
+  earlier = Record { ..rescue(7, [("ann", 9), ("bo", 40), ("cy", 9)]), most_caught: 50, starved: 2 }
+  later = Record { ..rescue(8, [("cy", 1)]), most_caught: 10 }
+  chronicle.enter([earlier, later], Moment.epoch() + 90m)
+  expect reports.history(chronicle) == """
+    Mill 8, 1970-01-01 01:30 UTC, held up to 10: cy drew out 1.
+    Mill 7, 1970-01-01 01:30 UTC, held up to 50: bo drew out 40, ann drew out 9, cy drew out 9, 2 starved.
+    """
+  expect reports.scores(chronicle, "cy") == """
+    1. bo: 40 ants from 1 mill
+    2. cy: 10 ants from 2 mills
+    3. ann: 9 ants from 1 mill
+    You have drawn out 10 ants from 2 mills.
+    """
 }

@@ -1,3 +1,5 @@
+import ./staging { at, empty_colony, run, stage_ring }
+
 test "a player who doesn't read is cut off, and the others aren't" {
   var game = Game.new(1, 100, 4, 0), tx = Tx.for_test()
   expect game.join("ann") and game.join("bo")
@@ -18,6 +20,28 @@ test "a mill's last record is kept until that very record has been saved" {
   expect game.records_to_save() == [last]
   game.forget_saved([last])
   expect game.records_to_save() == []
+}
+
+test "a mill's first and last ants starve in the seconds that were announced" {
+  pace: Pace = each(1, 4, 100)
+  var colony = empty_colony()
+  stage_ring(edit colony, at(40, 10), 4)
+  _ = run(edit colony, 100)
+  stage_ring(edit colony, at(40, 10), 6)
+  var game = Game { colony: Frozen.of(colony), pace }, tx = Tx.for_test()
+  expect game.join("ann")
+  while not game.has_output("ann") { game.tick(edit tx) }
+  announced = game.take_outbox("ann").text
+
+  var deaths = List<Int>()
+  for tick in 1..=567 {
+    game.tick(edit tx)
+    deaths.grow_to(game.colony.starved, tick / pace)
+  }
+
+  expect announced
+    == "* MILL 1 at 40,10! 10 caught. The first starves in {deaths[0]}s, the last in {deaths[9]}s.\n"
+  expect game.records_to_save() == [Record { number: 1, most_caught: 10, starved: 10 }]
 }
 
 // Three scouts act at once. It ends before any ant can starve, so they keep their positions.

@@ -143,9 +143,10 @@ fn ask(name: Str, command: Str) -> Text {
   lines.filter(line => not line.starts_with("* ") and not line.starts_with("> ")).join("\n")
 }
 
-fn wait_for_notice(name: Str, notice: Str) {
+fn wait_for_notice(name: Str, notice: Str) -> Text {
   for _ in 0..300 {
-    if send(name, "").contains(notice) { return }
+    told = send(name, "")
+    if told.contains(notice) { return told }
   }
 
   panic("the notice never came")
@@ -154,10 +155,10 @@ fn wait_for_notice(name: Str, notice: Str) {
 // Plays until a party from the first mill has just got home.
 fn rescue_a_party(name: Str) {
   join(name)
-  wait_for_notice(name, "* MILL 1 at ")
+  _ = wait_for_notice(name, "* MILL 1 at ")
   wait(20s)
   _ = send(name, "go mill 1\nlead\ngo home\n")
-  wait_for_notice(name, "> You're at 36,14.")
+  _ = wait_for_notice(name, "> You're at 36,14.")
 }
 
 const one_party = "1. ann: 40 ants from 1 mill\nYou have drawn out 40 ants from 1 mill."
@@ -178,7 +179,7 @@ test "a rescue is reported and scored, and outlives a power failure" {
     expect ask("ann", "scores") == one_party
 
     // The new colony's mills don't take the old ones' numbers.
-    wait_for_notice("ann", "* MILL {history.lines().size + 1} at ")
+    _ = wait_for_notice("ann", "* MILL {history.lines().size + 1} at ")
     expect ask("ann", "scores") == one_party
   })
 }
@@ -206,6 +207,27 @@ test "the game goes on while the disk is full, and the scores catch up" {
     set_disk_fault(:ok)
     wait(30s)
     expect ask("ann", "scores") == one_party
+  })
+}
+
+fn seconds_after(words: Str, text: Str) -> Int {
+  rest = text.cut_text(words).1 else panic("the reply lacks those words")
+  rest.cut('s').0.to_int() else panic("that isn't a number")
+}
+
+test "at another pace, the times that a player is told are still real seconds" {
+  settings = ["--listen", "127.0.0.1:8090", "--seed", "6", "--ants", "300", "--pace", "10"]
+  scenarios.run(main, settings: settings, () => {
+    join("ann")
+    announced = seconds_after("last in ", wait_for_notice("ann", "* MILL 1 at "))
+    reported = seconds_after("last in ", ask("ann", "mills"))
+    expect (announced - reported).abs() <= 2
+
+    until_move = seconds_after("moves in ", ask("ann", "status"))
+    wait(Duration.from_seconds(until_move - 2))
+    expect not send("ann", "").contains("The new camp is at ")
+    wait(3s)
+    expect send("ann", "").contains("The new camp is at ")
   })
 }
 

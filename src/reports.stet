@@ -12,6 +12,13 @@ import ./scout { Scout }
 const listed = 10  // scouts in the scores, and mills in the history
 
 pub fn status(colony: Colony, pace: Pace) -> Text {
+  // **Each count is given under its own name.**
+  claim if Census.of_ants(colony.ants) returns census {
+    result.starts_with(
+      "{colony.ants.size} ants: {census.resting} resting, {census.searching} searching, {census.carrying} carrying, {census.led} led, {census.caught} in mills.\n{colony.hatched} have hatched and {colony.starved} have starved."
+    )
+  }
+
   Census { resting, searching, carrying, led, caught } = Census.of_ants(colony.ants)
   next_move = in_seconds(colony.ticks_until_move(), pace)
   """
@@ -31,7 +38,14 @@ pub fn who(scouts: [Scout], colony: Colony) -> Text {
   scouts.map(scout => describe_scout(scout, sizes.get(scout.name) else 0)).join("\n")
 }
 
+// What a player has to be told of a mill's toll.
+spec fn toll_in_words(held: Toll, pace: Pace) -> [u8] {
+  "{held.caught} caught. The first starves in {held.first_death / pace}s, the last in {held.last_death / pace}s."
+}
+
 fn describe_toll(held: Toll, pace: Pace) -> Text {
+  claim result == toll_in_words(held, pace)
+
   first = in_seconds(held.first_death, pace)
   last = in_seconds(held.last_death, pace)
   "{held.caught} caught. The first starves in {first}, the last in {last}."
@@ -47,6 +61,14 @@ fn describe_fates(record: Record) -> Text {
 }
 
 fn describe_open_mill(record: Record, colony: Colony, pace: Pace) -> Text {
+  // **A turning mill's line has the toll of its own ants.**
+  claim if colony.mills.get(record.number) is some(mill) {
+    toll(colony.ants, record.number) is some(held)
+      and result.starts_with(
+        "Mill {record.number} at {mill.place().label()}: ".bytes + toll_in_words(held, pace)
+      )
+  }
+
   so_far = "\n  So far: {describe_fates(record)}."
   mill = colony.mills.get(record.number) else {
     astray = colony.ants.count(ant => ant.plight?.mill == record.number)
@@ -63,6 +85,10 @@ pub fn open_mills(colony: Colony, pace: Pace) -> Text {
 }
 
 pub fn announcement(news: News, pace: Pace) -> Text {
+  claim if news is :mill(:declared(number, place, held)) {
+    result == "* MILL {number} at {place.label()}! ".bytes + toll_in_words(held, pace)
+  }
+
   match news {
     :rain_is_near(ticks) => "* The sky darkens. The colony will move in {in_seconds(ticks, pace)}."
     :camp_moved(camp) => "* Rain has washed the trails away! The new camp is at {camp.label()}."
