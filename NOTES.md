@@ -39,6 +39,8 @@ Times are at the usual pace.
   until it's more than two cells from the ring, joins a party, feeds or starves.
 - A leaf earns credit only if a scout dragged it and it covers part of the ring. Scent earns credit
   only off the ring. Nothing that a scout does to an ant that's already out earns any.
+- A leaf acts on the caught ants within two cells of its center. If several things act on an ant in
+  one tick, scent beats a leaf, and between leaves the choice is arbitrary.
 - An ant that's caught again before it's safe loses its helper, and counts only in its latest mill.
   One that's caught again after it was safe is a new catch. So a mill's fates can add up to more than
   it ever held at once.

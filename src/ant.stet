@@ -203,6 +203,16 @@ fn Ant.tire_or_feed(edit self, terrain: Terrain, edit rng: Rng) {
 // ## Parties
 
 pub fn Ant.join_party(edit self, leader: Name) {
+  // Leading a caught ant away draws it out. Leading any other earns nothing.
+  claim @plight
+    == if old @plight is some(was) and was.is_caught {
+      Plight { mill: was.mill, is_caught: false, drawn_by: leader }
+    } else {
+      old @plight
+    }
+
+  claim @leader == leader and @cell == old @cell and @stamina == old @stamina
+
   @wake()
   @feel_pull_of(leader)
   @get_clear()
@@ -221,16 +231,27 @@ pub fn Ant.is_caught_in(self, mill: Int) -> Bool { @is_caught() and @plight?.mil
 pub fn Ant.get_caught(edit self, mill: Int, lap: Int) {
   // **No false alarms.** This is the only way into a mill.
   proved require ends_in_two_laps(@track.cells, lap)
+  claim @is_caught_in(mill) and @plight?.drawn_by is none
 
   @plight = Plight { mill }  // It's still circling, so no scout has drawn it out yet.
 }
 
-// Of the scouts who act on an ant while it's caught, the last is the one who drew it out.
 pub fn Ant.feel_pull_of(edit self, scout: Name) {
+  // **The last scout to act on a caught ant is the one who drew it out.** Once it's out, nobody
+  // else can take the credit.
+  claim @plight
+    == if old @plight is some(was) and was.is_caught {
+      Plight { mill: was.mill, is_caught: true, drawn_by: scout }
+    } else {
+      old @plight
+    }
+
   if edit @plight is some(plight) and plight.is_caught { plight.drawn_by = scout }
 }
 
 pub fn Ant.get_clear(edit self) {
+  claim @plight == (old @plight).map(was => Plight { ..was, is_caught: false })
+
   if edit @plight is some(plight) { plight.is_caught = false }
 }
 
@@ -244,6 +265,9 @@ pub fn Ant.settle(edit self) -> (Int, Fate)? {
       and (old @plight)?.mill == mill
       and (fate is :starved) == (@stamina == 0)
       and if fate is :rescued(scout) { (old @plight)?.drawn_by == scout }
+      and if fate is :escaped_alone { (old @plight)?.drawn_by is none }
+  } else {
+    @plight == old @plight
   }
 
   if @stamina > 0 and @time_away > 0 { return none }

@@ -2,7 +2,7 @@
 import ./ant { Ant }
 import ./area { Area }
 import ./grid { Cell }
-import ./ground { Ground }
+import ./ground { Ground, Leaf }
 import ./name { Name }
 import ./record { Record }
 import ./track { Ring }
@@ -64,6 +64,10 @@ pub fn Mills.get(self, number: Int) -> read Mill? {
   @turning.first_where(mill => mill.number == number)
 }
 
+fn Mills.holding(self, ant: Ant) -> read Mill? {
+  @turning.first_where(mill => ant.is_caught_in(mill.number))
+}
+
 fn Mills.record_of(edit self, number: Int) -> edit Record {
   edit record = @open_records.first_where(each => each.number == number)
     else panic("a record stays open while it has ants")
@@ -72,6 +76,11 @@ fn Mills.record_of(edit self, number: Int) -> edit Record {
 
 // Call this after every tick's steps, while the ants that have just starved are still there.
 pub fn Mills.review(edit self, edit ants: [Ant], ground: Ground) -> List<News> {
+  // **Watching doesn't steer.** Nothing about an ant changes but its plight.
+  claim every i, ant in ants {
+    ant.is_twin_of((old ants)[i]) and ant.track.cells == (old ants)[i].track.cells
+  }
+
   // This comes first, since one step can both leave the ring and reach food or home.
   @notice_scouts(edit ants, ground)
   for edit ant in ants {
@@ -176,8 +185,22 @@ fn Mills.catch_circling(edit self, edit ants: [Ant]) {
   }
 }
 
+spec fn Mill.is_blocked_near(self, cell: Cell, leaf: Leaf) -> Bool {
+  leaf.center.steps_to(cell) <= 2 and @ring.has_any(leaf.cells())
+}
+
 // The scout whose scent has taken an ant off the ring, or whose leaf blocks the ring beside it.
 fn Mill.scout_acting_at(self, cell: Cell, ground: Ground) -> Name? {
+  // **No bystander is credited,** and no scout who acts is overlooked.
+  claim if result is some(scout) {
+    (ground.at(cell).lure?.scout == scout and not @ring.has(cell))
+      or any leaf in ground.leaves { leaf.dragged_by == scout and @is_blocked_near(cell, leaf) }
+  } else {
+    (ground.at(cell).lure is none or @ring.has(cell)) and every leaf in ground.leaves {
+      leaf.dragged_by is none or not @is_blocked_near(cell, leaf)
+    }
+  }
+
   if ground.at(cell).lure is some(lure) and not @ring.has(cell) { return lure.scout }
   for leaf in ground.leaves {
     if leaf.dragged_by is none or leaf.center.steps_to(cell) > 2 { continue }
@@ -188,15 +211,25 @@ fn Mill.scout_acting_at(self, cell: Cell, ground: Ground) -> Name? {
 }
 
 fn Mills.notice_scouts(self, edit ants: [Ant], ground: Ground) {
+  // A scout who acts on a caught ant takes the place of any earlier one.
+  claim every i, was in old ants {
+    ants[i].plight?.drawn_by
+      == if @holding(was) is some(mill) and mill.scout_acting_at(was.cell, ground) is some(scout) {
+        scout
+      } else {
+        was.plight?.drawn_by
+      }
+  }
+
   for edit ant in ants {
-    mill = @turning.first_where(each => ant.is_caught_in(each.number)) else continue
+    mill = @holding(ant) else continue
     if mill.scout_acting_at(ant.cell, ground) is some(scout) { ant.feel_pull_of(scout) }
   }
 }
 
 fn Mills.release_clear(self, edit ants: [Ant]) {
   for edit ant in ants {
-    mill = @turning.first_where(each => ant.is_caught_in(each.number)) else continue
+    mill = @holding(ant) else continue
     if not mill.ring.is_within(ring_reach, ant.cell) { ant.get_clear() }
   }
 }

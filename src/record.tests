@@ -51,6 +51,27 @@ test "two scouts who work on one mill are each credited with their own ants" {
   expect colony.ants.count(ant => ant.plight is not none) == 20
 }
 
+test "a scout who takes over while the ants are still caught gets the credit, but not after" {
+  // The scent leaves the ring at 28,13. The step to 25,10 is the one that takes an ant clear.
+  handover = each(26, 25, 24)
+  var colony = colony_with_mill()
+  for x in reverse 11..=27 {
+    colony.ground.lay_lure(at(x, max(10, x - 15)), if x > handover { "ann" } else { "bo" })
+  }
+
+  record = final_record(colony, [])
+  expect record.rescued.keys() == [if handover >= 25 { "bo" } else { "ann" }]
+}
+
+test "a leaf earns credit only if it covers part of the ring" {
+  var colony = colony_with_mill()
+  colony.ground.add_leaf(at(60, 20))
+  center = each(at(26, 13), at(27, 13))
+  colony.ground.move_leaf(0, Leaf { center, dragged_by: "ann" })
+  _ = run(edit colony, 4)
+  expect colony.ants.any(ant => ant.plight?.drawn_by == "ann") == (center.x == 27)
+}
+
 test "a party that starves on the way earns nothing" {
   record = final_record(colony_with_mill(), [scout_with("ann", 28, 13, [:lead, :go(:away(:s, 9))])])
   expect record == Record { number: 1, most_caught: 100, starved: 100 }
