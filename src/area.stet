@@ -10,6 +10,8 @@ pub fn Area.of(cells: [Cell]) -> Area {
 }
 
 pub fn Area.add_all(edit self, cells: [Cell]) {
+  claim every cell: Cell { @has(cell) == ((old self).has(cell) or cells.has(cell)) }
+
   for cell in cells { @is_inside[cell.index()] = true }
 }
 
@@ -17,7 +19,13 @@ pub fn Area.has(self, cell: Cell) -> Bool { @is_inside[cell.index()] }
 
 pub fn Area.has_any(self, cells: [Cell]) -> Bool { cells.any(cell => @has(cell)) }
 
-pub fn Area.is_within(self, steps: Int, cell: Cell) -> Bool {
+pub spec fn Area.comes_within(self, steps: Int, cell: Cell) -> Bool {
+  any inside: Cell { @has(inside) and cell.steps_to(inside) <= steps }
+}
+
+pub fn Area.is_within(self, steps: Size, cell: Cell) -> Bool {
+  claim result == @comes_within(steps, cell)
+
   @has(cell) or @has_any(cell.surroundings(steps))
 }
 

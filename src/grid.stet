@@ -70,9 +70,21 @@ pub fn Cell.margin(self) -> Int {
 
 // The cells within that many steps, including this one.
 pub fn Cell.surroundings(self, steps: Int) -> List<Cell> {
+  claim every cell: Cell { result.has(cell) == (@steps_to(cell) <= steps) }
+
   var cells = List<Cell>()
   for dy in -steps..=steps {
+    invariant every cell: Cell {
+      cells.has(cell) == (@steps_to(cell) <= steps and Int(cell.y) - @y < dy)
+    }
+
     for dx in -steps..=steps {
+      invariant every cell: Cell {
+        cells.has(cell)
+          == (@steps_to(cell) <= steps
+            and (Int(cell.y) - @y < dy or (Int(cell.y) - @y == dy and Int(cell.x) - @x < dx)))
+      }
+
       if Cell.at(Int(@x) + dx, Int(@y) + dy) is some(cell) { cells.push(cell) }
     }
   }

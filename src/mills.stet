@@ -17,6 +17,10 @@ pub type Mill {
 
 // It takes a Ring, so there's no mill without an ant that has repeated a closed path.
 fn Mill.new(number: Int, evidence: Ring) -> Mill {
+  claim every cell: Cell {
+    result.ring.has(cell) == evidence.walk.last_items(evidence.lap).has(cell)
+  }
+
   Mill { number, ring: Area.of(evidence.cells()) }
 }
 
@@ -79,6 +83,11 @@ pub fn Mills.review(edit self, edit ants: [Ant], ground: Ground) -> List<News> {
   // **Watching doesn't steer.** Nothing about an ant changes but its plight.
   claim every i, ant in ants {
     ant.is_twin_of((old ants)[i]) and ant.track.cells == (old ants)[i].track.cells
+  }
+
+  // **No false alarms.** An ant that's newly caught has just walked its second lap.
+  claim every i, ant in ants {
+    if ant.is_caught() and not (old ants)[i].is_caught() { ant.track.ring() is not none }
   }
 
   // This comes first, since one step can both leave the ring and reach food or home.
@@ -167,6 +176,10 @@ fn Mills.declare_new(edit self, ants: [Ant]) {
 
 // A ring can drift, so this also redraws each mill's from the ants that are circling now.
 fn Mills.catch_circling(edit self, edit ants: [Ant]) {
+  claim every i, ant in ants {
+    if ant.is_caught() and not (old ants)[i].is_caught() { ant.track.ring() is not none }
+  }
+
   var redrawn = List<Area?>.filled(@turning.size, none)
   for edit ant in ants {
     ring = ring_of(ant) else continue
@@ -228,6 +241,18 @@ fn Mills.notice_scouts(self, edit ants: [Ant], ground: Ground) {
 }
 
 fn Mills.release_clear(self, edit ants: [Ant]) {
+  // **An ant is caught until it's more than two cells from the ring.** That's the number in
+  // NOTES.md, and not `ring_reach`, so that the two can't change together by accident.
+  claim every i, was in old ants {
+    if @holding(was) is some(mill) {
+      ants[i].is_caught() == mill.ring.comes_within(2, was.cell)
+        and ants[i].plight?.mill == was.plight?.mill
+        and ants[i].plight?.drawn_by == was.plight?.drawn_by
+    } else {
+      ants[i].plight == was.plight
+    }
+  }
+
   for edit ant in ants {
     mill = @holding(ant) else continue
     if not mill.ring.is_within(ring_reach, ant.cell) { ant.get_clear() }

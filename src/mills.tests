@@ -54,6 +54,20 @@ test "a mill stops when its ants leave the ring" {
   expect Census.of_ants(colony.ants).caught == 0
 }
 
+test "an ant is caught at two cells from the ring, and out at three" {
+  var colony = empty_colony()
+  stage_ring(edit colony, at(40, 10), 100)
+  _ = run(edit colony, 50)
+  for x in 43..65 { colony.ground.strengthen_trail(at(x, 10), 100_000) }
+
+  // The nearest of the ring's cells are 43,11 and 44,12.
+  _ = run(edit colony, 10)
+  for x in 43..=48 {
+    here = colony.ants.filter(ant => ant.cell == at(x, 10))
+    expect not here.is_empty() and here.all(ant => ant.is_caught() == (x <= 46))
+  }
+}
+
 // This is written from the spec's words, and uses none of the code's tracks.
 fn has_just_repeated_a_closed_path(walk: [Cell]) -> Bool {
   for lap in 1..walk.size {
