@@ -1,3 +1,11 @@
+import ./grid { Direction, all_cells }
+import ./ground { Pile }
+import ./orders { Order, Place }
+import ./record { Record }
+import ./referee { Referee }
+import ./scout { Scout }
+import ./staging { at, empty_colony, stage_ring }
+
 test "left alone, a colony finds food and brings it home" {
   var colony = Colony(each(1..=3), 300)
   for _ in 0..300 { _ = colony.tick() }
@@ -23,4 +31,128 @@ test "the camp moves on time, after a warning, and the ants find it again" {
   expect colony.ground.camp.steps_to(first_camp) >= 16
   expect colony.ground.at(first_camp).terrain is not :camp
   expect colony.larder > 0
+}
+
+// ## Against the referee
+
+// A game that's compared with the referee's view of it at every tick.
+type Trial {
+  colony: Colony,
+  scouts: List<Scout>,
+  referee: Referee = Referee {},
+  over: List<Record> = [],
+}
+
+fn Trial.new(take colony: Colony, start: Cell) -> Trial {
+  Trial { colony, scouts: ["ann", "bo"].map(name => Scout(name, start)) }
+}
+
+// Gives each ant one tick of life and nothing more, and returns which of them fed.
+fn Colony.step_plainly(edit self) -> List<Bool> {
+  if (@age + 1) % 720 == 0 { @move_camp() }
+  @ground.fade_scents()
+  var is_fed = List<Bool>()
+  for edit ant in @ants {
+    havens = ant.cell.surroundings(1).filter(cell => @ground.at(cell).is_haven())
+    _ = ant.live(edit @ground, edit @rng)
+    is_fed.push(havens.has(ant.cell))
+  }
+
+  is_fed
+}
+
+fn Trial.tick(edit self) {
+  for edit scout in @scouts {
+    _ = scout.act(edit @colony)
+    @referee.see_parties(@colony.ants)
+  }
+
+  var plain = copy @colony
+  is_fed = plain.step_plainly()
+  @referee.see_steps(plain.ants, is_fed, plain.ground)
+  for news in @colony.tick() {
+    if news is :mill(:over(record)) { @over.push(record) }
+  }
+
+  survivors = plain.ants.filter(ant => ant.stamina > 0)
+  expect @colony.starved == plain.starved + plain.ants.size - survivors.size
+  for index, expected in survivors {
+    ant = @colony.ants[index]
+    expect (ant.cell, ant.heading, ant.stamina, ant.leader)
+      == (expected.cell, expected.heading, expected.stamina, expected.leader)
+    expect ant.plight == @referee.notes[index].plight
+  }
+
+  mills = @colony.mills
+  expect Map.of(mills.turning, mill => (mill.number, Set.of(mill.ring.cells()))) == @referee.rings
+  expect (@over + mills.open_records).sorted_by(record => record.number) == @referee.records
+  for record in @referee.records {
+    is_open = @referee.notes.any(note => note.plight?.mill == record.number)
+    expect mills.open_records.has(record) == is_open
+  }
+}
+
+// Generated orders seldom come near a mill, so each of these begins at one.
+type Goal = home | food | other_mill | nearby(Direction)
+type Tactic = lay(Goal) | lead(Goal) | lead_and_drop(Goal) | block | clear_away(Goal)
+type Tactics = List<Tactic> where it.size <= 4
+
+fn Goal.place(self) -> Place {
+  match self {
+    :home => :home
+    :food => :food
+    :other_mill => :mill(2)
+    :nearby(direction) => :away(direction, 3)
+  }
+}
+
+fn Tactic.orders(self) -> List<Order> {
+  match self {
+    :lay(goal) => [:go(:mill(none)), :lay(goal.place())]
+    :lead(goal) => [:go(:mill(none)), :lead, :go(goal.place())]
+    :lead_and_drop(goal) => [:go(:mill(none)), :lead, :go(goal.place()), :dismiss]
+    :block => [:drag(:mill(none))]
+    :clear_away(goal) => [:drag(:mill(none)), :drag(goal.place())]
+  }
+}
+
+test "whatever two scouts do at two mills, the referee agrees" (plans: [Tactics; 2]) {
+  var colony = empty_colony()
+  colony.ground.add_pile(Pile { center: at(34, 20), crumbs: 20 })
+  for y in [4, 18] { colony.ground.add_leaf(at(20, y)) }
+  stage_ring(edit colony, at(14, 7), 14)  // Its west side runs along the camp.
+  stage_ring(edit colony, at(24, 7), 12)
+  var trial = Trial(colony, at(20, 10))
+  for _ in 0..33 { trial.tick() }
+  expect trial.referee.rings.size == 2
+
+  for index, plan in plans {
+    for order in plan.flat_map(tactic => tactic.orders()) { expect trial.scouts[index].give(order) }
+  }
+
+  for _ in 0..200 { trial.tick() }
+}
+
+test "the referee agrees about a living colony, first left alone and then helped" {
+  set_time_limit(120s)
+  var trial = Trial(Colony(each(2, 4), 500), at(36, 14))
+  tactics: List<Tactic> = [
+    :lead(:food),
+    :block,
+    :lay(:nearby(:ne)),
+    :lead_and_drop(:nearby(:s)),
+    :lay(:home),
+  ]
+  for tick in 0..2_000 {
+    if tick >= 1_000 and tick % 100 == 0 {
+      for order in tactics[tick / 100 % 5].orders() { _ = trial.scouts[tick / 100 % 2].give(order) }
+    }
+
+    trial.tick()
+  }
+
+  // These seeds were picked so that the referee sees every fate.
+  expect trial.over.any(record => record.starved > 0)
+  expect trial.over.any(record => record.escaped_alone > 0)
+  expect trial.over.any(record => record.rescued.size > 0)
 }
