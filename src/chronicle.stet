@@ -55,7 +55,14 @@ pub fn Chronicle.latest_entries(self, count: Size) -> List<Entry> {
 
 // Brings the entries up to date. `records` has to include every record that may be entered again.
 pub fn Chronicle.enter(edit self, records: [Record], now: Moment, limit: Size = max_entries) {
+  // It's safe to repeat a save that may have gone through.
+  claim if every record in records { (old self).has(record) } {
+    every scout: Name { @score_of(scout) == (old self).score_of(scout) }
+  }
+
   for record in records {
+    invariant if every each in records { (old self).has(each) } { identical(self, old self) }
+
     if not @has(record) { @enter_one(record, now) }
   }
 
@@ -65,8 +72,24 @@ pub fn Chronicle.enter(edit self, records: [Record], now: Moment, limit: Size = 
   }
 }
 
-// Scores gain only what's new since the record was last entered, so it's safe to repeat this.
+spec fn Chronicle.entered_for(self, scout: Name, mill: Int) -> Int {
+  @entries.get(mill)?.record.rescued_by(scout) else 0
+}
+
 fn Chronicle.enter_one(edit self, record: Record, now: Moment) {
+  // **No rescue counts twice.** A score gains just what's new since the record was last entered.
+  claim every scout: Name {
+    @score_of(scout).ants
+      == (old self).score_of(scout).ants
+        + if record.rescued.has(scout) {
+          record.rescued_by(scout) - (old self).entered_for(scout, record.number)
+        } else {
+          0
+        }
+  }
+
+  claim @has(record)
+
   earlier = @entries.get(record.number)
     else Entry { began: now, record: Record { number: record.number } }
   for scout, ants in record.rescued {

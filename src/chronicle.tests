@@ -33,6 +33,39 @@ test "old mills are forgotten, but not their scores, nor a mill that's still ope
   expect chronicle.score_of("ann").ants == 5 and chronicle.score_of("bo").ants == 8
 }
 
+type Helper = ann | bo
+type Slot = Int where 0 <= it < 3  // Three mills are open at a time.
+type Event = rescue(Slot, Helper) | replace_mill(Slot) | save | save_without_hearing_back
+
+test "however saves are repeated and mills forgotten, each rescue is scored once" (
+  events: List<Event>,
+) {
+  var chronicle = Chronicle {}, rescues = List<(Name, Int)>(), last_number = 3
+  var open = List.filled_by(3, slot => Record { number: slot + 1 }), over = List<Record>()
+  for event in events + [:save] {
+    match event {
+      :rescue(slot, helper) => {
+        open[slot].add(:rescued(helper.name))
+        rescues.push((helper.name, open[slot].number))
+      }
+      :replace_mill(slot) => {
+        last_number += 1
+        over.push(replace(edit open[slot], Record { number: last_number }))
+      }
+      :save | :save_without_hearing_back => {
+        chronicle.enter(over + open, Moment.epoch(), limit: 2)
+        if event is :save { over.clear() }
+        expect chronicle.last_mill_number() == last_number
+        for helper in Helper.all {
+          own = rescues.filter(((scout, _)) => scout == helper.name)
+          expect chronicle.score_of(helper.name)
+            == Score { ants: own.size, mills: Set.of(own).size }
+        }
+      }
+    }
+  }
+}
+
 test "a change that lowers a score is refused" {
   var before = Chronicle {}
   before.enter([rescue(1, [("ann", 5)])], Moment.epoch())
