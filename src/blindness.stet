@@ -1,10 +1,10 @@
 // The proof that an ant's whole tick depends only on what's beside it. The game never runs this.
 part of ant
 
-// The two are alike in all but `track` and `plight`, which are the server's notes on an ant.
+// The two are alike in all that an ant knows of itself. That leaves out where it is, and `track`
+// and `plight`, which are the server's notes on it.
 pub spec fn Ant.is_twin_of(self, other: Ant) -> Bool {
-  @cell == other.cell
-    and @heading == other.heading
+  @heading == other.heading
     and @stamina == other.stamina
     and @is_laden == other.is_laden
     and @leader == other.leader
@@ -41,20 +41,31 @@ fn Ant.after_responding(self, terrain: Terrain, came_from: Terrain, rng: Rng) ->
   ant
 }
 
-pub spec fn look_alike_around(cell: Cell, one: Ground, other: Ground) -> Bool {
-  every near: Cell {
-    if near.steps_to(cell) <= 1 { identical(one.at(near), other.at(near)) }
-  }
+spec fn is_same_move(from: Cell, to: Cell, other_from: Cell, other_to: Cell) -> Bool {
+  to.x - from.x == other_to.x - other_from.x and to.y - from.y == other_to.y - other_from.y
 }
 
 proof fn twins_walk_alike(ant: Ant, ground: Ground, twin: Ant, other: Ground, luck: u64) {
-  require ant.is_twin_of(twin), look_alike_around(ant.cell, ground, other)
+  require ant.is_twin_of(twin), steering.look_alike(ground, ant.cell, other, twin.cell)
   require ant.after_walking(ground, luck) returns _, twin.after_walking(other, luck) returns _
-  claim ant.after_walking(ground, luck).is_twin_of(twin.after_walking(other, luck))
 
-  steering.only_what_is_near_matters(ground, other, ant.cell, ant.heading, ant.mood(), luck)
+  spec walked = ant.after_walking(ground, luck)
+  spec twin_walked = twin.after_walking(other, luck)
+  claim walked.is_twin_of(twin_walked)
+  claim is_same_move(ant.cell, walked.cell, twin.cell, twin_walked.cell)
+  claim ground.at(walked.cell).terrain == other.at(twin_walked.cell).terrain
+
+  steering.only_what_is_near_matters(
+    ground,
+    ant.cell,
+    other,
+    twin.cell,
+    ant.heading,
+    ant.mood(),
+    luck,
+  )
   if ant.leader is some(leader) {
-    steering.only_near_footprints_matter(ground, other, ant.cell, leader)
+    steering.only_near_footprints_matter(ground, ant.cell, other, twin.cell, leader)
   }
 
   prove ant.mood() == twin.mood()
@@ -69,20 +80,26 @@ proof fn twins_respond_alike(ant: Ant, twin: Ant, terrain: Terrain, came_from: T
   }
 }
 
-// **Followers are blind for the whole of a tick.** Put twins on two grounds that differ in any way
-// beyond the cells beside them, give them the same luck, and they're still twins afterward.
+// **Followers are blind for the whole of a tick.** Put twins anywhere, on two grounds that differ
+// in any way beyond the cells beside them, and give them the same luck. They make the same move,
+// and they're still twins afterward.
 pub proof fn twins_stay_twins(ant: Ant, ground: Ground, twin: Ant, other: Ground, rng: Rng) {
-  require ant.stamina > 0, ant.is_twin_of(twin), look_alike_around(ant.cell, ground, other)
+  require ant.stamina > 0,
+    ant.is_twin_of(twin),
+    steering.look_alike(ground, ant.cell, other, twin.cell)
   require ant.a_tick_later(ground, rng) returns _, twin.a_tick_later(other, rng) returns _
   claim ant.a_tick_later(ground, rng).is_twin_of(twin.a_tick_later(other, rng))
+  claim is_same_move(
+    ant.cell,
+    ant.a_tick_later(ground, rng).cell,
+    twin.cell,
+    twin.a_tick_later(other, rng).cell,
+  )
 
   (luck, rng_left) = draw(rng)
   twins_walk_alike(ant, ground, twin, other, luck)
   walked = ant.after_walking(ground, luck)
   twin_walked = twin.after_walking(other, luck)
-  prove walked.cell.steps_to(ant.cell) <= 1
-  prove identical(ground.at(ant.cell), other.at(ant.cell))
-  prove identical(ground.at(walked.cell), other.at(walked.cell))
   twins_respond_alike(
     walked,
     twin_walked,

@@ -82,7 +82,9 @@ fn Mills.record_of(edit self, number: Int) -> edit Record {
 pub fn Mills.review(edit self, edit ants: [Ant], ground: Ground) -> List<News> {
   // **Watching doesn't steer.** Nothing about an ant changes but its plight.
   claim every i, ant in ants {
-    ant.is_twin_of((old ants)[i]) and ant.track.cells == (old ants)[i].track.cells
+    ant.is_twin_of((old ants)[i])
+      and ant.cell == (old ants)[i].cell
+      and ant.track.cells == (old ants)[i].track.cells
   }
 
   // **No false alarms.** An ant that's newly caught has just walked its second lap.

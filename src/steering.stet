@@ -146,50 +146,54 @@ pub fn next_step_behind(ground: Ground, cell: Cell, leader: Name) -> Following {
   choose_footprint(ground.at(cell).footprint_of(leader), sense_footprints(ground, cell, leader))
 }
 
-// **Followers are blind.** Nothing that's more than a step away makes any difference to an ant.
+// An ant that's `here` on one ground has the same under it and beside it as one that's `there` on
+// the other.
+pub spec fn look_alike(one: Ground, here: Cell, other: Ground, there: Cell) -> Bool {
+  identical(one.at(here), other.at(there)) and every direction: Direction {
+    if here.toward(direction) is some(near) {
+      there.toward(direction) is some(far) and identical(one.at(near), other.at(far))
+    } else {
+      there.toward(direction) is none
+    }
+  }
+}
+
+// **Followers are blind.** Nothing that's more than a step away makes any difference to an ant, and
+// nor does where it is on the map.
 pub proof fn only_what_is_near_matters(
   one: Ground,
+  here: Cell,
   other: Ground,
-  cell: Cell,
+  there: Cell,
   heading: Direction,
   mood: Mood,
   luck: u64,
 ) {
-  require every near: Cell {
-    if near.steps_to(cell) <= 1 { identical(one.at(near), other.at(near)) }
-  }
-
-  claim next_step(one, cell, heading, mood, luck) == next_step(other, cell, heading, mood, luck)
+  require look_alike(one, here, other, there)
+  claim next_step(one, here, heading, mood, luck) == next_step(other, there, heading, mood, luck)
 
   prove every direction: Direction {
-    sniff_toward(one, cell, direction, mood) == sniff_toward(other, cell, direction, mood)
-  } by {
-    if cell.toward(direction) is some(next) {
-      prove next.steps_to(cell) <= 1
-      prove identical(one.at(next), other.at(next))
-    }
+    sniff_toward(one, here, direction, mood) == sniff_toward(other, there, direction, mood)
   }
 
-  prove sense(one, cell, mood) == sense(other, cell, mood)
+  prove sense(one, here, mood) == sense(other, there, mood)
 }
 
 // **So are those in a party.** They don't know where their leader is, only where it smells.
-pub proof fn only_near_footprints_matter(one: Ground, other: Ground, cell: Cell, leader: Name) {
-  require every near: Cell {
-    if near.steps_to(cell) <= 1 { identical(one.at(near), other.at(near)) }
-  }
+pub proof fn only_near_footprints_matter(
+  one: Ground,
+  here: Cell,
+  other: Ground,
+  there: Cell,
+  leader: Name,
+) {
+  require look_alike(one, here, other, there)
+  claim next_step_behind(one, here, leader) == next_step_behind(other, there, leader)
 
-  claim next_step_behind(one, cell, leader) == next_step_behind(other, cell, leader)
-
-  prove identical(one.at(cell), other.at(cell))
   prove every direction: Direction {
-    sniff_footprint(one, cell, direction, leader) == sniff_footprint(other, cell, direction, leader)
-  } by {
-    if cell.toward(direction) is some(next) {
-      prove next.steps_to(cell) <= 1
-      prove identical(one.at(next), other.at(next))
-    }
+    sniff_footprint(one, here, direction, leader)
+      == sniff_footprint(other, there, direction, leader)
   }
 
-  prove sense_footprints(one, cell, leader) == sense_footprints(other, cell, leader)
+  prove sense_footprints(one, here, leader) == sense_footprints(other, there, leader)
 }
