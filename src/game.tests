@@ -1,3 +1,4 @@
+import ./ant { Ant }
 import ./staging { at, empty_colony, run, stage_ring }
 
 test "a player who doesn't read is cut off, and the others aren't" {
@@ -42,6 +43,18 @@ test "a mill's first and last ants starve in the seconds that were announced" {
   expect announced
     == "* MILL 1 at 40,10! 10 caught. The first starves in {deaths[0]}s, the last in {deaths[9]}s.\n"
   expect game.records_to_save() == [Record { number: 1, most_caught: 10, starved: 10 }]
+}
+
+test "of two scouts who reach for the same ants in one tick, the first by name gets them" {
+  var colony = empty_colony()
+  for _ in 0..50 { colony.add_ant(Ant(colony.ground.camp, :n)) }
+  var game = Game { colony: Frozen.of(colony), pace: 4 }, tx = Tx.for_test()
+  for name in each<[Name; 2]>(["ann", "bo"], ["bo", "ann"]) {
+    expect game.join(name) and game.give_order(name, :lead)
+  }
+
+  game.tick(edit tx)
+  expect game.colony.party_size("ann") == 40 and game.colony.party_size("bo") == 10
 }
 
 // Three scouts act at once. It ends before any ant can starve, so they keep their positions.

@@ -49,6 +49,32 @@ test "a lure lasts for its time" {
   expect ground.at(cell).lure is none
 }
 
+test "where two scouts lay scent on one cell, it's the later one's" {
+  cell = Cell { x: 5, y: 5 }
+  var ground = Ground.bare(Cell { x: 30, y: 10 })
+  ground.lay_lure(cell, "ann")
+  for _ in 0..each(0, 50) { ground.fade_scents() }
+  ground.lay_lure(cell, "bo")
+  expect ground.at(cell).lure == Mark { scout: "bo", strength: 160 }
+}
+
+test "a leaf wipes out the fresh scent under it, and no other" {
+  var ground = Ground.bare(Cell { x: 30, y: 10 })
+  for x in 3..=7 { ground.lay_lure(Cell { x: u8(x), y: 5 }, "ann") }
+  ground.add_leaf(Cell { x: 5, y: 5 })
+  expect all_cells().filter(cell => ground.at(cell).lure is not none).map(cell => cell.x) == [3, 7]
+}
+
+test "a move of the camp leaves no scent or leaf that could earn credit" {
+  var ground = Ground.bare(Cell { x: 30, y: 10 }), rng = random.new(1)
+  ground.lay_lure(Cell { x: 1, y: 1 }, "ann")  // No leaf lands this near the edge.
+  ground.add_leaf(Cell { x: 5, y: 5 })
+  ground.move_leaf(0, Leaf { center: Cell { x: 6, y: 5 }, dragged_by: "ann" })
+  ground.move_camp(edit rng)
+  expect ground.patches.all(patch => patch.lure is none)
+  expect ground.leaves[0].dragged_by is none
+}
+
 test "a cell stays blocked until the last leaf is off it" {
   cell = Cell { x: 5, y: 5 }
   var ground = Ground.bare(Cell { x: 30, y: 10 })

@@ -166,6 +166,23 @@ test "a party breaks up when it's dismissed, or its scout has gone" {
   expect colony.party_size("ann") == 0
 }
 
+test "where two parties part, each follows its own scout, and only that scout can dismiss it" {
+  var colony = empty_colony(), ann = Scout("ann", at(30, 20)), bo = Scout("bo", at(30, 20))
+  for _ in 0..80 { colony.add_ant(Ant(at(30, 20), :n)) }
+  expect ann.give(:lead) and ann.give(:go(:away(:e, 10)))
+  expect bo.give(:lead) and bo.give(:go(:away(:w, 10)))
+  for _ in 0..11 {
+    _ = ann.act(edit colony)
+    _ = bo.act(edit colony)
+    _ = colony.tick()
+  }
+
+  expect colony.ants.count(ant => ant.leader == "ann" and ant.cell == at(40, 20)) == 40
+  expect colony.ants.count(ant => ant.leader == "bo" and ant.cell == at(20, 20)) == 40
+  _ = play(edit ann, edit colony, [:dismiss], 1)
+  expect colony.party_size("ann") == 0 and colony.party_size("bo") == 40
+}
+
 test "a party that's led in circles isn't a mill" {
   var colony = empty_colony(), scout = Scout("ann", at(30, 20))
   for _ in 0..40 { colony.add_ant(Ant(at(30, 20), :n)) }
