@@ -210,6 +210,22 @@ test "the game goes on while the disk is full, and the scores catch up" {
   })
 }
 
+test "a mill that ends while the disk is full is saved once there's room" {
+  with_colony("6", "300", () => {
+    set_disk_fault(:full)
+    rescue_a_party("ann")
+    told = wait_for_notice("ann", "* Mill 1 is over: ")
+    fates = (told.cut_text("* Mill 1 is over: ").1 else panic("it was just seen")).cut('\n').0
+    wait(5s)
+    expect ask("ann", "history") == "There has been no mill yet."
+
+    set_disk_fault(:ok)
+    wait(30s)
+    expect ask("ann", "scores") == one_party
+    expect ask("ann", "history").ends_with(fates)
+  })
+}
+
 fn seconds_after(words: Str, text: Str) -> Int {
   rest = text.cut_text(words).1 else panic("the reply lacks those words")
   rest.cut('s').0.to_int() else panic("that isn't a number")
