@@ -69,8 +69,6 @@ proof fn twins_walk_alike(ant: Ant, ground: Ground, twin: Ant, other: Ground, lu
   }
 
   prove ant.mood() == twin.mood()
-  prove ant.is_following(ground) == twin.is_following(other)
-  prove ant.chosen_step(ground, luck) == twin.chosen_step(other, luck)
 }
 
 proof fn twins_respond_alike(ant: Ant, twin: Ant, terrain: Terrain, came_from: Terrain, rng: Rng) {

@@ -74,10 +74,6 @@ pub fn Cell.surroundings(self, steps: Int) -> List<Cell> {
 
   var cells = List<Cell>()
   for dy in -steps..=steps {
-    invariant every cell: Cell {
-      cells.has(cell) == (@steps_to(cell) <= steps and Int(cell.y) - @y < dy)
-    }
-
     for dx in -steps..=steps {
       invariant every cell: Cell {
         cells.has(cell)

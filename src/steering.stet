@@ -172,10 +172,12 @@ pub proof fn only_what_is_near_matters(
   require look_alike(one, here, other, there)
   claim next_step(one, here, heading, mood, luck) == next_step(other, there, heading, mood, luck)
 
+  // It smells the same in each direction.
   prove every direction: Direction {
     sniff_toward(one, here, direction, mood) == sniff_toward(other, there, direction, mood)
   }
 
+  // That's all that `choose` is told of the ground.
   prove sense(one, here, mood) == sense(other, there, mood)
 }
 
@@ -190,10 +192,12 @@ pub proof fn only_near_footprints_matter(
   require look_alike(one, here, other, there)
   claim next_step_behind(one, here, leader) == next_step_behind(other, there, leader)
 
+  // It smells the same in each direction.
   prove every direction: Direction {
     sniff_footprint(one, here, direction, leader)
       == sniff_footprint(other, there, direction, leader)
   }
 
+  // With what's underfoot, that's all that `choose_footprint` is told.
   prove sense_footprints(one, here, leader) == sense_footprints(other, there, leader)
 }
