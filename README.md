@@ -58,22 +58,46 @@ A PLACE is `X,Y`, `home`, `food` (the nearest), `mill` (the largest), `mill 3`, 
 
 ## What's proved
 
-- A follower's step, in a party or not, depends on nothing on the ground that's more than one cell
-  away. It moves one cell at a time, and never onto a blocked cell.
-- An ant is caught only when its steps since it last touched food or home end in the same closed path
-  twice over, and a mill can't be created without such a path. The search for that path misses none.
-  Grouping the ants into mills, the threshold of ten, and letting ants go are only tested.
-- The living and the starved always add up to the hatched. The census puts each living ant in exactly
-  one group, and the count for each cell is exact, however crowded it is.
-- A mill's count is exactly its caught ants, and its two times are the least and the most stamina among
-  them. Stamina falls by exactly one at each tick away from food and home.
-- A caught ant's fate is settled only when it starves or feeds, and only once for that catch. A starved
-  ant is never a rescue. Recording a fate adds one to that tally and to no other. Working out which
-  scout drew the ant out is only tested.
+**Followers are blind.** How an ant moves and changes in a tick, in a party or not, depends only on its
+own state, its luck, and the ground under it and beside it. It doesn't depend on where the ant is on the
+map, the track that the server keeps of it, or whether it's in a mill. It moves one cell at most, and
+never into a rock or a leaf. Watching for mills never moves or turns an ant. Which scent an ant prefers,
+and how scent is laid, spreads and fades, are only tested.
 
-That a saved score never falls is checked on every save.
+**No false alarms.** An ant is caught only when its own steps, since it last touched food or home or
+left a party, end in the same closed path twice over. The search for that path misses none, and a new
+mill's ring is such a path. An ant in a party is never caught. Grouping the ants into mills, the
+threshold of ten, and redrawing a ring that drifts are only tested.
 
-The rest is only tested. That includes the scouts' orders, the wording of the reports and the map, that
+**Every ant is counted once.** The living and the starved always add up to the hatched. `status` puts
+each living ant in exactly one group, the right one, and prints each count under its own name. The count
+for each cell and each party is exact, however crowded it is. How `look` and `who` show those is only
+tested.
+
+**A mill's report is true.** A turning mill's line in `mills` gives the exact number of its caught ants,
+and then the least and the most stamina among them, in seconds rounded down. Stamina falls by exactly
+one at each tick away from food and home. The check for ants that have wandered off lets go just those
+that are more than two cells from the ring. An announcement is worded like that line. That it's given
+the new mill's numbers, and that both are given the game's pace, are only tested.
+
+**Credit goes to the right scout.** A scout acts on a caught ant by leading it, by scent under it off
+the ring, or by a dragged leaf that covers part of the ring and is centered within two cells of it. That
+scout replaces any earlier one, and nobody can take the credit once the ant is out. Its fate is settled
+just when it starves or feeds, and only once for that catch. A starved ant is never a rescue. Recording
+a fate adds one to that tally and to no other. Whose scent or leaf it is, and that a fate goes into its
+own mill's record, are only tested.
+
+**No rescue counts twice.** Entering a mill's record adds to a score just what's new since its saved
+entry, and repeating a save changes no score. That assumes that the store's tables work as documented.
+That forgetting old mills never lets one be scored again is only tested.
+
+These proofs are about the parts of a tick, and don't rule out a panic. That the parts are run once
+each, and in the right order, is only tested: whole games are compared, tick by tick, with a plain
+referee of mills, catches and credit (src/referee.tests).
+
+That a saved score never falls is checked at run time, on every save.
+
+The rest is only tested too. That includes the scouts' orders, the wording of the other reports, that
 mills form by themselves, and that a score that has been shown survives crashes, power cuts and a full
 disk. test/run.py plays the built server with 256 players and 20,000 ants.
 
@@ -82,4 +106,5 @@ disk. test/run.py plays the built server with 256 players and 20,000 ants.
 In src/, `grid`, `ground`, `steering`, `ant` and `colony` are the living world. `track`, `mills`,
 `record` and `census` watch it, and `scout` and `orders` act on it. None of those does any input or
 output. `game` is the state that connections share, `talk` and `protocol` serve a player, `chart` and
-`reports` word the answers, and `scribe` saves to the `chronicle`.
+`reports` word the answers, and `scribe` saves to the `chronicle`. `blindness` holds the proof about an
+ant's whole tick, and the game never runs it.
