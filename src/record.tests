@@ -91,6 +91,17 @@ test "a leaf earns credit only for a scout who dragged it there" {
   }
 }
 
+test "a leaf earns credit even if the step that it forces takes an ant out of its reach" {
+  var colony = empty_colony()
+  stage_ring(edit colony, at(14, 7), 100)  // Its west side runs along the camp.
+  _ = run(edit colony, 40)
+  colony.ground.add_leaf(at(60, 20))
+  colony.ground.move_leaf(0, Leaf { center: at(14, 8), dragged_by: "ann" })
+  _ = run(edit colony, 60)
+  expect colony.mills.open_records
+    == [Record { number: 1, most_caught: 100, rescued: Map.of_pairs([("ann", 97)]) }]
+}
+
 test "scent that the ants only meet once they're out earns nothing" {
   var colony = colony_with_mill()
   for x in 22..=29 {
