@@ -255,11 +255,13 @@ pub fn Ant.get_clear(edit self) {
   if edit @plight is some(plight) { plight.is_caught = false }
 }
 
+pub spec fn Ant.has_fed_or_starved(self) -> Bool { @stamina == 0 or @time_away == 0 }
+
 // Ends the plight of an ant that has just starved or fed, and returns its mill's number and its
 // fate.
 pub fn Ant.settle(edit self) -> (Int, Fate)? {
   // **An ant is settled once,** and it's a rescue only if it's alive and has just fed.
-  claim (result is not none) == (old @plight is not none and (@stamina == 0 or @time_away == 0))
+  claim (result is not none) == (old @plight is not none and @has_fed_or_starved())
   claim if result is some((mill, fate)) {
     @plight is none
       and (old @plight)?.mill == mill

@@ -67,6 +67,7 @@ fn Trial.tick(edit self) {
     @referee.see_parties(@colony.ants)
   }
 
+  @referee.see_ground(@colony.ground)
   var plain = copy @colony
   is_fed = plain.step_plainly()
   @referee.see_steps(plain.ants, is_fed, plain.ground)

@@ -92,6 +92,13 @@ pub fn Mills.review(edit self, edit ants: [Ant], ground: Ground) -> List<News> {
     if ant.is_caught() and not (old ants)[i].is_caught() { ant.track.ring() is not none }
   }
 
+  // **No scout's act is forgotten.** One who acts on a caught ant ends the tick as its helper.
+  claim every i, was in old ants {
+    if (old self).scout_acting_on(was, ground) is some(scout) and not was.has_fed_or_starved() {
+      ants[i].plight?.drawn_by == scout
+    }
+  }
+
   // This comes first, since one step can both leave the ring and reach food or home.
   @notice_scouts(edit ants, ground)
   for edit ant in ants {
@@ -223,6 +230,10 @@ fn Mill.scout_acting_at(self, cell: Cell, ground: Ground) -> Name? {
   }
 
   none
+}
+
+spec fn Mills.scout_acting_on(self, ant: Ant, ground: Ground) -> Name? {
+  if @holding(ant) is some(mill) { mill.scout_acting_at(ant.cell, ground) } else { none }
 }
 
 fn Mills.notice_scouts(self, edit ants: [Ant], ground: Ground) {

@@ -8,7 +8,12 @@ import ./name { Name }
 import ./record { Record }
 
 // `walk` has the ant's own steps since food, home or a party.
-pub data Note { cell: Cell, walk: List<Cell> = [], plight: Plight? = none }
+pub data Note {
+  cell: Cell,
+  walk: List<Cell> = [],
+  plight: Plight? = none,
+  acted_on_by: Name? = none,  // in this tick
+}
 
 pub data Referee {
   notes: List<Note> = [],              // one for each ant, in the colony's order
@@ -52,6 +57,15 @@ pub fn Referee.see_parties(edit self, ants: [Ant]) {
   }
 }
 
+// Call this once all the scouts have acted, before the ants step.
+pub fn Referee.see_ground(edit self, ground: Ground) {
+  for edit note in @notes {
+    mill = note.caught_in() else continue
+    scout = scout_acting_on(note.cell, @rings[mill], ground)
+    if scout is not none or note.lap() is not none { note.plight = Plight { mill, drawn_by: scout } }
+  }
+}
+
 // Call this after each tick's steps. `is_fed` says which of them ended at food or home.
 pub fn Referee.see_steps(edit self, ants: [Ant], is_fed: [Bool], ground: Ground) {
   for index, ant in ants { @see_step(index, ant, is_fed[index], ground) }
@@ -75,8 +89,10 @@ fn Referee.see_step(edit self, index: Size, ant: Ant, is_fed: Bool, ground: Grou
   if is_fed or ant.leader is not none { note.walk.clear() }
   note.cell = ant.cell
 
+  note.acted_on_by = none
   if note.caught_in() is some(mill)
       and scout_acting_on(ant.cell, @rings[mill], ground) is some(scout) {
+    note.acted_on_by = scout
     note.plight = Plight { mill, drawn_by: scout }
   }
 
@@ -113,7 +129,7 @@ fn Referee.catch_and_release(edit self) {
   for index in 0..@notes.size {
     lap = @notes[index].lap() else continue
     mill = @notes[index].caught_in() else @mill_touching(lap) else continue
-    @notes[index].plight = Plight { mill }
+    @notes[index].plight = Plight { mill, drawn_by: @notes[index].acted_on_by }
     walked.get_or_insert(mill, Set()).add_all(lap)
   }
 
