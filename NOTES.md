@@ -41,6 +41,8 @@ Times are at the usual pace.
   only off the ring. Nothing that a scout does to an ant that's already out earns any.
 - A leaf acts on the caught ants within two cells of its center. If several things act on an ant in
   one tick, scent beats a leaf, and between leaves the choice is arbitrary.
+- A scout's act counts whether it comes before or after the ant's step. A caught ant that's still
+  circling loses its helper as soon as no scout is acting on it.
 - An ant that's caught again before it's safe loses its helper, and counts only in its latest mill.
   One that's caught again after it was safe is a new catch. So a mill's fates can add up to more than
   it ever held at once.

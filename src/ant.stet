@@ -233,7 +233,7 @@ pub fn Ant.get_caught(edit self, mill: Int, lap: Int) {
   proved require ends_in_two_laps(@track.cells, lap)
   claim @is_caught_in(mill) and @plight?.drawn_by is none
 
-  @plight = Plight { mill }  // It's still circling, so no scout has drawn it out yet.
+  @plight = Plight { mill }  // Any scout who drew it out before has failed to save it.
 }
 
 pub fn Ant.feel_pull_of(edit self, scout: Name) {
@@ -247,6 +247,12 @@ pub fn Ant.feel_pull_of(edit self, scout: Name) {
     }
 
   if edit @plight is some(plight) and plight.is_caught { plight.drawn_by = scout }
+}
+
+pub fn Ant.lose_helper(edit self) {
+  claim @plight == (old @plight).map(was => Plight { ..was, drawn_by: none })
+
+  if edit @plight is some(plight) { plight.drawn_by = none }
 }
 
 pub fn Ant.get_clear(edit self) {

@@ -48,6 +48,7 @@ pub fn Colony.ticks_until_move(self) -> Int { ticks_per_camp - @age % ticks_per_
 
 pub fn Colony.tick(edit self) -> List<News> {
   var news = List<News>()
+  @mills.notice_scouts(edit @ants, @ground)
   @age += 1
   if @ticks_until_move() == warning_ticks { news.push(:rain_is_near(warning_ticks)) }
   if @age % ticks_per_camp == 0 {

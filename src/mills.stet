@@ -101,15 +101,21 @@ pub fn Mills.review(edit self, edit ants: [Ant], ground: Ground) -> List<News> {
 
   // This comes first, since one step can both leave the ring and reach food or home.
   @notice_scouts(edit ants, ground)
-  for edit ant in ants {
-    if ant.settle() is some((number, fate)) { @record_of(number).add(fate) }
-  }
+  @record_fates(edit ants)
 
   last_known = @last_number
   @declare_new(ants)
   @catch_circling(edit ants)
   @release_clear(edit ants)
   @take_stock(ants, last_known) + @close_records(ants)
+}
+
+fn Mills.record_fates(edit self, edit ants: [Ant]) {
+  claim every i, was in old ants { was.has_fed_or_starved() or ants[i].plight == was.plight }
+
+  for edit ant in ants {
+    if ant.settle() is some((number, fate)) { @record_of(number).add(fate) }
+  }
 }
 
 // Announces the mills that are newer than `last_known`, and drops those that hold no ants.
@@ -189,6 +195,8 @@ fn Mills.catch_circling(edit self, edit ants: [Ant]) {
     if ant.is_caught() and not (old ants)[i].is_caught() { ant.track.ring() is not none }
   }
 
+  claim every i, was in old ants { if was.is_caught() { ants[i].plight == was.plight } }
+
   var redrawn = List<Area?>.filled(@turning.size, none)
   for edit ant in ants {
     ring = ring_of(ant) else continue
@@ -199,7 +207,7 @@ fn Mills.catch_circling(edit self, edit ants: [Ant]) {
       redrawn[index] = Area.of(ring.cells())
     }
 
-    ant.get_caught(@turning[index].number, ring.lap)
+    if not ant.is_caught() { ant.get_caught(@turning[index].number, ring.lap) }
   }
 
   for index, area in redrawn {
@@ -236,12 +244,26 @@ spec fn Mills.scout_acting_on(self, ant: Ant, ground: Ground) -> Name? {
   if @holding(ant) is some(mill) { mill.scout_acting_at(ant.cell, ground) } else { none }
 }
 
-fn Mills.notice_scouts(self, edit ants: [Ant], ground: Ground) {
-  // A scout who acts on a caught ant takes the place of any earlier one.
+// `review` calls this after the ants' steps. Call it before them too, since a leaf that has just
+// been moved can turn an ant out of its reach in one step.
+pub fn Mills.notice_scouts(self, edit ants: [Ant], ground: Ground) {
+  // Nothing about an ant changes but its helper.
+  claim every i, was in old ants {
+    ants[i].is_twin_of(was)
+      and ants[i].cell == was.cell
+      and ants[i].track.cells == was.track.cells
+      and ants[i].is_caught() == was.is_caught()
+      and ants[i].plight?.mill == was.plight?.mill
+  }
+
+  // A scout who acts on a caught ant takes the place of any earlier one. If none does and the ant
+  // is still circling, then nobody has drawn it out.
   claim every i, was in old ants {
     ants[i].plight?.drawn_by
-      == if @holding(was) is some(mill) and mill.scout_acting_at(was.cell, ground) is some(scout) {
+      == if @scout_acting_on(was, ground) is some(scout) {
         scout
+      } else if @holding(was) is not none and ring_of(was) is not none {
+        none
       } else {
         was.plight?.drawn_by
       }
@@ -249,7 +271,11 @@ fn Mills.notice_scouts(self, edit ants: [Ant], ground: Ground) {
 
   for edit ant in ants {
     mill = @holding(ant) else continue
-    if mill.scout_acting_at(ant.cell, ground) is some(scout) { ant.feel_pull_of(scout) }
+    if mill.scout_acting_at(ant.cell, ground) is some(scout) {
+      ant.feel_pull_of(scout)
+    } else if ant.plight?.drawn_by is not none and ring_of(ant) is not none {
+      ant.lose_helper()
+    }
   }
 }
 
@@ -265,6 +291,8 @@ fn Mills.release_clear(self, edit ants: [Ant]) {
       ants[i].plight == was.plight
     }
   }
+
+  claim every i, was in old ants { ants[i].plight?.drawn_by == was.plight?.drawn_by }
 
   for edit ant in ants {
     mill = @holding(ant) else continue
