@@ -135,6 +135,16 @@ test "watch sends the map every two seconds, until it's typed again or the playe
   })
 }
 
+test "a watcher still gets the map while its scout is reporting" {
+  with_server(() => {
+    join("ann")
+    var told = send("ann", "watch\n" + "go e 1\ngo w 1\n".repeat(8))
+    wait(4s)
+    told += send("ann", "")
+    expect told.count("> You're at") == 16 and told.count("@ you") == 2
+  })
+}
+
 // ## Rescues
 
 // Asks a question, and returns the answer without any notices that came with it.
