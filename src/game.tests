@@ -57,6 +57,24 @@ test "of two scouts who reach for the same ants in one tick, the first by name g
   expect game.colony.party_size("ann") == 40 and game.colony.party_size("bo") == 10
 }
 
+test "whatever else a watcher is told, it skips a frame only if the last is still unread" (
+  plan: List<Order>,
+  is_reading: [Bool; 40],
+) {
+  pace: Pace = each(1, 4)
+  var game = Game.new(1, 10, pace, 0), tx = Tx.for_test(), is_frame_due = false
+  expect game.join("ann") and game.toggle_watching("ann")
+  for order in plan { _ = game.give_order("ann", order) }
+
+  for reads_now in is_reading {
+    game.tick(edit tx)
+    if game.colony.age % (2 * pace) == 0 { is_frame_due = true }
+    if not reads_now { continue }
+    expect game.take_outbox("ann").text.count("@ you") == if is_frame_due { 1 } else { 0 }
+    is_frame_due = false
+  }
+}
+
 // Three scouts act at once. It ends before any ant can starve, so they keep their positions.
 test "whatever the scouts do, no ant jumps or is lost, and no scout stands in a rock" (
   seed: u8,
