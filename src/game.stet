@@ -16,7 +16,7 @@ const max_outbox_size = 64 << 10  // A player who falls further behind than this
 const output_added = tasks.Notify.new()
 
 // What a player has yet to be sent. If `is_last` is set, the connection ends after that.
-pub data Outbox { text: Text = "", is_last: Bool = false }
+pub data Outbox { text: Text = "", has_frame: Bool = false, is_last: Bool = false }
 
 pub type Game {
   // It's frozen so that only a tick copies the ants, and not every change that a player makes.
@@ -64,7 +64,9 @@ fn Game.send_frames(edit self, edit tx: Tx) {
   chart = @chart()
   for name in @watchers.keys() {
     // A player who hasn't read the last frame skips this one.
-    if not @has_output(name) { @tell(edit tx, name, chart.seen_from(@scouts.at(name).cell)) }
+    if @outboxes.at(name).has_frame { continue }
+    @outboxes.at_to_edit(name).has_frame = true
+    @tell(edit tx, name, chart.seen_from(@scouts.at(name).cell))
   }
 }
 

@@ -195,7 +195,9 @@ fn Mills.catch_circling(edit self, edit ants: [Ant]) {
     if ant.is_caught() and not (old ants)[i].is_caught() { ant.track.ring() is not none }
   }
 
-  claim every i, was in old ants { if was.is_caught() { ants[i].plight == was.plight } }
+  claim every i, was in old ants {
+    if was.is_caught() { ants[i].plight == was.plight }
+  }
 
   var redrawn = List<Area?>.filled(@turning.size, none)
   for edit ant in ants {

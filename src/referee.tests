@@ -62,7 +62,9 @@ pub fn Referee.see_ground(edit self, ground: Ground) {
   for edit note in @notes {
     mill = note.caught_in() else continue
     scout = scout_acting_on(note.cell, @rings[mill], ground)
-    if scout is not none or note.lap() is not none { note.plight = Plight { mill, drawn_by: scout } }
+    if scout is not none or note.lap() is not none {
+      note.plight = Plight { mill, drawn_by: scout }
+    }
   }
 }
 
