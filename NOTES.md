@@ -8,6 +8,9 @@
 - **May a scout cause a mill and then be credited for breaking it?** The spec doesn't forbid it, so yes.
 - **Do laps that a party walks behind its scout count toward a mill?** The spec's words would allow
   it, but those ants weren't trapped, and a scout could have a mill declared at will. So they don't.
+- **What if the server can't keep its pace?** The game slows down and skips no tick, but times are
+  still told at the pace that was asked for.
+- **May one machine take every place?** The spec sets no limit, so yes, and a player may stay silent.
 
 ## Rules that must always hold
 1. Followers choose their steps only from nearby scent and obstacles, even when a scout leads them.
@@ -23,7 +26,7 @@ Times are at the usual pace.
 - A name is lower-cased. It's a letter and then letters, digits or `_`, 16 at most. A first line that
   isn't a name ends the connection, as does a line of over 256 bytes.
 - There's room for 256 connections. A player who is 64 KB behind on notices is disconnected, and a
-  watcher who is behind skips frames.
+  watcher who hasn't been sent the last frame skips the next.
 - A scout starts at the camp, and is gone when its connection ends. It never starves.
 - Sixteen orders can wait. A place is looked up when its order begins, and an order that fails drops
   those after it. Within a tick, scouts act in the order of their names.
@@ -51,5 +54,6 @@ Times are at the usual pace.
 - The map's edge holds no trail.
 - Records are saved every second and at shutdown, so `scores` can lag by a second, and a crash can
   lose rescues that it hadn't shown yet. If the disk is full, play goes on and saving catches up.
+- `history` dates a mill by its first save, which is late if the disk was full.
 - A mill that's turning at shutdown keeps the record that it had then. The latest 10,000 mills are
   kept, and scores are kept for good.

@@ -54,7 +54,7 @@ A PLACE is `X,Y`, `home`, `food` (the nearest), `mill` (the largest), `mill 3`, 
 - A mill is declared when ten ants have each walked a closed path twice over, cell for cell. A loop
   that passes through food or home isn't one, however it looks.
 - You score an ant if you were the last scout to act on it while it was caught, and it then reaches
-  food or home. A trail that ends nowhere may only start another mill.
+  food or home without going back to circling. A trail that ends nowhere may only start another mill.
 
 ## What's proved
 
@@ -78,14 +78,17 @@ tested.
 and then the least and the most stamina among them, in seconds rounded down. Stamina falls by exactly
 one at each tick away from food and home. The check for ants that have wandered off lets go just those
 that are more than two cells from the ring. An announcement is worded like that line. That it's given
-the new mill's numbers, and that both are given the game's pace, are only tested.
+the new mill's numbers, and that both are given the game's pace, are only tested. The seconds are at
+the pace that was asked for, so on a server that can't keep up, the ants last longer than it says.
 
 **Credit goes to the right scout.** A scout acts on a caught ant by leading it, by scent under it off
 the ring, or by a dragged leaf that covers part of the ring and is centered within two cells of it. That
-scout replaces any earlier one, and nobody can take the credit once the ant is out. Its fate is settled
-just when it starves or feeds, and only once for that catch. A starved ant is never a rescue. Recording
-a fate adds one to that tally and to no other. Whose scent or leaf it is, and that a fate goes into its
-own mill's record, are only tested.
+scout becomes the ant's helper, in place of any earlier one. Scent or a leaf that acts on it after its
+step still has the credit when the tick ends. An ant that goes on circling with no scout acting on it
+has no helper, and nobody can take the credit once the ant is out. Its fate is settled just when it
+starves or feeds, and only once for that catch. A starved ant is never a rescue. Recording a fate adds
+one to that tally and to no other. Whose scent or leaf it is, that the helper lasts from then until the
+ant is safe, and that a fate goes into its own mill's record, are only tested.
 
 **No rescue counts twice.** Entering a mill's record adds to a score just what's new since its saved
 entry, and repeating a save changes no score. That assumes that the store's tables work as documented.
