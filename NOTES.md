@@ -1,16 +1,12 @@
 # Notes
 
 ## Open questions
-- **What outlives a restart?** The spec says that the server "records who drew them out". So the
-  mills' records and the scouts' scores are saved, but the colony isn't: each start hatches a new one.
-- **Do scouts need passwords?** The spec has none, so a name belongs to whoever is connected under it.
-  Someone who borrows a name can only add to its score.
-- **May a scout cause a mill and then be credited for breaking it?** The spec doesn't forbid it, so yes.
-- **Do laps that a party walks behind its scout count toward a mill?** The spec's words would allow
-  it, but those ants weren't trapped, and a scout could have a mill declared at will. So they don't.
-- **What if the server can't keep its pace?** The game slows down and skips no tick, but times are
-  still told at the pace that was asked for.
-- **May one machine take every place?** The spec sets no limit, so yes, and a player may stay silent.
+- **Where does a beetle fall if scouts have walled the camp in with leaves?** No party can reach any
+  site then, but five have to fall. It falls on open soil at the usual distance, beyond the wall.
+- **Does `lift` wait if no beetle lies beside the scout?** The wait is for the ants, so it fails at
+  once. So does a `lift` by a party that already has a beetle.
+- **Can a party hold a beetle from afar?** A scout can leave its carriers behind a leaf and gather
+  others. The beetle drops once fewer than 20 of the party are within one cell of it.
 
 ## Rules that must always hold
 1. Followers choose their steps only from nearby scent and obstacles, even when a scout leads them.
@@ -19,18 +15,30 @@
 4. Every ant is counted exactly once, however crowded the trail.
 5. What I'm told about a mill is true: how many ants are caught, and how long they can last.
 6. A rescued ant is credited once, to the scout who drew it out, and only if it lives.
-7. A rescue that the scores have shown is never lost or counted again.
+7. What `camps` or `scores` has shown is never lost or counted again.
+8. Every beetle ends at most once, home or spoiled, and is credited only to the scout whose party
+   really carried it in.
+9. A camp's result is true, and each starved ant counts in exactly one camp.
 
 ## Other rules that a player would notice
 Times are at the usual pace.
+- Each start hatches a new colony.
+- A server that can't keep its pace slows down and skips no tick, but still tells times at the pace
+  that was asked for.
 - A name is lower-cased. It's a letter and then letters, digits or `_`, 16 at most. A first line that
   isn't a name ends the connection, as does a line of over 256 bytes.
-- There's room for 256 connections. A player who is 64 KB behind on notices is disconnected, and a
-  watcher who hasn't been sent the last frame skips the next.
+- There's room for 256 connections, and one machine may take them all and stay silent. A player who is
+  64 KB behind on notices is disconnected, and a watcher who hasn't been sent the last frame skips the
+  next.
 - A scout starts at the camp, and is gone when its connection ends. It never starves.
 - Sixteen orders can wait. A place is looked up when its order begins, and an order that fails drops
   those after it. Within a tick, scouts act in the order of their names.
 - A scout walks around leaves if it can, and climbs over them if it can't.
+- A scout with a party also walks around food or a camp that lands in its way after it has set out. It
+  doesn't step back into the one that it started in, even to drag a leaf past it. If the only way
+  around is over a leaf, it walks as it would alone.
+- A scout is told once that its party is gone, when the last ant has left. After `dismiss`, that
+  order's own report says so.
 - A leaf wipes out the trail and fresh scent under it, and never blocks the camp or food. Anyone may
   drag any leaf. The wind scatters them all when the camp moves.
 - Where two scouts lay scent on one cell, it's the later one's.
@@ -40,6 +48,8 @@ Times are at the usual pace.
   own before it can be caught, even if it was circling when it joined.
 - Once a mill is declared, an ant joins it by repeating a ring that touches the mill's. It's caught
   until it's more than two cells from the ring, joins a party, feeds or starves.
+- A mill that's declared with 30 seconds or less left gives its warning at once.
+- A scout may cause a mill and then be credited for breaking it.
 - A leaf earns credit only if a scout dragged it and it covers part of the ring. Scent earns credit
   only off the ring. Nothing that a scout does to an ant that's already out earns any.
 - A leaf acts on the caught ants within two cells of its center. If several things act on an ant in
@@ -52,8 +62,18 @@ Times are at the usual pace.
 - The queen replaces dead ants: one a tick for nothing, and two more at 10 crumbs each. The larder is
   emptied by a move.
 - The map's edge holds no trail.
-- Records are saved every second and at shutdown, so `scores` can lag by a second, and a crash can
-  lose rescues that it hadn't shown yet. If the disk is full, play goes on and saving catches up.
+- A beetle's distance is in steps from the camp's center, as if nothing were in the way. A party can
+  reach it without crossing food. A leaf or a new pile may cover it later, and it can still be lifted.
+- A beetle's time left allows for the rain, so the fifth has 50 seconds. It spoils before the ants
+  step, so it can't come home in that tick.
+- A carried beetle goes with the ants, and not with a scout who climbs a leaf. If they step into food,
+  it drops outside. If their scout leaves, it drops at the next tick. Only its carrier is told of a drop.
+- A scout who drags a leaf while its party carries a beetle still goes at half speed, and `lay` still
+  takes one drop a cell.
+- On the map, a beetle hides anything but your own scout.
+- An ant that starves in the very tick of a move counts in the camp that's ending.
+- Records are saved every second and at shutdown, so `scores` and `camps` can lag by a second, and a
+  crash can lose what they hadn't shown yet. If the disk is full, play goes on and saving catches up.
 - `history` dates a mill by its first save, which is late if the disk was full.
 - A mill that's turning at shutdown keeps the record that it had then. The latest 10,000 mills are
-  kept, and scores are kept for good.
+  kept, and scores and camps' results are kept for good.
