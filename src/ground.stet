@@ -50,6 +50,8 @@ pub fn Patch.footprint_of(self, scout: Name) -> Int {
 
 pub fn Patch.is_haven(self) -> Bool { @terrain is :camp | :food }
 
+pub fn Patch.is_open_soil(self) -> Bool { @terrain is :soil and @leaves == 0 }
+
 // A pile of food covers the cells around its center, as the camp does.
 pub data Pile { center: Cell, crumbs: Int }
 
@@ -106,6 +108,26 @@ pub fn Ground.way(self, start: Cell, goal: Cell) -> List<Cell> {
   route(start, goal, cell => not @at(cell).is_blocked())
     else route(start, goal, cell => @at(cell).terrain is not :rock)
     else panic("all that isn't rock is connected")
+}
+
+// A party breaks up when it steps into food or the camp. So if it can, this way keeps out of them,
+// apart from those that it starts or ends in.
+pub fn Ground.way_for_party(self, start: Cell, goal: Cell) -> List<Cell> {
+  (first, last) = (@haven_around(start), @haven_around(goal))
+  cells = route(start, goal, cell => @at(cell).is_open_soil() or first.has(cell) or last.has(cell))
+    else return @way(start, goal)
+
+  // It mustn't step out of the first and back in.
+  exit = cells.find_last_where(cell => first.has(cell)) else return cells
+  inside = route(start, cells[exit], cell => first.has(cell)) else panic("a haven is a square")
+  inside + cells[exit + 1..]
+}
+
+// The cells of the camp or the pile that covers this one, if any does.
+fn Ground.haven_around(self, cell: Cell) -> List<Cell> {
+  centers = @piles.map(pile => pile.center) + [@camp]
+  center = centers.first_where(each => each.steps_to(cell) <= 1) else return []
+  center.surroundings(1)
 }
 
 // ## Rocks

@@ -2,7 +2,7 @@
 // takes at most one step in a tick, however fast its player types.
 import ./colony { Colony, full_party }
 import ./grid { Cell }
-import ./ground { Ground, Leaf }
+import ./ground { Leaf }
 import ./name { Name }
 import ./orders { Order, Setback }
 
@@ -58,9 +58,9 @@ pub fn Scout.act(edit self, edit colony: Colony) -> Text? {
 fn Scout.follow_orders(edit self, edit colony: Colony) -> Text? {
   if @task is none and not @waiting.is_empty() { @task = @begin(@waiting.remove(0), colony) }
   match take (try @task.take()) {
-    :walk(path) => @walk(path)
-    :lay(path) => @lay(path, edit colony.ground)
-    :fetch(path, leaf, goal) => @fetch(path, leaf, goal, colony.ground)
+    :walk(path) => @walk(path, colony)
+    :lay(path) => @lay(path, edit colony)
+    :fetch(path, leaf, goal) => @fetch(path, leaf, goal, colony)
     :haul(path, leaf) => @haul(path, leaf, edit colony)
     :recruit(ticks_left) => @recruit(ticks_left, edit colony)
     :dismiss => {
@@ -72,45 +72,56 @@ fn Scout.follow_orders(edit self, edit colony: Colony) -> Text? {
 
 fn Scout.begin(self, order: Order, colony: Colony) -> Task {
   match order {
-    :go(place) => :walk(@path_to(place.find(@cell, colony), colony.ground))
-    :lay(place) => :lay(@path_to(place.find(@cell, colony), colony.ground))
+    :go(place) => :walk(@path_to(place.find(@cell, colony), colony))
+    :lay(place) => :lay(@path_to(place.find(@cell, colony), colony))
     :lead => :recruit(recruiting_ticks)
     :dismiss => :dismiss
     :drag(place) => {
       leaves = colony.ground.leaves
       leaf = leaves.find_min_by(each => each.center.squared_distance_to(@cell))
         else panic("leaves are never removed")
-      :fetch(@path_to(leaves[leaf].center, colony.ground), leaf, place.find(@cell, colony))
+      :fetch(@path_to(leaves[leaf].center, colony), leaf, place.find(@cell, colony))
     }
   }
 }
 
-fn Scout.path_to(self, goal: Cell, ground: Ground) -> List<Cell> {
-  ground.way(@cell, goal).reversed()
+fn Scout.path_to(self, goal: Cell, colony: Colony) -> List<Cell> {
+  if colony.party_size(@name) == 0 { return colony.ground.way(@cell, goal).reversed() }
+  colony.ground.way_for_party(@cell, goal).reversed()
+}
+
+// Takes the next cell off a path. Food or the camp may have landed on it since it was planned, so a
+// scout thinks again before it leads a party into either.
+fn Scout.next_on(self, edit path: List<Cell>, colony: Colony) -> Cell? {
+  ground = colony.ground
+  is_entering = ground.at(try path.last()).is_haven() and not ground.at(@cell).is_haven()
+  if is_entering and colony.party_size(@name) > 0 { path = @path_to(path[0], colony) }
+  path.pop()
 }
 
 // Each of these does a tick of a task, and puts the task back if there's more to do.
 
-fn Scout.walk(edit self, take path: List<Cell>) -> Text? {
-  if path.pop() is some(next) { @cell = next }
+fn Scout.walk(edit self, take path: List<Cell>, colony: Colony) -> Text? {
+  if @next_on(edit path, colony) is some(next) { @cell = next }
   if path.is_empty() { return "You're at {@cell.label()}." }
   @task = :walk(path)
   none
 }
 
-fn Scout.lay(edit self, take path: List<Cell>, edit ground: Ground) -> Text? {
+fn Scout.lay(edit self, take path: List<Cell>, edit colony: Colony) -> Text? {
   if @scent == 0 { fail Setback.out_of_scent }
   @scent -= 1
-  ground.lay_lure(@cell, @name)
-  @cell = path.pop() else return "Your scent reaches {@cell.label()}. Drops left: {@scent}."
+  colony.ground.lay_lure(@cell, @name)
+  @cell = @next_on(edit path, colony)
+    else return "Your scent reaches {@cell.label()}. Drops left: {@scent}."
   @task = :lay(path)
   none
 }
 
-fn Scout.fetch(edit self, take path: List<Cell>, leaf: Size, goal: Cell, ground: Ground) -> Text? {
-  if path.pop() is some(next) { @cell = next }
+fn Scout.fetch(edit self, take path: List<Cell>, leaf: Size, goal: Cell, colony: Colony) -> Text? {
+  if @next_on(edit path, colony) is some(next) { @cell = next }
   @task = if path.is_empty() {
-    :haul(@path_to(goal, ground), leaf)
+    :haul(@path_to(goal, colony), leaf)
   } else {
     :fetch(path, leaf, goal)
   }
@@ -121,7 +132,7 @@ fn Scout.fetch(edit self, take path: List<Cell>, leaf: Size, goal: Cell, ground:
 // A leaf is heavy, so it moves at every other tick.
 fn Scout.haul(edit self, take path: List<Cell>, leaf: Size, edit colony: Colony) -> Text? {
   if colony.ground.leaves[leaf].center != @cell { fail Setback.leaf_gone }
-  if colony.age % 2 == 0 and path.pop() is some(next) {
+  if colony.age % 2 == 0 and @next_on(edit path, colony) is some(next) {
     @cell = next
     colony.ground.move_leaf(leaf, Leaf { center: next, dragged_by: @name })
   }

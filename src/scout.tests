@@ -226,3 +226,56 @@ test "with no ant near, there's no party" {
   var colony = empty_colony(), scout = Scout("ann", at(30, 20))
   expect play(edit scout, edit colony, [:lead], 24) == ["No ant came near enough to follow you."]
 }
+
+// ## Keeping a party
+
+fn scout_with_party(edit colony: Colony, cell: Cell) -> Scout {
+  var scout = Scout("ann", cell)
+  for _ in 0..40 { colony.add_ant(Ant(cell, :n)) }
+  _ = play(edit scout, edit colony, [:lead], 1)
+  scout
+}
+
+test "whatever the order, a scout leads its party around food and the camp" {
+  var colony = empty_colony(), scout = scout_with_party(edit colony, at(30, 10))
+  colony.ground.add_pile(Pile { center: at(25, 10), crumbs: 999 })
+  colony.ground.add_leaf(at(18, 10))
+  goal = orders.Place.spot(at(3, 10))
+  expect scout.give(each<Order>(:go(goal), :lay(goal), :drag(goal)))
+  while play(edit scout, edit colony, [], 1) == [] {
+    expect not colony.ground.at(scout.cell).is_haven()
+  }
+
+  expect scout.cell == at(3, 10) and colony.party_size("ann") == 40
+}
+
+test "a scout with no party walks straight through food" {
+  var colony = empty_colony(), scout = Scout("ann", at(30, 10))
+  colony.ground.add_pile(Pile { center: at(25, 10), crumbs: 999 })
+  _ = play(edit scout, edit colony, [:go(:home)], 5)
+  expect scout.cell == at(25, 10)
+}
+
+test "a party is led around food that falls after it has set out" {
+  var colony = empty_colony(), scout = scout_with_party(edit colony, at(10, 10))
+  _ = play(edit scout, edit colony, [:go(:away(:e, 20))], 5)
+  colony.ground.add_pile(Pile { center: at(20, 10), crumbs: 999 })
+  expect play(edit scout, edit colony, [], 20) == ["You're at 30,10."]
+  expect colony.party_size("ann") == 40
+}
+
+test "with no way around, a party is led through the food" {
+  var colony = empty_colony(), scout = scout_with_party(edit colony, at(10, 10))
+  for y in 0..28 { colony.ground.add_rock(at(20, y)) }
+  colony.ground.add_pile(Pile { center: at(20, 10), crumbs: 999 })
+  expect play(edit scout, edit colony, [:go(:away(:e, 20))], 20) == ["You're at 30,10."]
+  expect colony.party_size("ann") == 0
+}
+
+test "a party that sets out from the camp isn't led back through its corner" {
+  var colony = empty_colony(), scout = scout_with_party(edit colony, at(9, 9))
+  for y in 0..=8 { colony.ground.add_rock(at(11, y)) }
+  expect colony.ground.way(at(9, 9), at(13, 5))[..2] == [at(10, 8), at(11, 9)]
+  expect play(edit scout, edit colony, [:go(:spot(at(13, 5)))], 6) == ["You're at 13,5."]
+  expect colony.party_size("ann") == 40
+}
