@@ -2,6 +2,7 @@
 // game stays as it was and the other players carry on.
 import shared_state { SharedState, Table, Tx, Visitor }
 import tasks
+import ./census { parties }
 import ./chart { Chart }
 import ./colony { Colony }
 import ./name { Name }
@@ -56,7 +57,16 @@ pub fn Game.tick(edit self, edit tx: Tx) {
     for name in @names() { @tell(edit tx, name, text) }
   }
 
+  @report_lost_parties(edit tx)
   if @colony.age % (seconds_per_frame * @pace) == 0 { @send_frames(edit tx) }
+}
+
+fn Game.report_lost_parties(edit self, edit tx: Tx) {
+  sizes = parties(@colony.ants)
+  for name in @names() {
+    notice = @scouts.at_to_edit(name).notice_party(sizes.get(name) else 0)
+    if notice is some(text) { @tell(edit tx, name, "> {text}") }
+  }
 }
 
 fn Game.send_frames(edit self, edit tx: Tx) {

@@ -1,5 +1,7 @@
 import ./ant { Ant }
+import ./ground { Pile }
 import ./staging { at, empty_colony, run, stage_ring }
+import ./grid
 
 test "a player who doesn't read is cut off, and the others aren't" {
   var game = Game.new(1, 100, 4, 0), tx = Tx.for_test()
@@ -97,4 +99,49 @@ test "whatever the scouts do, no ant jumps or is lost, and no scout stands in a 
       expect game.colony.party_size(scout.name) <= 40
     }
   }
+}
+
+// ## Parties
+
+// ann and bo have joined it, at the camp.
+fn game_in(take colony: Colony) -> Game {
+  var game = Game { colony: Frozen.of(colony), pace: 4 }
+  expect game.join("ann") and game.join("bo")
+  game
+}
+
+fn Game.add_ants(edit self, cell: grid.Cell, count: Int) {
+  @colony.edit_value(colony => {
+    for _ in 0..count { colony.add_ant(Ant(cell, :n)) }
+  })
+}
+
+// Gives the orders, lets time pass, and returns the lines that the player has been sent.
+fn Game.play(edit self, name: Name, plan: [Order], ticks: Int) -> List<Text> {
+  for order in plan { expect @give_order(name, order) }
+
+  var tx = Tx.for_test()
+  for _ in 0..ticks { @tick(edit tx) }
+
+  @take_outbox(name).text.lines().map(line => copy line)
+}
+
+const led_40 = "> You lead a party of 40. Take it to food or home."
+const broken_up = "> Your party has broken up."
+
+test "a scout is told once when its party feeds, starves or loses its scent" {
+  var colony = empty_colony()
+  colony.ground.add_pile(Pile { center: at(10, 20), crumbs: 999 })
+  for y in 0..28 { colony.ground.add_leaf(at(20, y)) }
+  var game = game_in(colony)
+  game.add_ants(at(10, 10), 40)
+  told = game.play("ann", [:lead, :go(:spot(each(at(10, 20), at(15, 10), at(30, 10))))], 610)
+  expect told.count(line => line == broken_up) == 1
+  expect not game.play("bo", [], 0).has(broken_up)
+}
+
+test "a scout who dismisses its party is told only that" {
+  var game = game_in(empty_colony())
+  game.add_ants(at(10, 10), 40)
+  expect game.play("ann", [:lead, :dismiss], 10) == [led_40, "> Your party goes its own way."]
 }

@@ -25,6 +25,7 @@ pub type Scout {
   pub readonly scent: Size = full_scent,
   waiting: List<Order> = [],
   task: Task? = none,
+  has_party: Bool = false,  // as far as its player knows
 }
 
 pub fn Scout.new(name: Name, cell: Cell) -> Scout { Scout { name, cell } }
@@ -55,6 +56,12 @@ pub fn Scout.act(edit self, edit colony: Colony) -> Text? {
   outcome
 }
 
+// Call this after the ants' steps. Returns what to tell the player, if the party has just gone.
+pub fn Scout.notice_party(edit self, size: Int) -> Text? {
+  had_party = replace(edit @has_party, size > 0)
+  if had_party and size == 0 { "Your party has broken up." } else { none }
+}
+
 fn Scout.follow_orders(edit self, edit colony: Colony) -> Text? {
   if @task is none and not @waiting.is_empty() { @task = @begin(@waiting.remove(0), colony) }
   match take (try @task.take()) {
@@ -65,6 +72,7 @@ fn Scout.follow_orders(edit self, edit colony: Colony) -> Text? {
     :recruit(ticks_left) => @recruit(ticks_left, edit colony)
     :dismiss => {
       colony.dismiss(@name)
+      @has_party = false
       "Your party goes its own way."
     }
   }
@@ -152,5 +160,6 @@ fn Scout.recruit(edit self, ticks_left: Int, edit colony: Colony) -> Text? {
   }
 
   if party == 0 { fail Setback.nobody_came }
+  @has_party = true
   "You lead a party of {party}. Take it to food or home."
 }
