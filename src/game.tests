@@ -1,7 +1,7 @@
 import ./ant { Ant }
 import ./ground { Pile }
 import ./staging { at, empty_colony, run, stage_ring }
-import ./grid
+import ./grid { Cell }
 
 test "a player who doesn't read is cut off, and the others aren't" {
   var game = Game.new(1, 100, 4, 0), tx = Tx.for_test()
@@ -110,7 +110,7 @@ fn game_in(take colony: Colony) -> Game {
   game
 }
 
-fn Game.add_ants(edit self, cell: grid.Cell, count: Int) {
+fn Game.add_ants(edit self, cell: Cell, count: Int) {
   @colony.edit_value(colony => {
     for _ in 0..count { colony.add_ant(Ant(cell, :n)) }
   })

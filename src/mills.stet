@@ -7,12 +7,14 @@ import ./name { Name }
 import ./record { Record }
 import ./track { Ring }
 
-const fewest_ants = 10  // Fewer than this on a ring are just lost.
-const ring_reach = 2    // A caught ant is out once it's further than this from its mill's ring.
+const fewest_ants = 10     // Fewer than this on a ring are just lost.
+const ring_reach = 2       // A caught ant is out once it's further than this from its mill's ring.
+const warning_ticks = 120  // how long before its first ant starves the scouts are told of a mill
 
 pub type Mill {
   pub readonly number: Int,
   pub readonly ring: Area,  // the cells that its ants were last seen to repeat
+  has_warned: Bool = false,
 }
 
 // It takes a Ring, so there's no mill without an ant that has repeated a closed path.
@@ -54,7 +56,11 @@ pub fn toll(ants: [Ant], mill: Int) -> Toll? {
   if caught == 0 { none } else { Toll { caught, first_death, last_death } }
 }
 
-pub type News = declared(number: Int, place: Cell, toll: Toll) | stopped(number: Int) | over(Record)
+pub type News =
+  | declared(number: Int, place: Cell, toll: Toll)
+  | starving(number: Int, place: Cell, toll: Toll)
+  | stopped(number: Int)
+  | over(Record)
 
 pub type Mills {
   pub readonly turning: List<Mill> = [],
@@ -118,7 +124,8 @@ fn Mills.record_fates(edit self, edit ants: [Ant]) {
   }
 }
 
-// Announces the mills that are newer than `last_known`, and drops those that hold no ants.
+// Announces the mills that are newer than `last_known` or have begun to starve, and drops those
+// that hold no ants.
 fn Mills.take_stock(edit self, ants: [Ant], last_known: Int) -> List<News> {
   var news = List<News>()
   for mill in replace(edit @turning, []) {
@@ -127,7 +134,9 @@ fn Mills.take_stock(edit self, ants: [Ant], last_known: Int) -> List<News> {
       if is_new { news.push(:declared(mill.number, mill.place(), held)) }
       edit record = @record_of(mill.number)
       record.most_caught = max(record.most_caught, held.caught)
-      @turning.push(mill)
+      warns_now = not mill.has_warned and held.first_death <= warning_ticks
+      if warns_now { news.push(:starving(mill.number, mill.place(), held)) }
+      @turning.push(Mill { ..mill, has_warned: mill.has_warned or warns_now })
     } else {
       news.push(:stopped(mill.number))
     }

@@ -37,11 +37,38 @@ test "left alone, the ants starve just when the report said" {
   stage_ring(edit colony, at(40, 10), 100)
   _ = run(edit colony, 50)
   forecast = toll(colony.ants, 1) else panic("there's a mill")
-  expect run(edit colony, forecast.first_death - 1) == []
+  expect run(edit colony, forecast.first_death - 1) is [:mill(:starving(1, _, _))]
   expect colony.starved == 0
   record = Record { number: 1, most_caught: 100, starved: 100 }
   expect run(edit colony, 1) == [:mill(:stopped(1)), :mill(:over(record))]
   expect colony.starved == 100
+}
+
+test "each mill gives one warning, when its weakest ant has 30 seconds left" {
+  var colony = empty_colony()
+  stage_ring(edit colony, at(30, 10), 10)
+  _ = run(edit colony, 100)
+  stage_ring(edit colony, at(30, 10), 5)
+  stage_ring(edit colony, at(50, 10), 20)
+  _ = run(edit colony, 40)
+
+  expect run(edit colony, 339) == []
+  expect run(edit colony, 1)
+    == [:mill(:starving(1, at(30, 10), Toll { caught: 15, first_death: 120, last_death: 220 }))]
+  expect run(edit colony, 179)
+    == [:mill(:starving(2, at(50, 10), Toll { caught: 20, first_death: 120, last_death: 120 }))]
+}
+
+test "a mill that's broken in time gives no warning, even if its ants then starve" {
+  var colony = empty_colony()
+  stage_ring(edit colony, at(40, 10), 10)
+  _ = run(edit colony, 479)
+  ring = colony.mills.turning[0].ring.cells()
+  for cell in ring { colony.recruit("ann", cell) }
+  while colony.starved == 0 {
+    for cell in ring { colony.ground.leave_footprint(cell, "ann") }
+    expect run(edit colony, 1).all(news => news is not :mill(:starving(_, _, _)))
+  }
 }
 
 test "a mill stops when its ants leave the ring" {

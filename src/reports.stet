@@ -89,11 +89,17 @@ pub fn announcement(news: News, pace: Pace) -> Text {
     result == "* MILL {number} at {place.label()}! ".bytes + toll_in_words(held, pace)
   }
 
+  claim if news is :mill(:starving(number, place, held)) {
+    result == "* Mill {number} at {place.label()} is starving! ".bytes + toll_in_words(held, pace)
+  }
+
   match news {
     :rain_is_near(ticks) => "* The sky darkens. The colony will move in {in_seconds(ticks, pace)}."
     :camp_moved(camp) => "* Rain has washed the trails away! The new camp is at {camp.label()}."
     :mill(:declared(number, place, held)) =>
       "* MILL {number} at {place.label()}! {describe_toll(held, pace)}"
+    :mill(:starving(number, place, held)) =>
+      "* Mill {number} at {place.label()} is starving! {describe_toll(held, pace)}"
     :mill(:stopped(number)) => "* Mill {number} has stopped turning."
     :mill(:over(record)) => "* Mill {record.number} is over: {describe_fates(record)}."
   }

@@ -75,6 +75,9 @@ test "news of a mill says what happened to it" {
   held = Toll { caught: 11, first_death: 427, last_death: 504 }
   expect announcement(:mill(:declared(7, at(32, 16), held)), 4)
     == "* MILL 7 at 32,16! 11 caught. The first starves in 106s, the last in 126s."
+  weak = Toll { caught: 412, first_death: 120, last_death: 383 }
+  expect announcement(:mill(:starving(3, at(32, 16), weak)), 4)
+    == "* Mill 3 at 32,16 is starving! 412 caught. The first starves in 30s, the last in 95s."
   expect announcement(:mill(:stopped(7)), 4) == "* Mill 7 has stopped turning."
   expect announcement(:mill(:over(ended)), 4) == "* Mill 7 is over: {fates}."
 }

@@ -2,6 +2,7 @@ import ./ant { Ant }
 import ./census { Census }
 import ./grid { Direction }
 import ./ground { Pile }
+import ./orders { Place }
 import ./staging { at, empty_colony, run, stage_ring }
 
 // Gives the orders, lets time pass, and returns what the player is told.
@@ -240,7 +241,7 @@ test "whatever the order, a scout leads its party around food and the camp" {
   var colony = empty_colony(), scout = scout_with_party(edit colony, at(30, 10))
   colony.ground.add_pile(Pile { center: at(25, 10), crumbs: 999 })
   colony.ground.add_leaf(at(18, 10))
-  goal = orders.Place.spot(at(3, 10))
+  goal = Place.spot(at(3, 10))
   expect scout.give(each<Order>(:go(goal), :lay(goal), :drag(goal)))
   while play(edit scout, edit colony, [], 1) == [] {
     expect not colony.ground.at(scout.cell).is_haven()
