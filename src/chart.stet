@@ -5,7 +5,7 @@ import ./grid { Cell, height, width }
 import ./ground { Patch }
 
 const legend = """
-  @ you  & scout  H home  F food  # rock  % leaf
+  @ you  & scout  H home  F food  # rock  % leaf  B beetle
   O mill  ~ fresh scent  . : + ants (1, 3, 10 or more)
   """
 
@@ -57,6 +57,7 @@ pub fn Chart.new(colony: Colony, scouts: [Cell]) -> Chart {
   }
 
   for cell in scouts { symbols[cell.index()] = '&' }
+  for beetle in colony.beetles.on_the_map() { symbols[beetle.cell.index()] = 'B' }
   Chart { symbols }
 }
 

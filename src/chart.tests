@@ -26,3 +26,11 @@ test "the map shows a mill, fresh scent, a leaf, and crowds as its legend says" 
   lines = Chart(colony, []).seen_from(at(0, 0)).lines()
   expect lines[14].starts_with("13|..::+ ~ %%%       O     O ")
 }
+
+test "the map shows a beetle until it spoils" {
+  var colony = empty_colony()
+  ticks = each(40, 279, 280)
+  _ = run(edit colony, ticks)
+  index = colony.beetles.fallen[0].cell.index()
+  expect (Chart(colony, []).symbols[index] == 'B') == (ticks < 280)
+}

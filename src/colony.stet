@@ -1,24 +1,30 @@
 // The colony and the ground that it lives on, a tick at a time.
 import random { Rng }
 import ./ant { Ant }
+import ./beetles { Beetles }
 import ./grid { Cell }
 import ./ground { Ground }
 import ./mills { Mills }
 import ./name { Name }
 
-const ticks_per_camp = 720
+pub const ticks_per_camp = 720
 const warning_ticks = 60  // how long before a move the scouts are told
 pub const full_party = 40
 const crumbs_per_egg = 10
 const most_eggs = 3  // in a tick
 
 // What every player is told as it happens.
-pub type News = rain_is_near(ticks: Int) | camp_moved(Cell) | mill(mills.News)
+pub type News =
+  | rain_is_near(ticks: Int)
+  | camp_moved(Cell)
+  | mill(mills.News)
+  | beetle(beetles.News)
 
 pub type Colony {
   pub ground: Ground,
   pub readonly ants: List<Ant> = [],
   pub readonly mills: Mills,
+  pub readonly beetles: Beetles,
   pub readonly hatched: Size = 0,
   pub readonly starved: Size = 0,
   pub readonly larder: Size = 0,  // in crumbs
@@ -35,6 +41,7 @@ pub fn Colony.new(seed: Int, full_size: Size, last_mill_number: Int = 0) -> Colo
   var colony = Colony {
     ground: Ground.generate(edit rng),
     mills: Mills(last_mill_number),
+    beetles: Beetles(seed),
     full_size,
     rng,
   }
@@ -44,14 +51,18 @@ pub fn Colony.new(seed: Int, full_size: Size, last_mill_number: Int = 0) -> Colo
   colony
 }
 
-pub fn Colony.ticks_until_move(self) -> Int { ticks_per_camp - @age % ticks_per_camp }
+pub fn Colony.camp_age(self) -> Int { @age % ticks_per_camp }
+
+pub fn Colony.ticks_until_move(self) -> Int { ticks_per_camp - @camp_age() }
 
 pub fn Colony.tick(edit self) -> List<News> {
   var news = List<News>()
   @mills.notice_scouts(edit @ants, @ground)
+  for event in @beetles.spoil_and_fall(@camp_age() + 1, @ground) { news.push(:beetle(event)) }
+
   @age += 1
   if @ticks_until_move() == warning_ticks { news.push(:rain_is_near(warning_ticks)) }
-  if @age % ticks_per_camp == 0 {
+  if @camp_age() == 0 {
     @move_camp()
     news.push(:camp_moved(@ground.camp))
   }
@@ -65,6 +76,7 @@ pub fn Colony.tick(edit self) -> List<News> {
 
   @bury_starved()
   @lay_eggs()
+  if @camp_age() == 0 { @beetles.begin_camp() }
   news
 }
 

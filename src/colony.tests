@@ -23,7 +23,7 @@ test "the camp moves on time, after a warning, and the ants find it again" {
   first_camp = colony.ground.camp
   for _ in 0..1_000 {
     for news in colony.tick() {
-      if news is not :mill(_) { told.push((colony.age, news)) }
+      if news is :rain_is_near(_) | :camp_moved(_) { told.push((colony.age, news)) }
     }
   }
 

@@ -89,7 +89,7 @@ test "the ants set out as time passes" {
   with_server(() => {
     join("ann")
     wait(15s)
-    status = send("ann", "status\n")
+    status = ask("ann", "status")
     expect status.starts_with("3000 ants: ") and not status.contains(" 0 carrying")
   })
 }

@@ -5,8 +5,8 @@ import ./mills { toll }
 
 pub type Stride = Int where 1 <= it <= grid.width
 
-// `mill(none)` is the one with the most ants.
-pub type Place = spot(Cell) | away(Direction, Stride) | home | food | mill(Int?)
+// `mill(none)` is the one with the most ants, and `beetle(none)` the nearest that isn't carried.
+pub type Place = spot(Cell) | away(Direction, Stride) | home | food | mill(Int?) | beetle(Int?)
 
 pub type Order = go(Place) | lay(Place) | drag(Place) | lead | dismiss
 
@@ -15,6 +15,8 @@ pub table Setback | reason: Str {
   off_the_map     | "That's off the map."
   solid_rock      | "That's solid rock."
   no_such_mill    | "No such mill is turning."
+  no_beetle_lying | "No beetle is lying anywhere."
+  no_such_beetle  | "No such beetle is on the map."
   out_of_scent    | "You've run out of scent. Food or home will refill it."
   leaf_gone       | "The leaf has been taken from you."
   nobody_came     | "No ant came near enough to follow you."
@@ -29,6 +31,10 @@ pub fn Place.find(self, from: Cell, colony: Colony) -> Cell {
     :food => colony.ground.piles.min_by(pile => pile.center.squared_distance_to(from))?.center
       else panic("an eaten pile is replaced")
     :mill(number) => ring_cell(number, from, colony) else fail Setback.no_such_mill
+    :beetle(none) => nearest_beetle(from, colony) else fail Setback.no_beetle_lying
+    :beetle(some(number)) => colony.beetles.on_the_map()
+        .first_where(each => each.number == number)?.cell
+      else fail Setback.no_such_beetle
   }
 
   if colony.ground.at(cell).terrain is :rock { fail Setback.solid_rock }
@@ -38,4 +44,9 @@ pub fn Place.find(self, from: Cell, colony: Colony) -> Cell {
 fn ring_cell(number: Int?, from: Cell, colony: Colony) -> Cell? {
   largest = colony.mills.turning.max_by(mill => toll(colony.ants, mill.number)?.caught else 0)
   (try colony.mills.get(try (number else largest?.number))).ring.nearest_to(from)
+}
+
+fn nearest_beetle(from: Cell, colony: Colony) -> Cell? {
+  lying = colony.beetles.fallen.filter(beetle => beetle.state is :lying)
+  lying.min_by(beetle => beetle.cell.squared_distance_to(from))?.cell
 }

@@ -9,6 +9,7 @@ pub type Command =
   | watch
   | status
   | mills
+  | beetles
   | history
   | scores
   | who
@@ -27,12 +28,14 @@ pub const help = """
     lead          gather up to 40 of the ants beside you, to follow your scent
     dismiss       let your party go
     stop          drop all your orders
-  A PLACE is X,Y or home, food (the nearest), mill (the largest), mill N, or a
-  direction and a number of steps, as in ne 5. Try: go mill, and then lay food.
+  A PLACE is X,Y or home, food (the nearest), mill (the largest), mill N,
+  beetle (the nearest that isn't carried), beetle N, or a direction and a number
+  of steps, as in ne 5. Try: go mill, and then lay food.
 
     look          the map
     watch         the map every two seconds, until you type watch again
     mills         how many ants each mill holds, and how long they can last
+    beetles       where each beetle is, who carries it, and when it spoils
     history       the latest mills, and who drew their ants out
     scores        the scouts who have saved the most ants
     status        a count of the colony
@@ -54,6 +57,7 @@ pub fn parse(line: [u8]) -> Command? {
     ["watch"] => :watch
     ["status"] => :status
     ["mills"] => :mills
+    ["beetles"] => :beetles
     ["history"] => :history
     ["scores"] => :scores
     ["who"] => :who
@@ -69,6 +73,8 @@ fn parse_place(words: [Str]) -> Place? {
     ["food"] => :food
     ["mill"] => :mill(none)
     ["mill", number] => :mill(try number.to_int())
+    ["beetle"] => :beetle(none)
+    ["beetle", number] => :beetle(try number.to_int())
     [direction] => :away(try Direction.from_name(direction), 1)
     [first, second] => {
       number = try second.to_int()

@@ -3,6 +3,8 @@ expect parse("go mill 3") == :order(:go(:mill(3)))
 expect parse("go ne 5") == :order(:go(:away(:ne, 5)))
 expect parse("lay home") == :order(:lay(:home))
 expect parse("drag mill") == :order(:drag(:mill(none)))
+expect parse("go beetle") == :order(:go(:beetle(none)))
+expect parse("lay beetle 2") == :order(:lay(:beetle(2)))
 expect parse("go w") == :order(:go(:away(:w, 1)))
 
 test "a cell can be typed as the server prints it, or with a space" (cell: Cell) {

@@ -1,5 +1,6 @@
 // The wording of what players are told about the colony.
 import time
+import ./beetles { Beetle }
 import ./census { Census, parties }
 import ./chronicle { Chronicle, Entry, Score }
 import ./colony { Colony, News }
@@ -84,6 +85,17 @@ pub fn open_mills(colony: Colony, pace: Pace) -> Text {
   colony.mills.open_records.map(record => describe_open_mill(record, colony, pace)).join("\n")
 }
 
+fn describe_beetle(beetle: Beetle, now: Int, pace: Pace) -> Text {
+  time_left = in_seconds(beetle.spoils_at - now, pace)
+  "Beetle {beetle.number} at {beetle.cell.label()}: lying. It spoils in {time_left}."
+}
+
+pub fn open_beetles(colony: Colony, pace: Pace) -> Text {
+  open = colony.beetles.on_the_map()
+  if open.is_empty() { return "No beetle is on the map." }
+  open.map(beetle => describe_beetle(beetle, colony.camp_age(), pace)).join("\n")
+}
+
 pub fn announcement(news: News, pace: Pace) -> Text {
   claim if news is :mill(:declared(number, place, held)) {
     result == "* MILL {number} at {place.label()}! ".bytes + toll_in_words(held, pace)
@@ -102,6 +114,9 @@ pub fn announcement(news: News, pace: Pace) -> Text {
       "* Mill {number} at {place.label()} is starving! {describe_toll(held, pace)}"
     :mill(:stopped(number)) => "* Mill {number} has stopped turning."
     :mill(:over(record)) => "* Mill {record.number} is over: {describe_fates(record)}."
+    :beetle(:fell(number, place, ticks)) =>
+      "* Beetle {number} has fallen at {place.label()}. It spoils in {in_seconds(ticks, pace)}."
+    :beetle(:spoiled(number)) => "* Beetle {number} has spoiled."
   }
 }
 

@@ -81,3 +81,14 @@ test "news of a mill says what happened to it" {
   expect announcement(:mill(:stopped(7)), 4) == "* Mill 7 has stopped turning."
   expect announcement(:mill(:over(ended)), 4) == "* Mill 7 is over: {fates}."
 }
+
+test "beetles gives each one's place and time left, at the game's pace" {
+  var colony = empty_colony()
+  expect open_beetles(colony, 4) == "No beetle is on the map."
+  _ = run(edit colony, 300)
+  places = colony.beetles.fallen.map(beetle => beetle.cell.label())
+  expect open_beetles(colony, 10) == """
+    Beetle 2 at {places[1]}: lying. It spoils in 10s.
+    Beetle 3 at {places[2]}: lying. It spoils in 22s.
+    """
+}

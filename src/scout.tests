@@ -54,6 +54,19 @@ test "a mill without a number is the largest" {
     == ["You're at 28,13.", "You're at 48,13."]
 }
 
+test "a beetle is a place while it's on the map, and without a number it's the nearest" {
+  var colony = empty_colony(), scout = Scout("ann", at(10, 10))
+  expect play(edit scout, edit colony, [:go(:beetle(none))], 280)
+    == ["No beetle is lying anywhere."]
+  expect play(edit scout, edit colony, [:go(:beetle(each(-1, 0, 1, 4)))], 1)
+    == ["No such beetle is on the map."]
+
+  number = each(2, 3)
+  arrived = "You're at {colony.beetles.fallen[number - 1].cell.label()}."
+  expect play(edit scout, edit colony, [:go(:beetle(number)), :go(:beetle(none))], 26)
+    == [arrived, arrived]
+}
+
 test "only so many orders can wait, and stop drops them" {
   var colony = empty_colony(), scout = Scout("ann", at(10, 10))
   for _ in 0..max_waiting_orders { expect scout.give(:go(:away(:e, 2))) }

@@ -30,9 +30,10 @@ pub fn stage_ring(edit colony: Colony, corner: Cell, ants: Int) {
   }
 }
 
+// Lets time pass, and returns the news, without that of the beetles that fall in every scene.
 pub fn run(edit colony: Colony, ticks: Int) -> List<News> {
   var news = List<News>()
   for _ in 0..ticks { news.append(colony.tick()) }
 
-  news
+  news.filter(event => event is not :beetle(_))
 }

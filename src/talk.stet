@@ -91,6 +91,7 @@ fn respond(name: Name, command: protocol.Command) -> Text {
     }
     :status => shared_state.read(Shared, game => reports.status(game.colony, game.pace))
     :mills => shared_state.read(Shared, game => reports.open_mills(game.colony, game.pace))
+    :beetles => shared_state.read(Shared, game => reports.open_beetles(game.colony, game.pace))
     :history => reports.history(database.state())
     :scores => reports.scores(database.state(), name)
     :help => protocol.help
