@@ -1,10 +1,13 @@
 // The beetles that fall during one camp. Times are in ticks since the camp was made.
 import random { Rng }
+import ./ant { Ant }
 import ./colony { ticks_per_camp }
 import ./grid { Cell, all_cells, walking_distances }
 import ./ground { Ground }
+import ./name { Name }
 
 pub const beetles_per_camp = 5
+pub const fewest_bearers = 20
 const first_fall = 40
 const ticks_between_falls = 120
 const fresh_ticks = 240
@@ -13,7 +16,7 @@ const fresh_ticks = 240
 const nearest_fall = 15
 const farthest_fall = 25
 
-pub type State = lying | spoiled
+pub type State = lying | carried(by: Name) | home(by: Name) | spoiled
 
 pub type Beetle {
   pub readonly number: Int,
@@ -22,9 +25,17 @@ pub type Beetle {
   pub readonly state: State = :lying,
 }
 
-pub type News = fell(number: Int, place: Cell, ticks_left: Int) | spoiled(number: Int)
+pub type News =
+  | fell(number: Int, place: Cell, ticks_left: Int)
+  | spoiled(number: Int)
+  | dropped(number: Int, place: Cell, by: Name)
+  | home(number: Int, by: Name)
 
-pub fn Beetle.has_ended(self) -> Bool { @state is :spoiled }
+pub fn Beetle.has_ended(self) -> Bool { @state is :home(_) | :spoiled }
+
+pub fn Beetle.lies_beside(self, cell: Cell) -> Bool {
+  @state is :lying and @cell.steps_to(cell) <= 1
+}
 
 fn Beetle.spoil_if_due(edit self, now: Int) -> News? {
   if @has_ended() or now < @spoils_at { return none }
@@ -77,4 +88,85 @@ fn pick_landing(ground: Ground, edit rng: Rng) -> Cell {
   rng.choice(sites.filter(cell => distances[cell.index()] is not none))
     else rng.choice(sites)
     else panic("the rocks, piles and leaves are too few to fill the map")
+}
+
+// ## Carrying
+
+pub fn Beetles.is_carrier(self, scout: Name) -> Bool {
+  @fallen.any(beetle => beetle.state == :carried(scout))
+}
+
+// Returns the number of the beetle that the party of a scout at `cell` has lifted, if it could.
+pub fn Beetles.lift(edit self, scout: Name, cell: Cell, ants: [Ant]) -> Int? {
+  require not @is_carrier(scout)
+
+  index = try @fallen.find_where(
+    beetle => beetle.lies_beside(cell) and party_beside(beetle.cell, scout, ants) >= fewest_bearers
+  )
+  @fallen[index].state = :carried(scout)
+  @fallen[index].number
+}
+
+fn party_beside(cell: Cell, scout: Name, ants: [Ant]) -> Int {
+  ants.count(ant => ant.leader == scout and ant.cell.steps_to(cell) <= 1)
+}
+
+pub fn Beetles.drop_from(edit self, scout: Name) {
+  for edit beetle in @fallen {
+    if beetle.state == :carried(scout) { beetle.state = :lying }
+  }
+}
+
+// For each beetle, the positions of the ants in the party that's carrying it. Note these before
+// the ants step, since the step that takes one into the camp also takes it out of its party.
+pub fn Beetles.parties(self, ants: [Ant]) -> List<List<Size>> {
+  @fallen.map(beetle => beetle.party(ants))
+}
+
+fn Beetle.party(self, ants: [Ant]) -> List<Size> {
+  :carried(scout) = @state else return []
+  var party = List<Size>()
+  for index, ant in ants {
+    if ant.leader == scout { party.push(index) }
+  }
+
+  party
+}
+
+// Call this at every tick, after the ants step and before the starved are buried.
+pub fn Beetles.carry(edit self, parties: [List<Size>], ants: [Ant], ground: Ground) -> List<News> {
+  var news = List<News>()
+  for index, edit beetle in @fallen {
+    if beetle.go_with(parties[index], ants, ground) is some(event) { news.push(event) }
+  }
+
+  news
+}
+
+// Whether an ant that was in a scout's party before its step still counts. One that lost the scent
+// and then strayed into the camp has no footprint under it.
+fn is_bearing(ant: Ant, scout: Name, ground: Ground) -> Bool {
+  patch = ground.at(ant.cell)
+  was_led_home = patch.terrain is :camp and patch.footprint_of(scout) > 0
+  ant.stamina > 0 and (ant.leader == scout or was_led_home)
+}
+
+// A beetle keeps to the front of its party, where the scout's scent is freshest.
+fn Beetle.go_with(edit self, party: [Size], ants: [Ant], ground: Ground) -> News? {
+  :carried(scout) = copy @state else return none
+  bearers = party.filter(index => is_bearing(ants[index], scout, ground))
+  holds = @cell.surroundings(1).filter(cell => can_hold(cell, bearers, ants))
+  @cell = holds.max_by(cell => ground.at(cell).footprint_of(scout)) else {
+    @state = :lying
+    return :dropped(@number, @cell, scout)
+  }
+
+  if ground.at(@cell).terrain is not :camp { return none }
+  @state = :home(scout)
+  :home(@number, scout)
+}
+
+fn can_hold(cell: Cell, bearers: [Size], ants: [Ant]) -> Bool {
+  bearers.any(index => ants[index].cell == cell)
+    and bearers.count(index => ants[index].cell.steps_to(cell) <= 1) >= fewest_bearers
 }

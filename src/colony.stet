@@ -13,7 +13,7 @@ pub const full_party = 40
 const crumbs_per_egg = 10
 const most_eggs = 3  // in a tick
 
-// What every player is told as it happens.
+// What players are told as it happens.
 pub type News =
   | rain_is_near(ticks: Int)
   | camp_moved(Cell)
@@ -68,10 +68,12 @@ pub fn Colony.tick(edit self) -> List<News> {
   }
 
   @ground.fade_scents()
+  carrying = @beetles.parties(@ants)
   for edit ant in @ants {
     if ant.live(edit @ground, edit @rng) { @larder += 1 }
   }
 
+  for event in @beetles.carry(carrying, @ants, @ground) { news.push(:beetle(event)) }
   for event in @mills.review(edit @ants, @ground) { news.push(:mill(event)) }
 
   @bury_starved()
@@ -134,3 +136,9 @@ pub fn Colony.dismiss(edit self, leader: Name) {
     if ant.leader == leader { ant.leave_party() }
   }
 }
+
+pub fn Colony.lift_beetle(edit self, leader: Name, cell: Cell) -> Int? {
+  @beetles.lift(leader, cell, @ants)
+}
+
+pub fn Colony.drop_beetle(edit self, leader: Name) { @beetles.drop_from(leader) }

@@ -4,7 +4,7 @@ import shared_state { SharedState, Table, Tx, Visitor }
 import tasks
 import ./census { parties }
 import ./chart { Chart }
-import ./colony { Colony }
+import ./colony { Colony, News }
 import ./name { Name }
 import ./orders { Order }
 import ./pace { Pace }
@@ -26,6 +26,7 @@ pub type Game {
   scouts: Table<Name, Scout> = Table(),
   outboxes: Table<Name, Outbox> = Table(),
   watchers: Set<Name> = Set(),
+  departed: Set<Name> = Set(),            // since the last tick
   unsaved: Table<Int, Record> = Table(),  // the records of mills that are over, by number
 }
 
@@ -46,6 +47,11 @@ pub fn Game.new(seed: Int, colony_size: Size, pace: Pace, last_mill_number: Int)
 // ## Time
 
 pub fn Game.tick(edit self, edit tx: Tx) {
+  // A party outlasts its scout by a few ticks, but its beetle doesn't, even if the name is back.
+  for name in replace(edit @departed, Set()) {
+    @colony.edit_value(colony => colony.drop_beetle(name))
+  }
+
   for name in @names() {
     outcome = @colony.edit_value(colony => @scouts.at_to_edit(name).act(edit colony))
     if outcome is some(text) { @tell(edit tx, name, "> {text}") }
@@ -54,11 +60,16 @@ pub fn Game.tick(edit self, edit tx: Tx) {
   for news in @colony.edit_value(colony => colony.tick()) {
     if news is :mill(:over(record)) { @unsaved.put(record.number, record) }
     text = reports.announcement(news, @pace)
-    for name in @names() { @tell(edit tx, name, text) }
+    for name in @audience_for(news) { @tell(edit tx, name, text) }
   }
 
   @report_lost_parties(edit tx)
   if @colony.age % (seconds_per_frame * @pace) == 0 { @send_frames(edit tx) }
+}
+
+// A beetle's carrier is always here, since one who leaves loses it before the ants next step.
+fn Game.audience_for(self, news: News) -> List<Name> {
+  if news is :beetle(:dropped(_, _, carrier)) { [carrier] } else { @names() }
 }
 
 fn Game.report_lost_parties(edit self, edit tx: Tx) {
@@ -118,6 +129,7 @@ pub fn Game.join(edit self, name: Name) -> Bool {
 pub fn Game.leave(edit self, name: Name) {
   @scouts.remove(name)
   @outboxes.remove(name)
+  @departed.add(name)
   @watchers.swap_remove(name)
 }
 

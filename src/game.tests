@@ -1,6 +1,7 @@
 import ./ant { Ant }
 import ./ground { Pile }
 import ./staging { at, empty_colony, run, stage_ring }
+import ./beetles { Beetle }
 import ./grid { Cell }
 
 test "a player who doesn't read is cut off, and the others aren't" {
@@ -144,4 +145,144 @@ test "a scout who dismisses its party is told only that" {
   var game = game_in(empty_colony())
   game.add_ants(at(10, 10), 40)
   expect game.play("ann", [:lead, :dismiss], 10) == [led_40, "> Your party goes its own way."]
+}
+
+// ## Beetles
+
+// Beetle 1 has just fallen, and that many ants are at the camp.
+fn game_with_beetle(ants: Int) -> Game {
+  var colony = empty_colony()
+  _ = run(edit colony, 40)
+  var game = game_in(colony)
+  game.add_ants(at(10, 10), ants)
+  game
+}
+
+fn Game.beetle(self, number: Int) -> Beetle { @colony.beetles.fallen[number - 1] }
+
+// Plays until the player is sent a line that begins with those words, and returns all it was sent.
+fn Game.play_until(edit self, name: Name, plan: [Order], words: Str) -> List<Text> {
+  var told = @play(name, plan, 0)
+  for _ in 0..720 {
+    latest = @play(name, [], 1)
+    told += latest
+    if latest.any(line => line.starts_with(words)) { return told }
+  }
+
+  panic("that line never came")
+}
+
+const fetch: List<Order> = [:lead, :go(:beetle(none)), :lift]
+const lifts = "> Your party lifts"
+
+test "a party carries a beetle home at half speed, around the food that's in its way" {
+  var game = game_with_beetle(40)
+  site = game.beetle(1).cell
+  center = game.colony.ground.way(at(10, 10), site)[8]
+  game.colony.edit_value(colony => colony.ground.add_pile(Pile { center, crumbs: 999 }))
+  expect game.play_until("ann", fetch + [:go(:home)], lifts)
+    == [led_40, "> You're at {site.label()}.", "> Your party lifts beetle 1. Take it home."]
+
+  way = game.colony.ground.way_for_party(site, at(10, 10))
+  for cell in way[..way.size - 2] {
+    expect game.play("ann", [], 2) == [] and game.scouts.at("ann").cell == cell
+    expect reports.status(game.colony, 4).contains(" 0 carrying, 40 led,")
+    expect reports.open_beetles(game.colony, 4)
+      .starts_with("Beetle 1 at {cell.label()}: carried by ann's party.")
+  }
+
+  home = "* ann's party brought beetle 1 home."
+  expect game.play("ann", [], 2) == [home, broken_up, "> You're at 10,10."]
+  expect game.play("bo", [], 0) == [home] and game.colony.larder == 0
+  expect not game.play("bo", [], 200).has("* Beetle 1 has spoiled.")
+}
+
+test "lift waits 6 seconds for a twentieth ant, and then fails" {
+  var game = game_with_beetle(19)
+  game.colony.edit_value(colony => colony.recruit("ann", at(10, 10)))
+  _ = game.play_until("ann", fetch + [:go(:home)], "> You're at")
+  game.add_ants(game.beetle(1).cell, 5)  // These aren't in the party.
+  expect game.play("ann", [], 23) == []
+  expect game.play("ann", [], 1) == [
+    "> It takes 20 of your party, within one cell of the beetle, to lift it. Your other orders are dropped.",
+  ]
+}
+
+test "lift needs a beetle within one cell, and a party that has none" {
+  nothing = "> No beetle is lying within one cell of you."
+  var game = game_in(empty_colony())
+  expect game.play("ann", [:lift], 1) == [nothing]
+
+  game = game_with_beetle(40)
+  _ = game.play_until("ann", [:lead, :go(:beetle(1)), :go(:away(:e, 2)), :lift], nothing)
+  _ = game.play_until("ann", [:go(:away(:w, 1)), :lift], lifts)
+  expect game.play("ann", [:lift], 1) == ["> Your party is already carrying a beetle."]
+}
+
+test "twenty can lift a beetle, and it drops when one of them starves" {
+  var game = game_with_beetle(1)
+  _ = game.play("ann", [:lead, :go(:away(:e, 5))], 460)
+  game.add_ants(at(15, 10), 19)
+  _ = game.play_until("ann", [:lead, :go(:beetle(5)), :lift], lifts)
+  site = game.beetle(5).cell
+  while game.colony.starved == 0 {
+    expect game.beetle(5).state == :carried("ann")
+    told = game.play("ann", [], 1)
+    expect told.has("> Your party has dropped beetle 5 at {site.label()}.")
+      == (game.colony.starved == 1)
+  }
+
+  expect game.beetle(5).state == :lying and game.colony.party_size("ann") == 19
+  expect not game.play("bo", [], 0).any(line => line.contains("dropped"))
+}
+
+test "a beetle that one scout lets go stays there, and counts for the one who brings it home" {
+  var game = game_with_beetle(80)
+  _ = game.play("ann", fetch, 0)
+  _ = game.play_until("bo", fetch, "> No beetle is lying within one cell")
+  expect game.play("bo", [:go(:beetle(none))], 1) == ["> No beetle is lying anywhere."]
+  site = game.beetle(1).cell
+  if each(true, false) {
+    expect game.play("ann", [:dismiss], 1).last()
+      == "> Your party has dropped beetle 1 at {site.label()}."
+  } else {
+    game.leave("ann")
+    if each(true, false) { expect game.join("ann") }
+    _ = game.play("bo", [], 1)
+  }
+
+  expect game.beetle(1).state == :lying and game.beetle(1).cell == site
+  _ = game.play_until("bo", [:lift, :go(:home)], "* bo's party brought beetle 1 home.")
+  expect game.beetle(1).state == :home("bo")
+}
+
+test "when a carried beetle spoils, its scout keeps its party and its orders, at full speed" {
+  var game = game_with_beetle(40)
+  _ = game.play("ann", fetch, 235)
+  expect game.play("ann", [:go(:home)], 5).has("* Beetle 1 has spoiled.")
+  steps = game.scouts.at("ann").cell.steps_to(at(10, 10))
+  expect game.play("ann", [], steps - 2) == [] and game.colony.party_size("ann") == 40
+  expect game.play("ann", [], 2) == [broken_up, "> You're at 10,10."]
+  expect game.beetle(1).state == :spoiled
+}
+
+test "a beetle doesn't come home with a scout who climbs in without its party" {
+  var game = game_with_beetle(40)
+  _ = game.play_until("ann", fetch, lifts)
+  game.colony.edit_value(colony => {
+    for cell in at(10, 10).surroundings(2) { colony.ground.add_leaf(cell) }
+  })
+
+  game.add_ants(at(10, 10), 40)
+  _ = game.play_until("ann", [:go(:home), :lead], "> Your party has dropped beetle 1")
+  expect game.beetle(1).state == :lying and game.beetle(1).cell.steps_to(at(10, 10)) > 2
+}
+
+test "a party that's led to food drops its beetle outside, and scent laid on the way costs no more" {
+  var game = game_with_beetle(40)
+  _ = game.play_until("ann", fetch, lifts)
+  center = game.beetle(1).cell.toward(:e, 6) else panic("that's on the map")
+  game.colony.edit_value(colony => colony.ground.add_pile(Pile { center, crumbs: 999 }))
+  expect game.play_until("ann", [:lay(:food)], "> Your party has dropped").last() == broken_up
+  expect game.beetle(1).cell.steps_to(center) == 2 and game.scouts.at("ann").scent == 25
 }

@@ -1,4 +1,5 @@
 // What a player can have a scout do, and the places that an order can name.
+import ./beetles { fewest_bearers }
 import ./colony { Colony }
 import ./grid { Cell, Direction }
 import ./mills { toll }
@@ -8,7 +9,7 @@ pub type Stride = Int where 1 <= it <= grid.width
 // `mill(none)` is the one with the most ants, and `beetle(none)` the nearest that isn't carried.
 pub type Place = spot(Cell) | away(Direction, Stride) | home | food | mill(Int?) | beetle(Int?)
 
-pub type Order = go(Place) | lay(Place) | drag(Place) | lead | dismiss
+pub type Order = go(Place) | lay(Place) | drag(Place) | lead | lift | dismiss
 
 // Why an order can't be carried out.
 pub table Setback | reason: Str {
@@ -20,6 +21,9 @@ pub table Setback | reason: Str {
   out_of_scent    | "You've run out of scent. Food or home will refill it."
   leaf_gone       | "The leaf has been taken from you."
   nobody_came     | "No ant came near enough to follow you."
+  already_laden   | "Your party is already carrying a beetle."
+  nothing_to_lift | "No beetle is lying within one cell of you."
+  too_few_to_lift | "It takes {fewest_bearers} of your party, within one cell of the beetle, to lift it."
 }
 
 // Mills and camps come and go, so a place is looked up when its order begins.

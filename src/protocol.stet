@@ -26,6 +26,7 @@ pub const help = """
     lay PLACE     walk there, laying fresh scent that any follower will take
     drag PLACE    fetch the nearest leaf and drag it there, to block a path
     lead          gather up to 40 of the ants beside you, to follow your scent
+    lift          have 20 or more of your party pick up the beetle beside you
     dismiss       let your party go
     stop          drop all your orders
   A PLACE is X,Y or home, food (the nearest), mill (the largest), mill N,
@@ -51,6 +52,7 @@ pub fn parse(line: [u8]) -> Command? {
     ["lay", ..] => :order(:lay(try parse_place(words[1..])))
     ["drag", ..] => :order(:drag(try parse_place(words[1..])))
     ["lead"] => :order(:lead)
+    ["lift"] => :order(:lift)
     ["dismiss"] => :order(:dismiss)
     ["stop"] => :stop
     ["look"] | ["l"] => :look

@@ -87,7 +87,8 @@ pub fn open_mills(colony: Colony, pace: Pace) -> Text {
 
 fn describe_beetle(beetle: Beetle, now: Int, pace: Pace) -> Text {
   time_left = in_seconds(beetle.spoils_at - now, pace)
-  "Beetle {beetle.number} at {beetle.cell.label()}: lying. It spoils in {time_left}."
+  state = if beetle.state is :carried(scout) { "carried by {scout}'s party" } else { "lying" }
+  "Beetle {beetle.number} at {beetle.cell.label()}: {state}. It spoils in {time_left}."
 }
 
 pub fn open_beetles(colony: Colony, pace: Pace) -> Text {
@@ -117,6 +118,9 @@ pub fn announcement(news: News, pace: Pace) -> Text {
     :beetle(:fell(number, place, ticks)) =>
       "* Beetle {number} has fallen at {place.label()}. It spoils in {in_seconds(ticks, pace)}."
     :beetle(:spoiled(number)) => "* Beetle {number} has spoiled."
+    :beetle(:dropped(number, place, _)) =>
+      "> Your party has dropped beetle {number} at {place.label()}."
+    :beetle(:home(number, scout)) => "* {scout}'s party brought beetle {number} home."
   }
 }
 

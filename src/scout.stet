@@ -8,6 +8,7 @@ import ./orders { Order, Setback }
 
 pub const max_waiting_orders = 16
 const recruiting_ticks = 24
+const lifting_ticks = 24
 const full_scent = 30  // A drop marks one cell.
 
 // The order that's under way. A path has the cells still to walk, with the next one last.
@@ -17,6 +18,7 @@ type Task =
   | fetch(path: List<Cell>, leaf: Size, goal: Cell)
   | haul(path: List<Cell>, leaf: Size)
   | recruit(ticks_left: Int)
+  | lift(ticks_left: Int)
   | dismiss
 
 pub type Scout {
@@ -64,12 +66,18 @@ pub fn Scout.notice_party(edit self, size: Int) -> Text? {
 
 fn Scout.follow_orders(edit self, edit colony: Colony) -> Text? {
   if @task is none and not @waiting.is_empty() { @task = @begin(@waiting.remove(0), colony) }
+
+  // A beetle is heavy, so it moves at every other tick. A leaf being hauled sets that pace already.
+  is_walking = @task is some(:walk(_) | :lay(_) | :fetch(_, _, _))
+  if is_walking and colony.age % 2 == 1 and colony.beetles.is_carrier(@name) { return none }
+
   match take (try @task.take()) {
     :walk(path) => @walk(path, colony)
     :lay(path) => @lay(path, edit colony)
     :fetch(path, leaf, goal) => @fetch(path, leaf, goal, colony)
     :haul(path, leaf) => @haul(path, leaf, edit colony)
     :recruit(ticks_left) => @recruit(ticks_left, edit colony)
+    :lift(ticks_left) => @lift(ticks_left, edit colony)
     :dismiss => {
       colony.dismiss(@name)
       @has_party = false
@@ -83,6 +91,7 @@ fn Scout.begin(self, order: Order, colony: Colony) -> Task {
     :go(place) => :walk(@path_to(place.find(@cell, colony), colony))
     :lay(place) => :lay(@path_to(place.find(@cell, colony), colony))
     :lead => :recruit(recruiting_ticks)
+    :lift => :lift(lifting_ticks)
     :dismiss => :dismiss
     :drag(place) => {
       leaves = colony.ground.leaves
@@ -162,4 +171,17 @@ fn Scout.recruit(edit self, ticks_left: Int, edit colony: Colony) -> Text? {
   if party == 0 { fail Setback.nobody_came }
   @has_party = true
   "You lead a party of {party}. Take it to food or home."
+}
+
+// The scout waits for a while, in case some of its party are still on their way.
+fn Scout.lift(edit self, ticks_left: Int, edit colony: Colony) -> Text? {
+  if colony.beetles.is_carrier(@name) { fail Setback.already_laden }
+  if not colony.beetles.fallen.any(each => each.lies_beside(@cell)) { fail Setback.nothing_to_lift }
+  if colony.lift_beetle(@name, @cell) is some(number) {
+    return "Your party lifts beetle {number}. Take it home."
+  }
+
+  if ticks_left == 1 { fail Setback.too_few_to_lift }
+  @task = :lift(ticks_left - 1)
+  none
 }
