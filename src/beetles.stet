@@ -53,6 +53,11 @@ pub fn Beetles.new(seed: Int) -> Beetles { Beetles { rng: random.stream(seed, 1)
 
 pub fn Beetles.on_the_map(self) -> List<Beetle> { @fallen.filter(beetle => not beetle.has_ended()) }
 
+// The scout who is credited with each beetle that has come home.
+pub fn Beetles.credited(self) -> List<Name> {
+  @fallen.filter_map(beetle => if beetle.state is :home(scout) { scout } else { none })
+}
+
 pub fn Beetles.begin_camp(edit self) { @fallen.clear() }
 
 // Call this at every tick, before the ants step.

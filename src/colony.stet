@@ -2,6 +2,7 @@
 import random { Rng }
 import ./ant { Ant }
 import ./beetles { Beetles }
+import ./goal { Tally }
 import ./grid { Cell }
 import ./ground { Ground }
 import ./mills { Mills }
@@ -17,6 +18,7 @@ const most_eggs = 3  // in a tick
 pub type News =
   | rain_is_near(ticks: Int)
   | camp_moved(Cell)
+  | camp_ended(Tally)
   | mill(mills.News)
   | beetle(beetles.News)
 
@@ -29,6 +31,8 @@ pub type Colony {
   pub readonly starved: Size = 0,
   pub readonly larder: Size = 0,  // in crumbs
   pub readonly age: Size = 0,     // in ticks
+  camp_number: Int = 1,
+  starved_earlier: Size = 0,  // in the camps before this one
   full_size: Size,
   rng: Rng,
 }
@@ -78,8 +82,26 @@ pub fn Colony.tick(edit self) -> List<News> {
 
   @bury_starved()
   @lay_eggs()
-  if @camp_age() == 0 { @beetles.begin_camp() }
+  if @camp_age() == 0 { news.push(:camp_ended(@end_camp())) }
   news
+}
+
+// How this camp has done so far.
+pub fn Colony.tally(self) -> Tally {
+  Tally {
+    camp: @camp_number,
+    carriers: @beetles.credited(),
+    starved: @starved - @starved_earlier,
+    most_starved: @full_size / 100,
+  }
+}
+
+fn Colony.end_camp(edit self) -> Tally {
+  tally = @tally()
+  @camp_number += 1
+  @starved_earlier = @starved
+  @beetles.begin_camp()
+  tally
 }
 
 fn Colony.move_camp(edit self) {

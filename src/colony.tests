@@ -4,7 +4,7 @@ import ./orders { Order, Place }
 import ./record { Record }
 import ./referee { Referee }
 import ./scout { Scout }
-import ./staging { at, empty_colony, stage_ring }
+import ./staging { at, empty_colony, run, stage_ring }
 
 test "left alone, a colony finds food and brings it home" {
   var colony = Colony(each(1..=3), 300)
@@ -31,6 +31,22 @@ test "the camp moves on time, after a warning, and the ants find it again" {
   expect colony.ground.camp.steps_to(first_camp) >= 16
   expect colony.ground.at(first_camp).terrain is not :camp
   expect colony.larder > 0
+}
+
+test "an ant that starves around a move counts in exactly one camp" {
+  death = each(719, 720, 721)
+  var colony = empty_colony()
+  for cell in at(40, 20).surroundings(1) { colony.ground.add_rock(cell) }
+  _ = run(edit colony, death - 600)
+  colony.add_ant(Ant(at(40, 20), :n))
+
+  var counts = List<(Int, Int)>()
+  for news in run(edit colony, 1_400) {
+    if news is :camp_ended(tally) { counts.push((tally.camp, tally.starved)) }
+  }
+
+  expect counts == if death <= 720 { [(1, 1), (2, 0)] } else { [(1, 0), (2, 1)] }
+  expect colony.tally() == Tally { camp: 3, most_starved: 0 }
 }
 
 // ## Against the referee

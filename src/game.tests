@@ -233,6 +233,7 @@ test "twenty can lift a beetle, and it drops when one of them starves" {
   }
 
   expect game.beetle(5).state == :lying and game.colony.party_size("ann") == 19
+  expect game.colony.tally().starved == 1
   expect not game.play("bo", [], 0).any(line => line.contains("dropped"))
 }
 
@@ -253,7 +254,10 @@ test "a beetle that one scout lets go stays there, and counts for the one who br
 
   expect game.beetle(1).state == :lying and game.beetle(1).cell == site
   _ = game.play_until("bo", [:lift, :go(:home)], "* bo's party brought beetle 1 home.")
-  expect game.beetle(1).state == :home("bo")
+  expect game.colony.tally().carriers == ["bo"]
+  expect reports.status(game.colony, 4).contains("Camp 1: 1 of 5 beetles home (3 needed),")
+  expect game.play_until("bo", [], "* Camp 1").any(line => line.contains("came home (bo 1),"))
+  expect game.colony.tally().carriers == []
 }
 
 test "when a carried beetle spoils, its scout keeps its party and its orders, at full speed" {
@@ -263,7 +267,7 @@ test "when a carried beetle spoils, its scout keeps its party and its orders, at
   steps = game.scouts.at("ann").cell.steps_to(at(10, 10))
   expect game.play("ann", [], steps - 2) == [] and game.colony.party_size("ann") == 40
   expect game.play("ann", [], 2) == [broken_up, "> You're at 10,10."]
-  expect game.beetle(1).state == :spoiled
+  expect game.beetle(1).state == :spoiled and game.colony.tally().carriers == []
 }
 
 test "a beetle doesn't come home with a scout who climbs in without its party" {

@@ -145,6 +145,20 @@ test "a watcher still gets the map while its scout is reporting" {
   })
 }
 
+test "a camp that nobody plays loses its five beetles, and the next starts afresh" {
+  with_server(() => {
+    join("ann")
+    wait(180s)
+    told = send("ann", "")
+    expect told.starts_with("* Beetle 1 has fallen at 17,3. It spoils in 60s.\n")
+    expect told.count(" has fallen at ") == 5 and told.count(" has spoiled.\n") == 5
+    expect told.contains("* Camp 1 got by: 0 of 5 beetles came home, and 10 starved.")
+    expect ask("ann", "status")
+      .ends_with("\nCamp 2: 0 of 5 beetles home (3 needed), 0 starved (30 at most).")
+    expect ask("ann", "beetles") == "No beetle is on the map."
+  })
+}
+
 // ## Rescues
 
 // Asks a question, and returns the answer without any notices that came with it.

@@ -1,9 +1,10 @@
 // The wording of what players are told about the colony.
 import time
-import ./beetles { Beetle }
+import ./beetles { Beetle, beetles_per_camp }
 import ./census { Census, parties }
 import ./chronicle { Chronicle, Entry, Score }
 import ./colony { Colony, News }
+import ./goal { Tally, beetles_needed }
 import ./mills { Toll, toll }
 import ./name { Name }
 import ./pace { Pace, in_seconds }
@@ -26,7 +27,29 @@ pub fn status(colony: Colony, pace: Pace) -> Text {
     {colony.ants.size} ants: {resting} resting, {searching} searching, {carrying} carrying, {led} led, {caught} in mills.
     {colony.hatched} have hatched and {colony.starved} have starved. The larder has {colony.larder} crumbs.
     The camp is at {colony.ground.camp.label()}, and moves in {next_move}.
+    {describe_progress(colony.tally())}
     """
+}
+
+fn describe_progress(tally: Tally) -> Text {
+  home = "{tally.carriers.size} of {beetles_per_camp} beetles home ({beetles_needed} needed)"
+  "Camp {tally.camp}: {home}, {tally.starved} starved ({tally.most_starved} at most)."
+}
+
+// For example, " (ann 3, bo 1)".
+fn describe_carriers(carriers: [Name]) -> Text {
+  if carriers.is_empty() { return "" }
+  var counts = Map<Name, Int>()
+  for scout in carriers { counts.increment(scout) }
+
+  scouts = counts.keys().sorted_by(scout => (-counts[scout], scout[..]))
+  " ({scouts.map(scout => "{scout} {counts[scout]}").join(", ")})"
+}
+
+fn describe_result(tally: Tally) -> Text {
+  Tally { camp, carriers, starved, .. } = tally
+  home = "{carriers.size} of {beetles_per_camp} beetles came home{describe_carriers(carriers)}"
+  "Camp {camp} {tally.verdict().words}: {home}, and {starved} starved."
 }
 
 fn describe_scout(scout: Scout, party: Int) -> Text {
@@ -109,6 +132,7 @@ pub fn announcement(news: News, pace: Pace) -> Text {
   match news {
     :rain_is_near(ticks) => "* The sky darkens. The colony will move in {in_seconds(ticks, pace)}."
     :camp_moved(camp) => "* Rain has washed the trails away! The new camp is at {camp.label()}."
+    :camp_ended(tally) => "* {describe_result(tally)}"
     :mill(:declared(number, place, held)) =>
       "* MILL {number} at {place.label()}! {describe_toll(held, pace)}"
     :mill(:starving(number, place, held)) =>

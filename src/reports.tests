@@ -20,6 +20,7 @@ test "status and who give each count under its own name" {
     22 ants: 1 resting, 2 searching, 3 carrying, 4 led, 12 in mills.
     22 have hatched and 0 have starved. The larder has 0 crumbs.
     The camp is at 10,10, and moves in 170s.
+    Camp 1: 0 of 5 beetles home (3 needed), 0 starved (0 at most).
     """
   expect who([Scout("ann", at(1, 2)), Scout("bo", at(60, 20))], colony) == """
     ann is at 1,2, with scent for 30 cells.
@@ -91,4 +92,24 @@ test "beetles gives each one's place and time left, at the game's pace" {
     Beetle 2 at {places[1]}: lying. It spoils in 10s.
     Beetle 3 at {places[2]}: lying. It spoils in 22s.
     """
+}
+
+fn result_of(carriers: [Name], starved: Int) -> Text {
+  announcement(:camp_ended(Tally { camp: 7, carriers, starved, most_starved: 30 }), 4)
+}
+
+test "a camp thrives, gets by or fails, and its scouts are listed by beetles and then by name" {
+  expect result_of([], 30) == "* Camp 7 got by: 0 of 5 beetles came home, and 30 starved."
+  expect result_of([], 31) == "* Camp 7 failed: 0 of 5 beetles came home, and 31 starved."
+  expect result_of(["ann", "bo", "bo"], 30)
+    == "* Camp 7 thrived: 3 of 5 beetles came home (bo 2, ann 1), and 30 starved."
+  expect result_of(["ann", "bo", "bo"], 31)
+    == "* Camp 7 got by: 3 of 5 beetles came home (bo 2, ann 1), and 31 starved."
+  expect result_of(["bo", "ann"], 0)
+    == "* Camp 7 got by: 2 of 5 beetles came home (ann 1, bo 1), and 0 starved."
+}
+
+test "a hundredth of the colony's full size may starve, rounded down" {
+  (size, most) = each((199, 1), (200, 2), (3_000, 30))
+  expect status(Colony(1, size), 4).ends_with("0 starved ({most} at most).")
 }
