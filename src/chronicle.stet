@@ -8,18 +8,26 @@ const max_entries = 10_000  // Older mills are forgotten, but their rescues stay
 
 pub data Entry { began: Moment, record: Record }
 
-// The ants that a scout has drawn out, and the number of mills that they came from.
-pub data Score { ants: Int = 0, mills: Int = 0 }
+// The ants that a scout has drawn out, the number of mills that they came from, and the beetles
+// that it has brought home.
+pub data Score { ants: Int = 0, mills: Int = 0, beetles: Int = 0 }
 
-data ScoreIndexes { best_first: store.Index<Int> }
+// A beetle that has come home. These are numbered through all games, since the number of a camp
+// that's cut short is used again.
+pub data Delivery { number: Int, scout: Name }
+
+data ScoreIndexes { best_first: store.Index<(Int, Int)> }
 
 ScoreIndexes is store.Indexes<Name, Score> {
-  fn add_keys(edit self, _scout: Name, score: Score) { @best_first.add(-score.ants) }
+  fn add_keys(edit self, _scout: Name, score: Score) {
+    @best_first.add((-score.ants, -score.beetles))
+  }
 }
 
 pub type Chronicle {
   entries: store.Table<Int, Entry> = store.Table(),
   scores: store.Table<Name, Score, store.InMemory, ScoreIndexes> = store.Table(),
+  pub readonly last_delivery: Int = 0,
 }
 
 pub Chronicle is store.Tables
@@ -31,7 +39,8 @@ pub Chronicle is saved_state.Stored {
   fn rules(before: Chronicle, after: Chronicle, edit tx: saved_state.Tx) {
     only_rise = after.scores.all_changes(
       before.scores,
-      (_, was, now) => (now?.ants else 0) >= (was?.ants else 0),
+      (_, was, now) => (now?.ants else 0) >= (was?.ants else 0)
+        and (now?.beetles else 0) >= (was?.beetles else 0),
     )
     tx.guard_rule("a score never falls", only_rise)
   }
@@ -88,6 +97,10 @@ fn Chronicle.enter_one(edit self, record: Record, now: Moment) {
         }
   }
 
+  claim every scout: Name {
+    @score_of(scout).beetles == (old self).score_of(scout).beetles
+  }
+
   claim @has(record)
 
   earlier = @entries.get(record.number)
@@ -101,4 +114,29 @@ fn Chronicle.enter_one(edit self, record: Record, now: Moment) {
   }
 
   @entries.put(record.number, Entry { began: earlier.began, record })
+}
+
+// ## Beetles
+
+pub fn Chronicle.has_delivery(self, delivery: Delivery) -> Bool {
+  delivery.number <= @last_delivery
+}
+
+// Deliveries have to be entered in order.
+pub fn Chronicle.enter_delivery(edit self, delivery: Delivery) {
+  // **No beetle counts twice,** or for anyone but its own scout.
+  claim @has_delivery(delivery) and @last_delivery == max(old @last_delivery, delivery.number)
+  claim every scout: Name {
+    @score_of(scout).beetles
+      == (old self).score_of(scout).beetles
+        + if scout == delivery.scout and delivery.number > old @last_delivery { 1 } else { 0 }
+  }
+
+  claim every scout: Name { @score_of(scout).ants == (old self).score_of(scout).ants }
+
+  if @has_delivery(delivery) { return }
+  var score = @score_of(delivery.scout)
+  score.beetles += 1
+  @scores.put(delivery.scout, score)
+  @last_delivery = delivery.number
 }

@@ -69,8 +69,14 @@ test "however saves are repeated and mills forgotten, each rescue is scored once
 test "a change that lowers a score is refused" {
   var before = Chronicle {}
   before.enter([rescue(1, [("ann", 5)])], Moment.epoch())
+  before.enter_delivery(Delivery { number: 1, scout: "ann" })
   var after = copy before, tx = saved_state.fake_tx("", Moment.epoch())
-  after.enter([rescue(1, [("ann", 4)])], Moment.epoch())
+  if each(true, false) {
+    after.enter([rescue(1, [("ann", 4)])], Moment.epoch())
+  } else {
+    after.scores.put("ann", Score { ..before.score_of("ann"), beetles: 0 })
+  }
+
   saved_state.run_rules(before, after, edit tx)
   expect tx.broken_rule is not none
 }
@@ -85,10 +91,26 @@ test "history and scores show what was saved" {
     Mill 8, 1970-01-01 01:30 UTC, held up to 10: cy drew out 1.
     Mill 7, 1970-01-01 01:30 UTC, held up to 50: bo drew out 40, ann drew out 9, cy drew out 9, 2 starved.
     """
+  chronicle.enter_delivery(Delivery { number: 1, scout: "cy" })
   expect reports.scores(chronicle, "cy") == """
-    1. bo: 40 ants from 1 mill
-    2. cy: 10 ants from 2 mills
-    3. ann: 9 ants from 1 mill
-    You have drawn out 10 ants from 2 mills.
+    1. bo: 40 ants from 1 mill, and 0 beetles
+    2. cy: 10 ants from 2 mills, and 1 beetle
+    3. ann: 9 ants from 1 mill, and 0 beetles
+    You have drawn out 10 ants from 2 mills, and brought home 1 beetle.
     """
+}
+
+test "scouts are ranked by ants, then beetles, then name, however often a save is repeated" {
+  var chronicle = Chronicle {}
+  carriers: List<Name> = ["bo", "cy", "annabel", "cy", "di"]
+  for _ in 0..each(1, 2) {
+    for index, scout in carriers {
+      chronicle.enter_delivery(Delivery { number: index + 1, scout })
+    }
+
+    chronicle.enter([rescue(1, [("al", 1), ("di", 1)])], Moment.epoch())
+  }
+
+  expect chronicle.best_scouts(10).map(((scout, score)) => "{scout} {score.ants} {score.beetles}")
+    == ["di 1 1", "al 1 0", "cy 0 2", "annabel 0 1", "bo 0 1"]
 }

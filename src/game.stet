@@ -4,6 +4,7 @@ import shared_state { SharedState, Table, Tx, Visitor }
 import tasks
 import ./census { parties }
 import ./chart { Chart }
+import ./chronicle { Delivery }
 import ./colony { Colony, News }
 import ./name { Name }
 import ./orders { Order }
@@ -28,6 +29,8 @@ pub type Game {
   watchers: Set<Name> = Set(),
   departed: Set<Name> = Set(),            // since the last tick
   unsaved: Table<Int, Record> = Table(),  // the records of mills that are over, by number
+  pub readonly unsaved_deliveries: List<Delivery> = [],
+  last_delivery: Int = 0,
 }
 
 pub shared port Shared = SharedState<Game>
@@ -40,8 +43,14 @@ fn Game.visit_tables(edit self, edit visitor: Visitor) {
 
 pub fn share(take game: Game) -> SharedState<Game> { shared_state.new(game, Game.visit_tables) }
 
-pub fn Game.new(seed: Int, colony_size: Size, pace: Pace, last_mill_number: Int) -> Game {
-  Game { colony: Frozen.of(Colony(seed, colony_size, last_mill_number)), pace }
+pub fn Game.new(
+  seed: Int,
+  colony_size: Size,
+  pace: Pace,
+  last_mill_number: Int,
+  last_delivery: Int = 0,
+) -> Game {
+  Game { colony: Frozen.of(Colony(seed, colony_size, last_mill_number)), pace, last_delivery }
 }
 
 // ## Time
@@ -58,7 +67,7 @@ pub fn Game.tick(edit self, edit tx: Tx) {
   }
 
   for news in @colony.edit_value(colony => colony.tick()) {
-    if news is :mill(:over(record)) { @unsaved.put(record.number, record) }
+    @keep_until_saved(news)
     text = reports.announcement(news, @pace)
     for name in @audience_for(news) { @tell(edit tx, name, text) }
   }
@@ -107,6 +116,14 @@ pub fn keep_time() {
 
 // ## Records
 
+fn Game.keep_until_saved(edit self, news: News) {
+  if news is :mill(:over(record)) { @unsaved.put(record.number, record) }
+  if news is :beetle(:home(_, scout)) {
+    @last_delivery += 1
+    @unsaved_deliveries.push(Delivery { number: @last_delivery, scout })
+  }
+}
+
 pub fn Game.records_to_save(self) -> List<Record> {
   @unsaved.keys().map(number => @unsaved.at(number)) + @colony.mills.open_records
 }
@@ -114,6 +131,10 @@ pub fn Game.records_to_save(self) -> List<Record> {
 // A mill may have ended while an earlier record of it was being saved. Its last one is then kept.
 pub fn Game.forget_saved(edit self, saved: [Record]) {
   @unsaved.retain((_, record) => not saved.has(record))
+}
+
+pub fn Game.forget_deliveries(edit self, saved: [Delivery]) {
+  @unsaved_deliveries.retain(delivery => not saved.has(delivery))
 }
 
 // ## Players

@@ -7,7 +7,7 @@ import system
 import tasks
 import server/listener
 import server/saved_state
-import ./chronicle { database }
+import ./chronicle { Chronicle, database }
 import ./game { Game, Shared }
 import ./pace { Pace, usual_pace }
 import ./scribe
@@ -21,6 +21,11 @@ data Options is cli.Cli {
   ants: ColonySize = 3_000,  // the colony's full size, from 100 to 20000
   seed: Int?,                // picks the map and all that happens by chance (random by default)
   pace: Pace = usual_pace,   // ticks a second, from 1 to 100
+}
+
+// The colony is new, but the numbering goes on from what was saved.
+fn new_game(seed: Int, options: Options, saved: Chronicle) -> Game {
+  Game.new(seed, options.ants, options.pace, saved.last_mill_number(), saved.last_delivery)
 }
 
 fn serve(address: net.Address) {
@@ -45,8 +50,7 @@ fn main() {
   folder: Path = options.data?.path() else "data"
   seed = options.seed else Random.below(1 << 40)
   with saved_state.Store = database.open_in(folder, saved_state.Options {}) {
-    last_mill_number = database.state().last_mill_number()
-    with Shared = game.share(Game.new(seed, options.ants, options.pace, last_mill_number)) {
+    with Shared = game.share(new_game(seed, options, database.state())) {
       database.upkeep().run(() => serve(options.listen))
     }
   }

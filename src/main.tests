@@ -185,7 +185,11 @@ fn rescue_a_party(name: Str) {
   _ = wait_for_notice(name, "> You're at 36,14.")
 }
 
-const one_party = "1. ann: 40 ants from 1 mill\nYou have drawn out 40 ants from 1 mill."
+const nothing = "You have drawn out 0 ants from 0 mills, and brought home 0 beetles."
+const one_party = """
+  1. ann: 40 ants from 1 mill, and 0 beetles
+  You have drawn out 40 ants from 1 mill, and brought home 0 beetles.
+  """
 
 test "a rescue is reported and scored, and outlives a power failure" {
   with_server(() => {
@@ -212,7 +216,7 @@ test "a shutdown saves the latest rescues" {
   with_server(() => {
     set_disk_fault(:full)
     rescue_a_party("ann")
-    expect ask("ann", "scores") == "You have drawn out 0 ants from 0 mills."
+    expect ask("ann", "scores") == nothing
     set_disk_fault(:ok)
     send_sigterm()
     start([])
@@ -227,7 +231,7 @@ test "the game goes on while the disk is full, and the scores catch up" {
     set_disk_fault(:full)
     rescue_a_party("ann")
     wait(30s)
-    expect ask("ann", "scores") == "You have drawn out 0 ants from 0 mills."
+    expect ask("ann", "scores") == nothing
     set_disk_fault(:ok)
     wait(30s)
     expect ask("ann", "scores") == one_party
@@ -288,7 +292,62 @@ test "whatever fails, a rescue that the scores have shown is kept, and none coun
     start([])
     _ = send("later", "ann\n")
     kept = ask("later", "scores")
-    nothing = "You have drawn out 0 ants from 0 mills."
     expect kept == one_party or (kept == nothing and shown != one_party)
+  })
+}
+
+// ## Beetles and camps
+
+fn fetch_beetle(name: Str, number: Int) {
+  _ = wait_for_notice(name, "* Beetle {number} has fallen")
+  _ = send(name, "go home\nlead\ngo beetle {number}\nlift\ngo home\n")
+  _ = wait_for_notice(name, "* {name}'s party brought beetle {number} home.")
+}
+
+fn restart_and_join(name: Str) {
+  start([])
+  close(name)
+  join(name)
+}
+
+const one_beetle = """
+  1. ann: 0 ants from 0 mills, and 1 beetle
+  You have drawn out 0 ants from 0 mills, and brought home 1 beetle.
+  """
+
+test "a beetle stays in the scores after a shutdown, and its namesake in the next game counts too" {
+  with_colony("6", "300", () => {
+    join("ann")
+    set_disk_fault(:full)
+    fetch_beetle("ann", 1)
+    wait(2s)
+    expect ask("ann", "scores") == nothing
+    set_disk_fault(:ok)
+    send_sigterm()
+    restart_and_join("ann")
+    expect ask("ann", "scores") == one_beetle
+
+    fetch_beetle("ann", 1)
+    wait(2s)
+    expect ask("ann", "scores").ends_with("brought home 2 beetles.")
+  })
+}
+
+test "whatever fails, a beetle that the scores have shown is kept, and none counts twice" {
+  set_time_limit(120s)
+  with_colony("6", "100", () => {
+    join("ann")
+    set_disk_fault(:full)
+    fetch_beetle("ann", 1)
+    set_disk_fault(:ok)
+    shown = simulate(only: [:crash, :power_loss, :error], () => {
+      wait(2s)
+      ask("ann", "scores")
+    })
+
+    power_loss()
+    restart_and_join("ann")
+    kept = ask("ann", "scores")
+    expect kept == one_beetle or (kept == nothing and shown != one_beetle)
   })
 }

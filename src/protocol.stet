@@ -38,7 +38,7 @@ pub const help = """
     mills         how many ants each mill holds, and how long they can last
     beetles       where each beetle is, who carries it, and when it spoils
     history       the latest mills, and who drew their ants out
-    scores        the scouts who have saved the most ants
+    scores        the best scouts, by ants saved and then by beetles brought home
     status        a count of the colony
     who           the scouts who are here
     quit          leave

@@ -152,13 +152,16 @@ fn describe_score(score: Score) -> Text {
   "{score.ants.with_noun("ant", "ants")} from {score.mills.with_noun("mill", "mills")}"
 }
 
+fn count_beetles(score: Score) -> Text { score.beetles.with_noun("beetle", "beetles") }
+
 pub fn scores(chronicle: Chronicle, asker: Name) -> Text {
   var page = ""
   for rank, (scout, score) in chronicle.best_scouts(listed) {
-    page.add("{rank + 1}. {scout}: {describe_score(score)}\n")
+    page.add("{rank + 1}. {scout}: {describe_score(score)}, and {count_beetles(score)}\n")
   }
 
-  "{page}You have drawn out {describe_score(chronicle.score_of(asker))}."
+  own = chronicle.score_of(asker)
+  "{page}You have drawn out {describe_score(own)}, and brought home {count_beetles(own)}."
 }
 
 fn describe_entry(entry: Entry) -> Text {

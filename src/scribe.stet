@@ -1,4 +1,4 @@
-// Copies the mills' records from the game to the chronicle. It's a task of its own, so a slow or
+// Copies the records from the game to the chronicle. It's a task of its own, so a slow or
 // full disk doesn't stop the colony.
 import shared_state
 import tasks
@@ -10,12 +10,21 @@ const save_interval = 1s
 
 // If this fails, the game keeps the records for the next try.
 pub fn save_records() {
-  records = shared_state.read(Shared, game => game.records_to_save())
-  if records.any(record => not database.state().has(record)) {
-    database.change(rules.no_caller(), (chronicle, tx) => chronicle.enter(records, tx.now))
+  (records, deliveries) =
+    shared_state.read(Shared, game => (game.records_to_save(), game.unsaved_deliveries))
+  has_news = records.any(record => not database.state().has(record))
+    or deliveries.any(delivery => not database.state().has_delivery(delivery))
+  if has_news {
+    database.change(rules.no_caller(), (chronicle, tx) => {
+      chronicle.enter(records, tx.now)
+      for delivery in deliveries { chronicle.enter_delivery(delivery) }
+    })
   }
 
-  shared_state.change(Shared, (game, _) => game.forget_saved(records))
+  shared_state.change(Shared, (game, _) => {
+    game.forget_saved(records)
+    game.forget_deliveries(deliveries)
+  })
 }
 
 // Runs until it's canceled.
@@ -24,7 +33,7 @@ pub fn keep_saving() {
   while tasks.sleep(save_interval) is :woke {
     save_records() catch e {
       if not is_failing {
-        Log.line("can't save the mills' records, and will keep trying: {e}")
+        Log.line("can't save the records, and will keep trying: {e}")
       }
 
       is_failing = true
