@@ -1,6 +1,7 @@
-// What's saved: each mill's record, and each scout's score.
+// What's saved: each mill's record, each scout's score, and each camp's result.
 import server/saved_state
 import server/store
+import ./goal { Tally }
 import ./name { Name }
 import ./record { Record }
 
@@ -16,6 +17,9 @@ pub data Score { ants: Int = 0, mills: Int = 0, beetles: Int = 0 }
 // that's cut short is used again.
 pub data Delivery { number: Int, scout: Name }
 
+// How many camps in a row have thrived.
+pub data Runs { current: Int = 0, longest: Int = 0 }
+
 data ScoreIndexes { best_first: store.Index<(Int, Int)> }
 
 ScoreIndexes is store.Indexes<Name, Score> {
@@ -28,6 +32,8 @@ pub type Chronicle {
   entries: store.Table<Int, Entry> = store.Table(),
   scores: store.Table<Name, Score, store.InMemory, ScoreIndexes> = store.Table(),
   pub readonly last_delivery: Int = 0,
+  results: store.Table<Int, Tally> = store.Table(),
+  pub readonly runs: Runs = Runs {},
 }
 
 pub Chronicle is store.Tables
@@ -43,6 +49,8 @@ pub Chronicle is saved_state.Stored {
         and (now?.beetles else 0) >= (was?.beetles else 0),
     )
     tx.guard_rule("a score never falls", only_rise)
+    only_new = after.results.all_changes(before.results, (_, was, _) => was is none)
+    tx.guard_rule("a camp's result is final", only_new)
   }
 }
 
@@ -139,4 +147,26 @@ pub fn Chronicle.enter_delivery(edit self, delivery: Delivery) {
   score.beetles += 1
   @scores.put(delivery.scout, score)
   @last_delivery = delivery.number
+}
+
+// ## Camps
+
+pub fn Chronicle.last_camp_number(self) -> Int { @latest_results(1).first()?.camp else 0 }
+
+pub fn Chronicle.latest_results(self, count: Size) -> List<Tally> {
+  @results.all().reversed().limit(count).values()
+}
+
+pub fn Chronicle.has_result(self, camp: Int) -> Bool { @results.has(camp) }
+
+// Results have to be entered in order.
+pub fn Chronicle.enter_result(edit self, tally: Tally) {
+  // **No camp counts twice.**
+  claim @has_result(tally.camp)
+  claim if (old self).has_result(tally.camp) { identical(self, old self) }
+
+  if @has_result(tally.camp) { return }
+  @results.put(tally.camp, tally)
+  current = if tally.verdict() is :thrived { @runs.current + 1 } else { 0 }
+  @runs = Runs { current, longest: max(@runs.longest, current) }
 }

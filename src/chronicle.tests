@@ -114,3 +114,57 @@ test "scouts are ranked by ants, then beetles, then name, however often a save i
   expect chronicle.best_scouts(10).map(((scout, score)) => "{scout} {score.ants} {score.beetles}")
     == ["di 1 1", "al 1 0", "cy 0 2", "annabel 0 1", "bo 0 1"]
 }
+
+fn result_of(camp: Int, thrives: Bool) -> Tally {
+  Tally {
+    camp,
+    carriers: ["ann", "bo", "bo"],
+    starved: if thrives { 30 } else { 31 },
+    most_starved: 30,
+  }
+}
+
+test "camps lists the latest ten results, and then the runs" {
+  var chronicle = Chronicle {}
+  expect reports.camps(chronicle)
+    == "No camp has a result yet.\nThe current run of thriving camps is 0, and the longest is 0."
+  for camp in 1..=4 { chronicle.enter_result(result_of(camp, camp != 3)) }
+  expect reports.camps(chronicle) == """
+    Camp 4 thrived: 3 of 5 beetles came home (bo 2, ann 1), and 30 starved.
+    Camp 3 got by: 3 of 5 beetles came home (bo 2, ann 1), and 31 starved.
+    Camp 2 thrived: 3 of 5 beetles came home (bo 2, ann 1), and 30 starved.
+    Camp 1 thrived: 3 of 5 beetles came home (bo 2, ann 1), and 30 starved.
+    The current run of thriving camps is 1, and the longest is 2.
+    """
+
+  for camp in 5..=20 { chronicle.enter_result(result_of(camp, true)) }
+  page = reports.camps(chronicle)
+  expect page.lines().size == 11 and page.lines()[9].starts_with("Camp 11 ")
+  expect page.ends_with("is 17, and the longest is 17.")
+}
+
+test "however saves are repeated, the runs are those of the results" (thrived: List<Bool>) {
+  var chronicle = Chronicle {}
+  for saved in 0..=thrived.size {
+    for index, thrives in thrived[..saved] { chronicle.enter_result(result_of(index + 1, thrives)) }
+  }
+
+  marks = thrived.map(thrives => if thrives { "x" } else { " " }).join("")
+  runs = marks.split(' ').map(run => run.size)
+  expect runs.last() == chronicle.runs.current and runs.max() == chronicle.runs.longest
+  expect chronicle.last_camp_number() == thrived.size
+}
+
+test "a change that alters or removes a camp's result is refused" {
+  var before = Chronicle {}
+  before.enter_result(result_of(1, true))
+  var after = copy before, tx = saved_state.fake_tx("", Moment.epoch())
+  if each(true, false) {
+    after.results.put(1, result_of(1, false))
+  } else {
+    after.results.remove(1)
+  }
+
+  saved_state.run_rules(before, after, edit tx)
+  expect tx.broken_rule is not none
+}

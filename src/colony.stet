@@ -31,7 +31,7 @@ pub type Colony {
   pub readonly starved: Size = 0,
   pub readonly larder: Size = 0,  // in crumbs
   pub readonly age: Size = 0,     // in ticks
-  camp_number: Int = 1,
+  camp_number: Int,
   starved_earlier: Size = 0,  // in the camps before this one
   full_size: Size,
   rng: Rng,
@@ -39,13 +39,19 @@ pub type Colony {
   // **No ant vanishes or is doubled.** Each that has hatched is either alive or counted as starved.
   claim @ants.size + @starved == @hatched
 
-// Its mills are numbered from after `last_mill_number`.
-pub fn Colony.new(seed: Int, full_size: Size, last_mill_number: Int = 0) -> Colony {
+// Its mills and camps are numbered from after the last ones.
+pub fn Colony.new(
+  seed: Int,
+  full_size: Size,
+  last_mill_number: Int = 0,
+  last_camp_number: Int = 0,
+) -> Colony {
   var rng = random.new(seed)
   var colony = Colony {
     ground: Ground.generate(edit rng),
     mills: Mills(last_mill_number),
     beetles: Beetles(seed),
+    camp_number: last_camp_number + 1,
     full_size,
     rng,
   }

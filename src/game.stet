@@ -6,6 +6,7 @@ import ./census { parties }
 import ./chart { Chart }
 import ./chronicle { Delivery }
 import ./colony { Colony, News }
+import ./goal { Tally }
 import ./name { Name }
 import ./orders { Order }
 import ./pace { Pace }
@@ -29,6 +30,7 @@ pub type Game {
   watchers: Set<Name> = Set(),
   departed: Set<Name> = Set(),            // since the last tick
   unsaved: Table<Int, Record> = Table(),  // the records of mills that are over, by number
+  pub readonly unsaved_results: List<Tally> = [],
   pub readonly unsaved_deliveries: List<Delivery> = [],
   last_delivery: Int = 0,
 }
@@ -48,9 +50,11 @@ pub fn Game.new(
   colony_size: Size,
   pace: Pace,
   last_mill_number: Int,
+  last_camp_number: Int = 0,
   last_delivery: Int = 0,
 ) -> Game {
-  Game { colony: Frozen.of(Colony(seed, colony_size, last_mill_number)), pace, last_delivery }
+  colony = Colony(seed, colony_size, last_mill_number, last_camp_number)
+  Game { colony: Frozen.of(colony), pace, last_delivery }
 }
 
 // ## Time
@@ -118,6 +122,7 @@ pub fn keep_time() {
 
 fn Game.keep_until_saved(edit self, news: News) {
   if news is :mill(:over(record)) { @unsaved.put(record.number, record) }
+  if news is :camp_ended(tally) { @unsaved_results.push(tally) }
   if news is :beetle(:home(_, scout)) {
     @last_delivery += 1
     @unsaved_deliveries.push(Delivery { number: @last_delivery, scout })
@@ -135,6 +140,10 @@ pub fn Game.forget_saved(edit self, saved: [Record]) {
 
 pub fn Game.forget_deliveries(edit self, saved: [Delivery]) {
   @unsaved_deliveries.retain(delivery => not saved.has(delivery))
+}
+
+pub fn Game.forget_results(edit self, saved: [Tally]) {
+  @unsaved_results.retain(tally => not saved.has(tally))
 }
 
 // ## Players

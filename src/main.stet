@@ -25,7 +25,14 @@ data Options is cli.Cli {
 
 // The colony is new, but the numbering goes on from what was saved.
 fn new_game(seed: Int, options: Options, saved: Chronicle) -> Game {
-  Game.new(seed, options.ants, options.pace, saved.last_mill_number(), saved.last_delivery)
+  Game.new(
+    seed,
+    options.ants,
+    options.pace,
+    saved.last_mill_number(),
+    saved.last_camp_number(),
+    saved.last_delivery,
+  )
 }
 
 fn serve(address: net.Address) {

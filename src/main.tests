@@ -351,3 +351,46 @@ test "whatever fails, a beetle that the scores have shown is kept, and none coun
     expect kept == one_beetle or (kept == nothing and shown != one_beetle)
   })
 }
+
+test "a camp that a shutdown cuts short keeps its beetles, gives up its number and breaks no run" {
+  with_colony("1", "300", () => {
+    join("ann")
+    for number in 1..=3 { fetch_beetle("ann", number) }
+    _ = wait_for_notice("ann", "* Camp 1 thrived: 3 of 5 beetles came home (ann 3), and ")
+    fetch_beetle("ann", 2)
+    send_sigterm()
+    restart_and_join("ann")
+    expect ask("ann", "camps").lines().size == 2
+    expect ask("ann", "scores").ends_with("brought home 4 beetles.")
+    expect ask("ann", "status").contains("\nCamp 2: 0 of 5 beetles home")
+
+    for number in 1..=3 { fetch_beetle("ann", number) }
+    _ = wait_for_notice("ann", "* Camp 2 thrived: 3 of 5 beetles came home (ann 3), and ")
+    wait(2s)
+    expect ask("ann", "camps").ends_with("is 2, and the longest is 2.")
+    expect ask("ann", "scores").ends_with("brought home 7 beetles.")
+  })
+}
+
+test "whatever fails, a result that camps has shown is kept, along with its beetle" {
+  set_time_limit(120s)
+  with_colony("6", "100", () => {
+    join("ann")
+    set_disk_fault(:full)
+    fetch_beetle("ann", 1)
+    _ = wait_for_notice("ann", "* Camp 1 ")
+    set_disk_fault(:ok)
+    shown = simulate(only: [:crash, :power_loss, :error], () => {
+      wait(2s)
+      ask("ann", "camps")
+    })
+
+    power_loss()
+    restart_and_join("ann")
+    kept = ask("ann", "camps")
+    if shown.starts_with("Camp 1 ") { expect kept == shown }
+    is_kept = kept.starts_with("Camp 1 ")
+    expect ask("ann", "scores") == if is_kept { one_beetle } else { nothing }
+    expect ask("ann", "status").contains(if is_kept { "\nCamp 2: " } else { "\nCamp 1: " })
+  })
+}

@@ -12,6 +12,7 @@ pub type Command =
   | beetles
   | history
   | scores
+  | camps
   | who
   | help
   | quit
@@ -20,6 +21,13 @@ pub const help = """
   The ants are blind, and follow each other's scent. When a trail meets itself
   they march in a circle, a mill, until they starve. You can see. Draw them out,
   and you score each one that then reaches food or home.
+
+  A camp thrives if 3 of its 5 beetles come home and at most 1% of the colony
+  starves. It gets by with one of those, and fails with neither. A beetle spoils
+  after a minute, or in the rain. It takes a party of 20 to carry one, at half
+  speed, and fewer drop it. At the camp, try: lead, go beetle, lift, go home.
+  You lead a party around food and the camp, since it breaks up in either.
+  Everyone is warned once when a mill is about to starve.
 
   Orders are carried out one after another, so you can type a whole plan ahead.
     go PLACE      walk there
@@ -39,7 +47,8 @@ pub const help = """
     beetles       where each beetle is, who carries it, and when it spoils
     history       the latest mills, and who drew their ants out
     scores        the best scouts, by ants saved and then by beetles brought home
-    status        a count of the colony
+    camps         the latest camps' results, and the runs of thriving camps
+    status        a count of the colony, and how near the camp is to its goal
     who           the scouts who are here
     quit          leave
   """
@@ -62,6 +71,7 @@ pub fn parse(line: [u8]) -> Command? {
     ["beetles"] => :beetles
     ["history"] => :history
     ["scores"] => :scores
+    ["camps"] => :camps
     ["who"] => :who
     ["help"] => :help
     ["quit"] => :quit

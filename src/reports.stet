@@ -11,7 +11,7 @@ import ./pace { Pace, in_seconds }
 import ./record { Record }
 import ./scout { Scout }
 
-const listed = 10  // scouts in the scores, and mills in the history
+const listed = 10  // scouts in the scores, mills in the history, and camps' results
 
 pub fn status(colony: Colony, pace: Pace) -> Text {
   // **Each count is given under its own name.**
@@ -177,4 +177,14 @@ pub fn history(chronicle: Chronicle) -> Text {
   } else {
     entries.map(describe_entry).join("\n")
   }
+}
+
+pub fn camps(chronicle: Chronicle) -> Text {
+  var lines = chronicle.latest_results(listed).map(describe_result)
+  if lines.is_empty() { lines.push("No camp has a result yet.") }
+  runs = chronicle.runs
+  lines.push(
+    "The current run of thriving camps is {runs.current}, and the longest is {runs.longest}."
+  )
+  lines.join("\n")
 }

@@ -10,20 +10,26 @@ const save_interval = 1s
 
 // If this fails, the game keeps the records for the next try.
 pub fn save_records() {
-  (records, deliveries) =
-    shared_state.read(Shared, game => (game.records_to_save(), game.unsaved_deliveries))
+  // These are read and saved together, so that no result is kept without its beetles' scores.
+  (records, deliveries, results) = shared_state.read(
+    Shared,
+    game => (game.records_to_save(), game.unsaved_deliveries, game.unsaved_results),
+  )
   has_news = records.any(record => not database.state().has(record))
     or deliveries.any(delivery => not database.state().has_delivery(delivery))
+    or results.any(tally => not database.state().has_result(tally.camp))
   if has_news {
     database.change(rules.no_caller(), (chronicle, tx) => {
       chronicle.enter(records, tx.now)
       for delivery in deliveries { chronicle.enter_delivery(delivery) }
+      for tally in results { chronicle.enter_result(tally) }
     })
   }
 
   shared_state.change(Shared, (game, _) => {
     game.forget_saved(records)
     game.forget_deliveries(deliveries)
+    game.forget_results(results)
   })
 }
 

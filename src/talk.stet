@@ -94,6 +94,7 @@ fn respond(name: Name, command: protocol.Command) -> Text {
     :beetles => shared_state.read(Shared, game => reports.open_beetles(game.colony, game.pace))
     :history => reports.history(database.state())
     :scores => reports.scores(database.state(), name)
+    :camps => reports.camps(database.state())
     :help => protocol.help
     :who => shared_state.read(Shared, game => reports.who(game.all_scouts(), game.colony))
     :quit => "Goodbye."
