@@ -2,7 +2,7 @@ import ./ant { Ant }
 import ./ground { Pile }
 import ./staging { at, empty_colony, run, stage_ring }
 import ./beetles { Beetle }
-import ./grid { Cell }
+import ./grid { Cell, Direction }
 
 test "a player who doesn't read is cut off, and the others aren't" {
   var game = Game.new(1, 100, 4, 0), tx = Tx.for_test()
@@ -289,4 +289,102 @@ test "a party that's led to food drops its beetle outside, and scent laid on the
   game.colony.edit_value(colony => colony.ground.add_pile(Pile { center, crumbs: 999 }))
   expect game.play_until("ann", [:lay(:food)], "> Your party has dropped").last() == broken_up
   expect game.beetle(1).cell.steps_to(center) == 2 and game.scouts.at("ann").scent == 25
+}
+
+test "of two beetles beside it, a party lifts the lower-numbered" {
+  var game = game_with_beetle(40)
+  _ = game.play("ann", [:lead], 120)
+  plan: List<Order> = [:go(:beetle(2)), :lift, :go(:beetle(1)), :dismiss, :lead, :lift]
+  lifted = game.play("ann", plan, 119).filter(line => line.starts_with(lifts))
+  expect lifted == [2, 1].map(number => "{lifts} beetle {number}. Take it home.")
+}
+
+// ## Against a plain account of the beetles
+
+// Generated orders seldom lift a beetle, so most of these begin by trying to.
+type Errand = home | food | drag(Direction) | lay(Direction) | hand_over | reconnect
+type Errands = [Errand; 6]
+
+fn Game.begin_errand(edit self, name: Name, errand: Errand) {
+  rest: List<Order> = match errand {
+    :home => [:go(:home)]
+    :food => [:go(:food), :go(:home)]
+    :drag(direction) => [:drag(:away(direction, 2)), :go(:home)]
+    :lay(direction) => [:lay(:away(direction, 2)), :lead, :go(:home)]
+    :hand_over => [:dismiss]
+    :reconnect => {
+      @leave(name)
+      expect @join(name)
+      return
+    }
+  }
+
+  for order in fetch + rest { _ = @give_order(name, order) }
+}
+
+// Judges one beetle's tick by the ticket's words. No ant starves, so they keep their positions.
+fn judge_beetle(was: Beetle, now: Beetle, before: Colony, after: Colony, left: Set<Name>) {
+  if was.state is :home(_) | :spoiled {
+    expect now == was
+    return
+  }
+
+  expect now.cell.steps_to(was.cell) <= 1
+  expect (now.state is :spoiled) == (after.age == 160 + 120 * now.number)
+  match now.state {
+    :spoiled => {}
+    :lying => {
+      expect now.cell == was.cell
+      if was.state is :carried(scout) { expect after.party_size(scout) < 20 or left.has(scout) }
+    }
+    :carried(scout) => {
+      expect after.ants.count(ant => ant.leader == scout and ant.cell.steps_to(now.cell) <= 1) >= 20
+      expect not left.has(scout) and now.cell.steps_to(after.ground.camp) > 1
+    }
+    :home(scout) => {
+      var bearers = 0
+      for index, ant in before.ants {
+        if ant.leader == scout and after.ants[index].cell.steps_to(now.cell) <= 1 { bearers += 1 }
+      }
+
+      expect bearers >= 20 and now.cell.steps_to(after.ground.camp) <= 1
+    }
+  }
+}
+
+// Returns how many beetles came home.
+fn judge_game(seed: Int, plans: [Errands; 2]) -> Int {
+  names: List<Name> = ["ann", "bo"]
+  var game = Game.new(seed, 200, 4, 0), tx = Tx.for_test(), credited = List<Name>()
+  for name in names { expect game.join(name) and game.give_order(name, :lead) }
+  for tick in 0..400 {
+    if tick % 60 == 40 {
+      for index, name in names { game.begin_errand(name, plans[index][tick / 60]) }
+    }
+
+    (before, left) = (copy game.colony, copy game.departed)
+    game.tick(edit tx)
+    for was in before.beetles.fallen {
+      now = game.beetle(was.number)
+      judge_beetle(was, now, before, game.colony, left)
+      if now.state is :home(scout) and now != was { credited.push(scout) }
+    }
+
+    expect game.unsaved_deliveries.map(delivery => delivery.scout) == credited
+    expect game.colony.tally().carriers.sorted() == credited.sorted()
+  }
+
+  credited.size
+}
+
+test "whatever two scouts do, a beetle ends once, and counts for the party that bore it" (
+  seed: u8,
+  plans: [Errands; 2],
+) {
+  set_time_limit(120s)
+  _ = judge_game(seed, plans)
+}
+
+test "two scouts who race for every beetle bring some home" {
+  expect judge_game(each(1..=3), [[:home; 6]; 2]) > 0
 }
