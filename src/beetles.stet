@@ -37,6 +37,11 @@ pub fn Beetle.lies_beside(self, cell: Cell) -> Bool {
   @state is :lying and @cell.steps_to(cell) <= 1
 }
 
+spec fn Beetle.may_become(self, later: Beetle) -> Bool {
+  if @has_ended() { return later == self }
+  later.number == @number and if later.state is :home(scout) { @state == :carried(scout) }
+}
+
 fn Beetle.spoil_if_due(edit self, now: Int) -> News? {
   if @has_ended() or now < @spoils_at { return none }
   @state = :spoiled
@@ -47,6 +52,13 @@ pub type Beetles {
   pub readonly fallen: List<Beetle> = [],  // in order, with those that have ended
   rng: Rng,
 }
+  // **A beetle ends once,** and stays as it ended until the next camp clears them all away. It
+  // comes home only for the scout who was carrying it.
+  claim every method {
+    @fallen.is_empty()
+      or (@fallen.size >= old @fallen.size
+        and every i, was in old @fallen { was.may_become(@fallen[i]) })
+  }
 
 // Beetles have luck of their own, so that they make no difference to what a seed's ants do.
 pub fn Beetles.new(seed: Int) -> Beetles { Beetles { rng: random.stream(seed, 1) } }
@@ -62,6 +74,13 @@ pub fn Beetles.begin_camp(edit self) { @fallen.clear() }
 
 // Call this at every tick, before the ants step.
 pub fn Beetles.spoil_and_fall(edit self, now: Int, ground: Ground) -> List<News> {
+  // None outlasts its time, and none comes home by falling.
+  claim every i, was in old @fallen {
+    @fallen[i].has_ended() == (was.has_ended() or now >= was.spoils_at)
+  }
+
+  claim every i in old @fallen.size..@fallen.size { @fallen[i].state is :lying }
+
   var news = List<News>()
   for edit beetle in @fallen {
     if beetle.spoil_if_due(now) is some(event) { news.push(event) }
@@ -101,9 +120,26 @@ pub fn Beetles.is_carrier(self, scout: Name) -> Bool {
   @fallen.any(beetle => beetle.state == :carried(scout))
 }
 
+spec fn Beetle.is_liftable(self, scout: Name, from: Cell, ants: [Ant]) -> Bool {
+  @state is :lying
+    and @cell.steps_to(from) <= 1
+    and ants.count(ant => ant.leader == scout and ant.cell.steps_to(@cell) <= 1) >= 20
+}
+
 // Returns the number of the beetle that the party of a scout at `cell` has lifted, if it could.
 pub fn Beetles.lift(edit self, scout: Name, cell: Cell, ants: [Ant]) -> Int? {
   require not @is_carrier(scout)
+
+  // **It takes a scout and twenty of its party,** and those are enough.
+  claim (result is none)
+    == every beetle in old @fallen { not beetle.is_liftable(scout, cell, ants) }
+  claim every i, was in old @fallen {
+    @fallen[i] == was
+      or (was.is_liftable(scout, cell, ants)
+        and @fallen[i] == Beetle { ..was, state: :carried(scout) })
+  }
+
+  claim @is_carrier(scout) == (result is not none)
 
   index = try @fallen.find_where(
     beetle => beetle.lies_beside(cell) and party_beside(beetle.cell, scout, ants) >= fewest_bearers
@@ -158,6 +194,22 @@ fn is_bearing(ant: Ant, scout: Name, ground: Ground) -> Bool {
 
 // A beetle keeps to the front of its party, where the scout's scent is freshest.
 fn Beetle.go_with(edit self, party: [Size], ants: [Ant], ground: Ground) -> News? {
+  claim (old self).may_become(self) and @cell.steps_to(old @cell) <= 1
+
+  // **It's really carried.** It stays where it was unless twenty of the party are with it, alive.
+  claim match @state {
+    :carried(scout) | :home(scout) if old @state is :carried(_) => old @state == :carried(scout)
+      and party.count(index => ants[index].stamina > 0 and ants[index].cell.steps_to(@cell) <= 1)
+        >= 20
+      and (@state is :home(_)) == (ground.at(@cell).terrain is :camp)
+    else => @cell == old @cell
+  }
+
+  // Its coming home is announced just when it happens, under its carrier's name.
+  claim every scout: Name {
+    (result == :home(@number, scout)) == (@state == :home(scout) and not old @has_ended())
+  }
+
   :carried(scout) = copy @state else return none
   bearers = party.filter(index => is_bearing(ants[index], scout, ground))
   holds = @cell.surroundings(1).filter(cell => can_hold(cell, bearers, ants))

@@ -66,6 +66,20 @@ pub fn Colony.camp_age(self) -> Int { @age % ticks_per_camp }
 pub fn Colony.ticks_until_move(self) -> Int { ticks_per_camp - @camp_age() }
 
 pub fn Colony.tick(edit self) -> List<News> {
+  // **Each starved ant counts in exactly one camp.** This tick's dead are added to the camp's. At a
+  // move, they all go into its result, and the next camp starts with none.
+  spec counted_before = old @starved - (old self).tally().starved
+  claim if @camp_age() == 0 {
+    result.last() is some(:camp_ended(ended))
+      and ended.camp == old @camp_number
+      and ended.starved == @starved - counted_before
+      and @tally().camp == ended.camp + 1
+      and @tally().starved == 0
+      and @tally().carriers.is_empty()
+  } else {
+    @tally().camp == old @camp_number and @tally().starved == @starved - counted_before
+  }
+
   var news = List<News>()
   @mills.notice_scouts(edit @ants, @ground)
   for event in @beetles.spoil_and_fall(@camp_age() + 1, @ground) { news.push(:beetle(event)) }
@@ -94,6 +108,9 @@ pub fn Colony.tick(edit self) -> List<News> {
 
 // How this camp has done so far.
 pub fn Colony.tally(self) -> Tally {
+  claim result.carriers.size == @beetles.fallen.count(beetle => beetle.state is :home(_))
+  claim 100 * result.most_starved <= @full_size < 100 * (result.most_starved + 1)
+
   Tally {
     camp: @camp_number,
     carriers: @beetles.credited(),
