@@ -299,6 +299,16 @@ test "of two beetles beside it, a party lifts the lower-numbered" {
   expect lifted == [2, 1].map(number => "{lifts} beetle {number}. Take it home.")
 }
 
+test "in a living colony, no round trip for a beetle loses its party" {
+  var game = Game.new(each(1..=12), 300, 4, 0)
+  expect game.join("ann")
+  for number in 1..=4 {
+    _ = game.play_until("ann", [:lead], "* Beetle {number} has fallen")
+    told = game.play_until("ann", [:lead, :go(:beetle(number)), :lift, :go(:home)], broken_up)
+    expect told.has("* ann's party brought beetle {number} home.")
+  }
+}
+
 // ## Against a plain account of the beetles
 
 // Generated orders seldom lift a beetle, so most of these begin by trying to.

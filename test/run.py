@@ -1,6 +1,7 @@
 #!/usr/bin/env python3
-"""Plays the built server over real sockets: a rescue that survives a kill, and the largest game."""
-import contextlib, os, random, re, socket, subprocess, time
+"""Plays the built server over real sockets: scores that survive a kill, an old saved game, and the
+largest game."""
+import contextlib, os, random, re, socket, subprocess, time, zipfile
 
 PORT = int(os.environ["PORT"])
 MOST_PLAYERS = 256
@@ -62,10 +63,35 @@ def a_rescue_survives_a_kill():
         assert score(join("ann")) >= shown
 
 
+def an_old_game_opens_and_gains_a_beetle_and_a_result():
+    # The last build without beetles saved this.
+    with zipfile.ZipFile(os.path.join(os.path.dirname(__file__), "before_beetles.zip")) as saved:
+        saved.extractall("old")
+    scores = r"1\. ann: 40 ants from 1 mill, and (\d+) beetle"
+    with server("--data", "old", "--seed", "1", "--ants", "300", "--pace", "40"):
+        ann = join("ann")
+        assert ann.ask("scores", scores)[1] == "0"
+        ann.ask("history", r"Mill 1, .* held up to 52: ann drew out 40, 5 got out alone\.")
+        ann.ask("camps", "No camp has a result yet")
+        ann.ask("status", "Camp 1: 0 of 5 beetles home")
+        ann.expect(r"\* Beetle 2 has fallen")
+        ann.send("lead", "go beetle 2", "lift", "go home")
+        result = ann.expect(r"\* (Camp 1 .*: 1 of 5 beetles came home \(ann 1\).*)")[1]
+        deadline = time.monotonic() + 60
+        while ann.ask("camps", "Camp .*|No camp")[0] != result:
+            assert time.monotonic() < deadline, "the result wasn't saved"
+            time.sleep(0.2)
+    with server("--data", "old"):
+        ann = join("ann")
+        assert ann.ask("scores", scores)[1] == "1"
+        assert ann.ask("camps", "Camp .*|No camp")[0] == result
+        ann.ask("status", "Camp 2: 0 of 5 beetles home")
+
+
 def random_order(rng):
     spot = f"{rng.randrange(72)},{rng.randrange(28)}"
-    place = rng.choice(["home", "food", "mill", "ne 9", spot])
-    return rng.choice([f"go {place}", f"lay {place}", f"drag {place}", "lead", "dismiss"])
+    place = rng.choice(["home", "food", "mill", "beetle", "ne 9", spot])
+    return rng.choice([f"go {place}", f"lay {place}", f"drag {place}", "lead", "lift", "dismiss"])
 
 
 def the_largest_game_counts_every_ant():
@@ -78,6 +104,7 @@ def the_largest_game_counts_every_ant():
         for _ in range(8):
             for player in players:
                 player.send("stop", *(random_order(rng) for _ in range(16)), "look", "mills", "who")
+                player.send("beetles", "camps", "scores")
             for player in players:
                 census = player.ask("status", r"\d+ ants: .*")[0]
                 alive, *groups = map(int, re.findall(r"\d+", census))
@@ -89,4 +116,5 @@ def the_largest_game_counts_every_ant():
 
 
 a_rescue_survives_a_kill()
+an_old_game_opens_and_gains_a_beetle_and_a_result()
 the_largest_game_counts_every_ant()
