@@ -127,11 +127,11 @@ entry, and repeating a save changes no score. That assumes that the store's tabl
 That forgetting old mills never lets one be scored again is only tested.
 
 **A beetle ends once, and is really carried.** Once it's home or spoiled, it stays so until the beetles
-are cleared away, and it comes home only for the scout who was carrying it. A lift works just when the
-scout and 20 of its party are within one cell of a lying beetle. Carrying moves it one cell at most, and
-only to where 20 living ants of that party are within one cell. It's then home just if that cell is in
-the camp. Picking out that party's ants before they step, where and when beetles fall, clearing them only
-at a move, and that a party that's large enough never drops one, are only tested.
+are cleared away, and it comes home only for the scout who was carrying it. A party with no beetle can
+lift a lying one just when its scout and 20 of its ants are within one cell of it. Carrying moves it one
+cell at most, and only to where 20 living ants of that party are within one cell. It's then home just if
+that cell is in the camp. Picking out that party's ants before they step, where and when beetles fall,
+clearing them only at a move, and that 20 ants that keep together don't drop one, are only tested.
 
 **Each starved ant counts in one camp.** A tick adds its dead to the camp's count. At a move, that whole
 count goes into the result, and the next camp starts with no dead and no beetles home. A result counts
@@ -158,7 +158,6 @@ that was saved before there were beetles.
 
 In src/, `grid`, `ground`, `steering`, `ant`, `beetles` and `colony` are the living world. `track`,
 `mills`, `record`, `goal` and `census` watch it, and `scout` and `orders` act on it. None of those does
-any input or output.
-`game` is the state that connections share, `talk` and `protocol` serve a player, `chart` and
-`reports` word the answers, and `scribe` saves to the `chronicle`. `blindness` holds the proof about an
-ant's whole tick, and the game never runs it.
+any input or output. `game` is the state that connections share, `talk` and `protocol` serve a player,
+`chart` and `reports` word the answers, and `scribe` saves to the `chronicle`. `blindness` holds the
+proof about an ant's whole tick, and the game never runs it.
