@@ -1,15 +1,17 @@
 # Notes
 
 ## Open questions
-- **Where does a beetle fall if scouts have walled the camp in with leaves?** No party can reach any
-  site then, but five have to fall. It falls on open soil at the usual distance, beyond the wall.
-- **Does `lift` wait if no beetle lies beside the scout?** The wait is for the ants, so it fails at
-  once. So does a `lift` by a party that already has a beetle.
-- **Can a party hold a beetle from afar?** A scout can leave its carriers behind a leaf and gather
-  others. The beetle drops once fewer than 20 of the party are within one cell of it.
+- **How near is "beside a turning mill" for `call`?** Within one cell of the ring, as for `lead`. From
+  farther off, passers-by join along with the caught ants, and can take their places.
+- **Does an ant whose rest ends during a call come to it?** Yes. A call wakes no ant that's more than
+  one cell away, but one that wakes by itself is like any other.
+- **What if rocks or leaves lie between an ant and a caller?** Ants are blind, so a call is a scent. It
+  spreads around obstacles, but never more than five cells from the scout, and an ant with no way to
+  the scout inside that reach isn't drawn. Of two callers, the nearer is the one with the shorter walk.
 
 ## Rules that must always hold
-1. Followers choose their steps only from nearby scent and obstacles, even when a scout leads them.
+1. Followers choose their steps only from nearby scent and obstacles, even when a scout leads or calls
+   them.
 2. No follower jumps, or walks into a rock or a leaf.
 3. A mill is declared only when ants have really repeated a closed path without reaching food or home.
 4. Every ant is counted exactly once, however crowded the trail.
@@ -19,6 +21,8 @@
 8. Every beetle ends at most once, home or spoiled, and is credited only to the scout whose party
    really carried it in.
 9. A camp's result is true, and each starved ant counts in exactly one camp.
+10. A call never takes an ant from another party, and never makes a party larger than 40.
+11. A game in which nobody calls goes exactly as it did before there was `call`.
 
 ## Other rules that a player would notice
 Times are at the usual pace.
@@ -44,6 +48,11 @@ Times are at the usual pace.
 - Where two scouts lay scent on one cell, it's the later one's.
 - `lead` waits up to 6 seconds for its 40 ants. Beside a turning mill, it takes only caught ants.
   A party breaks up at food or home, or when it loses its scout's scent. Its ants can starve.
+- A call outweighs any other scent for an ant in no party, and stops drawing ants in the tick that it
+  ends. Ants join from its second tick, once it has spread, so that the nearer of two callers gets them.
+- A called ant feeds in any food or camp that it crosses, but doesn't stop to rest. Until it joins,
+  another scout's `lead` may take it.
+- Beside a turning mill, a call also draws the ants that aren't caught. They wait beside the scout.
 - A party that's led in circles isn't a mill. An ant that leaves a party needs two whole laps of its
   own before it can be caught, even if it was circling when it joined.
 - Once a mill is declared, an ant joins it by repeating a ring that touches the mill's. It's caught
@@ -53,7 +62,9 @@ Times are at the usual pace.
 - A leaf earns credit only if a scout dragged it and it covers part of the ring. Scent earns credit
   only off the ring. Nothing that a scout does to an ant that's already out earns any.
 - A leaf acts on the caught ants within two cells of its center. If several things act on an ant in
-  one tick, scent beats a leaf, and between leaves the choice is arbitrary.
+  one tick, a call beats scent, scent beats a leaf, and between leaves the choice is arbitrary.
+- A call acts on a caught ant that's answering it and is off the ring. It earns nothing for one that it
+  has only moved along the ring, or that has only just walked into its reach.
 - A scout's act counts whether it comes before or after the ant's step. A caught ant that's still
   circling loses its helper as soon as no scout is acting on it.
 - An ant that's caught again before it's safe loses its helper, and counts only in its latest mill.
@@ -64,6 +75,9 @@ Times are at the usual pace.
 - The map's edge holds no trail.
 - A beetle's distance is in steps from the camp's center, as if nothing were in the way. A party can
   reach it without crossing food. A leaf or a new pile may cover it later, and it can still be lifted.
+- If scouts have walled the camp in with leaves, a beetle falls at the usual distance, beyond the wall.
+- `lift` fails at once if no beetle lies beside the scout, or if its party already has one.
+- A beetle drops once fewer than 20 of the party are within one cell of it, however many are elsewhere.
 - A beetle's time left allows for the rain, so the fifth has 50 seconds. It spoils before the ants
   step, so it can't come home in that tick.
 - A carried beetle goes with the ants, and not with a scout who climbs a leaf. If they step into food,
