@@ -398,3 +398,30 @@ test "whatever two scouts do, a beetle ends once, and counts for the party that 
 test "two scouts who race for every beetle bring some home" {
   expect judge_game(each(1..=3), [[:home; 6]; 2]) > 0
 }
+
+// ## Calls
+
+// A checksum of every ant at every tick, and of all that two busy scouts are told, past a move.
+fn checksum_without_calls(seed: Int) -> u64 {
+  rescue: List<Order> = [:go(:mill(none)), :lead, :lay(:food), :drag(:mill(none)), :dismiss]
+  var game = game_in(Colony(seed, 300)), sum: u64 = 0
+  for tick in 0..900 {
+    is_due = tick % 120 == 40
+    var seen = game.play("ann", if is_due { fetch + [:go(:home)] } else { [] }, 0)
+    seen += game.play("bo", if is_due { rescue } else { [] }, 1)
+    for ant in game.colony.ants {
+      seen.push(
+        "{ant.cell.label()} {ant.stamina} {ant.leader else "x"} {ant.plight?.drawn_by else "x"}"
+      )
+    }
+
+    for byte in seen.join("\n").bytes { sum = sum *% 31 +% u64(byte) }
+  }
+
+  sum
+}
+
+// These numbers came from the last version that had no `call`.
+test "a game in which nobody calls goes exactly as it did before" {
+  expect [2, 6].map(checksum_without_calls) == [17781226786195178485, 5776468345715815005]
+}
