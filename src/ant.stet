@@ -6,7 +6,7 @@ import ./grid { Cell, Direction }
 import ./ground { Ground, Terrain }
 import ./name { Name }
 import ./record { Fate }
-import ./steering { Mood, next_step, next_step_behind }
+import ./steering { Mood, next_step, next_step_behind, next_step_to_call }
 import ./track { Track, ends_in_two_laps }
 
 // Food or home gives an ant between these many ticks to live.
@@ -36,7 +36,8 @@ pub type Ant {
   pub readonly is_laden: Bool = false,
   pub readonly track: Track = Track.new(),
   pub readonly plight: Plight? = none,
-  pub readonly leader: Name? = none,  // the scout whose party it's in
+  pub readonly leader: Name? = none,        // the scout whose party it's in
+  pub readonly is_answering: Bool = false,  // A call steered it in its last tick.
   rest_left: Int = 0,
   time_away: Size = 0,
   is_explorer: Bool = false,
@@ -96,10 +97,14 @@ spec fn Ant.chosen_step(self, ground: Ground, luck: u64) -> Direction? {
     }
   }
 
-  next_step(ground, @cell, @heading, @mood(), luck)
+  match next_step_to_call(ground, @cell, @heading) {
+    :step(direction) => direction
+    :stay => none
+    :lost => next_step(ground, @cell, @heading, @mood(), luck)
+  }
 }
 
-// Moves a step, unless the ant is resting, boxed in or waiting with its leader. Returns whether it
+// Moves a step, unless the ant is resting, boxed in or waiting with a scout. Returns whether it
 // moved.
 fn Ant.walk(edit self, ground: Ground, luck: u64) -> Bool {
   // **No jumps.** An ant moves one cell at a time, and never into an obstacle.
@@ -117,6 +122,7 @@ fn Ant.walk(edit self, ground: Ground, luck: u64) -> Bool {
   claim @leader
     == if old @is_resting() or (old self).is_following(ground) { old @leader } else { none }
 
+  @is_answering = false
   if @is_resting() { return false }
   @heading = @pick_direction(ground, luck) else return false
   @cell = @cell.toward(@heading) else panic("an ant never steps off the map")
@@ -133,7 +139,13 @@ fn Ant.pick_direction(edit self, ground: Ground, luck: u64) -> Direction? {
     }
   }
 
-  next_step(ground, @cell, @heading, @mood(), luck)
+  answer = next_step_to_call(ground, @cell, @heading)
+  @is_answering = answer is not :lost
+  match answer {
+    :step(direction) => direction
+    :stay => none
+    :lost => next_step(ground, @cell, @heading, @mood(), luck)
+  }
 }
 
 // Passes one tick. Returns true if the ant brought a crumb home.
@@ -176,7 +188,7 @@ fn Ant.respond_to(edit self, terrain: Terrain, came_from: Terrain, edit rng: Rng
   if terrain is :camp | :food and terrain != came_from { @leader = none }
   match terrain {
     :camp if came_from is not :camp => {
-      @go_to_rest(edit rng)
+      if not @is_answering { @go_to_rest(edit rng) }
       @is_laden = false
     }
     :food if not @is_laden => {

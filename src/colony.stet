@@ -4,7 +4,7 @@ import ./ant { Ant }
 import ./beetles { Beetles }
 import ./goal { Tally }
 import ./grid { Cell }
-import ./ground { Ground }
+import ./ground { Caller, Ground }
 import ./mills { Mills }
 import ./name { Name }
 
@@ -31,6 +31,7 @@ pub type Colony {
   pub readonly starved: Size = 0,
   pub readonly larder: Size = 0,  // in crumbs
   pub readonly age: Size = 0,     // in ticks
+  callers: List<Caller> = [],     // for the next tick
   camp_number: Int,
   starved_earlier: Size = 0,  // in the camps before this one
   full_size: Size,
@@ -81,6 +82,7 @@ pub fn Colony.tick(edit self) -> List<News> {
   }
 
   var news = List<News>()
+  @ground.spread_calls(replace(edit @callers, []))
   @mills.notice_scouts(edit @ants, @ground)
   for event in @beetles.spoil_and_fall(@camp_age() + 1, @ground) { news.push(:beetle(event)) }
 
@@ -158,6 +160,9 @@ pub fn Colony.add_ant(edit self, take ant: Ant) {
 // ## Parties
 
 pub fn Colony.party_size(self, leader: Name) -> Size { @ants.count(ant => ant.leader == leader) }
+
+// Draws ants toward `cell` for the next tick only, so that no call can outlast its order.
+pub fn Colony.call(edit self, scout: Name, cell: Cell) { @callers.push(Caller { scout, cell }) }
 
 // Adds the ants beside `cell` to a scout's party, as far as there's room. The weakest come first.
 pub fn Colony.recruit(edit self, leader: Name, cell: Cell) {

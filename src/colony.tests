@@ -49,6 +49,61 @@ test "an ant that starves around a move counts in exactly one camp" {
   expect colony.tally() == Tally { camp: 3, most_starved: 0 }
 }
 
+// ## Calls
+
+fn Colony.call_for(edit self, cell: Cell, ticks: Int) {
+  for _ in 0..ticks {
+    @call("ann", cell)
+    _ = @tick()
+  }
+}
+
+test "a call draws each ant within five cells straight in, whatever else it smells" {
+  scout = each(at(40, 14), at(71, 0))
+  var colony = empty_colony()
+  for cell in scout.surroundings(5) {
+    for heading in Direction.all { colony.add_ant(Ant(cell, heading)) }
+  }
+
+  for cell in scout.surroundings(6) {
+    if cell.steps_to(scout) >= 5 { colony.ground.lay_lure(cell, "bo") }
+  }
+
+  for _ in 0..5 {
+    before = colony.ants.map(ant => ant.cell.steps_to(scout))
+    colony.call_for(scout, 1)
+    expect colony.ants.map(ant => ant.cell.steps_to(scout))
+      == before.map(steps => if steps > 1 { steps - 1 } else { steps })
+  }
+}
+
+test "a call makes no difference to an ant six cells away" {
+  var colony = empty_colony()
+  for heading in Direction.all { colony.add_ant(Ant(at(46, 14), heading)) }
+  var quiet = copy colony
+  colony.call_for(at(40, 14), 1)
+  _ = quiet.tick()
+  expect colony.ants == quiet.ants
+}
+
+test "a called ant comes around rocks, out from under a leaf, and across food or the camp" {
+  var colony = empty_colony()
+  for x in 12..=16 { colony.ground.add_rock(at(x, 7)) }
+  colony.ground.add_leaf(at(19, 10))
+  colony.ground.add_pile(Pile { center: at(14, 13), crumbs: 999 })
+  for (x, y) in [(14, 6), (19, 10), (14, 15), (9, 8)] { colony.add_ant(Ant(at(x, y), :se)) }
+  colony.call_for(at(14, 10), 5)
+  expect colony.ants.all(ant => ant.cell.steps_to(at(14, 10)) == 1)
+}
+
+test "a call doesn't hold an ant that's walled off from it" {
+  var colony = empty_colony()
+  for y in 9..=19 { colony.ground.add_rock(at(42, y)) }
+  colony.add_ant(Ant(at(43, 14), :e))
+  colony.call_for(at(40, 14), 1)
+  expect colony.ants[0].cell.x == 44
+}
+
 // ## Against the referee
 
 // A game that's compared with the referee's view of it at every tick.

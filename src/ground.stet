@@ -13,6 +13,7 @@ const home_aroma_strength = 26
 const food_aroma_strength = 12
 const lure_ticks = 160
 const footprint_ticks = 8
+const call_reach = 5  // in cells
 const queen_scent = 20_000
 const evaporation_percent = 3  // of each trail, at each tick
 
@@ -21,6 +22,12 @@ pub type Terrain = soil | rock | camp | food
 // Scent that a scout has left. Its strength is the number of ticks until it has faded.
 pub data Mark { scout: Name, strength: u8 }
 
+// A scout who is calling, and where it stands.
+pub data Caller { scout: Name, cell: Cell }
+
+// The scent of a call, which is fainter for each of the steps that it has spread from its scout.
+pub data Call { scout: Name, steps: Int }
+
 // All that there is in one cell, apart from ants and scouts.
 pub data Patch {
   terrain: Terrain = :soil,
@@ -28,6 +35,7 @@ pub data Patch {
   trail: Int = 0,               // the scent that followers have left
   lure: Mark? = none,           // the fresh scent that a scout has laid
   footprints: List<Mark> = [],  // of each scout that has just been here
+  call: Call? = none,           // of the nearest scout who is calling
   home_aroma: Int = 0,
   food_aroma: Int = 0,
 }
@@ -254,6 +262,31 @@ pub fn Ground.leave_footprint(edit self, cell: Cell, scout: Name) {
   edit footprints = @patches[cell.index()].footprints
   footprints.retain(mark => mark.scout != scout)
   footprints.push(Mark { scout, strength: footprint_ticks })
+}
+
+// Replaces the last tick's calls with these.
+pub fn Ground.spread_calls(edit self, callers: [Caller]) {
+  for edit patch in @patches { patch.call = none }
+  for caller in callers { @spread_call(caller) }
+}
+
+fn Ground.spread_call(edit self, caller: Caller) {
+  distances = walking_distances(
+    caller.cell,
+    cell => cell.steps_to(caller.cell) <= call_reach and not @at(cell).is_blocked(),
+  )
+
+  for cell in caller.cell.surroundings(call_reach) {
+    steps = distances[cell.index()] else steps_from_under(cell, distances) else continue
+    edit patch = @patches[cell.index()]
+    if patch.call is some(other) and other.steps <= steps { continue }
+    patch.call = Call { scout: caller.scout, steps }
+  }
+}
+
+// No ant can walk into a leaf, but one that a leaf was dragged over can walk out.
+fn steps_from_under(cell: Cell, distances: [Int?]) -> Int? {
+  1 + try cell.surroundings(1).filter_map(next => distances[next.index()]).min()
 }
 
 fn Patch.wipe(edit self) {

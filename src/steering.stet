@@ -108,8 +108,8 @@ pub fn next_step(
   choose(sense(ground, cell, mood), heading, mood.is_lost, luck)
 }
 
-// What an ant in a scout's party does: it has lost the scout's scent, or it stays where that's
-// freshest, or it steps toward it.
+// What an ant does about a scout's footprints or call: it has lost that scent, or it stays where it
+// is, or it steps to where the scent is stronger.
 pub type Following = lost | stay | step(Direction)
 
 fn sniff_footprint(ground: Ground, cell: Cell, direction: Direction, leader: Name) -> Int {
@@ -144,6 +144,43 @@ pub fn next_step_behind(ground: Ground, cell: Cell, leader: Name) -> Following {
   }
 
   choose_footprint(ground.at(cell).footprint_of(leader), sense_footprints(ground, cell, leader))
+}
+
+// How far the call in the next cell has spread, if there's one there and the way is open.
+fn sniff_call(ground: Ground, cell: Cell, direction: Direction) -> Int? {
+  patch = ground.at(try cell.toward(direction))
+  if patch.is_blocked() { none } else { patch.call?.steps }
+}
+
+fn sense_calls(ground: Ground, cell: Cell) -> [Int?; 8] {
+  claim every i in 0..8 { result[i] == sniff_call(ground, cell, Direction.all[i]) }
+
+  var steps: [Int?; 8] = [none; 8]
+  for i in 0..8 { steps[i] = sniff_call(ground, cell, Direction.all[i]) }
+
+  steps
+}
+
+// An ant turns no further than it has to, to where the call is stronger than it is underfoot.
+fn choose_call(underfoot: Int, around: [Int?; 8], heading: Direction) -> Following {
+  claim if result is :step(direction) { around[Int(direction)] is not none }
+
+  for turn in [0, 1, -1, 2, -2, 3, -3, 4] {
+    direction = heading.turned(turn)
+    if around[Int(direction)] is some(steps) and steps < underfoot { return :step(direction) }
+  }
+
+  :stay
+}
+
+// An ant answers only a call that's under it, and waits once it's beside the scout.
+pub fn next_step_to_call(ground: Ground, cell: Cell, heading: Direction) -> Following {
+  claim if result is :step(direction) {
+    cell.toward(direction) is some(next) and not ground.at(next).is_blocked()
+  }
+
+  underfoot = ground.at(cell).call?.steps else return :lost
+  if underfoot <= 1 { :stay } else { choose_call(underfoot, sense_calls(ground, cell), heading) }
 }
 
 // An ant that's `here` on one ground has the same under it and beside it as one that's `there` on
