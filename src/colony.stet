@@ -165,7 +165,7 @@ pub fn Colony.party_size(self, leader: Name) -> Size { @ants.count(ant => ant.le
 pub fn Colony.call(edit self, scout: Name, cell: Cell) { @callers.push(Caller { scout, cell }) }
 
 // Adds the ants beside `cell` to a scout's party, as far as there's room. The weakest come first.
-pub fn Colony.recruit(edit self, leader: Name, cell: Cell) {
+pub fn Colony.recruit(edit self, leader: Name, cell: Cell, is_call: Bool = false) {
   room = full_party - @party_size(leader)
   if room == 0 { return }
 
@@ -174,7 +174,11 @@ pub fn Colony.recruit(edit self, leader: Name, cell: Cell) {
   var willing = List<Size>()
   for index, ant in @ants {
     if is_at_mill and not ant.is_caught() { continue }
-    if ant.leader is none and ant.cell.steps_to(cell) <= 1 { willing.push(index) }
+    steps = ant.cell.steps_to(cell)
+    if ant.leader is not none or steps > 1 { continue }
+
+    // A caller waits until the calls have spread, and leaves an ant that's nearer to another.
+    if not is_call or @ground.at(ant.cell).call?.steps == steps { willing.push(index) }
   }
 
   willing.sort_by_int(index => @ants[index].stamina)

@@ -1,3 +1,4 @@
+import random
 import ./ant { Ant }
 import ./ground { Pile }
 import ./staging { at, empty_colony, run, stage_ring }
@@ -400,6 +401,147 @@ test "two scouts who race for every beetle bring some home" {
 }
 
 // ## Calls
+
+// ann and bo stand there, on bare ground.
+fn game_with_scouts(ann: Cell, bo: Cell) -> Game {
+  var game = game_in(empty_colony())
+  game.scouts.put("ann", Scout("ann", ann))
+  game.scouts.put("bo", Scout("bo", bo))
+  game
+}
+
+// Spreads ants all around `center`, from `nearest` to five cells away and facing every way.
+fn Game.scatter_ants(edit self, center: Cell, nearest: Int, count: Int) {
+  cells = center.surroundings(5).filter(cell => cell.steps_to(center) >= nearest)
+  @colony.edit_value(colony => {
+    for i in 0..count {
+      colony.add_ant(Ant(cells[i * cells.size / count], Direction.all[i % 8]))
+    }
+  })
+}
+
+fn Game.is_any_ant_drawn(self) -> Bool {
+  @colony.ants.any(ant => ant.is_answering)
+    or @colony.ground.patches.any(patch => patch.call is not none)
+}
+
+fn led(party: Int) -> Text { "> You lead a party of {party}. Take it to food or home." }
+
+const nobody_came = "> No ant came near enough to follow you."
+
+test "a call gathers 25 ants at a beetle in 6 seconds, for no scent, and they carry it home" {
+  var game = game_with_beetle(0)
+  site = game.beetle(1).cell
+  _ = game.play_until("ann", [:go(:beetle(1))], "> You're at")
+  game.scatter_ants(site, 3, 25)
+  expect game.play("ann", [:call, :lift, :go(:home)], 23) == []
+  expect game.play("ann", [], 1) == [led(25)]
+  expect reports.who(game.all_scouts(), game.colony)
+    .starts_with("ann is at {site.label()}, with scent for 30 cells and a party of 25.")
+  expect reports.status(game.colony, 4).contains(" 25 led,")
+  expect game.play_until("ann", [], broken_up).has("* ann's party brought beetle 1 home.")
+}
+
+test "a call ends as soon as the party has 40, and the other ants go their own way" {
+  var game = game_with_scouts(at(40, 14), at(10, 10))
+  game.scatter_ants(at(40, 14), 3, 60)
+  expect game.play("ann", [:call], 5) == [led_40]
+  _ = game.play("ann", [], 8)
+  expect not game.is_any_ant_drawn() and game.colony.party_size("ann") == 40
+  expect game.colony.ants.count(ant => ant.cell.steps_to(at(40, 14)) > 1) == 20
+
+  // With no room in the party, a call draws nobody.
+  expect game.play("ann", [:call], 1) == [led_40] and not game.is_any_ant_drawn()
+}
+
+test "an ant that's out of reach keeps to its trail, and the call fails after 6 seconds" {
+  var game = game_with_scouts(at(20, 20), at(10, 10))
+  game.colony.edit_value(colony => {
+    for x in 28..60 { colony.ground.strengthen_trail(at(x, 20), 5_000) }
+    colony.add_ant(Ant(at(28, 20), :e))
+  })
+
+  expect game.play("ann", [:call, :go(:home)], 23) == []
+  expect game.play("ann", [], 1) == ["{nobody_came} Your other orders are dropped."]
+  expect game.colony.ants[0].cell == at(52, 20)
+}
+
+test "a call takes nobody from another party, and fills up one that carries a beetle" {
+  var game = game_with_beetle(30)
+  _ = game.play("ann", [:go(:beetle(1)), :go(:away(:e, 2))], 0)
+  _ = game.play_until("bo", fetch, lifts)
+  expect game.play("ann", [:call], 24).last() == nobody_came
+  expect game.colony.party_size("bo") == 30 and game.beetle(1).state == :carried("bo")
+
+  game.add_ants(game.beetle(1).cell.toward(:e, 4) else panic("that's on the map"), 15)
+  expect game.play("bo", [:call], 24) == [led_40]
+  expect game.colony.party_size("bo") == 40 and game.beetle(1).state == :carried("bo")
+}
+
+test "a party follows its scout right through another's call" {
+  var game = game_with_scouts(at(30, 20), at(22, 20))
+  game.add_ants(at(22, 20), 40)
+  _ = game.play("bo", [:lead, :go(:away(:e, 16))], 0)
+  expect game.play("ann", [:call], 24) == [nobody_came]
+  expect game.colony.ants.all(ant => ant.leader == "bo" and ant.cell == at(38, 20))
+}
+
+test "an ant in reach of two calls joins the nearer scout, even if it's beside both" {
+  (near_ann, near_bo, bo) = each((22, 24, 26), (20, 21, 21), (16, 25, 21))
+  var game = game_with_scouts(at(20, 10), at(bo, 10))
+  for x in [near_ann, near_bo] { game.add_ants(at(x, 10), 10) }
+  _ = game.play("bo", [:call], 0)
+  expect game.play("ann", [:call], 24) == [led(10)] and game.play("bo", [], 0) == [led(10)]
+  expect game.colony.ants[..10].all(ant => ant.leader == "ann")
+}
+
+test "two callers in one place both fill their parties at once" {
+  var game = game_with_scouts(at(20, 10), at(20, 10))
+  game.add_ants(at(24, 10), 90)
+  _ = game.play("bo", [:call], 0)
+  expect game.play("ann", [:call], 4) == [led_40] and game.play("bo", [], 0) == [led_40]
+}
+
+test "a call draws no more ants once its scout stops or leaves" {
+  var game = game_with_scouts(at(40, 14), at(10, 10))
+  game.scatter_ants(at(40, 14), 5, 25)
+  expect game.play("ann", [:call], each(1..=3)) == []
+  expect game.colony.ants.all(ant => ant.is_answering)
+  if each(true, false) {
+    game.stop_scout("ann")
+  } else {
+    game.leave("ann")
+    if each(true, false) { expect game.join("ann") }
+  }
+
+  for _ in 0..8 {
+    _ = game.play("bo", [], 1)
+    expect not game.is_any_ant_drawn() and game.colony.party_size("ann") == 0
+  }
+}
+
+test "a call wakes only the resting ants that are beside the scout" {
+  x = each(11, 12)
+  var game = game_with_scouts(at(x, 10), at(10, 10)), rng = random.new(1)
+  game.colony.edit_value(colony => {
+    for _ in 0..30 { colony.add_ant(Ant.hatch(at(10, 10), edit rng)) }
+  })
+
+  var quiet = copy game.colony, never_woke = List.filled(30, true)
+  for _ in 0..24 {
+    _ = quiet.edit_value(colony => colony.tick())
+    for index, ant in quiet.ants {
+      if not ant.is_resting() { never_woke[index] = false }
+    }
+  }
+
+  expect never_woke.has(true)
+  _ = game.play("ann", [:call], 24)
+  for index, ant in game.colony.ants {
+    expect ant.is_resting() == (x == 12 and never_woke[index])
+    if never_woke[index] { expect (ant.leader == "ann") == (x == 11) }
+  }
+}
 
 // A checksum of every ant at every tick, and of all that two busy scouts are told, past a move.
 fn checksum_without_calls(seed: Int) -> u64 {

@@ -9,7 +9,7 @@ pub type Stride = Int where 1 <= it <= grid.width
 // `mill(none)` is the one with the most ants, and `beetle(none)` the nearest that isn't carried.
 pub type Place = spot(Cell) | away(Direction, Stride) | home | food | mill(Int?) | beetle(Int?)
 
-pub type Order = go(Place) | lay(Place) | drag(Place) | lead | lift | dismiss
+pub type Order = go(Place) | lay(Place) | drag(Place) | lead | call | lift | dismiss
 
 // Why an order can't be carried out.
 pub table Setback | reason: Str {

@@ -26,6 +26,7 @@ pub const help = """
   starves. It gets by with one of those, and fails with neither. A beetle spoils
   after a minute, or in the rain. It takes a party of 20 to carry one, at half
   speed, and fewer drop it. At the camp, try: lead, go beetle, lift, go home.
+  Away from it, where ants are about, try: go beetle, call, lift, go home.
   You lead a party around food and the camp, since it breaks up in either.
   Everyone is warned once when a mill is about to starve.
 
@@ -34,6 +35,7 @@ pub const help = """
     lay PLACE     walk there, laying fresh scent that any follower will take
     drag PLACE    fetch the nearest leaf and drag it there, to block a path
     lead          gather up to 40 of the ants beside you, to follow your scent
+    call          like lead, but ants in no party come from up to 5 cells away
     lift          have 20 or more of your party pick up the beetle beside you
     dismiss       let your party go
     stop          drop all your orders
@@ -61,6 +63,7 @@ pub fn parse(line: [u8]) -> Command? {
     ["lay", ..] => :order(:lay(try parse_place(words[1..])))
     ["drag", ..] => :order(:drag(try parse_place(words[1..])))
     ["lead"] => :order(:lead)
+    ["call"] => :order(:call)
     ["lift"] => :order(:lift)
     ["dismiss"] => :order(:dismiss)
     ["stop"] => :stop

@@ -1,4 +1,5 @@
 expect parse("  WHO ") == :who
+expect parse("call") == :order(:call)
 expect parse("go mill 3") == :order(:go(:mill(3)))
 expect parse("go ne 5") == :order(:go(:away(:ne, 5)))
 expect parse("lay home") == :order(:lay(:home))

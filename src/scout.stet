@@ -17,7 +17,7 @@ type Task =
   | lay(path: List<Cell>)
   | fetch(path: List<Cell>, leaf: Size, goal: Cell)
   | haul(path: List<Cell>, leaf: Size)
-  | recruit(ticks_left: Int)
+  | recruit(ticks_left: Int, is_call: Bool)
   | lift(ticks_left: Int)
   | dismiss
 
@@ -76,7 +76,7 @@ fn Scout.follow_orders(edit self, edit colony: Colony) -> Text? {
     :lay(path) => @lay(path, edit colony)
     :fetch(path, leaf, goal) => @fetch(path, leaf, goal, colony)
     :haul(path, leaf) => @haul(path, leaf, edit colony)
-    :recruit(ticks_left) => @recruit(ticks_left, edit colony)
+    :recruit(ticks_left, is_call) => @recruit(ticks_left, is_call, edit colony)
     :lift(ticks_left) => @lift(ticks_left, edit colony)
     :dismiss => {
       colony.dismiss(@name)
@@ -90,7 +90,7 @@ fn Scout.begin(self, order: Order, colony: Colony) -> Task {
   match order {
     :go(place) => :walk(@path_to(place.find(@cell, colony), colony))
     :lay(place) => :lay(@path_to(place.find(@cell, colony), colony))
-    :lead => :recruit(recruiting_ticks)
+    :lead | :call => :recruit(recruiting_ticks, order is :call)
     :lift => :lift(lifting_ticks)
     :dismiss => :dismiss
     :drag(place) => {
@@ -159,12 +159,13 @@ fn Scout.haul(edit self, take path: List<Cell>, leaf: Size, edit colony: Colony)
   none
 }
 
-// The scout waits for a while, and gathers the ants that pass.
-fn Scout.recruit(edit self, ticks_left: Int, edit colony: Colony) -> Text? {
-  colony.recruit(@name, @cell)
+// The scout waits for a while, and gathers the ants that pass, or that come to its call.
+fn Scout.recruit(edit self, ticks_left: Int, is_call: Bool, edit colony: Colony) -> Text? {
+  colony.recruit(@name, @cell, is_call)
   party = colony.party_size(@name)
   if party < full_party and ticks_left > 1 {
-    @task = :recruit(ticks_left - 1)
+    if is_call { colony.call(@name, @cell) }
+    @task = :recruit(ticks_left - 1, is_call)
     return none
   }
 
