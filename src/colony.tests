@@ -138,8 +138,9 @@ fn Trial.tick(edit self) {
     @referee.see_parties(@colony.ants)
   }
 
-  @referee.see_ground(@colony.ground)
   var plain = copy @colony
+  plain.ground.spread_calls(@colony.callers)
+  @referee.see_ground(plain.ground)
   is_fed = plain.step_plainly()
   @referee.see_steps(plain.ants, is_fed, plain.ground)
   for news in @colony.tick() {
@@ -166,7 +167,16 @@ fn Trial.tick(edit self) {
 
 // Generated orders seldom come near a mill, so each of these begins at one.
 type Goal = home | food | other_mill | nearby(Direction)
-type Tactic = lay(Goal) | lead(Goal) | lead_and_drop(Goal) | block | clear_away(Goal)
+
+type Tactic =
+  | lay(Goal)
+  | lead(Goal)
+  | lead_and_drop(Goal)
+  | block
+  | clear_away(Goal)
+  | call(Goal)
+  | call_from(Goal)
+
 type Tactics = List<Tactic> where it.size <= 4
 
 fn Goal.place(self) -> Place {
@@ -183,6 +193,8 @@ fn Tactic.orders(self) -> List<Order> {
     :lay(goal) => [:go(:mill(none)), :lay(goal.place())]
     :lead(goal) => [:go(:mill(none)), :lead, :go(goal.place())]
     :lead_and_drop(goal) => [:go(:mill(none)), :lead, :go(goal.place()), :dismiss]
+    :call(goal) => [:go(:mill(none)), :call, :go(goal.place())]
+    :call_from(goal) => [:go(:mill(none)), :go(goal.place()), :call, :go(:home)]
     :block => [:drag(:mill(none))]
     :clear_away(goal) => [:drag(:mill(none)), :drag(goal.place())]
   }

@@ -212,6 +212,22 @@ test "a rescue is reported and scored, and outlives a power failure" {
   })
 }
 
+test "the ants that a call draws out of a mill are in its record and in the scores" {
+  with_colony("6", "300", () => {
+    join("ann")
+    _ = wait_for_notice("ann", "* MILL 1 at ")
+    wait(20s)
+    _ = send("ann", "go mill 1\ncall\ngo home\n")
+    _ = wait_for_notice("ann", "> You lead a party of 40.")
+    _ = wait_for_notice("ann", "> You're at 36,14.")
+    wait(2s)
+    shown = ask("ann", "scores\nhistory")
+    score = shown.words().get(2)?.to_int() else panic("ann has a score")
+    expect score >= 40 and shown.starts_with("1. ann: {score} ants from 1 mill,")
+    expect shown.contains("ann drew out {score}")
+  })
+}
+
 test "a shutdown saves the latest rescues" {
   with_server(() => {
     set_disk_fault(:full)

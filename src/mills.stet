@@ -251,8 +251,19 @@ fn Mill.scout_acting_at(self, cell: Cell, ground: Ground) -> Name? {
   none
 }
 
+// The scout whose call has an ant off the ring. It's not enough for the ant to be in the call's
+// reach, since it may have only just walked in, by itself or on another scout's scent.
+fn Mill.caller_of(self, ant: Ant, ground: Ground) -> Name? {
+  if ant.is_answering and not @ring.has(ant.cell) { ground.at(ant.cell).call?.scout } else { none }
+}
+
 spec fn Mills.scout_acting_on(self, ant: Ant, ground: Ground) -> Name? {
-  if @holding(ant) is some(mill) { mill.scout_acting_at(ant.cell, ground) } else { none }
+  mill = @holding(ant) else return none
+  if ant.is_answering and not mill.ring.has(ant.cell) and ground.at(ant.cell).call is some(call) {
+    return call.scout
+  }
+
+  mill.scout_acting_at(ant.cell, ground)
 }
 
 // `review` calls this after the ants' steps. Call it before them too, since a leaf that has just
@@ -282,7 +293,8 @@ pub fn Mills.notice_scouts(self, edit ants: [Ant], ground: Ground) {
 
   for edit ant in ants {
     mill = @holding(ant) else continue
-    if mill.scout_acting_at(ant.cell, ground) is some(scout) {
+    acting = mill.caller_of(ant, ground) else mill.scout_acting_at(ant.cell, ground)
+    if acting is some(scout) {
       ant.feel_pull_of(scout)
     } else if ant.plight?.drawn_by is not none and ring_of(ant) is not none {
       ant.lose_helper()

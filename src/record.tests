@@ -142,6 +142,71 @@ test "a party that's dropped back into its mill is caught again, and has no help
   expect colony.ants.all(ant => not ant.is_caught() or ant.plight?.drawn_by is none)
 }
 
+// Lets time pass, and returns what the scout's player was last told.
+fn play(edit scout: Scout, edit colony: Colony, ticks: Int) -> Text? {
+  var told: Text? = none
+  for _ in 0..ticks {
+    if scout.act(edit colony) is some(text) { told = text }
+    _ = colony.tick()
+  }
+
+  told
+}
+
+test "a party that's called from three cells outside a mill is the caller's, once each" {
+  var colony = colony_with_mill(), ann = scout_with("ann", 25, 13, [:call])
+  expect play(edit ann, edit colony, 8) == "You lead a party of 40. Take it to food or home."
+  party = List.filled_by(100, index => index).filter(index => colony.ants[index].leader == "ann")
+  expect party.all(index => colony.ants[index].plight?.drawn_by == "ann")
+
+  // Some that were called off the ring, but found no room in the party, get home too.
+  expect ann.give(:go(:home))
+  var got_home = Set<Int>()
+  for _ in 0..15 {
+    _ = play(edit ann, edit colony, 1)
+    for index, ant in colony.ants {
+      if colony.ground.at(ant.cell).is_haven() { got_home.add(index) }
+    }
+
+    expect colony.mills.open_records[0].rescued_by("ann") == got_home.size
+  }
+
+  expect party.all(index => got_home.has(index)) and got_home.size > 40
+}
+
+test "a call earns credit for just the ants that it brings off the ring, though none joins" {
+  var colony = colony_with_mill(), ann = scout_with("ann", 25, 13, [:call])
+  ring = copy colony.mills.turning[0].ring
+  if each(true, false) {
+    for y in 10..=16 { colony.ground.lay_lure(at(27, y), "bo") }
+  }
+
+  _ = play(edit ann, edit colony, 1)
+  expect colony.party_size("ann") == 0 and colony.ants.any(ant => ant.cell.x == 27)
+  expect colony.ants.any(ant => ant.is_answering and ring.has(ant.cell))
+  for ant in colony.ants {
+    expect ant.plight?.drawn_by == if ring.has(ant.cell) { none } else { "ann" }
+  }
+}
+
+test "a call earns credit even if the step off the ring is the one that gets home" {
+  var colony = empty_colony(), ann = scout_with("ann", 7, 10, [:call])
+  stage_ring(edit colony, at(14, 7), 96)  // The 12 ants at 12,10 and 12,11 will step into the camp.
+  _ = run(edit colony, 40)
+  _ = play(edit ann, edit colony, 1)
+  expect colony.mills.open_records
+    == [Record { number: 1, most_caught: 96, rescued: Map.of_pairs([("ann", 12)]) }]
+}
+
+test "a call earns nothing for ants that come into its reach as they get out" {
+  // The step to 25,10 takes an ant clear, and to five cells from ann.
+  var colony = colony_with_mill()
+  for x in reverse 11..=27 { colony.ground.lay_lure(at(x, max(10, x - 15)), "bo") }
+
+  record = final_record(colony, [scout_with("ann", 20, 10, [:call, :go(:home)])])
+  expect record.rescued.keys() == ["bo"]
+}
+
 // Rescued ants can follow their own trail back into the mill, which is then a second catch.
 test "each catch ends in exactly one fate" {
   colony = colony_with_mill()

@@ -13,6 +13,7 @@ pub data Note {
   walk: List<Cell> = [],
   plight: Plight? = none,
   acted_on_by: Name? = none,  // in this tick
+  was_called: Bool = false,   // Its latest step began in a call.
 }
 
 pub data Referee {
@@ -37,7 +38,12 @@ fn Note.lap(self) -> Set<Cell>? {
   none
 }
 
-fn scout_acting_on(cell: Cell, ring: Set<Cell>, ground: Ground) -> Name? {
+fn scout_acting_on(note: Note, ring: Set<Cell>, ground: Ground) -> Name? {
+  cell = note.cell
+  if not ring.has(cell) and note.was_called and ground.at(cell).call is some(call) {
+    return call.scout
+  }
+
   if not ring.has(cell) and ground.at(cell).lure is some(lure) { return lure.scout }
   near = ground.leaves.filter(leaf => leaf.center.steps_to(cell) <= 2)
   across = near.filter(leaf => ring.any(part => part.squared_distance_to(leaf.center) <= 1))
@@ -61,7 +67,7 @@ pub fn Referee.see_parties(edit self, ants: [Ant]) {
 pub fn Referee.see_ground(edit self, ground: Ground) {
   for edit note in @notes {
     mill = note.caught_in() else continue
-    scout = scout_acting_on(note.cell, @rings[mill], ground)
+    scout = scout_acting_on(note, @rings[mill], ground)
     if scout is not none or note.lap() is not none {
       note.plight = Plight { mill, drawn_by: scout }
     }
@@ -89,11 +95,11 @@ fn Referee.see_step(edit self, index: Size, ant: Ant, is_fed: Bool, ground: Grou
   edit note = @notes[index]
   if ant.cell != note.cell { note.walk.push(ant.cell) }
   if is_fed or ant.leader is not none { note.walk.clear() }
+  note.was_called = ground.at(note.cell).call is not none
   note.cell = ant.cell
 
   note.acted_on_by = none
-  if note.caught_in() is some(mill)
-      and scout_acting_on(ant.cell, @rings[mill], ground) is some(scout) {
+  if note.caught_in() is some(mill) and scout_acting_on(note, @rings[mill], ground) is some(scout) {
     note.acted_on_by = scout
     note.plight = Plight { mill, drawn_by: scout }
   }

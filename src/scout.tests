@@ -153,6 +153,16 @@ test "at a mill, a scout gathers the caught ants before any passer-by" {
   expect Census.of_ants(colony.ants) == Census { led: 40, searching: 80 }
 }
 
+test "beside a turning mill, only caught ants join a caller" {
+  var colony = empty_colony(), scout = Scout("ann", at(each(27, 28), 13))
+  stage_ring(edit colony, at(30, 10), 100)
+  _ = run(edit colony, 40)
+  for _ in 0..50 { colony.add_ant(Ant(at(26, 13), :w)) }
+  expect play(edit scout, edit colony, [:call], 24)
+    == ["You lead a party of 40. Take it to food or home."]
+  expect colony.ants[..100].count(ant => ant.leader == "ann") == 40
+}
+
 test "two scouts can lead parties along the same way, and don't share an ant" {
   var colony = empty_colony(), scouts = ["ann", "bo"].map(name => Scout(name, at(10, 10)))
   for _ in 0..70 { colony.add_ant(Ant(at(10, 10), :n)) }
