@@ -122,6 +122,10 @@ fn Ant.walk(edit self, ground: Ground, luck: u64) -> Bool {
   claim @leader
     == if old @is_resting() or (old self).is_following(ground) { old @leader } else { none }
 
+  // **A call draws no ant out of a party,** and none that's resting or beyond its scent.
+  claim @is_answering
+    == (not @is_resting() and @leader is none and ground.at(old @cell).call is not none)
+
   @is_answering = false
   if @is_resting() { return false }
   @heading = @pick_direction(ground, luck) else return false

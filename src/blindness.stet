@@ -8,6 +8,7 @@ pub spec fn Ant.is_twin_of(self, other: Ant) -> Bool {
     and @stamina == other.stamina
     and @is_laden == other.is_laden
     and @leader == other.leader
+    and @is_answering == other.is_answering
     and @rest_left == other.rest_left
     and @time_away == other.time_away
     and @is_explorer == other.is_explorer
@@ -64,6 +65,7 @@ proof fn twins_walk_alike(ant: Ant, ground: Ground, twin: Ant, other: Ground, lu
     ant.mood(),
     luck,
   )
+  steering.only_near_calls_matter(ground, ant.cell, other, twin.cell, ant.heading)
   if ant.leader is some(leader) {
     steering.only_near_footprints_matter(ground, ant.cell, other, twin.cell, leader)
   }

@@ -166,6 +166,15 @@ pub fn Colony.call(edit self, scout: Name, cell: Cell) { @callers.push(Caller { 
 
 // Adds the ants beside `cell` to a scout's party, as far as there's room. The weakest come first.
 pub fn Colony.recruit(edit self, leader: Name, cell: Cell, is_call: Bool = false) {
+  // **No ant is taken from another party,** and only one that's beside the scout joins.
+  claim @ants.size == old @ants.size and every i, was in old @ants {
+    @ants[i].leader == was.leader
+      or (was.leader is none and @ants[i].leader == leader and was.cell.steps_to(cell) <= 1)
+  }
+
+  // **No party grows past 40.**
+  claim @ants.count(ant => ant.leader == leader) <= 40
+
   room = full_party - @party_size(leader)
   if room == 0 { return }
 
@@ -173,6 +182,10 @@ pub fn Colony.recruit(edit self, leader: Name, cell: Cell, is_call: Bool = false
   is_at_mill = @mills.turning.any(mill => mill.ring.is_within(1, cell))
   var willing = List<Size>()
   for index, ant in @ants {
+    invariant every i in willing {
+      i < index and @ants[i].leader is none and @ants[i].cell.steps_to(cell) <= 1
+    }
+
     if is_at_mill and not ant.is_caught() { continue }
     steps = ant.cell.steps_to(cell)
     if ant.leader is not none or steps > 1 { continue }
@@ -182,7 +195,13 @@ pub fn Colony.recruit(edit self, leader: Name, cell: Cell, is_call: Bool = false
   }
 
   willing.sort_by_int(index => @ants[index].stamina)
-  for index in willing.first_items(room) { @ants[index].join_party(leader) }
+  for index in willing.first_items(room) {
+    invariant every i, was in old @ants {
+      @ants[i].leader == was.leader or (willing.has(i) and @ants[i].leader == leader)
+    }
+
+    @ants[index].join_party(leader)
+  }
 }
 
 pub fn Colony.dismiss(edit self, leader: Name) {

@@ -266,11 +266,25 @@ pub fn Ground.leave_footprint(edit self, cell: Cell, scout: Name) {
 
 // Replaces the last tick's calls with these.
 pub fn Ground.spread_calls(edit self, callers: [Caller]) {
+  // **A call lies only within five cells of a scout who is calling now.**
+  claim every cell: Cell {
+    if @at(cell).call is some(call) {
+      any caller in callers {
+        caller.scout == call.scout and caller.cell.steps_to(cell) <= 5
+      }
+    }
+  }
+
   for edit patch in @patches { patch.call = none }
   for caller in callers { @spread_call(caller) }
 }
 
 fn Ground.spread_call(edit self, caller: Caller) {
+  claim every cell: Cell {
+    @at(cell).call == (old self).at(cell).call
+      or (@at(cell).call?.scout == caller.scout and caller.cell.steps_to(cell) <= 5)
+  }
+
   distances = walking_distances(
     caller.cell,
     cell => cell.steps_to(caller.cell) <= call_reach and not @at(cell).is_blocked(),

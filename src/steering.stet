@@ -179,6 +179,8 @@ pub fn next_step_to_call(ground: Ground, cell: Cell, heading: Direction) -> Foll
     cell.toward(direction) is some(next) and not ground.at(next).is_blocked()
   }
 
+  claim (result is :lost) == (ground.at(cell).call is none)
+
   underfoot = ground.at(cell).call?.steps else return :lost
   if underfoot <= 1 { :stay } else { choose_call(underfoot, sense_calls(ground, cell), heading) }
 }
@@ -237,4 +239,24 @@ pub proof fn only_near_footprints_matter(
 
   // With what's underfoot, that's all that `choose_footprint` is told.
   prove sense_footprints(one, here, leader) == sense_footprints(other, there, leader)
+}
+
+// **And so are those that answer a call.** They know only how it smells beside them.
+pub proof fn only_near_calls_matter(
+  one: Ground,
+  here: Cell,
+  other: Ground,
+  there: Cell,
+  heading: Direction,
+) {
+  require look_alike(one, here, other, there)
+  claim next_step_to_call(one, here, heading) == next_step_to_call(other, there, heading)
+
+  // It smells the same in each direction.
+  prove every direction: Direction {
+    sniff_call(one, here, direction) == sniff_call(other, there, direction)
+  }
+
+  // With what's underfoot, that's all that `choose_call` is told of the ground.
+  prove sense_calls(one, here) == sense_calls(other, there)
 }
