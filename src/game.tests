@@ -543,6 +543,49 @@ test "a call wakes only the resting ants that are beside the scout" {
   }
 }
 
+type Whim = call | lead | step(Direction) | dismiss | stop | reconnect
+
+// It ends before any ant can starve or get to the camp, so only `dismiss` or leaving loses one.
+test "whatever three scouts do in reach of each other, no party is robbed or overfilled" (
+  plans: [[Whim; 6]; 3],
+) {
+  names: List<Name> = ["ann", "bo", "cy"]
+  var game = game_with_scouts(at(50, 14), at(51, 14))
+  expect game.join("cy")
+  game.scouts.put("cy", Scout("cy", at(54, 16)))
+  game.scatter_ants(at(51, 14), 0, 100)
+  for tick in 0..18 {
+    for index, name in names {
+      if tick % 3 != 0 { continue }
+      whim = plans[index][tick / 3]
+      game.stop_scout(name)
+      match whim {
+        :call => expect game.give_order(name, :call)
+        :lead => expect game.give_order(name, :lead)
+        :step(direction) => expect game.give_order(name, :go(:away(direction, 1)))
+        :dismiss => game.colony.edit_value(colony => colony.dismiss(name))
+        :stop => {}
+        :reconnect => {
+          game.leave(name)
+          expect game.join(name)
+        }
+      }
+    }
+
+    leaders = game.colony.ants.map(ant => ant.leader)
+    _ = game.play("ann", [], 1)
+    for index, leader in leaders {
+      // A scout who has reconnected is back near the camp, without its party.
+      if leader is some(name) and game.scouts.at(name).cell.x > 30 {
+        expect game.colony.ants[index].leader == name
+      }
+    }
+
+    expect names.all(name => game.colony.party_size(name) <= 40)
+    if plans.all(plan => plan[tick / 3] is not :call) { expect not game.is_any_ant_drawn() }
+  }
+}
+
 // A checksum of every ant at every tick, and of all that two busy scouts are told, past a move.
 fn checksum_without_calls(seed: Int) -> u64 {
   rescue: List<Order> = [:go(:mill(none)), :lead, :lay(:food), :drag(:mill(none)), :dismiss]

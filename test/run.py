@@ -91,7 +91,8 @@ def an_old_game_opens_and_gains_a_beetle_and_a_result():
 def random_order(rng):
     spot = f"{rng.randrange(72)},{rng.randrange(28)}"
     place = rng.choice(["home", "food", "mill", "beetle", "ne 9", spot])
-    return rng.choice([f"go {place}", f"lay {place}", f"drag {place}", "lead", "lift", "dismiss"])
+    walks = [f"go {place}", f"lay {place}", f"drag {place}"]
+    return rng.choice([*walks, "lead", "call", "lift", "dismiss"])
 
 
 def the_largest_game_counts_every_ant():
