@@ -52,6 +52,7 @@ Times are at the usual pace.
   ends. Ants join from its second tick, once it has spread, so that the nearer of two callers gets them.
 - A called ant feeds in any food or camp that it crosses, but doesn't stop to rest. Until it joins,
   another scout's `lead` may take it.
+- Called ants leave a trail as they come, so a large crowd that finds no room can start a mill there.
 - Beside a turning mill, a call also draws the ants that aren't caught. They wait beside the scout.
 - A party that's led in circles isn't a mill. An ant that leaves a party needs two whole laps of its
   own before it can be caught, even if it was circling when it joined.

@@ -42,6 +42,7 @@ about 20 seconds, and a rescue goes much like this:
 | `lay PLACE` | walk there, laying fresh scent that ants prefer to any trail. It lasts 40 seconds. You carry enough for 30 cells, and refill at food or home |
 | `drag PLACE` | fetch the nearest leaf and drag it there, at half speed. Ants can't cross it |
 | `lead`, `dismiss` | gather up to 40 ants from beside you, who then follow your scent, or let them go |
+| `call` | do as `lead` does, but stand while ants in no party come from up to five cells away. It ends when the party has 40, or after 6 seconds, and costs no scent |
 | `lift` | have your party pick up a beetle, the lowest-numbered that you and 20 of them are within one cell of. It waits up to 6 seconds for them |
 | `stop` | drop your orders, which otherwise run one after another |
 | `look`, `watch` | see the map once, or every two seconds |
@@ -61,6 +62,11 @@ that isn't carried), `beetle 2`, or a way to go, such as `ne 5`.
   that passes through food or home isn't one, however it looks.
 - You score an ant if you were the last scout to act on it while it was caught, and it then reaches
   food or home without going back to circling. A trail that ends nowhere may only start another mill.
+- A called ant joins once it's within one cell of you, and goes to the nearer of two callers. Ants
+  resting in the camp don't come, and join only if they're that near already. When the call ends, those
+  that haven't joined go back to their own business.
+- Within one cell of a turning mill's ring, only caught ants join you, by `lead` or by `call`. A caught
+  ant that your call brings off the ring counts as drawn out by you, even if it doesn't join.
 - Everyone is warned, once for each mill, when one of its caught ants has 30 seconds or less left.
 - A party breaks up at food or home. So where there's a way, you lead it around those, except the ones
   that your order starts or ends in. You're told whenever your party is gone.
@@ -82,6 +88,8 @@ each as `B`. It spoils after 60 seconds or in the rain, even if it's being carri
     * ann's party brought beetle 1 home.
     > Your party has broken up.
 
+- Away from the camp, try `go beetle`, `call`, `lift` and `go home`. You can also `call` to fill up a
+  party, even one that's carrying a beetle.
 - A party carries one beetle, and you then walk at half speed. If the party falls below 20 on the way,
   or you leave, the beetle drops for anyone to lift. Only the scout who brings it in is credited.
 - A camp that a shutdown cuts short has no result and breaks no run, but its beetles stay in the scores.
@@ -89,11 +97,18 @@ each as `B`. It spoils after 60 seconds or in the rain, even if it's being carri
 
 ## What's proved
 
-**Followers are blind.** How an ant moves and changes in a tick, in a party or not, depends only on its
+**Followers are blind.** How an ant moves and changes in a tick, led, called or alone, depends only on its
 own state, its luck, and the ground under it and beside it. It doesn't depend on where the ant is on the
 map, the track that the server keeps of it, or whether it's in a mill. It moves one cell at most, and
 never into a rock or a leaf. Watching for mills never moves or turns an ant. Which scent an ant prefers,
 and how scent is laid, spreads and fades, are only tested.
+
+**A call robs no party, and overfills none.** Gathering ants, by `lead` or by `call`, takes only those
+that are in no party and within one cell of the scout, and leaves the party with 40 at most. A call is a
+scent, and spreading a tick's calls leaves it only within five cells of their scouts. An ant answers
+just when that scent is under it and it's neither resting nor in a party. That it then gets to the
+nearer scout and joins, that a call ends with its order, and that a game without calls goes as it did
+before, are only tested.
 
 **No false alarms.** An ant is caught only when its own steps, since it last touched food or home or
 left a party, end in the same closed path twice over. The search for that path misses none, and a new
@@ -113,14 +128,15 @@ warning. That those are given their mill's numbers, that all are given the game'
 warning comes, are only tested. The seconds are at the pace that was asked for, so on a server that
 can't keep up, the ants last longer than it says.
 
-**Credit goes to the right scout.** A scout acts on a caught ant by leading it, by scent under it off
-the ring, or by a dragged leaf that covers part of the ring and is centered within two cells of it. That
-scout becomes the ant's helper, in place of any earlier one. Scent or a leaf that acts on it after its
-step still has the credit when the tick ends. An ant that goes on circling with no scout acting on it
-has no helper, and nobody can take the credit once the ant is out. Its fate is settled just when it
-starves or feeds, and only once for that catch. A starved ant is never a rescue. Recording a fate adds
-one to that tally and to no other. Whose scent or leaf it is, that the helper lasts from then until the
-ant is safe, and that a fate goes into its own mill's record, are only tested.
+**Credit goes to the right scout.** A scout acts on a caught ant by leading it, by a call that it's
+answering off the ring, by scent under it off the ring, or by a dragged leaf that covers part of the
+ring and is centered within two cells of it. That scout becomes the ant's helper, in place of any
+earlier one. A call, scent or a leaf that acts on it after its step still has the credit when the tick
+ends. An ant that goes on circling with no scout acting on it has no helper, and nobody can take the
+credit once the ant is out. Its fate is settled just when it starves or feeds, and only once for that
+catch. A starved ant is never a rescue. Recording a fate adds one to that tally and to no other. Whose
+call, scent or leaf it is, that the helper lasts from then until the ant is safe, and that a fate goes
+into its own mill's record, are only tested.
 
 **No rescue counts twice.** Entering a mill's record adds to a score just what's new since its saved
 entry, and repeating a save changes no score. That assumes that the store's tables work as documented.
