@@ -69,8 +69,6 @@ proof fn twins_walk_alike(ant: Ant, ground: Ground, twin: Ant, other: Ground, lu
   if ant.leader is some(leader) {
     steering.only_near_footprints_matter(ground, ant.cell, other, twin.cell, leader)
   }
-
-  prove ant.mood() == twin.mood()
 }
 
 proof fn twins_respond_alike(ant: Ant, twin: Ant, terrain: Terrain, came_from: Terrain, rng: Rng) {

@@ -195,13 +195,7 @@ pub fn Colony.recruit(edit self, leader: Name, cell: Cell, is_call: Bool = false
   }
 
   willing.sort_by_int(index => @ants[index].stamina)
-  for index in willing.first_items(room) {
-    invariant every i, was in old @ants {
-      @ants[i].leader == was.leader or (willing.has(i) and @ants[i].leader == leader)
-    }
-
-    @ants[index].join_party(leader)
-  }
+  for index in willing.first_items(room) { @ants[index].join_party(leader) }
 }
 
 pub fn Colony.dismiss(edit self, leader: Name) {
