@@ -31,3 +31,51 @@
   ground becomes one. Eleven tries at that beside a busy camp made none, so it's no easy way to score.
 - **Not every lost ant is in a report.** Only exact laps by ten ants make a mill. Left alone, up to 13%
   of a colony's starved ants were in no mill's record, though on most seeds it was under 1%.
+
+## 2027-01-07: a review after beetles and `call`
+
+**Tried,** on the built server:
+- Odd commands, a full queue of orders, and reconnecting with a party.
+- Five kills and restarts while three scouts scored. `scores` and `camps` came back as they were shown.
+- 256 scouts calling among 20,000 ants. The game kept its pace, in 18 MB, and stopped cleanly.
+
+And in code:
+- 60 games of four scouts giving random orders, judged tick by tick for who answers a call, who joins
+  and who is credited. Nothing was wrong but bug 2.
+- A call from each of 420 cells around a staged mill, and `call` against `lead` at 32 living mills.
+- `go beetle`, `call`, `lift` and `go home` at 200 beetles. All 167 calls that got 20 ants brought it home.
+
+**Bugs,** worst first. Both were seen on the built server, with `--seed 1` and no other option.
+1. **A scout climbs a leaf that lands in its way, though it could walk around, and loses its party.**
+   bo types `go 46,14`. When beetle 1 falls, ann types `lead`, `go beetle`, `lift` and `go home`. Just
+   after she lifts it, bo types `drag 44,12`. The leaf is at rest while she's still six cells off, with
+   open soil north of it.
+   - She should walk around it and bring the beetle home, as she does if bo drags nothing. NOTES.md says
+     "A scout walks around leaves if it can, and climbs over them if it can't."
+   - She walks over it, is told `> Your party has dropped beetle 1 at 45,11.` and
+     `> Your party has broken up.`, and gets home alone.
+   - It needs no second player, since the wind moves the leaves too. In code, of 52 parties that set out
+     on a walk of 20 cells just before the rain, 18 were lost with their scout walking over a leaf.
+2. **A call from on top of a leaf reports a party, but no ant stays in it.** Every `drag` leaves its
+   scout there. When beetle 1 falls, ann types `drag 53,6`, `call`, `lift` and `go home`.
+   - The ants that come should join and follow her, since README.md says "A called ant joins once it's
+     within one cell of you". NOTES.md says that a beetle under a leaf can still be lifted. At the least,
+     she shouldn't be told to take home a party that can't follow her.
+   - She's told `> You lead a party of 40. Take it to food or home.`, and at once
+     `> Your party has broken up.` `who` shows no party, and `lift` fails after 6 seconds.
+   - `drag mill`, `call` and `go home` at the first mill of `--seed 9` gives the same two lines.
+
+**For the owner to decide:**
+- **Calling again and again makes a mill.** On a busy trail near the camp, eight rounds of `call` and
+  `dismiss` made one within six cells on 33 of 40 seeds. One round, or none, did so on 1. So making a
+  mill is now easy, which it wasn't when credit for a self-made one was settled. Then `go mill` and
+  `lay home` scored within 30 seconds on 16 of the 33, from 4 to 76 ants.
+- **Three cells outside a living mill, a call often gets mostly passers-by.** That's the ticket's case 7
+  with other ants about. At 26 mills of 40 or more, the party always had 40, but in 12 of them fewer
+  than 20 were the caller's to score, and in two, none. The report doesn't say so.
+- **On an edge cell of the camp or of food, a call can lose the party that it has just reported.** With
+  the camp at 10,10 and ann at 11,10, 60 ants called from 14,10 give her a party of 40, which steps in
+  and breaks up in that tick. One cell to either side, she keeps it.
+- **Whoever takes a name within two seconds of its leaving inherits its party, wherever that is.** ann
+  leads 40 ants 12 cells away, quits, comes back and types `lead` at the camp. She's told that she leads
+  40, gathers none, and is then told that the party has broken up.
