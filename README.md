@@ -97,78 +97,93 @@ each as `B`. It spoils after 60 seconds or in the rain, even if it's being carri
 
 ## What's proved
 
-**Followers are blind.** How an ant moves and changes in a tick, led, called or alone, depends only on its
-own state, its luck, and the ground under it and beside it. It doesn't depend on where the ant is on the
-map, the track that the server keeps of it, or whether it's in a mill. It moves one cell at most, and
-never into a rock or a leaf. Watching for mills never moves or turns an ant. Which scent an ant prefers,
-and how scent is laid, spreads and fades, are only tested.
+Each rule below says which part of it is proved, and which is only tested. Two limits apply throughout:
 
-**A call robs no party, and overfills none.** Gathering ants, by `lead` or by `call`, takes only those
-that are in no party and within one cell of the scout, and leaves the party with 40 at most. A call is a
-scent, and spreading a tick's calls leaves it only within five cells of their scouts. An ant answers
-just when that scent is under it and it's neither resting nor in a party. That it then gets to the
-nearer scout and joins, that a call ends with its order, and that a game without calls goes as it did
-before, are only tested.
+- The proofs are about the parts of a tick, and don't rule out a panic. That each part runs once, and in
+  the right order, is only tested. For that, whole games are compared, tick by tick, with a plain
+  referee of mills, catches and credit (src/referee.tests), and with one of beetles (src/game.tests).
+- The proofs about saving assume that the store's tables work as documented.
 
-**No false alarms.** An ant is caught only when its own steps, since it last touched food or home or
-left a party, end in the same closed path twice over. The search for that path misses none, and a new
-mill's ring is such a path. An ant in a party is never caught. Grouping the ants into mills, the
-threshold of ten, and redrawing a ring that drifts are only tested.
+**Followers are blind.**
+- Proved: an ant's step depends only on its own state, its luck, and the ground under it and beside it,
+  whether it's led, called or alone. It makes no difference where the ant is on the map, or whether it's
+  in a mill. It moves one cell at most, and never into a rock or a leaf. Watching for mills never moves
+  or turns an ant.
+- Only tested: which scent an ant prefers, and how scent is laid, spreads and fades.
 
-**Every ant is counted once.** The living and the starved always add up to the hatched. `status` puts
-each living ant in exactly one group, the right one, and prints each count under its own name. The count
-for each cell and each party is exact, however crowded it is. How `look` and `who` show those is only
-tested.
+**A call robs no party, and overfills none.**
+- Proved: `lead` and `call` take only ants that are in no party and within one cell of the scout, and
+  leave the party with 40 at most. A call's scent lies only within five cells of its scout. An ant heeds
+  it just when it's standing on that scent, and is neither resting nor in a party.
+- Only tested: that a called ant gets to the nearer scout, joins and stays, that only caught ants join
+  beside a mill, that a call ends with its order, and that a game without calls goes as it did before.
 
-**A mill's report is true.** A turning mill's line in `mills` gives the exact number of its caught ants,
-and then the least and the most stamina among them, in seconds rounded down. Stamina falls by exactly
-one at each tick away from food and home. The check for ants that have wandered off lets go just those
-that are more than two cells from the ring. An announcement is worded like that line. So is a
-warning. That those are given their mill's numbers, that all are given the game's pace, and when a
-warning comes, are only tested. The seconds are at the pace that was asked for, so on a server that
-can't keep up, the ants last longer than it says.
+**No false alarms.**
+- Proved: an ant is caught only when it has just walked the same closed path twice over, since it last
+  touched food or home or left a party. The search for such a path misses none, and a new mill's ring is
+  one. An ant in a party is never caught.
+- Only tested: grouping the ants into mills, that it takes ten, and redrawing a ring that drifts.
 
-**Credit goes to the right scout.** A scout acts on a caught ant by leading it, by a call that it's
-answering off the ring, by scent under it off the ring, or by a dragged leaf that covers part of the
-ring and is centered within two cells of it. That scout becomes the ant's helper, in place of any
-earlier one. A call, scent or a leaf that acts on it after its step still has the credit when the tick
-ends. An ant that goes on circling with no scout acting on it has no helper, and nobody can take the
-credit once the ant is out. Its fate is settled just when it starves or feeds, and only once for that
-catch. A starved ant is never a rescue. Recording a fate adds one to that tally and to no other. Whose
-call, scent or leaf it is, that the helper lasts from then until the ant is safe, and that a fate goes
-into its own mill's record, are only tested.
+**Every ant is counted once.**
+- Proved: the living and the starved always add up to the hatched. `status` puts each living ant in its
+  one right group, and prints each count under its own name. The count for each cell and each party is
+  exact, however crowded it is.
+- Only tested: how `look` and `who` show those counts.
 
-**No rescue counts twice.** Entering a mill's record adds to a score just what's new since its saved
-entry, and repeating a save changes no score. That assumes that the store's tables work as documented.
-That forgetting old mills never lets one be scored again is only tested.
+**A mill's report is true.** Its times are at the pace that was asked for, so on a server that can't keep
+up, the ants last longer than it says.
+- Proved: a turning mill's line in `mills` gives the exact number of its caught ants, and the least and
+  the most stamina that they have left, in seconds rounded down. Away from food and home, stamina falls
+  by exactly one at each tick. An ant counts as having wandered off just when it's more than two cells
+  from the ring.
+- Only tested: that an ant dies just when its stamina runs out, that the seconds use the game's pace,
+  that a mill's announcement and warning have its own numbers, and when the warning comes.
 
-**A beetle ends once, and is really carried.** Once it's home or spoiled, it stays so until the beetles
-are cleared away, and it comes home only for the scout who was carrying it. A party with no beetle can
-lift a lying one just when its scout and 20 of its ants are within one cell of it. Carrying moves it one
-cell at most, and only to where 20 living ants of that party are within one cell. It's then home just if
-that cell is in the camp. Picking out that party's ants before they step, where and when beetles fall,
-clearing them only at a move, and that 20 ants that keep together don't drop one, are only tested.
+**Credit goes to the right scout.** A scout acts on a caught ant by leading it, by calling it off the
+ring, by scent under it off the ring, or by a dragged leaf that covers part of the ring and is centered
+within two cells of the ant.
+- Proved: a scout who acts on a caught ant becomes its helper, in place of any earlier one, even if that
+  comes after the ant's step. An ant that goes on circling with no scout acting on it has no helper.
+  Once it's out, nobody else can take the credit. Each catch is settled once, when the ant starves or
+  feeds, and adds one to just that fate's count. A starved ant is never a rescue.
+- Only tested: whose call, scent or leaf it is, that an ant keeps its helper until it's safe, and that
+  its fate goes into its own mill's record.
 
-**Each starved ant counts in one camp.** A tick adds its dead to the camp's count. At a move, that whole
-count goes into the result, and the next camp starts with no dead and no beetles home. A result counts
-just the beetles that are home, allows 1% of the full size, and has the verdict that the goal gives. The
-names in it and its wording are only tested.
+**No rescue counts twice.**
+- Proved: saving a mill's record adds to a scout's ants just those that are new since it was last saved,
+  and repeating a save changes no score.
+- Only tested: the number of mills in a score, and that forgetting an old mill never lets it be scored
+  again.
 
-**No beetle or camp counts twice.** Saving a beetle adds one to its own scout's score if it's newer than
-any saved before, and otherwise nothing. Saving a camp's result again changes nothing. That the game
-hands over each of them, numbered in order, and the lengths of the runs, are only tested.
+**A beetle ends once, and is really carried.**
+- Proved: once a beetle is home or spoiled, it stays so until the beetles are cleared away. It comes home
+  only for the scout who was carrying it. A party with no beetle can lift a lying one just when its scout
+  and 20 of its ants are within one cell of it. A carried beetle moves one cell at most, and only to
+  where 20 living ants of the party are within one cell. It's home just if that cell is in the camp.
+- Only tested: picking out the party's ants, that 20 who keep together don't drop a beetle, where and
+  when beetles fall, and that they're cleared away only at a move.
 
-These proofs are about the parts of a tick, and don't rule out a panic. That the parts are run once
-each, and in the right order, is only tested: whole games are compared, tick by tick, with a plain
-referee of mills, catches and credit (src/referee.tests), and with one of beetles (src/game.tests).
+**A camp's result is true, and each starved ant counts in one camp.**
+- Proved: each tick's dead are added to the camp's count. At a move, that whole count goes into the
+  result, and the next camp starts with no dead and no beetles home. A camp's progress counts just the
+  beetles that are home, and allows 1% of the full size to starve. A verdict is the one that the goal
+  gives for the result's numbers.
+- Only tested: that the result at a move has the same beetles and the same 1% as the camp's progress, the
+  names in it, and its wording.
+
+**No beetle or camp counts twice.**
+- Proved: saving a beetle adds one to its own scout's score if it's newer than any saved before, and
+  otherwise nothing. Saving a camp's result again changes nothing.
+- Only tested: that every beetle and result is handed over to be saved, in order, and the lengths of the
+  runs.
 
 That a saved score never falls, and that a saved result never changes, are checked at run time, on every
 save.
 
-The rest is only tested too. That includes the scouts' orders, the wording of the other reports, that
-mills form by themselves, and that a score or a result that has been shown survives crashes, power cuts
-and a full disk. test/run.py plays the built server with 256 players and 20,000 ants, and opens a game
-that was saved before there were beetles.
+The rest is only tested. That includes the scouts' orders and the ways that they walk, the wording of the
+other reports, that mills form by themselves, and that a score or a result that has been shown survives
+crashes, power cuts and a full disk. test/run.py plays the built server with 256 players and 20,000 ants,
+and opens a game that was saved before there were beetles.
 
 ## The code
 
