@@ -79,3 +79,56 @@ And in code:
 - **Whoever takes a name within two seconds of its leaving inherits its party, wherever that is.** ann
   leads 40 ants 12 cells away, quits, comes back and types `lead` at the camp. She's told that she leads
   40, gathers none, and is then told that the party has broken up.
+
+## 2027-01-07: a second review, of living mills, credit and long games
+
+The two bugs of the review above are still open, and aren't repeated here.
+
+**Tried,** on the built server:
+- Two games of 35 camps or so at `--pace 100`, with six scouts whose lines end in CR LF. `scores` matched
+  the sum of the news for ants, mills and beetles, and was the same after a restart. Each used 16 MB.
+- In one of those, every write to disk failed for a minute, and the other was suspended for 20 seconds.
+  Nothing was lost. In a third game with failing writes, no score that had been shown ever fell.
+- A shutdown while writes fail says so, and exits with 1. Half a line doesn't hold up the notices.
+
+And in code, following each ant tick by tick:
+- 500 colonies left alone for a camp, and 40 for three, watching who is caught and who is let go.
+- Seven ways to break a mill on 30 seeds each, `drag mill` on 300, and 1,057 walks by `go mill`.
+- 60 games of errands with a party, sorting the lost parties by cause, and 400 trips for a beetle.
+
+**Bugs,** worst first. Both were seen on the built server, with no option but the seed. Following single
+ants took a replay in code, which gave the same reports.
+1. **`mills` stops counting ants that are still going round, and promises time that they don't have.**
+   With `--seed 143`, give no order. After `* Mill 2 at 2,0 is starving!`, at 109 seconds, type `mills`
+   four times a second. The mill has two lobes, one of them around the rock at 5,7.
+   - It should go on saying about 234 caught, and 28s for the first. No ant has left, fed or starved.
+     Rule 5 in NOTES.md says "What I'm told about a mill is true".
+   - From one tick to the next, `Mill 2 at 2,0: 234 caught. The first starves in 28s` becomes
+     `Mill 2 at 2,9: 191 caught. The first starves in 32s`. `look` no longer marks the lobe around the
+     rock with `O`, though its ants are still marching there.
+   - None of the 43 that are dropped goes more than one cell from the ring as it was. All are caught in
+     mill 2 again within 15 seconds, and the weakest starves in it after 28 seconds.
+   - Ten or more were dropped at once from 11 of 1,027 mills that were left alone, though in some of
+     those most then wandered off. The most was 142 of 1,044, on seed 440.
+2. **A scout scores ants that went back to circling, if they're too few to make a new mill.** With
+   `--seed 30`, ann types `drag mill` as soon as mill 1 is announced.
+   - Four of the ants that her leaf turns out go on to circle an eight-cell loop by 69,13, cell for cell,
+     for three to five laps, and later leave it by themselves. She should get 25. README.md says that you
+     score an ant that "reaches food or home without going back to circling".
+   - She's told `* Mill 1 is over: ann drew out 29, 15 got out alone.`, and `scores` gives her 29.
+   - It's small: the same order did this on 27 of 300 seeds, for one to seven ants. NOTES.md only says
+     that an ant loses its helper if it's "caught again", so the owner may prefer to reword README.md.
+
+**For the owner to decide:**
+- **A party starves without warning, and one party is enough to spoil the camp's goal.** With `--seed 9`,
+  type `lead` and `go n 5`, and wait. At 150 seconds the only word is `> Your party has broken up.`, as
+  if it had fed. Then comes `* Camp 1 failed: 0 of 5 beetles came home, and 40 starved.`, where 30 may.
+  With no orders, that camp gets by, and so did five other seeds that failed this way. NOTES.md says that
+  a party can starve, but nothing tells a player how long it has. So anyone who is idle, or means harm,
+  can end everyone's run of thriving camps.
+- **A covered beetle can be lifted, but `lead`, `go beetle`, `lift` and `go home` may not bring it home.**
+  - Under a leaf: with `--seed 5`, bo types `drag beetle` when the first falls, and ann sets out once the
+    leaf lies there. She lifts the beetle and walks off the leaf without her party, which drops it and
+    breaks up. That happened on 34 of 100 seeds, and on none without the leaf.
+  - Under a new pile, as 50 of 2,500 beetles were: with `--seed 169`, set out at 37 seconds. The party
+    breaks up in the food, and `lift` fails. `go beetle`, `call`, `lift` and `go home` works there.
