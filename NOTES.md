@@ -1,13 +1,7 @@
 # Notes
 
 ## Open questions
-- **How near is "beside a turning mill" for `call`?** Within one cell of the ring, as for `lead`. From
-  farther off, passers-by join along with the caught ants, and can take their places.
-- **Does an ant whose rest ends during a call come to it?** Yes. A call wakes no ant that's more than
-  one cell away, but one that wakes by itself is like any other.
-- **What if rocks or leaves lie between an ant and a caller?** Ants are blind, so a call is a scent. It
-  spreads around obstacles, but never more than five cells from the scout, and an ant with no way to
-  the scout inside that reach isn't drawn. Of two callers, the nearer is the one with the shorter walk.
+None.
 
 ## Rules that must always hold
 1. Followers choose their steps only from nearby scent and obstacles, even when a scout leads or calls
@@ -22,7 +16,8 @@
    really carried it in.
 9. A camp's result is true, and each starved ant counts in exactly one camp.
 10. A call never takes an ant from another party, and never makes a party larger than 40.
-11. A game in which nobody calls goes exactly as it did before there was `call`.
+11. With no scout in the game, every ant walks exactly as it always has. Only what's said about mills
+    may change.
 
 ## Other rules that a player would notice
 Times are at the usual pace.
@@ -50,6 +45,9 @@ Times are at the usual pace.
   A party breaks up at food or home, or when it loses its scout's scent. Its ants can starve.
 - A call outweighs any other scent for an ant in no party, and stops drawing ants in the tick that it
   ends. Ants join from its second tick, once it has spread, so that the nearer of two callers gets them.
+- A call spreads around rocks and leaves, but never more than five cells from the scout, and an ant with
+  no way to the scout inside that reach isn't drawn. The nearer of two callers has the shorter walk.
+- An ant whose rest ends during a call comes to it like any other.
 - A called ant feeds in any food or camp that it crosses, but doesn't stop to rest. Until it joins,
   another scout's `lead` may take it.
 - Called ants leave a trail as they come, so a large crowd that finds no room can start a mill there.

@@ -61,7 +61,7 @@ that isn't carried), `beetle 2`, or a way to go, such as `ne 5`.
 - A mill is declared when ten ants have each walked a closed path twice over, cell for cell. A loop
   that passes through food or home isn't one, however it looks.
 - You score an ant if you were the last scout to act on it while it was caught, and it then reaches
-  food or home without going back to circling. A trail that ends nowhere may only start another mill.
+  food or home without being caught again. A trail that ends nowhere may only start another mill.
 - A called ant joins once it's within one cell of you, and goes to the nearer of two callers. Ants
   resting in the camp don't come, and join only if they're that near already. When the call ends, those
   that haven't joined go back to their own business.
@@ -109,14 +109,15 @@ Each rule below says which part of it is proved, and which is only tested. Two l
   whether it's led, called or alone. It makes no difference where the ant is on the map, or whether it's
   in a mill. It moves one cell at most, and never into a rock or a leaf. Watching for mills never moves
   or turns an ant.
-- Only tested: which scent an ant prefers, and how scent is laid, spreads and fades.
+- Only tested: which scent an ant prefers, how scent is laid, spreads and fades, and that with no scout
+  in the game, a seed's ants walk as they always have.
 
 **A call robs no party, and overfills none.**
 - Proved: `lead` and `call` take only ants that are in no party and within one cell of the scout, and
   leave the party with 40 at most. A call's scent lies only within five cells of its scout. An ant heeds
   it just when it's standing on that scent, and is neither resting nor in a party.
 - Only tested: that a called ant gets to the nearer scout, joins and stays, that only caught ants join
-  beside a mill, that a call ends with its order, and that a game without calls goes as it did before.
+  beside a mill, and that a call ends with its order.
 
 **No false alarms.**
 - Proved: an ant is caught only when it has just walked the same closed path twice over, since it last

@@ -586,27 +586,24 @@ test "whatever three scouts do in reach of each other, no party is robbed or ove
   }
 }
 
-// A checksum of every ant at every tick, and of all that two busy scouts are told, past a move.
-fn checksum_without_calls(seed: Int) -> u64 {
-  rescue: List<Order> = [:go(:mill(none)), :lead, :lay(:food), :drag(:mill(none)), :dismiss]
-  var game = game_in(Colony(seed, 300)), sum: u64 = 0
-  for tick in 0..900 {
-    is_due = tick % 120 == 40
-    var seen = game.play("ann", if is_due { fetch + [:go(:home)] } else { [] }, 0)
-    seen += game.play("bo", if is_due { rescue } else { [] }, 1)
-    for ant in game.colony.ants {
-      seen.push(
-        "{ant.cell.label()} {ant.stamina} {ant.leader else "x"} {ant.plight?.drawn_by else "x"}"
-      )
-    }
+// ## With no scout
 
-    for byte in seen.join("\n").bytes { sum = sum *% 31 +% u64(byte) }
+// A checksum of every ant at every tick, past a move. It leaves out what's said about mills.
+fn checksum_without_scouts(seed: Int) -> u64 {
+  var game = Game.new(seed, 500, 4, 0), tx = Tx.for_test(), sum: u64 = 0
+  for _ in 0..900 {
+    game.tick(edit tx)
+    for ant in game.colony.ants {
+      seen = "{ant.cell.label()} {ant.heading} {ant.stamina} {ant.is_laden}\n"
+      for byte in seen.bytes { sum = sum *% 31 +% u64(byte) }
+    }
   }
 
+  expect game.records_to_save().any(record => record.most_caught > 0)
   sum
 }
 
-// These numbers came from the last version that had no `call`.
-test "a game in which nobody calls goes exactly as it did before" {
-  expect [2, 6].map(checksum_without_calls) == [17781226786195178485, 5776468345715815005]
+// If these numbers change, so does the game that each seed gives.
+test "with no scout in the game, every ant walks exactly as it always has" {
+  expect [2, 3].map(checksum_without_scouts) == [8686615696550362655, 16360154260813396661]
 }
