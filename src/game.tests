@@ -586,6 +586,29 @@ test "whatever three scouts do in reach of each other, no party is robbed or ove
   }
 }
 
+// ## Leaves
+
+// The game that `--seed` gives, which ann and bo have joined.
+fn usual_game(seed: Int) -> Game { game_in(Colony(seed, 3_000)) }
+
+fn reports_in(told: [Text]) -> List<Text> { told.filter(line => line.starts_with(">")) }
+
+test "a party that's gathered on a leaf in a mill holds until it's home" {
+  var game = usual_game(9)
+  _ = game.play_until("ann", [], "* MILL 1")
+  _ = game.play("ann", [], 40)
+  plan: List<Order> = [:drag(:mill(none)), each<Order>(:call, :lead), :go(:home)]
+  expect reports_in(game.play_until("ann", plan, broken_up))[1..] == [led_40, broken_up]
+  expect game.colony.ground.at(game.scouts.at("ann").cell).terrain is :camp
+}
+
+test "a party that's called on a leaf lifts the beetle under it, and brings it home" {
+  var game = usual_game(1)
+  _ = game.play_until("ann", [], "* Beetle 1 has fallen at 53,6")
+  plan: List<Order> = [:drag(:spot(at(53, 6))), :call, :lift, :go(:home)]
+  expect game.play_until("ann", plan, broken_up).has("* ann's party brought beetle 1 home.")
+}
+
 // ## With no scout
 
 // A checksum of every ant at every tick, past a move. It leaves out what's said about mills.
