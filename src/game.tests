@@ -3,7 +3,7 @@ import ./ant { Ant }
 import ./ground { Pile }
 import ./staging { at, empty_colony, run, stage_ring }
 import ./beetles { Beetle }
-import ./grid { Cell, Direction }
+import ./grid { Cell, Direction, route }
 
 test "a player who doesn't read is cut off, and the others aren't" {
   var game = Game.new(1, 100, 4, 0), tx = Tx.for_test()
@@ -607,6 +607,77 @@ test "a party that's called on a leaf lifts the beetle under it, and brings it h
   _ = game.play_until("ann", [], "* Beetle 1 has fallen at 53,6")
   plan: List<Order> = [:drag(:spot(at(53, 6))), :call, :lift, :go(:home)]
   expect game.play_until("ann", plan, broken_up).has("* ann's party brought beetle 1 home.")
+}
+
+// Leaves and rocks around a cell, which is never a rock itself.
+type Offset = Int where -2 <= it <= 2
+type Offsets = List<(Offset, Offset)> where it.size <= 4
+data Clutter { leaves: Offsets, rocks: Offsets }
+
+fn Game.add_clutter(edit self, center: Cell, clutter: Clutter) {
+  @colony.edit_value(colony => {
+    for (dx, dy) in clutter.leaves { colony.ground.add_leaf(at(center.x + dx, center.y + dy)) }
+    for (dx, dy) in clutter.rocks {
+      if (dx, dy) != (0, 0) { colony.ground.add_rock(at(center.x + dx, center.y + dy)) }
+    }
+  })
+}
+
+fn Game.is_open(self, cell: Cell) -> Bool { not @colony.ground.at(cell).is_blocked() }
+
+fn Game.can_ants_walk(self, start: Cell, goal: Cell) -> Bool {
+  @is_open(goal) and route(start, goal, cell => @is_open(cell)) is not none
+}
+
+fn Game.ann(self) -> Cell { @scouts.at("ann").cell }
+
+// How many of her party are in ann's own cell.
+fn Game.ants_with_ann(self) -> Int {
+  @colony.ants.count(ant => ant.leader == "ann" and ant.cell == @ann())
+}
+
+fn judge_gathering(clutter: Clutter, order: Order) {
+  start = at(24, 10)
+  var game = game_with_scouts(start, at(10, 10))
+  game.add_clutter(start, clutter)
+  for cell in start.surroundings(2) {
+    if game.colony.ground.at(cell).terrain is not :rock { game.add_ants(cell, 1) }
+  }
+
+  told = game.play("ann", [order], 24)
+  party = game.colony.party_size("ann")
+  expect game.ann().steps_to(start) <= if game.is_open(start) { 0 } else { 1 }
+
+  // A party could follow her from one of these, if only for a step.
+  stands = start.surroundings(if game.is_open(start) { 0 } else { 1 }).filter(
+    cell => game.is_open(cell) and cell.surroundings(1).count(next => game.is_open(next)) > 1
+  )
+
+  expect told == [if stands.is_empty() { nobody_came } else { led(party) }]
+  expect (party == 0) == stands.is_empty()
+  expect game.play("ann", [], 10) == [] and game.ants_with_ann() == party
+  if stands.any(cell => game.can_ants_walk(cell, at(30, 20))) {
+    _ = game.play_until("ann", [:go(:spot(at(30, 20)))], "> You're at")
+    expect game.ants_with_ann() == party
+  }
+}
+
+test "among any leaves and rocks, a scout gathers a party just if it could follow, and it does" (
+  clutter: Clutter,
+) {
+  judge_gathering(clutter, each<Order>(:lead, :call))
+}
+
+test "a scout gathers no party in a heap of leaves or a hole, and picks a corner with a way out" {
+  clutter = each(
+    Clutter { leaves: [(0, -1), (0, 0), (0, 1)], rocks: [] },
+    Clutter {
+      leaves: [(0, -2), (0, 2), (-2, 0), (2, 0)],
+      rocks: [(-1, -1), (1, -1), (-1, 1), (1, 1)],
+    },
+    Clutter { leaves: [(0, 0), (0, -2), (-2, 0)], rocks: [(-2, -2)] },
+  )
+  judge_gathering(clutter, each<Order>(:lead, :call))
 }
 
 // ## With no scout
