@@ -43,6 +43,9 @@ Times are at the usual pace.
 - Where two scouts lay scent on one cell, it's the later one's.
 - `lead` waits up to 6 seconds for its 40 ants. Beside a turning mill, it takes only caught ants.
   A party breaks up at food or home, or when it loses its scout's scent. Its ants can starve.
+- A scout on a leaf steps one cell off it to `lead` or `call`. It picks a cell with a way to food or
+  home, then soil, then the most ants. If it can't get off, or leaves and rocks box it in, it gathers and
+  calls nobody, and the order fails after its 6 seconds.
 - A call outweighs any other scent for an ant in no party, and stops drawing ants in the tick that it
   ends. Ants join from its second tick, once it has spread, so that the nearer of two callers gets them.
 - A call spreads around rocks and leaves, but never more than five cells from the scout, and an ant with

@@ -680,6 +680,25 @@ test "a scout gathers no party in a heap of leaves or a hole, and picks a corner
   judge_gathering(clutter, each<Order>(:lead, :call))
 }
 
+test "a scout steps off a leaf toward the most ants, unless that's into the camp or a dead end" {
+  (leaf, crowd, stand) = each(
+    (at(30, 10), at(32, 12), at(31, 11)),
+    (at(30, 10), at(28, 12), at(29, 11)),
+    (at(12, 12), at(11, 11), at(13, 11)),
+    (at(2, 2), at(1, 1), at(3, 1)),
+  )
+
+  var game = game_with_scouts(leaf, at(10, 10))
+  game.colony.edit_value(colony => {
+    for center in [leaf, at(2, 0), at(0, 2)] { colony.ground.add_leaf(center) }
+  })
+
+  game.add_ants(crowd, 40)
+  game.add_ants(at(leaf.x + 2, leaf.y - 2), 5)
+  _ = game.play("ann", [:lead], 1)
+  expect game.ann() == stand
+}
+
 // ## With no scout
 
 // A checksum of every ant at every tick, past a move. It leaves out what's said about mills.

@@ -131,6 +131,18 @@ pub fn Ground.way_for_party(self, start: Cell, goal: Cell) -> List<Cell> {
   inside + cells[exit + 1..]
 }
 
+// Ants can't smell a scout through a leaf, and can't follow one that has no open cell beside it.
+pub fn Ground.can_lead_from(self, cell: Cell) -> Bool {
+  not @at(cell).is_blocked()
+    and cell.surroundings(1).any(next => next != cell and not @at(next).is_blocked())
+}
+
+// Whether followers can walk from a cell to food or home.
+pub fn Ground.has_way_out(self, cell: Cell) -> Bool {
+  distances = walking_distances(cell, next => not @at(next).is_blocked())
+  all_cells().any(each => @at(each).is_haven() and distances[each.index()] is not none)
+}
+
 // The cells of the camp or the pile that covers this one, if any does.
 fn Ground.haven_around(self, cell: Cell) -> List<Cell> {
   centers = @piles.map(pile => pile.center) + [@camp]

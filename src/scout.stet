@@ -116,6 +116,17 @@ fn Scout.next_on(self, edit path: List<Cell>, colony: Colony) -> Cell? {
   path.pop()
 }
 
+// Where a scout who is on a leaf goes to gather a party. Soil is better than food or the camp,
+// since a party breaks up as it steps into those.
+fn Scout.step_off_leaf(self, colony: Colony) -> Cell? {
+  ground = colony.ground
+  if not ground.at(@cell).is_blocked() { return none }
+  @cell.surroundings(1).filter(cell => ground.can_lead_from(cell)).max_by(cell => {
+    ants = colony.ants.count(ant => ant.leader is none and ant.cell.steps_to(cell) <= 1)
+    (ground.has_way_out(cell), ground.at(cell).is_open_soil(), ants)
+  })
+}
+
 // Each of these does a tick of a task, and puts the task back if there's more to do.
 
 fn Scout.walk(edit self, take path: List<Cell>, colony: Colony) -> Text? {
@@ -161,10 +172,12 @@ fn Scout.haul(edit self, take path: List<Cell>, leaf: Size, edit colony: Colony)
 
 // The scout waits for a while, and gathers the ants that pass, or that come to its call.
 fn Scout.recruit(edit self, ticks_left: Int, is_call: Bool, edit colony: Colony) -> Text? {
-  colony.recruit(@name, @cell, is_call)
-  party = colony.party_size(@name)
+  if @step_off_leaf(colony) is some(next) { @cell = next }
+  can_lead = colony.ground.can_lead_from(@cell)
+  if can_lead { colony.recruit(@name, @cell, is_call) }
+  party = if can_lead { colony.party_size(@name) } else { 0 }
   if party < full_party and ticks_left > 1 {
-    if is_call { colony.call(@name, @cell) }
+    if is_call and can_lead { colony.call(@name, @cell) }
     @task = :recruit(ticks_left - 1, is_call)
     return none
   }
