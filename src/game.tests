@@ -699,6 +699,32 @@ test "a scout steps off a leaf toward the most ants, unless that's into the camp
   expect game.ann() == stand
 }
 
+test "a scout takes its beetle around a leaf that's dragged into its way" {
+  var game = usual_game(1)
+  _ = game.play_until("bo", [:go(:spot(at(46, 14)))], "* Beetle 1 has fallen")
+  _ = game.play_until("ann", fetch + [:go(:home)], lifts)
+  expect game.give_order("bo", :drag(:spot(at(44, 12))))
+  while game.beetle(1).state is :carried(_) {
+    _ = game.play("ann", [], 1)
+    expect game.is_open(game.ann())
+  }
+
+  expect game.beetle(1).state == :home("ann")
+  expect game.play("bo", [], 0).has("> The leaf lies at 44,12.")
+}
+
+test "scent runs unbroken around a leaf that lands in its way" {
+  var game = game_with_scouts(at(10, 10), at(10, 10))
+  _ = game.play("ann", [:lay(:spot(at(30, 10)))], 4)
+  expect game.ann() == at(14, 10)
+  game.add_clutter(at(22, 10), Clutter { leaves: [(0, 0)], rocks: [] })
+  expect game.play("ann", [], 17) == ["> Your scent reaches 30,10. Drops left: 10."]
+
+  ground = game.colony.ground
+  expect ground.patches.all(patch => patch.lure is none or patch.leaves == 0)
+  expect route(at(10, 10), at(30, 10), cell => ground.at(cell).lure is not none) is not none
+}
+
 // ## With no scout
 
 // A checksum of every ant at every tick, past a move. It leaves out what's said about mills.
