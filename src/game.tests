@@ -1,6 +1,6 @@
 import random
 import ./ant { Ant }
-import ./ground { Pile }
+import ./ground { Leaf, Pile }
 import ./staging { at, empty_colony, run, stage_ring }
 import ./beetles { Beetle }
 import ./grid { Cell, Direction, route }
@@ -723,6 +723,84 @@ test "scent runs unbroken around a leaf that lands in its way" {
   ground = game.colony.ground
   expect ground.patches.all(patch => patch.lure is none or patch.leaves == 0)
   expect route(at(10, 10), at(30, 10), cell => ground.at(cell).lure is not none) is not none
+}
+
+// ann stands there, with that many ants in her party.
+fn game_with_party(cell: Cell, ants: Int) -> Game {
+  var game = game_with_scouts(cell, at(10, 10))
+  game.add_ants(cell, ants)
+  if ants > 0 { expect game.play("ann", [:lead], 1) == [led(ants)] }
+  game
+}
+
+// `fetch` goes to a leaf at the goal, and `haul` drags one there.
+type Journey = go | lay | fetch | haul
+type Delay = Int where 1 <= it <= 6
+
+test "whatever lands ahead of a scout, it climbs nothing that it could go around" (
+  clutter: Clutter,
+  delay: Delay,
+) {
+  (start, goal) = (at(30, 14), at(50, 15))
+  (journey, party) = (each(Journey.all), each(0, 40))
+  var game = game_with_party(start, party)
+  game.add_clutter(at(41, 14), Clutter { ..clutter, leaves: [] })
+  if journey is :fetch | :haul {
+    own = if journey is :fetch { goal } else { at(32, 14) }
+    game.colony.edit_value(colony => colony.ground.add_leaf(own))
+  }
+
+  order: Order = match journey {
+    :go => :go(:spot(goal))
+    :lay => :lay(:spot(goal))
+    :fetch | :haul => :drag(:spot(goal))
+  }
+
+  _ = game.play("ann", [order], delay)
+  game.add_clutter(at(41, 14), Clutter { ..clutter, rocks: [] })
+  landed = game.colony.ground.leaves.last_items(clutter.leaves.size).flat_map(leaf => leaf.cells())
+  for _ in 0..60 {
+    if game.ann() == goal { break }
+    _ = game.play("ann", [], 1)
+    expect not landed.has(game.ann()) and game.colony.party_size("ann") == party
+  }
+
+  expect game.ann() == goal
+}
+
+test "a scout goes around the leaves that the wind moves, and keeps its party" {
+  var game = game_in(Colony(each(1..=20), 0))
+  _ = game.play("ann", [:go(:spot(at(1, 14)))], 712)
+  game.add_ants(game.ann(), 40)
+  _ = game.play("ann", [:lead, :go(:spot(at(70, 14)))], 8)
+  for _ in 0..80 {
+    _ = game.play("ann", [], 1)
+    expect game.is_open(game.ann())
+  }
+
+  expect game.ann() == at(70, 14) and game.ants_with_ann() == 40
+}
+
+test "a scout climbs a wall of leaves that lands in its way, unless a gap opens" {
+  var game = game_with_party(at(20, 10), each(0, 40))
+  _ = game.play("ann", [:go(:spot(at(40, 10)))], 2)
+  game.colony.edit_value(colony => {
+    for y in 0..28 by 3 { colony.ground.add_leaf(at(30, y)) }
+  })
+
+  _ = game.play("ann", [], 2)
+  has_gap = each(false, true)
+  if has_gap {
+    game.colony.edit_value(colony => colony.ground.move_leaf(4, Leaf { center: at(60, 20) }))
+  }
+
+  var has_climbed = false
+  for _ in 0..16 {
+    _ = game.play("ann", [], 1)
+    if not game.is_open(game.ann()) { has_climbed = true }
+  }
+
+  expect game.ann() == at(40, 10) and has_climbed == not has_gap
 }
 
 // ## With no scout
