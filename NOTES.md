@@ -32,7 +32,8 @@ Times are at the usual pace.
 - A scout starts at the camp, and is gone when its connection ends. It never starves.
 - Sixteen orders can wait. A place is looked up when its order begins, and an order that fails drops
   those after it. Within a tick, scouts act in the order of their names.
-- A scout walks around leaves if it can, and climbs over them if it can't.
+- A scout walks around leaves, including any that land in its way after it has set out. If no way to its
+  goal is clear of them, it takes the shortest, and climbs whatever leaves lie on that.
 - A scout with a party also walks around food or a camp that lands in its way after it has set out. It
   doesn't step back into the one that it started in, even to drag a leaf past it. If the only way
   around is over a leaf, it walks as it would alone.

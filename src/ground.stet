@@ -175,6 +175,11 @@ fn Ground.scatter_rocks(edit self, edit rng: Rng) {
 
 fn Ground.pick_leaf_site(self, edit rng: Rng) -> Cell { @pick_site(edit rng, 6, grid.width) }
 
+// Whether a leaf blocks a cell, apart from a scout's own leaf, which covers the cells in `own`.
+pub fn Ground.is_under_leaf(self, cell: Cell, own: [Cell]) -> Bool {
+  @at(cell).is_blocked() and @at(cell).leaves > own.count(each => each == cell)
+}
+
 pub fn Ground.add_leaf(edit self, center: Cell) {
   leaf = Leaf { center }
   @leaves.push(leaf)

@@ -107,12 +107,16 @@ fn Scout.path_to(self, goal: Cell, colony: Colony) -> List<Cell> {
   colony.ground.way_for_party(@cell, goal).reversed()
 }
 
-// Takes the next cell off a path. Food or the camp may have landed on it since it was planned, so a
-// scout thinks again before it leads a party into either.
-fn Scout.next_on(self, edit path: List<Cell>, colony: Colony) -> Cell? {
+// Takes the next cell off a path. Things may have landed on it since it was planned, so a scout
+// thinks again if it sees a leaf ahead, and before it leads a party into food or the camp.
+fn Scout.next_on(self, edit path: List<Cell>, colony: Colony, hauled: [Cell] = []) -> Cell? {
   ground = colony.ground
   is_entering = ground.at(try path.last()).is_haven() and not ground.at(@cell).is_haven()
-  if is_entering and colony.party_size(@name) > 0 { path = @path_to(path[0], colony) }
+  sees_leaf = path[1..].any(cell => ground.is_under_leaf(cell, hauled))
+  if sees_leaf or (is_entering and colony.party_size(@name) > 0) {
+    path = @path_to(path[0], colony)
+  }
+
   path.pop()
 }
 
@@ -159,8 +163,9 @@ fn Scout.fetch(edit self, take path: List<Cell>, leaf: Size, goal: Cell, colony:
 
 // A leaf is heavy, so it moves at every other tick.
 fn Scout.haul(edit self, take path: List<Cell>, leaf: Size, edit colony: Colony) -> Text? {
-  if colony.ground.leaves[leaf].center != @cell { fail Setback.leaf_gone }
-  if colony.age % 2 == 0 and @next_on(edit path, colony) is some(next) {
+  hauled = colony.ground.leaves[leaf]
+  if hauled.center != @cell { fail Setback.leaf_gone }
+  if colony.age % 2 == 0 and @next_on(edit path, colony, hauled.cells()) is some(next) {
     @cell = next
     colony.ground.move_leaf(leaf, Leaf { center: next, dragged_by: @name })
   }
