@@ -805,6 +805,15 @@ test "a scout climbs a wall of leaves that lands in its way, unless a gap opens"
   expect game.ann() == at(40, 10) and has_climbed == not has_gap
 }
 
+test "a party brings home a beetle that was under a leaf" {
+  var game = usual_game(5)
+  _ = game.play_until("bo", [], "* Beetle 1 has fallen at 13,8")
+  _ = game.play_until("bo", [:drag(:beetle(none))], "> The leaf lies at 13,8")
+  told = game.play_until("ann", fetch + [:go(:home)], broken_up)
+  expect told.has("* ann's party brought beetle 1 home.")
+  expect game.unsaved_deliveries == [Delivery { number: 1, scout: "ann" }]
+}
+
 // ## With no scout
 
 // A checksum of every ant at every tick, past a move. It leaves out what's said about mills.
