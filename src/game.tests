@@ -814,6 +814,86 @@ test "a party brings home a beetle that was under a leaf" {
   expect game.unsaved_deliveries == [Delivery { number: 1, scout: "ann" }]
 }
 
+// Whether ann still has all 40 after waiting that long, and then walking to a cell that's far off.
+fn Game.keeps_party_on_the_way_to(edit self, goal: Cell, wait: Int) -> Bool {
+  _ = @play("ann", [], wait)
+  _ = @play_until("ann", [:go(:spot(goal))], "> You're at")
+  @ann() == goal and @ants_with_ann() == 40
+}
+
+fn far_off(direction: Direction) -> Cell {
+  at(40, 14).toward(direction, 8) else panic("that's on the map")
+}
+
+test "a party stays with a scout whose walk ends among leaves, and it's told where they are" (
+  clutter: Clutter,
+  from: Direction,
+  to: Direction,
+) {
+  goal = at(40, 14)
+  var game = game_with_party(far_off(from), 40)
+  is_late = each(false, true)
+  expect game.give_order("ann", each<Order>(:go(:spot(goal)), :lay(:spot(goal))))
+  game.add_clutter(goal, Clutter { ..clutter, leaves: [] })
+  if is_late { _ = game.play("ann", [], 2) }
+  game.add_clutter(goal, Clutter { ..clutter, rocks: [] })
+
+  stands = goal.surroundings(if game.is_open(goal) { 0 } else { 1 })
+  can_follow = stands.any(cell => game.can_ants_walk(game.ann(), cell))
+  told = game.play_until("ann", [], ">")
+  expect told[0].contains(" {game.ann().label()}.")
+  expect stands.has(game.ann())
+  if can_follow {
+    expect game.keeps_party_on_the_way_to(far_off(to), each(0, 10))
+  }
+}
+
+test "a party stays with a scout who drags a leaf, however that ends and whatever comes next" (
+  rocks: Offsets,
+  from: Direction,
+  to: Direction,
+) {
+  var game = game_with_party(far_off(from), 40)
+  game.add_clutter(far_off(from), Clutter { leaves: [(2, 1)], rocks: [] })
+  game.add_clutter(at(40, 14), Clutter { leaves: [], rocks })
+  expect game.give_order("ann", :drag(:spot(at(40, 14))))
+  if each(false, true) {
+    _ = game.play("ann", [], 9)
+    game.stop_scout("ann")
+  } else {
+    _ = game.play_until("ann", [], "> The leaf lies at 40,14.")
+  }
+
+  expect game.keeps_party_on_the_way_to(far_off(to), each(0, 10))
+}
+
+test "a party stays with a scout who drags a leaf to and fro" {
+  var game = game_with_party(at(30, 14), 40)
+  game.add_clutter(at(34, 14), Clutter { leaves: [(0, 0)], rocks: [] })
+  _ = game.play_until("ann", [:drag(:spot(at(40, 14)))], "> The leaf lies")
+  for x in [39, 40, 39, 40, 39, 40] {
+    expect game.play_until("ann", [:drag(:spot(at(x, 14)))], ">") == ["> The leaf lies at {x},14."]
+  }
+
+  expect game.keeps_party_on_the_way_to(far_off(:s), 0)
+}
+
+// bo acts after ann and before the ants, so his leaf can come between her and her party.
+test "a party stays with a scout when a leaf is dragged over them" (
+  start: (Offset, Offset),
+  direction: Direction,
+  steps: Delay,
+) {
+  leaf = at(40 + start.0, 14 + start.1)
+  var game = game_with_party(at(36, 14), 40)
+  game.scouts.put("bo", Scout("bo", leaf))
+  game.add_clutter(leaf, Clutter { leaves: [(0, 0)], rocks: [] })
+  expect game.give_order("bo", :drag(:away(direction, steps)))
+  _ = game.play("ann", [], each(0..3))
+  _ = game.play_until("ann", [:go(:spot(each(at(39, 14), far_off(:e))))], "> You're at")
+  expect game.keeps_party_on_the_way_to(far_off(:n), each(0, 10))
+}
+
 // ## With no scout
 
 // A checksum of every ant at every tick, past a move. It leaves out what's said about mills.
