@@ -37,6 +37,11 @@ Times are at the usual pace.
 - A scout with a party also walks around food or a camp that lands in its way after it has set out. It
   doesn't step back into the one that it started in, even to drag a leaf past it. If the only way
   around is over a leaf, it walks as it would alone.
+- With a party, `go` and `lay` stop one cell short of a place that a leaf covers. If the party has no way
+  to any cell beside that place, the scout climbs as it would alone.
+- A scout who is on a leaf after a drag, or because one landed on it, steps back to a party that's one or
+  two cells off before it does anything else. One who has climbed away from its party doesn't, until its
+  next order or `stop`.
 - A scout is told once that its party is gone, when the last ant has left. After `dismiss`, that
   order's own report says so.
 - A leaf wipes out the trail and fresh scent under it, and never blocks the camp or food. Anyone may

@@ -821,8 +821,8 @@ fn Game.keeps_party_on_the_way_to(edit self, goal: Cell, wait: Int) -> Bool {
   @ann() == goal and @ants_with_ann() == 40
 }
 
-fn far_off(direction: Direction) -> Cell {
-  at(40, 14).toward(direction, 8) else panic("that's on the map")
+fn far_off(direction: Direction, steps: Int = 8) -> Cell {
+  at(40, 14).toward(direction, steps) else panic("that's on the map")
 }
 
 test "a party stays with a scout whose walk ends among leaves, and it's told where they are" (
@@ -864,7 +864,8 @@ test "a party stays with a scout who drags a leaf, however that ends and whateve
     _ = game.play_until("ann", [], "> The leaf lies at 40,14.")
   }
 
-  expect game.keeps_party_on_the_way_to(far_off(to), each(0, 10))
+  // This goal is beyond anywhere that the leaf can have stopped.
+  expect game.keeps_party_on_the_way_to(far_off(to, 12), each(0, 10))
 }
 
 test "a party stays with a scout who drags a leaf to and fro" {
@@ -872,7 +873,8 @@ test "a party stays with a scout who drags a leaf to and fro" {
   game.add_clutter(at(34, 14), Clutter { leaves: [(0, 0)], rocks: [] })
   _ = game.play_until("ann", [:drag(:spot(at(40, 14)))], "> The leaf lies")
   for x in [39, 40, 39, 40, 39, 40] {
-    expect game.play_until("ann", [:drag(:spot(at(x, 14)))], ">") == ["> The leaf lies at {x},14."]
+    told = game.play_until("ann", [:drag(:spot(at(x, 14)))], ">")
+    expect reports_in(told) == ["> The leaf lies at {x},14."]
   }
 
   expect game.keeps_party_on_the_way_to(far_off(:s), 0)
@@ -883,6 +885,7 @@ test "a party stays with a scout when a leaf is dragged over them" (
   start: (Offset, Offset),
   direction: Direction,
   steps: Delay,
+  stops_near: Bool,
 ) {
   leaf = at(40 + start.0, 14 + start.1)
   var game = game_with_party(at(36, 14), 40)
@@ -890,8 +893,8 @@ test "a party stays with a scout when a leaf is dragged over them" (
   game.add_clutter(leaf, Clutter { leaves: [(0, 0)], rocks: [] })
   expect game.give_order("bo", :drag(:away(direction, steps)))
   _ = game.play("ann", [], each(0..3))
-  _ = game.play_until("ann", [:go(:spot(each(at(39, 14), far_off(:e))))], "> You're at")
-  expect game.keeps_party_on_the_way_to(far_off(:n), each(0, 10))
+  _ = game.play_until("ann", [:go(:spot(at(if stops_near { 39 } else { 44 }, 14)))], "> You're at")
+  expect game.keeps_party_on_the_way_to(far_off(:n, 12), each(0, 10))
 }
 
 // ## With no scout

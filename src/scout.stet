@@ -27,7 +27,8 @@ pub type Scout {
   pub readonly scent: Size = full_scent,
   waiting: List<Order> = [],
   task: Task? = none,
-  has_party: Bool = false,  // as far as its player knows
+  has_party: Bool = false,    // as far as its player knows
+  is_climbing: Bool = false,  // Its latest order has taken it onto a leaf, away from any party.
 }
 
 pub fn Scout.new(name: Name, cell: Cell) -> Scout { Scout { name, cell } }
@@ -42,6 +43,7 @@ pub fn Scout.give(edit self, order: Order) -> Bool {
 pub fn Scout.stop(edit self) {
   @waiting.clear()
   @task = none
+  @is_climbing = false
 }
 
 // Passes one tick. Returns what to tell the player, if an order has ended.
@@ -65,11 +67,19 @@ pub fn Scout.notice_party(edit self, size: Int) -> Text? {
 }
 
 fn Scout.follow_orders(edit self, edit colony: Colony) -> Text? {
-  if @task is none and not @waiting.is_empty() { @task = @begin(@waiting.remove(0), colony) }
+  if @task is none and not @waiting.is_empty() {
+    @task = @begin(@waiting.remove(0), colony)
+    @is_climbing = false
+  }
 
   // A beetle is heavy, so it moves at every other tick. A leaf being hauled sets that pace already.
   is_walking = @task is some(:walk(_) | :lay(_) | :fetch(_, _, _))
   if is_walking and colony.age % 2 == 1 and colony.beetles.is_carrier(@name) { return none }
+
+  // A scout who isn't going anywhere may still have to get off a leaf.
+  if @task is none | some(:recruit(_, _) | :lift(_)) {
+    @cell = @step_back_to_party(colony) else @step_off_to_recruit(colony) else @cell
+  }
 
   match take (try @task.take()) {
     :walk(path) => @walk(path, colony)
@@ -120,11 +130,47 @@ fn Scout.next_on(self, edit path: List<Cell>, colony: Colony, hauled: [Cell] = [
   path.pop()
 }
 
+// Takes a step along a path, or first back to the party. Returns false if there's none to take.
+fn Scout.advance(edit self, edit path: List<Cell>, colony: Colony) -> Bool {
+  if @step_back_to_party(colony) is some(back) {
+    goal = path.first() else @cell
+    @cell = back
+    path = @path_to(goal, colony)
+    return true
+  }
+
+  @cell = @next_on(edit path, colony) else return false
+  @is_climbing = colony.ground.at(@cell).is_blocked()
+  true
+}
+
+// A scout who has its party with it stops beside a goal that a leaf covers.
+fn Scout.stop_short(self, edit path: List<Cell>, colony: Colony) {
+  [goal] = path else return
+  if not @has_party or @is_climbing or not colony.ground.at(goal).is_blocked() { return }
+  if @step_back_to_party(colony) is none { path.clear() }
+}
+
+// Ants can't smell a scout through a leaf. So one that has dragged a leaf, or has had one land on
+// it, goes back to where they can. A drag leaves them two cells behind at most.
+fn Scout.step_back_to_party(self, colony: Colony) -> Cell? {
+  ground = colony.ground
+  if not @has_party or @is_climbing or not ground.at(@cell).is_blocked() { return none }
+  cells = colony.ants.filter_map(ant => if ant.leader == @name { ant.cell } else { none })
+  party = try cells.min_by(cell => cell.steps_to(@cell))
+  if party == @cell { return none }
+  between = @cell.surroundings(1)
+    .filter(cell => cell.steps_to(party) <= 1 and ground.at(cell).terrain is not :rock)
+  between.max_by(
+    cell => (cell == party, ground.at(cell).is_open_soil(), not ground.at(cell).is_haven())
+  )
+}
+
 // Where a scout who is on a leaf goes to gather a party. Soil is better than food or the camp,
 // since a party breaks up as it steps into those.
-fn Scout.step_off_leaf(self, colony: Colony) -> Cell? {
+fn Scout.step_off_to_recruit(self, colony: Colony) -> Cell? {
   ground = colony.ground
-  if not ground.at(@cell).is_blocked() { return none }
+  if @task is not some(:recruit(_, _)) or not ground.at(@cell).is_blocked() { return none }
   @cell.surroundings(1).filter(cell => ground.can_lead_from(cell)).max_by(cell => {
     ants = colony.ants.count(ant => ant.leader is none and ant.cell.steps_to(cell) <= 1)
     (ground.has_way_out(cell), ground.at(cell).is_open_soil(), ants)
@@ -134,7 +180,8 @@ fn Scout.step_off_leaf(self, colony: Colony) -> Cell? {
 // Each of these does a tick of a task, and puts the task back if there's more to do.
 
 fn Scout.walk(edit self, take path: List<Cell>, colony: Colony) -> Text? {
-  if @next_on(edit path, colony) is some(next) { @cell = next }
+  @stop_short(edit path, colony)
+  _ = @advance(edit path, colony)
   if path.is_empty() { return "You're at {@cell.label()}." }
   @task = :walk(path)
   none
@@ -144,14 +191,17 @@ fn Scout.lay(edit self, take path: List<Cell>, edit colony: Colony) -> Text? {
   if @scent == 0 { fail Setback.out_of_scent }
   @scent -= 1
   colony.ground.lay_lure(@cell, @name)
-  @cell = @next_on(edit path, colony)
-    else return "Your scent reaches {@cell.label()}. Drops left: {@scent}."
+  @stop_short(edit path, colony)
+  if not @advance(edit path, colony) {
+    return "Your scent reaches {@cell.label()}. Drops left: {@scent}."
+  }
+
   @task = :lay(path)
   none
 }
 
 fn Scout.fetch(edit self, take path: List<Cell>, leaf: Size, goal: Cell, colony: Colony) -> Text? {
-  if @next_on(edit path, colony) is some(next) { @cell = next }
+  _ = @advance(edit path, colony)
   @task = if path.is_empty() {
     :haul(@path_to(goal, colony), leaf)
   } else {
@@ -165,6 +215,7 @@ fn Scout.fetch(edit self, take path: List<Cell>, leaf: Size, goal: Cell, colony:
 fn Scout.haul(edit self, take path: List<Cell>, leaf: Size, edit colony: Colony) -> Text? {
   hauled = colony.ground.leaves[leaf]
   if hauled.center != @cell { fail Setback.leaf_gone }
+  @is_climbing = false
   if colony.age % 2 == 0 and @next_on(edit path, colony, hauled.cells()) is some(next) {
     @cell = next
     colony.ground.move_leaf(leaf, Leaf { center: next, dragged_by: @name })
@@ -177,7 +228,6 @@ fn Scout.haul(edit self, take path: List<Cell>, leaf: Size, edit colony: Colony)
 
 // The scout waits for a while, and gathers the ants that pass, or that come to its call.
 fn Scout.recruit(edit self, ticks_left: Int, is_call: Bool, edit colony: Colony) -> Text? {
-  if @step_off_leaf(colony) is some(next) { @cell = next }
   can_lead = colony.ground.can_lead_from(@cell)
   if can_lead { colony.recruit(@name, @cell, is_call) }
   party = if can_lead { colony.party_size(@name) } else { 0 }
