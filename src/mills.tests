@@ -1,4 +1,5 @@
 import ./census { Census }
+import ./chart { Chart }
 import ./colony { Colony }
 import ./staging { at, empty_colony, run, stage_ring }
 
@@ -126,4 +127,20 @@ test "in a living colony, mills form by themselves, and catch only ants that hav
   }
 
   expect catches >= 10
+}
+
+test "both lobes of a mill stay counted, timed and marked when one of them wavers" {
+  var colony = Colony(143, 3_000)
+  _ = run(edit colony, 439)
+  for _ in 440..=456 {
+    _ = run(edit colony, 1)
+    held = toll(colony.ants, 2) else panic("mill 2 is turning")
+    expect held.caught >= 225 and held.first_death / 4 <= 30
+
+    // The rock at 5,7 has a mark on each side.
+    rows = Chart(colony, []).seen_from(at(70, 0)).lines()[1..].map(line => copy line[3..])
+    for (dx, dy) in [(1, 0), (-1, 0), (0, 1), (0, -1)] {
+      expect [1, 2, 3, 4, 5].any(steps => rows[7 + dy * steps][5 + dx * steps] == 'O')
+    }
+  }
 }
