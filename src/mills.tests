@@ -97,13 +97,15 @@ test "an ant is caught at two cells from the ring, and out at three" {
 }
 
 // This is written from the spec's words, and uses none of the code's tracks.
-fn has_just_repeated_a_closed_path(walk: [Cell]) -> Bool {
+fn path_just_repeated(walk: [Cell]) -> [Cell]? {
   for lap in 1..walk.size {
     if 2 * lap >= walk.size { break }
-    if walk.last_items(lap + 1) == walk[..walk.size - lap].last_items(lap + 1) { return true }
+    if walk.last_items(lap + 1) == walk[..walk.size - lap].last_items(lap + 1) {
+      return walk.last_items(lap)
+    }
   }
 
-  false
+  none
 }
 
 test "in a living colony, mills form by themselves, and catch only ants that have repeated a path" {
@@ -118,7 +120,7 @@ test "in a living colony, mills form by themselves, and catch only ants that hav
       is_fed = was_food[ant.cell.index()] or ant.cell.steps_to(colony.ground.camp) <= 1
       if is_fed { walks[index].clear() } else { walks[index].push(ant.cell) }
       if ant.is_caught() and not was_caught[index] {
-        expect has_just_repeated_a_closed_path(walks[index])
+        expect path_just_repeated(walks[index]) is not none
         catches += 1
       }
 
@@ -143,4 +145,36 @@ test "both lobes of a mill stay counted, timed and marked when one of them waver
       expect [1, 2, 3, 4, 5].any(steps => rows[7 + dy * steps][5 + dx * steps] == 'O')
     }
   }
+}
+
+fn is_near(cell: Cell, steps: Int, cells: [Cell]) -> Bool {
+  cells.any(each => each.steps_to(cell) <= steps)
+}
+
+// An ant's loop is the last closed path that it repeated. This says nothing of how a ring is drawn.
+test "in a living colony, an ant is counted while it keeps to its loop, and let go when it's away" {
+  var colony = Colony(each(1..=8), 500), kept = 0
+  var loops = List.filled(500, List<Cell>())
+  for _ in 0..1_000 {
+    mills = colony.ants.map(ant => if ant.is_caught() { ant.plight?.mill } else { none })
+    _ = colony.tick()
+    if colony.starved > 0 { break }  // After that, the ants' positions in the list change.
+    var walked = Set<Cell>()
+    for index, ant in colony.ants {
+      if mills[index] is none and not ant.is_caught() { continue }
+      if path_just_repeated(ant.track.cells) is some(path) { loops[index] = copy path }
+      walked.extend(loops[index])
+      number = mills[index] else continue
+      if ant.track.cells.is_empty() or not is_near(ant.cell, 1, loops[index]) { continue }
+      expect ant.is_caught_in(number)
+      expect loops[index].all(cell => colony.mills.get(number)?.ring.has(cell) else false)
+      kept += 1
+    }
+
+    cells = walked.keys()
+    expect colony.ants.all(ant => not ant.is_caught() or is_near(ant.cell, 2, cells))
+    expect colony.mills.turning.all(mill => walked.has_all(Set.of(mill.ring.cells())))
+  }
+
+  expect kept > 0
 }
