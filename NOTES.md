@@ -9,7 +9,8 @@ None.
 2. No follower jumps, or walks into a rock or a leaf.
 3. A mill is declared only when ants have really repeated a closed path without reaching food or home.
 4. Every ant is counted exactly once, however crowded the trail.
-5. What I'm told about a mill is true: how many ants are caught, and how long they can last.
+5. What I'm told about a mill is true: how many ants are caught, and how long they can last. A caught
+   ant that keeps to its loop, give or take a cell, stays counted, timed and marked.
 6. A rescued ant is credited once, to the scout who drew it out, and only if it lives.
 7. What `camps` or `scores` has shown is never lost or counted again.
 8. Every beetle ends at most once, home or spoiled, and is credited only to the scout whose party
@@ -65,6 +66,9 @@ Times are at the usual pace.
   own before it can be caught, even if it was circling when it joined.
 - Once a mill is declared, an ant joins it by repeating a ring that touches the mill's. It's caught
   until it's more than two cells from the ring, joins a party, feeds or starves.
+- A caught ant's loop is the last closed path that it walked twice, and a mill's ring is the loops of all
+  its caught ants. So a cell leaves the ring only once each ant whose loop had it has repeated another,
+  or is no longer caught.
 - A mill that's declared with 30 seconds or less left gives its warning at once.
 - A scout may cause a mill and then be credited for breaking it.
 - A leaf earns credit only if a scout dragged it and it covers part of the ring. Scent earns credit

@@ -252,6 +252,12 @@ pub fn Ant.get_caught(edit self, mill: Int, lap: Int) {
   @plight = Plight { mill }  // Any scout who drew it out before has failed to save it.
 }
 
+pub fn Ant.note_loop(edit self, lap: Size) {
+  proved require ends_in_two_laps(@track.cells, lap)
+
+  @track.note_loop(lap)
+}
+
 pub fn Ant.feel_pull_of(edit self, scout: Name) {
   // **The last scout to act on a caught ant is the one who drew it out.** Once it's out, nobody
   // else can take the credit.

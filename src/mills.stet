@@ -13,7 +13,7 @@ const warning_ticks = 120  // how long before its first ant starves the scouts a
 
 pub type Mill {
   pub readonly number: Int,
-  pub readonly ring: Area,  // the cells that its ants were last seen to repeat
+  pub readonly ring: Area,  // the loop that each of its caught ants last repeated
   has_warned: Bool = false,
 }
 
@@ -105,6 +105,15 @@ pub fn Mills.review(edit self, edit ants: [Ant], ground: Ground) -> List<News> {
     }
   }
 
+  // **No ant is dropped while it keeps to its loop,** give or take a cell, whatever the others do.
+  claim every i, was in old ants {
+    if was.is_caught()
+        and not was.has_fed_or_starved()
+        and any cell in ants[i].track.last_loop() { was.cell.steps_to(cell) <= 1 } {
+      ants[i].is_caught() and ants[i].plight?.mill == was.plight?.mill
+    }
+  }
+
   // This comes first, since one step can both leave the ring and reach food or home.
   @notice_scouts(edit ants, ground)
   @record_fates(edit ants)
@@ -112,6 +121,7 @@ pub fn Mills.review(edit self, edit ants: [Ant], ground: Ground) -> List<News> {
   last_known = @last_number
   @declare_new(ants)
   @catch_circling(edit ants)
+  for edit mill in @turning { mill.ring = loops_in(ants, mill.number) }
   @release_clear(edit ants)
   @take_stock(ants, last_known) + @close_records(ants)
 }
@@ -198,8 +208,8 @@ fn Mills.declare_new(edit self, ants: [Ant]) {
   }
 }
 
-// A ring can drift, so this also redraws each mill's from the ants that are circling now.
-fn Mills.catch_circling(edit self, edit ants: [Ant]) {
+// This also notes the loop of each circling ant that's caught, so that a ring can drift.
+fn Mills.catch_circling(self, edit ants: [Ant]) {
   claim every i, ant in ants {
     if ant.is_caught() and not (old ants)[i].is_caught() { ant.track.ring() is not none }
   }
@@ -208,22 +218,29 @@ fn Mills.catch_circling(edit self, edit ants: [Ant]) {
     if was.is_caught() { ants[i].plight == was.plight }
   }
 
-  var redrawn = List<Area?>.filled(@turning.size, none)
   for edit ant in ants {
     ring = ring_of(ant) else continue
     index = @find_for(ant, ring) else continue
-    if edit redrawn[index] is some(area) {
-      area.add_all(ring.cells())
-    } else {
-      redrawn[index] = Area.of(ring.cells())
-    }
+    lap = ring.lap
+    if not ant.is_caught() { ant.get_caught(@turning[index].number, lap) }
+    ant.note_loop(lap)
+  }
+}
 
-    if not ant.is_caught() { ant.get_caught(@turning[index].number, ring.lap) }
+// An ant that has wavered isn't circling again for two laps, so its last loop stands until then.
+fn loops_in(ants: [Ant], mill: Int) -> Area {
+  // **A ring is the loops of all its caught ants,** and nothing else.
+  claim every cell: Cell {
+    result.has(cell)
+      == any ant in ants { ant.is_caught_in(mill) and ant.track.last_loop().has(cell) }
   }
 
-  for index, area in redrawn {
-    if area is some(ring) { @turning[index].ring = ring }
+  var loops = Area.of([])
+  for ant in ants {
+    if ant.is_caught_in(mill) { loops.add_all(ant.track.last_loop()) }
   }
+
+  loops
 }
 
 spec fn Mill.is_blocked_near(self, cell: Cell, leaf: Leaf) -> Bool {

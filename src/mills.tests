@@ -96,6 +96,21 @@ test "an ant is caught at two cells from the ring, and out at three" {
   }
 }
 
+test "a ring drifts with its ants" {
+  var colony = empty_colony()
+  stage_ring(edit colony, at(40, 10), 100)
+  _ = run(edit colony, 50)
+  moved = colony.mills.turning[0].ring.cells().map(cell => at(cell.x + 1, cell.y))
+  for cell in moved { colony.ground.strengthen_trail(cell, 1_000_000) }
+
+  expect run(edit colony, 80) == []
+  expect colony.mills.turning[0].ring.cells() == moved
+
+  // A few meet the new trail at an angle that throws them off, and walk away.
+  expect colony.ants.all(ant => ant.is_caught() == is_near(ant.cell, 2, moved))
+  expect toll(colony.ants, 1)?.caught == 95
+}
+
 // This is written from the spec's words, and uses none of the code's tracks.
 fn path_just_repeated(walk: [Cell]) -> [Cell]? {
   for lap in 1..walk.size {

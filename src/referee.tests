@@ -11,6 +11,7 @@ import ./record { Record }
 pub data Note {
   cell: Cell,
   walk: List<Cell> = [],
+  last_loop: Set<Cell> = Set(),  // that it repeated in a mill
   plight: Plight? = none,
   acted_on_by: Name? = none,  // in this tick
   was_called: Bool = false,   // Its latest step began in a call.
@@ -133,15 +134,18 @@ fn Referee.declare_mills(edit self) {
 }
 
 fn Referee.catch_and_release(edit self) {
-  var walked = Map<Int, Set<Cell>>()
   for index in 0..@notes.size {
     lap = @notes[index].lap() else continue
     mill = @notes[index].caught_in() else @mill_touching(lap) else continue
     @notes[index].plight = Plight { mill, drawn_by: @notes[index].acted_on_by }
-    walked.get_or_insert(mill, Set()).add_all(lap)
+    @notes[index].last_loop = lap
   }
 
-  for mill, ring in walked { @rings[mill] = ring }
+  for mill in @rings.keys() {
+    held = @notes.filter(note => note.caught_in() == mill)
+    @rings[mill] = Set.of(held.flat_map(note => note.last_loop.keys()))
+  }
+
   for edit note in @notes {
     mill = note.caught_in() else continue
     if @rings[mill].all(part => part.steps_to(note.cell) > 2) {

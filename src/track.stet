@@ -3,7 +3,11 @@
 // long.
 import ./grid { Cell }
 
-pub type Track { pub readonly cells: List<Cell> = [] }
+pub type Track {
+  pub readonly cells: List<Cell> = [],
+  loop_start: Size = 0,  // where `last_loop` lies in the cells
+  loop_end: Size = 0,
+} where loop_start <= loop_end <= cells.size
 
 // The walk ends with the same closed path of `lap` steps twice over, cell for cell.
 pub spec fn ends_in_two_laps(cells: [Cell], lap: Int) -> Bool {
@@ -22,7 +26,22 @@ pub fn Track.new() -> Track { Track {} }
 
 pub fn Track.add(edit self, cell: Cell) { @cells.push(cell) }
 
-pub fn Track.forget(edit self) { @cells.clear() }
+pub fn Track.forget(edit self) {
+  @loop_start = 0
+  @loop_end = 0
+  @cells.clear()
+}
+
+// The closed path that the ant last repeated while it was caught.
+pub fn Track.last_loop(self) -> [Cell] { @cells[@loop_start..@loop_end] }
+
+pub fn Track.note_loop(edit self, lap: Size) {
+  proved require ends_in_two_laps(@cells, lap)
+  claim @last_loop() == @cells.last_items(lap)
+
+  @loop_end = @cells.size
+  @loop_start = @cells.size - lap
+}
 
 // The shortest closed path that the walk has just gone around twice.
 pub fn Track.ring(self) -> Ring? {
