@@ -897,6 +897,32 @@ test "a party stays with a scout when a leaf is dragged over them" (
   expect game.keeps_party_on_the_way_to(far_off(:n, 12), each(0, 10))
 }
 
+// ## Hunger
+
+const starving = "> Your party is starving!"
+const starved = "> Your party has starved."
+
+test "a party's scout alone is warned 30 seconds before it starves, and is told when it has" {
+  var game = usual_game(9)
+  expect reports_in(game.play_until("ann", [:lead, :go(:away(:n, 5))], starving))
+    == [led_40, "> You're at 36,9.", "{starving} The first starves in 30s."]
+  expect game.colony.age / 4 == 96
+
+  expect reports_in(game.play("ann", [], 119)) == [] and game.colony.party_size("ann") == 40
+  expect reports_in(game.play("ann", [], 1)) == [] and game.colony.party_size("ann") < 40
+  expect reports_in(game.play_until("ann", [], ">")) == [starved] and game.colony.age / 4 == 150
+  expect reports_in(game.play("ann", [], 20) + game.play("bo", [], 0)) == []
+}
+
+test "a party that's taken home when the warning comes loses no ant" {
+  var game = usual_game(9)
+  _ = game.play_until("ann", [:lead, :go(:away(:n, 5))], starving)
+  expect reports_in(game.play_until("ann", [:go(:home)], ">")) == [broken_up]
+  expect game.colony.ground.at(game.ann()).terrain is :camp
+  _ = game.play("ann", [], 220)
+  expect game.colony.starved == 0
+}
+
 // ## With no scout
 
 // A checksum of every ant at every tick, past a move. It leaves out what's said about mills.
