@@ -1,6 +1,6 @@
 import random
 import ./ant { Ant }
-import ./ground { Leaf, Pile }
+import ./ground { Ground, Leaf, Pile }
 import ./staging { at, empty_colony, run, stage_ring }
 import ./beetles { Beetle }
 import ./grid { Cell, Direction, route }
@@ -921,6 +921,94 @@ test "a party that's taken home when the warning comes loses no ant" {
   expect game.colony.ground.at(game.ann()).terrain is :camp
   _ = game.play("ann", [], 220)
   expect game.colony.starved == 0
+}
+
+// An ant that has gone without food until it has only that many ticks left.
+fn hungry_ant(cell: Cell, stamina: Int) -> Ant {
+  var ground = Ground.bare(at(10, 10)), rng = random.new(1), ant = Ant(cell, :n)
+  for rock in cell.surroundings(1) { ground.add_rock(rock) }
+  while ant.stamina > stamina { _ = ant.live(edit ground, edit rng) }
+
+  ant
+}
+
+fn Game.party_of_ann(self) -> List<Ant> { @colony.ants.filter(ant => ant.leader == "ann") }
+
+type Hunger = Int where 2 <= it <= 150  // the ticks that an ant has left
+type Deed = lead(Hunger) | call(Hunger) | fill_up(Hunger) | cut_short(Hunger) | dismiss | go_home
+
+// Ants arrive for most deeds: one with that much time left, and others with a little more.
+fn Game.begin_deed(edit self, deed: Deed) {
+  if deed is :lead(hunger) | :call(hunger) | :fill_up(hunger) | :cut_short(hunger) {
+    (weakest, other) = (hungry_ant(@ann(), hunger), hungry_ant(@ann(), hunger + 9))
+    @colony.edit_value(colony => {
+      colony.add_ant(weakest)
+      for _ in 0..if deed is :fill_up(_) { 39 } else { 2 } { colony.add_ant(other) }
+    })
+  }
+
+  plan: List<Order> = match deed {
+    :lead(_) | :fill_up(_) | :cut_short(_) => [:lead]
+    :call(_) => [:call]
+    :dismiss => [:dismiss]
+    :go_home => [:go(:home), :go(:spot(at(15, 10)))]
+  }
+
+  for order in plan { expect @give_order("ann", order) }
+}
+
+// Judges each tick's reports by the ticket's words. A deed takes 30 ticks, and then ann waits.
+test "whatever a scout does with hungry ants, what it's told of its party is true and in time" (
+  deeds: [Deed; 4],
+) {
+  pace: Pace = each(4, 1)
+  var game = Game { ..game_with_scouts(at(15, 10), at(15, 10)), pace }
+  var is_gathering = false, knows_of_party = false, was_warned = false
+  for tick in 0..280 {
+    deed = deeds.get(tick / 30)
+    had = game.party_of_ann()
+    if tick % 30 == 0 and deed is some(next) {
+      game.begin_deed(next)
+      is_gathering = next is not :dismiss | :go_home
+    }
+
+    if tick % 30 == 3 and deed is some(:cut_short(_)) {
+      game.stop_scout("ann")
+      is_gathering = false
+    }
+
+    told = game.play("ann", [], 1)
+    report = told.find_where(line => line.starts_with("> You lead") or line == nobody_came)
+    if report is not none { is_gathering = false }
+    if not is_gathering { knows_of_party = true }
+
+    least = game.party_of_ann().map(ant => ant.stamina).min()
+    if least is some(ticks) and ticks <= 120 and knows_of_party and not was_warned {
+      was_warned = true
+      warning = "{starving} The first starves in {ticks / pace}s."
+      expect told.count(line => line == warning) == 1
+      if report is some(index) { expect told[index + 1] == warning }
+    } else {
+      expect not told.any(line => line.starts_with(starving))
+    }
+
+    is_gone = not had.is_empty() and least is none and deed != :dismiss
+    has_starved = had.all(ant => ant.stamina == 1) and game.ann().steps_to(at(10, 10)) > 1
+    ending: List<Text> = if not is_gone {
+      []
+    } else if has_starved {
+      [starved]
+    } else {
+      [broken_up]
+    }
+
+    expect told.filter(line => line.starts_with("> Your party has")) == ending
+    expect reports_in(game.play("bo", [], 0)) == []
+    if least is none {
+      was_warned = false
+      knows_of_party = false
+    }
+  }
 }
 
 // ## With no scout
