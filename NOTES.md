@@ -9,8 +9,8 @@ None.
 2. No follower jumps, or walks into a rock or a leaf.
 3. A mill is declared only when ants have really repeated a closed path without reaching food or home.
 4. Every ant is counted exactly once, however crowded the trail.
-5. What I'm told about a mill is true: how many ants are caught, and how long they can last. A caught
-   ant that keeps to its loop, give or take a cell, stays counted, timed and marked.
+5. What I'm told about a mill or about my party is true: how many ants there are, and how long they can
+   last. A caught ant that keeps to its loop, give or take a cell, stays counted, timed and marked.
 6. A rescued ant is credited once, to the scout who drew it out, and only if it lives.
 7. What `camps` or `scores` has shown is never lost or counted again.
 8. Every beetle ends at most once, home or spoiled, and is credited only to the scout whose party
@@ -45,6 +45,8 @@ Times are at the usual pace.
   next order or `stop`.
 - A scout is told once that its party is gone, when the last ant has left. After `dismiss`, that
   order's own report says so.
+- A new party's warning waits until the `lead` or `call` that's gathering it ends, or is stopped. One
+  that's being filled up is the same party, so its warning doesn't wait, and isn't given again.
 - A leaf wipes out the trail and fresh scent under it, and never blocks the camp or food. Anyone may
   drag any leaf. The wind scatters them all when the camp moves.
 - Where two scouts lay scent on one cell, it's the later one's.

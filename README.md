@@ -69,7 +69,8 @@ that isn't carried), `beetle 2`, or a way to go, such as `ne 5`.
   ant that your call brings off the ring counts as drawn out by you, even if it doesn't join.
 - Everyone is warned, once for each mill, when one of its caught ants has 30 seconds or less left.
 - A party breaks up at food or home. So where there's a way, you lead it around those, except the ones
-  that your order starts or ends in. You're told whenever your party is gone.
+  that your order starts or ends in. You're told whenever your party is gone, and whether it starved.
+- You're warned, once for each party, when one of its ants has 30 seconds or less left.
 
 ### The camp's goal
 

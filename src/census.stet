@@ -67,3 +67,24 @@ pub fn parties(ants: [Ant]) -> Map<Name, Int> {
 
   sizes
 }
+
+// The ticks until the first ant of each party starves, by its leader.
+pub fn first_deaths(ants: [Ant]) -> Map<Name, Int> {
+  claim every leader: Name {
+    if result.get(leader) is some(ticks) {
+      ants.any(ant => ant.leader == leader and ant.stamina == ticks) and every ant in ants {
+        if ant.leader == leader { ticks <= ant.stamina }
+      }
+    } else {
+      every ant in ants { ant.leader != leader }
+    }
+  }
+
+  var least = Map<Name, Int>()
+  for ant in ants {
+    leader = ant.leader else continue
+    least[leader] = min(ant.stamina, least.get(leader) else ant.stamina)
+  }
+
+  least
+}

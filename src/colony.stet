@@ -29,9 +29,10 @@ pub type Colony {
   pub readonly beetles: Beetles,
   pub readonly hatched: Size = 0,
   pub readonly starved: Size = 0,
-  pub readonly larder: Size = 0,  // in crumbs
-  pub readonly age: Size = 0,     // in ticks
-  callers: List<Caller> = [],     // for the next tick
+  pub readonly larder: Size = 0,             // in crumbs
+  pub readonly age: Size = 0,                // in ticks
+  pub readonly bereaved: Set<Name> = Set(),  // the scouts whose ants starved in the latest tick
+  callers: List<Caller> = [],                // for the next tick
   camp_number: Int,
   starved_earlier: Size = 0,  // in the camps before this one
   full_size: Size,
@@ -137,6 +138,7 @@ fn Colony.move_camp(edit self) {
 
 fn Colony.bury_starved(edit self) {
   @starved += @ants.count(ant => ant.stamina == 0)
+  @bereaved = Set.of(@ants.filter_map(ant => if ant.stamina == 0 { ant.leader } else { none }))
   @ants.retain(ant => ant.stamina > 0)
 }
 

@@ -2,7 +2,7 @@
 // game stays as it was and the other players carry on.
 import shared_state { SharedState, Table, Tx, Visitor }
 import tasks
-import ./census { parties }
+import ./census { first_deaths }
 import ./chart { Chart }
 import ./chronicle { Delivery }
 import ./colony { Colony, News }
@@ -70,13 +70,18 @@ pub fn Game.tick(edit self, edit tx: Tx) {
     if outcome is some(text) { @tell(edit tx, name, "> {text}") }
   }
 
-  for news in @colony.edit_value(colony => colony.tick()) {
+  events = @colony.edit_value(colony => colony.tick())
+  parties = first_deaths(@colony.ants)
+
+  // A warning comes right after the report of a weak party, and the end of one after its beetle's.
+  @warn_hungry_parties(edit tx, parties)
+  for news in events {
     @keep_until_saved(news)
     text = reports.announcement(news, @pace)
     for name in @audience_for(news) { @tell(edit tx, name, text) }
   }
 
-  @report_lost_parties(edit tx)
+  @report_lost_parties(edit tx, parties)
   if @colony.age % (seconds_per_frame * @pace) == 0 { @send_frames(edit tx) }
 }
 
@@ -85,10 +90,18 @@ fn Game.audience_for(self, news: News) -> List<Name> {
   if news is :beetle(:dropped(_, _, carrier)) { [carrier] } else { @names() }
 }
 
-fn Game.report_lost_parties(edit self, edit tx: Tx) {
-  sizes = parties(@colony.ants)
+fn Game.warn_hungry_parties(edit self, edit tx: Tx, parties: Map<Name, Int>) {
   for name in @names() {
-    notice = @scouts.at_to_edit(name).notice_party(sizes.get(name) else 0)
+    first_death = parties.get(name) else continue
+    notice = @scouts.at_to_edit(name).notice_hunger(first_death, @pace)
+    if notice is some(text) { @tell(edit tx, name, "> {text}") }
+  }
+}
+
+fn Game.report_lost_parties(edit self, edit tx: Tx, parties: Map<Name, Int>) {
+  for name in @names() {
+    if parties.has(name) { continue }
+    notice = @scouts.at_to_edit(name).notice_no_party(@colony.bereaved.has(name))
     if notice is some(text) { @tell(edit tx, name, "> {text}") }
   }
 }

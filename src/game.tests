@@ -137,9 +137,10 @@ test "a scout is told once when its party feeds, starves or loses its scent" {
   for y in 0..28 { colony.ground.add_leaf(at(20, y)) }
   var game = game_in(colony)
   game.add_ants(at(10, 10), 40)
-  told = game.play("ann", [:lead, :go(:spot(each(at(10, 20), at(15, 10), at(30, 10))))], 610)
-  expect told.count(line => line == broken_up) == 1
-  expect not game.play("bo", [], 0).has(broken_up)
+  (goal, ending) = each((at(10, 20), broken_up), (at(15, 10), starved), (at(30, 10), broken_up))
+  told = game.play("ann", [:lead, :go(:spot(goal))], 610)
+  expect told.filter(line => line.starts_with("> Your party has")) == [ending]
+  expect not game.play("bo", [], 0).has(ending)
 }
 
 test "a scout who dismisses its party is told only that" {
@@ -906,11 +907,11 @@ test "a party's scout alone is warned 30 seconds before it starves, and is told 
   var game = usual_game(9)
   expect reports_in(game.play_until("ann", [:lead, :go(:away(:n, 5))], starving))
     == [led_40, "> You're at 36,9.", "{starving} The first starves in 30s."]
-  expect game.colony.age / 4 == 96
+  expect game.colony.age == 383  // That's 95.75 seconds.
 
   expect reports_in(game.play("ann", [], 119)) == [] and game.colony.party_size("ann") == 40
   expect reports_in(game.play("ann", [], 1)) == [] and game.colony.party_size("ann") < 40
-  expect reports_in(game.play_until("ann", [], ">")) == [starved] and game.colony.age / 4 == 150
+  expect reports_in(game.play_until("ann", [], ">")) == [starved] and game.colony.age == 601
   expect reports_in(game.play("ann", [], 20) + game.play("bo", [], 0)) == []
 }
 

@@ -7,9 +7,11 @@ import ./name { Name }
 import ./record { Record }
 import ./track { Ring }
 
-const fewest_ants = 10     // Fewer than this on a ring are just lost.
-const ring_reach = 2       // A caught ant is out once it's further than this from its mill's ring.
-const warning_ticks = 120  // how long before its first ant starves the scouts are told of a mill
+const fewest_ants = 10  // Fewer than this on a ring are just lost.
+const ring_reach = 2    // A caught ant is out once it's further than this from its mill's ring.
+
+// Scouts are warned this long before the first ant of a mill or a party starves.
+pub const warning_ticks = 120
 
 pub type Mill {
   pub readonly number: Int,

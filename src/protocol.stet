@@ -28,7 +28,8 @@ pub const help = """
   speed, and fewer drop it. At the camp, try: lead, go beetle, lift, go home.
   Away from it, where ants are about, try: go beetle, call, lift, go home.
   You lead a party around food and the camp, since it breaks up in either.
-  Everyone is warned once when a mill is about to starve.
+  Everyone is warned once when a mill is about to starve, and you are when your
+  party is.
 
   Orders are carried out one after another, so you can type a whole plan ahead.
     go PLACE      walk there

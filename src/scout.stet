@@ -3,8 +3,10 @@
 import ./colony { Colony, full_party }
 import ./grid { Cell }
 import ./ground { Leaf }
+import ./mills { warning_ticks }
 import ./name { Name }
 import ./orders { Order, Setback }
+import ./pace { Pace, in_seconds }
 
 pub const max_waiting_orders = 16
 const recruiting_ticks = 24
@@ -21,13 +23,17 @@ type Task =
   | lift(ticks_left: Int)
   | dismiss
 
+// A party is `gathering` from its first ant until its order ends, and `warned` once its player has
+// been told that it's starving.
+type Party = absent | gathering | led | warned
+
 pub type Scout {
   pub readonly name: Name,
   pub readonly cell: Cell,
   pub readonly scent: Size = full_scent,
   waiting: List<Order> = [],
   task: Task? = none,
-  has_party: Bool = false,    // as far as its player knows
+  party: Party = :absent,
   is_climbing: Bool = false,  // Its latest order has taken it onto a leaf, away from any party.
 }
 
@@ -60,10 +66,29 @@ pub fn Scout.act(edit self, edit colony: Colony) -> Text? {
   outcome
 }
 
-// Call this after the ants' steps. Returns what to tell the player, if the party has just gone.
-pub fn Scout.notice_party(edit self, size: Int) -> Text? {
-  had_party = replace(edit @has_party, size > 0)
-  if had_party and size == 0 { "Your party has broken up." } else { none }
+// Call this after the ants' steps, with the ticks that the party's weakest ant has left. Returns
+// what to tell the player, if it's time for a warning.
+pub fn Scout.notice_hunger(edit self, first_death: Int, pace: Pace) -> Text? {
+  // **A starving party's scout is warned once.** Only the order that's gathering it delays that.
+  claim (result is not none) == (@party is :warned and old @party is not :warned)
+  claim (@party is :warned)
+    == (old @party is :warned
+      or (first_death <= 120 and (old @party is :led or @task is not some(:recruit(_, _)))))
+
+  if @party is :absent | :gathering {
+    @party = if @task is some(:recruit(_, _)) { :gathering } else { :led }
+  }
+
+  if @party is not :led or first_death > warning_ticks { return none }
+  @party = :warned
+  "Your party is starving! The first starves in {in_seconds(first_death, pace)}."
+}
+
+// Call this instead if no ant is in the party. Returns what to tell the player, if it has just
+// gone.
+pub fn Scout.notice_no_party(edit self, has_starved: Bool) -> Text? {
+  if replace(edit @party, :absent) is :absent { return none }
+  if has_starved { "Your party has starved." } else { "Your party has broken up." }
 }
 
 fn Scout.follow_orders(edit self, edit colony: Colony) -> Text? {
@@ -90,7 +115,7 @@ fn Scout.follow_orders(edit self, edit colony: Colony) -> Text? {
     :lift(ticks_left) => @lift(ticks_left, edit colony)
     :dismiss => {
       colony.dismiss(@name)
-      @has_party = false
+      @party = :absent
       "Your party goes its own way."
     }
   }
@@ -147,7 +172,7 @@ fn Scout.advance(edit self, edit path: List<Cell>, colony: Colony) -> Bool {
 // A scout who has its party with it stops beside a goal that a leaf covers.
 fn Scout.stop_short(self, edit path: List<Cell>, colony: Colony) {
   [goal] = path else return
-  if not @has_party or @is_climbing or not colony.ground.at(goal).is_blocked() { return }
+  if @party is :absent or @is_climbing or not colony.ground.at(goal).is_blocked() { return }
   if @step_back_to_party(colony) is none { path.clear() }
 }
 
@@ -155,7 +180,7 @@ fn Scout.stop_short(self, edit path: List<Cell>, colony: Colony) {
 // it, goes back to where they can. A drag leaves them two cells behind at most.
 fn Scout.step_back_to_party(self, colony: Colony) -> Cell? {
   ground = colony.ground
-  if not @has_party or @is_climbing or not ground.at(@cell).is_blocked() { return none }
+  if @party is :absent or @is_climbing or not ground.at(@cell).is_blocked() { return none }
   cells = colony.ants.filter_map(ant => if ant.leader == @name { ant.cell } else { none })
   party = try cells.min_by(cell => cell.steps_to(@cell))
   if party == @cell { return none }
@@ -238,7 +263,7 @@ fn Scout.recruit(edit self, ticks_left: Int, is_call: Bool, edit colony: Colony)
   }
 
   if party == 0 { fail Setback.nobody_came }
-  @has_party = true
+  if @party is not :warned { @party = :led }
   "You lead a party of {party}. Take it to food or home."
 }
 
