@@ -38,7 +38,7 @@ about 20 seconds, and a rescue goes much like this:
 
 | Type | To |
 |-|-|
-| `go PLACE` | walk there |
+| `go PLACE` | walk there, around any leaves if there's a way |
 | `lay PLACE` | walk there, laying fresh scent that ants prefer to any trail. It lasts 40 seconds. You carry enough for 30 cells, and refill at food or home |
 | `drag PLACE` | fetch the nearest leaf and drag it there, at half speed. Ants can't cross it |
 | `lead`, `dismiss` | gather up to 40 ants from beside you, who then follow your scent, or let them go |
@@ -68,6 +68,8 @@ that isn't carried), `beetle 2`, or a way to go, such as `ne 5`.
 - Within one cell of a turning mill's ring, only caught ants join you, by `lead` or by `call`. A caught
   ant that your call brings off the ring counts as drawn out by you, even if it doesn't join.
 - Everyone is warned, once for each mill, when one of its caught ants has 30 seconds or less left.
+- Ants can't smell you through a leaf. So you step off one to `lead` or `call`, and with a party you
+  stop beside a place that a leaf covers, and step back to your party after a `drag`.
 - A party breaks up at food or home. So where there's a way, you lead it around those, except the ones
   that your order starts or ends in. You're told whenever your party is gone, and whether it starved.
 - You're warned, once for each party, when one of its ants has 30 seconds or less left.
@@ -124,7 +126,7 @@ Each rule below says which part of it is proved, and which is only tested. Two l
 - Proved: an ant is caught only when it has just walked the same closed path twice over, since it last
   touched food or home or left a party. The search for such a path misses none, and a new mill's ring is
   one. An ant in a party is never caught.
-- Only tested: grouping the ants into mills, that it takes ten, and redrawing a ring that drifts.
+- Only tested: grouping the ants into mills, and that it takes ten.
 
 **Every ant is counted once.**
 - Proved: the living and the starved always add up to the hatched. `status` puts each living ant in its
@@ -137,9 +139,18 @@ up, the ants last longer than it says.
 - Proved: a turning mill's line in `mills` gives the exact number of its caught ants, and the least and
   the most stamina that they have left, in seconds rounded down. Away from food and home, stamina falls
   by exactly one at each tick. An ant counts as having wandered off just when it's more than two cells
-  from the ring.
-- Only tested: that an ant dies just when its stamina runs out, that the seconds use the game's pace,
-  that a mill's announcement and warning have its own numbers, and when the warning comes.
+  from the ring. A ring is drawn from the loops noted for all its caught ants, and from nothing else. An
+  ant within one cell of its noted loop stays caught, unless it feeds, starves or joins a party.
+- Only tested: that the loop noted for an ant is the last that it repeated, that `look` marks the ring,
+  that an ant dies just when its stamina runs out, that the seconds use the game's pace, that a mill's
+  announcement and warning have its own numbers, and when the warning comes.
+
+**What you're told of your party is true.**
+- Proved: the time worked out for a party is the least stamina that any of its ants has left. Given that
+  time, a scout who hasn't been warned is warned just when it's 30 seconds or less at the usual pace,
+  unless it's still gathering a new party. One who has been warned isn't warned again.
+- Only tested: the warning's words and seconds, that each new party can be warned afresh, telling a party
+  that starved from one that broke up, and that a party stays with its scout around leaves.
 
 **Credit goes to the right scout.** A scout acts on a caught ant by leading it, by calling it off the
 ring, by scent under it off the ring, or by a dragged leaf that covers part of the ring and is centered

@@ -45,7 +45,8 @@ And in code:
 - A call from each of 420 cells around a staged mill, and `call` against `lead` at 32 living mills.
 - `go beetle`, `call`, `lift` and `go home` at 200 beetles. All 167 calls that got 20 ants brought it home.
 
-**Bugs,** worst first. Both were seen on the built server, with `--seed 1` and no other option.
+**Bugs,** worst first. Both were seen on the built server, with `--seed 1` and no other option. Both have
+been fixed since.
 1. **A scout climbs a leaf that lands in its way, though it could walk around, and loses its party.**
    bo types `go 46,14`. When beetle 1 falls, ann types `lead`, `go beetle`, `lift` and `go home`. Just
    after she lifts it, bo types `drag 44,12`. The leaf is at rest while she's still six cells off, with
@@ -82,7 +83,9 @@ And in code:
 
 ## 2027-01-07: a second review, of living mills, credit and long games
 
-The two bugs of the review above are still open, and aren't repeated here.
+The two bugs of the review above were still open, and aren't repeated here. Since then, bug 1 below, the
+starving party and the beetle under a leaf have been fixed. The owner has settled that every other open
+finding in this file stays as built.
 
 **Tried,** on the built server:
 - Two games of 35 camps or so at `--pace 100`, with six scouts whose lines end in CR LF. `scores` matched
