@@ -148,8 +148,8 @@ up, the ants last longer than it says.
 **What you're told of your party is true.**
 - Proved: the time worked out for a party is the least stamina that any of its ants has left. Given that
   time, a scout who hasn't been warned is warned just when it's 30 seconds or less at the usual pace,
-  unless it's still gathering a new party. One who has been warned isn't warned again.
-- Only tested: the warning's words and seconds, that each new party can be warned afresh, telling a party
+  unless it's still gathering a new party.
+- Only tested: the warning's words and seconds, that it comes just once for each party, telling a party
   that starved from one that broke up, and that a party stays with its scout around leaves.
 
 **Credit goes to the right scout.** A scout acts on a caught ant by leading it, by calling it off the
