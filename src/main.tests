@@ -23,6 +23,43 @@ fn send(connection: Str, text: Str) -> Text {
 
 fn join(name: Str) { expect send(name, "{name}\n").contains("Welcome, {name}.") }
 
+fn restart_and_join(name: Str) {
+  start([])
+  close(name)
+  join(name)
+}
+
+// Asks a question, and returns the answer without any notices that came with it.
+fn ask(name: Str, command: Str) -> Text {
+  lines = send(name, "{command}\n").lines().map(line => copy line)
+  lines.filter(line => not line.starts_with("* ") and not line.starts_with("> ")).join("\n")
+}
+
+fn wait_for_notice(name: Str, notice: Str) -> Text {
+  for _ in 0..300 {
+    told = send(name, "")
+    if told.contains(notice) { return told }
+  }
+
+  panic("the notice never came")
+}
+
+// Types the lines, and returns the scout's own reports, up to the one that begins with those words.
+fn reports_until(name: Str, typed: Str, words: Str) -> List<Text> {
+  var told = send(name, typed)
+  for _ in 0..300 {
+    if told.contains(words) {
+      return told.lines().filter(line => line.starts_with("> ")).map(line => copy line)
+    }
+
+    told += send(name, "")
+  }
+
+  panic("the report never came")
+}
+
+// ## Connections
+
 test "a name is held until its connection ends" {
   with_server(() => {
     join("ann")
@@ -77,10 +114,12 @@ test "a shutdown doesn't wait for an idle player" {
   })
 }
 
-test "look draws the map" {
+// ## Watching the colony
+
+test "look draws the map, and so does l" {
   with_server(() => {
     join("ann")
-    page = send("ann", "look\n")
+    page = send("ann", each("look\n", "l\n"))
     expect page.contains("HHH") and page.contains("FFF") and page.contains("###")
   })
 }
@@ -102,17 +141,6 @@ test "everyone is told when the camp moves" {
       told = send(name, "")
       expect told.contains("will move in 15s.") and told.contains("The new camp is at ")
     }
-  })
-}
-
-test "a scout walks in real time, and only its player is told that it has arrived" {
-  with_server(() => {
-    for name in ["ann", "bo"] { join(name) }
-    expect send("ann", "go e 4\n") == "OK\n"
-    wait(2s)
-    expect send("ann", "") == "> You're at 40,14.\n"
-    expect send("bo", "who\n")
-      == "ann is at 40,14, with scent for 30 cells.\nbo is at 36,14, with scent for 30 cells.\n"
   })
 }
 
@@ -159,22 +187,93 @@ test "a camp that nobody plays loses its five beetles, and the next starts afres
   })
 }
 
+// ## Orders and parties
+
+test "a scout walks in real time, and only its player is told that it has arrived" {
+  with_server(() => {
+    for name in ["ann", "bo"] { join(name) }
+    expect send("ann", "go e 4\n") == "OK\n"
+    wait(2s)
+    expect send("ann", "") == "> You're at 40,14.\n"
+    expect send("bo", "who\n")
+      == "ann is at 40,14, with scent for 30 cells.\nbo is at 36,14, with scent for 30 cells.\n"
+  })
+}
+
+test "camp is another word for home" {
+  with_server(() => {
+    join("ann")
+    expect reports_until("ann", "go e 4\ngo camp\n", "> You're at 36")
+      == ["> You're at 40,14.", "> You're at 36,14."]
+  })
+}
+
+test "a seventeenth waiting order is refused, and stop drops the rest" {
+  with_server(() => {
+    join("ann")
+    expect send("ann", "go 0,0\n") == "OK\n"
+    wait(1s)
+    expect send("ann", "lead\n".repeat(17))
+      == "OK\n".repeat(16) + "You have too many orders waiting. Type stop to drop them.\n"
+    expect reports_until("ann", "stop\ngo home\n", "> ") == ["> You're at 36,14."]
+    wait(30s)
+    expect not send("ann", "").contains("> ")
+  })
+}
+
+test "the wind takes a leaf from the scout who is dragging it" {
+  with_server(() => {
+    join("ann")
+    _ = wait_for_notice("ann", "* The sky darkens.")
+    expect send("ann", "drag 0,27\ngo home\n") == "OK\nOK\n"
+    wait(16s)
+    told = send("ann", "")
+    after_rain = told.cut_text("* Rain has washed").1 else panic("it has rained")
+    expect told.count("> ") == 1
+    expect after_rain.contains(
+      "> The leaf has been taken from you. Your other orders are dropped.\n"
+    )
+  })
+}
+
+test "whoever takes a name that has just left briefly inherits its party" {
+  with_server(() => {
+    join("ann")
+    _ = reports_until("ann", "lead\ngo n 12\n", "> You're at 36,2.")
+    expect send("ann", "quit\n") == "Goodbye.\n"
+    close("ann")
+    join("ann")
+    expect ask("ann", "who") == "ann is at 36,14, with scent for 30 cells and a party of 40."
+    wait(2s)
+    expect send("ann", "") == "> Your party has broken up.\n"
+    expect ask("ann", "who") == "ann is at 36,14, with scent for 30 cells."
+  })
+}
+
+test "a party is walled off when its scout drags one leaf past another" {
+  with_server(() => {
+    join("ann")
+    expect reports_until("ann", "lead\ndrag 46,20\n", "> The leaf") == [
+      "> You lead a party of 40. Take it to food or home.",
+      "> Your party has broken up.",
+      "> The leaf lies at 46,20.",
+    ]
+  })
+}
+
+test "a scout who dismisses its starving party hears no more of it" {
+  settings = ["--listen", "127.0.0.1:8090", "--seed", "9", "--pace", "10"]
+  scenarios.run(main, settings: settings, () => {
+    join("ann")
+    expect reports_until("ann", "lead\ngo n 5\n", "> Your party").last()
+      == "> Your party is starving! The first starves in 12s."
+    expect reports_until("ann", "dismiss\n", "> ") == ["> Your party goes its own way."]
+    wait(30s)
+    expect not send("ann", "").contains("> ")
+  })
+}
+
 // ## Rescues
-
-// Asks a question, and returns the answer without any notices that came with it.
-fn ask(name: Str, command: Str) -> Text {
-  lines = send(name, "{command}\n").lines().map(line => copy line)
-  lines.filter(line => not line.starts_with("* ") and not line.starts_with("> ")).join("\n")
-}
-
-fn wait_for_notice(name: Str, notice: Str) -> Text {
-  for _ in 0..300 {
-    told = send(name, "")
-    if told.contains(notice) { return told }
-  }
-
-  panic("the notice never came")
-}
 
 // Plays until a party from the first mill has just got home.
 fn rescue_a_party(name: Str) {
@@ -201,9 +300,7 @@ test "a rescue is reported and scored, and outlives a power failure" {
     expect history.contains("Mill 1, ") and history.contains("ann drew out 40")
 
     power_loss()
-    start([])
-    close("ann")
-    join("ann")
+    restart_and_join("ann")
     expect ask("ann", "scores") == one_party
 
     // The new colony's mills don't take the old ones' numbers.
@@ -235,9 +332,7 @@ test "a shutdown saves the latest rescues" {
     expect ask("ann", "scores") == nothing
     set_disk_fault(:ok)
     send_sigterm()
-    start([])
-    close("ann")
-    join("ann")
+    restart_and_join("ann")
     expect ask("ann", "scores") == one_party
   })
 }
@@ -320,16 +415,24 @@ fn fetch_beetle(name: Str, number: Int) {
   _ = wait_for_notice(name, "* {name}'s party brought beetle {number} home.")
 }
 
-fn restart_and_join(name: Str) {
-  start([])
-  close(name)
-  join(name)
-}
-
 const one_beetle = """
   1. ann: 0 ants from 0 mills, and 1 beetle
   You have drawn out 0 ants from 0 mills, and brought home 1 beetle.
   """
+
+test "a party that's called in a new pile brings home the beetle under it" {
+  with_colony("169", "3000", () => {
+    for name in ["ann", "bo"] { join(name) }
+    wait(37s)
+    expect ask("ann", "beetles").starts_with("Beetle 1 at 13,10: lying.")
+    told = reports_until("ann", "go beetle\ncall\nlift\ngo home\n", "> You're at 36,14.")
+    expect told[1..3] == [
+      "> You lead a party of 40. Take it to food or home.",
+      "> Your party lifts beetle 1. Take it home.",
+    ]
+    expect send("bo", "").contains("* ann's party brought beetle 1 home.\n")
+  })
+}
 
 test "a beetle stays in the scores after a shutdown, and its namesake in the next game counts too" {
   with_colony("6", "300", () => {

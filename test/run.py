@@ -1,6 +1,6 @@
 #!/usr/bin/env python3
-"""Plays the built server over real sockets: scores that survive a kill, an old saved game, and the
-largest game."""
+"""Plays the built server over real sockets: scores that survive a kill, an old saved game, a second
+server on the same data, and the largest game."""
 import contextlib, os, random, re, socket, subprocess, time, zipfile
 
 PORT = int(os.environ["PORT"])
@@ -88,6 +88,13 @@ def an_old_game_opens_and_gains_a_beetle_and_a_result():
         ann.ask("status", "Camp 2: 0 of 5 beetles home")
 
 
+def a_second_server_on_the_same_data_is_refused():
+    with server("--data", "in_use", "--seed", "9"):
+        second = [os.environ["PROGRAM"], "--listen", f"127.0.0.1:{PORT + 1}", "--data", "in_use"]
+        assert subprocess.run(second, capture_output=True, timeout=60).returncode == 3
+        join("ann")
+
+
 def random_order(rng):
     spot = f"{rng.randrange(72)},{rng.randrange(28)}"
     place = rng.choice(["home", "food", "mill", "beetle", "ne 9", spot])
@@ -118,4 +125,5 @@ def the_largest_game_counts_every_ant():
 
 a_rescue_survives_a_kill()
 an_old_game_opens_and_gains_a_beetle_and_a_result()
+a_second_server_on_the_same_data_is_refused()
 the_largest_game_counts_every_ant()
