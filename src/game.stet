@@ -12,7 +12,7 @@ import ./orders { Order }
 import ./pace { Pace }
 import ./record { Record }
 import ./reports
-import ./scout { Scout }
+import ./scout { Report, Scout }
 
 const seconds_per_frame = 2       // for a player who is watching
 const max_outbox_size = 64 << 10  // A player who falls further behind than this is disconnected.
@@ -67,7 +67,7 @@ pub fn Game.tick(edit self, edit tx: Tx) {
 
   for name in @names() {
     outcome = @colony.edit_value(colony => @scouts.at_to_edit(name).act(edit colony))
-    if outcome is some(text) { @tell(edit tx, name, "> {text}") }
+    if outcome is some(report) { @pass_on(edit tx, name, report) }
   }
 
   events = @colony.edit_value(colony => colony.tick())
@@ -93,8 +93,8 @@ fn Game.audience_for(self, news: News) -> List<Name> {
 fn Game.warn_hungry_parties(edit self, edit tx: Tx, parties: Map<Name, Int>) {
   for name in @names() {
     first_death = parties.get(name) else continue
-    notice = @scouts.at_to_edit(name).notice_hunger(first_death, @pace)
-    if notice is some(text) { @tell(edit tx, name, "> {text}") }
+    notice = @scouts.at_to_edit(name).notice_hunger(first_death)
+    if notice is some(report) { @pass_on(edit tx, name, report) }
   }
 }
 
@@ -102,7 +102,7 @@ fn Game.report_lost_parties(edit self, edit tx: Tx, parties: Map<Name, Int>) {
   for name in @names() {
     if parties.has(name) { continue }
     notice = @scouts.at_to_edit(name).notice_no_party(@colony.bereaved.has(name))
-    if notice is some(text) { @tell(edit tx, name, "> {text}") }
+    if notice is some(report) { @pass_on(edit tx, name, report) }
   }
 }
 
@@ -209,6 +209,10 @@ pub fn Game.has_output(self, name: Name) -> Bool { not @outboxes.at(name).text.i
 
 pub fn Game.take_outbox(edit self, name: Name) -> Outbox {
   replace(edit @outboxes.at_to_edit(name), Outbox {})
+}
+
+fn Game.pass_on(edit self, edit tx: Tx, name: Name, report: Report) {
+  @tell(edit tx, name, reports.from_scout(report, @pace))
 }
 
 pub fn Game.tell(edit self, edit tx: Tx, name: Name, text: Str) {

@@ -1,5 +1,4 @@
-// What a player can have a scout do, and the places that an order can name.
-import ./beetles { fewest_bearers }
+// What a player can have a scout do, the places that an order can name, and how it can fail.
 import ./colony { Colony }
 import ./grid { Cell, Direction }
 import ./mills { toll }
@@ -12,19 +11,18 @@ pub type Place = spot(Cell) | away(Direction, Stride) | home | food | mill(Int?)
 pub type Order = go(Place) | lay(Place) | drag(Place) | lead | call | lift | dismiss
 
 // Why an order can't be carried out.
-pub table Setback | reason: Str {
-  off_the_map     | "That's off the map."
-  solid_rock      | "That's solid rock."
-  no_such_mill    | "No such mill is turning."
-  no_beetle_lying | "No beetle is lying anywhere."
-  no_such_beetle  | "No such beetle is on the map."
-  out_of_scent    | "You've run out of scent. Food or home will refill it."
-  leaf_gone       | "The leaf has been taken from you."
-  nobody_came     | "No ant came near enough to follow you."
-  already_laden   | "Your party is already carrying a beetle."
-  nothing_to_lift | "No beetle is lying within one cell of you."
-  too_few_to_lift | "It takes {fewest_bearers} of your party, within one cell of the beetle, to lift it."
-}
+pub type Setback =
+  | off_the_map
+  | solid_rock
+  | no_such_mill
+  | no_beetle_lying
+  | no_such_beetle
+  | out_of_scent
+  | leaf_gone
+  | nobody_came
+  | already_laden
+  | nothing_to_lift
+  | too_few_to_lift
 
 // Mills and camps come and go, so a place is looked up when its order begins.
 pub fn Place.find(self, from: Cell, colony: Colony) -> Cell {

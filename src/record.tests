@@ -3,7 +3,7 @@ import random
 import ./colony { Colony }
 import ./ground { Leaf, Pile }
 import ./orders { Order }
-import ./scout { Scout }
+import ./scout { Report, Scout }
 import ./staging { at, empty_colony, run, stage_ring }
 
 // A mill of 100 ants whose west side is at 28,13.
@@ -143,10 +143,10 @@ test "a party that's dropped back into its mill is caught again, and has no help
 }
 
 // Lets time pass, and returns what the scout's player was last told.
-fn play(edit scout: Scout, edit colony: Colony, ticks: Int) -> Text? {
-  var told: Text? = none
+fn play(edit scout: Scout, edit colony: Colony, ticks: Int) -> Report? {
+  var told: Report? = none
   for _ in 0..ticks {
-    if scout.act(edit colony) is some(text) { told = text }
+    if scout.act(edit colony) is some(report) { told = report }
     _ = colony.tick()
   }
 
@@ -155,7 +155,7 @@ fn play(edit scout: Scout, edit colony: Colony, ticks: Int) -> Text? {
 
 test "a party that's called from three cells outside a mill is the caller's, once each" {
   var colony = colony_with_mill(), ann = scout_with("ann", 25, 13, [:call])
-  expect play(edit ann, edit colony, 8) == "You lead a party of 40. Take it to food or home."
+  expect play(edit ann, edit colony, 8) == :party_gathered(40)
   party = List.filled_by(100, index => index).filter(index => colony.ants[index].leader == "ann")
   expect party.all(index => colony.ants[index].plight?.drawn_by == "ann")
 

@@ -1,15 +1,16 @@
-// The wording of what players are told about the colony.
+// The wording of what players are told about the colony and their scouts.
 import time
-import ./beetles { Beetle, beetles_per_camp }
+import ./beetles { Beetle, beetles_per_camp, fewest_bearers }
 import ./census { Census, parties }
 import ./chronicle { Chronicle, Entry, Score }
 import ./colony { Colony, News }
 import ./goal { Tally, beetles_needed }
 import ./mills { Toll, toll }
 import ./name { Name }
+import ./orders { Setback }
 import ./pace { Pace, in_seconds }
 import ./record { Record }
-import ./scout { Scout }
+import ./scout { Report, Scout }
 
 const listed = 10  // scouts in the scores, mills in the history, and camps' results
 
@@ -142,10 +143,46 @@ pub fn announcement(news: News, pace: Pace) -> Text {
     :beetle(:fell(number, place, ticks)) =>
       "* Beetle {number} has fallen at {place.label()}. It spoils in {in_seconds(ticks, pace)}."
     :beetle(:spoiled(number)) => "* Beetle {number} has spoiled."
-    :beetle(:dropped(number, place, _)) =>
-      "> Your party has dropped beetle {number} at {place.label()}."
+    :beetle(:dropped(number, place, _)) => from_scout(:beetle_dropped(number, place), pace)
     :beetle(:home(number, scout)) => "* {scout}'s party brought beetle {number} home."
   }
+}
+
+fn describe_setback(setback: Setback) -> Text {
+  match setback {
+    :off_the_map => "That's off the map."
+    :solid_rock => "That's solid rock."
+    :no_such_mill => "No such mill is turning."
+    :no_beetle_lying => "No beetle is lying anywhere."
+    :no_such_beetle => "No such beetle is on the map."
+    :out_of_scent => "You've run out of scent. Food or home will refill it."
+    :leaf_gone => "The leaf has been taken from you."
+    :nobody_came => "No ant came near enough to follow you."
+    :already_laden => "Your party is already carrying a beetle."
+    :nothing_to_lift => "No beetle is lying within one cell of you."
+    :too_few_to_lift =>
+      "It takes {fewest_bearers} of your party, within one cell of the beetle, to lift it."
+  }
+}
+
+pub fn from_scout(report: Report, pace: Pace) -> Text {
+  words: Text = match report {
+    :arrived(cell) => "You're at {cell.label()}."
+    :scent_laid(end, drops) => "Your scent reaches {end.label()}. Drops left: {drops}."
+    :leaf_moved(cell) => "The leaf lies at {cell.label()}."
+    :failed(setback, false) => describe_setback(setback)
+    :failed(setback, true) => "{describe_setback(setback)} Your other orders are dropped."
+    :party_gathered(ants) => "You lead a party of {ants}. Take it to food or home."
+    :party_dismissed => "Your party goes its own way."
+    :party_starving(ticks) =>
+      "Your party is starving! The first starves in {in_seconds(ticks, pace)}."
+    :party_starved => "Your party has starved."
+    :party_broken_up => "Your party has broken up."
+    :beetle_lifted(number) => "Your party lifts beetle {number}. Take it home."
+    :beetle_dropped(number, place) => "Your party has dropped beetle {number} at {place.label()}."
+  }
+
+  "> {words}"
 }
 
 fn describe_score(score: Score) -> Text {

@@ -6,12 +6,25 @@ import ./ground { Leaf }
 import ./mills { warning_ticks }
 import ./name { Name }
 import ./orders { Order, Setback }
-import ./pace { Pace, in_seconds }
 
 pub const max_waiting_orders = 16
 const recruiting_ticks = 24
 const lifting_ticks = 24
 const full_scent = 30  // A drop marks one cell.
+
+// What a scout tells its own player. `reports` has the words.
+pub type Report =
+  | arrived(Cell)
+  | scent_laid(end: Cell, drops_left: Size)
+  | leaf_moved(Cell)
+  | failed(Setback, had_more_orders: Bool)
+  | party_gathered(ants: Size)
+  | party_dismissed
+  | party_starving(first_death: Int)
+  | party_starved
+  | party_broken_up
+  | beetle_lifted(number: Int)
+  | beetle_dropped(number: Int, place: Cell)
 
 // The order that's under way. A path has the cells still to walk, with the next one last.
 type Task =
@@ -53,13 +66,13 @@ pub fn Scout.stop(edit self) {
 }
 
 // Passes one tick. Returns what to tell the player, if an order has ended.
-pub fn Scout.act(edit self, edit colony: Colony) -> Text? {
+pub fn Scout.act(edit self, edit colony: Colony) -> Report? {
   if colony.ground.at(@cell).is_haven() { @scent = full_scent }
   outcome = @follow_orders(edit colony) catch setback {
     // The later orders were given with this one's success in mind.
     had_more = not @waiting.is_empty()
     @stop()
-    if had_more { "{setback.reason} Your other orders are dropped." } else { "{setback.reason}" }
+    Report.failed(setback, had_more)
   }
 
   colony.ground.leave_footprint(@cell, @name)
@@ -68,7 +81,7 @@ pub fn Scout.act(edit self, edit colony: Colony) -> Text? {
 
 // Call this after the ants' steps, with the ticks that the party's weakest ant has left. Returns
 // what to tell the player, if it's time for a warning.
-pub fn Scout.notice_hunger(edit self, first_death: Int, pace: Pace) -> Text? {
+pub fn Scout.notice_hunger(edit self, first_death: Int) -> Report? {
   // **A starving party's scout is warned once.** Only the order that's gathering it delays that.
   claim (result is not none) == (@party is :warned and old @party is not :warned)
   claim (@party is :warned)
@@ -81,17 +94,17 @@ pub fn Scout.notice_hunger(edit self, first_death: Int, pace: Pace) -> Text? {
 
   if @party is not :led or first_death > warning_ticks { return none }
   @party = :warned
-  "Your party is starving! The first starves in {in_seconds(first_death, pace)}."
+  :party_starving(first_death)
 }
 
 // Call this instead if no ant is in the party. Returns what to tell the player, if it has just
 // gone.
-pub fn Scout.notice_no_party(edit self, has_starved: Bool) -> Text? {
+pub fn Scout.notice_no_party(edit self, has_starved: Bool) -> Report? {
   if replace(edit @party, :absent) is :absent { return none }
-  if has_starved { "Your party has starved." } else { "Your party has broken up." }
+  if has_starved { :party_starved } else { :party_broken_up }
 }
 
-fn Scout.follow_orders(edit self, edit colony: Colony) -> Text? {
+fn Scout.follow_orders(edit self, edit colony: Colony) -> Report? {
   if @task is none and not @waiting.is_empty() {
     @task = @begin(@waiting.remove(0), colony)
     @is_climbing = false
@@ -116,7 +129,7 @@ fn Scout.follow_orders(edit self, edit colony: Colony) -> Text? {
     :dismiss => {
       colony.dismiss(@name)
       @party = :absent
-      "Your party goes its own way."
+      :party_dismissed
     }
   }
 }
@@ -204,28 +217,31 @@ fn Scout.step_off_to_recruit(self, colony: Colony) -> Cell? {
 
 // Each of these does a tick of a task, and puts the task back if there's more to do.
 
-fn Scout.walk(edit self, take path: List<Cell>, colony: Colony) -> Text? {
+fn Scout.walk(edit self, take path: List<Cell>, colony: Colony) -> Report? {
   @stop_short(edit path, colony)
   _ = @advance(edit path, colony)
-  if path.is_empty() { return "You're at {@cell.label()}." }
+  if path.is_empty() { return :arrived(@cell) }
   @task = :walk(path)
   none
 }
 
-fn Scout.lay(edit self, take path: List<Cell>, edit colony: Colony) -> Text? {
+fn Scout.lay(edit self, take path: List<Cell>, edit colony: Colony) -> Report? {
   if @scent == 0 { fail Setback.out_of_scent }
   @scent -= 1
   colony.ground.lay_lure(@cell, @name)
   @stop_short(edit path, colony)
-  if not @advance(edit path, colony) {
-    return "Your scent reaches {@cell.label()}. Drops left: {@scent}."
-  }
-
+  if not @advance(edit path, colony) { return :scent_laid(@cell, @scent) }
   @task = :lay(path)
   none
 }
 
-fn Scout.fetch(edit self, take path: List<Cell>, leaf: Size, goal: Cell, colony: Colony) -> Text? {
+fn Scout.fetch(
+  edit self,
+  take path: List<Cell>,
+  leaf: Size,
+  goal: Cell,
+  colony: Colony,
+) -> Report? {
   _ = @advance(edit path, colony)
   @task = if path.is_empty() {
     :haul(@path_to(goal, colony), leaf)
@@ -237,7 +253,7 @@ fn Scout.fetch(edit self, take path: List<Cell>, leaf: Size, goal: Cell, colony:
 }
 
 // A leaf is heavy, so it moves at every other tick.
-fn Scout.haul(edit self, take path: List<Cell>, leaf: Size, edit colony: Colony) -> Text? {
+fn Scout.haul(edit self, take path: List<Cell>, leaf: Size, edit colony: Colony) -> Report? {
   hauled = colony.ground.leaves[leaf]
   if hauled.center != @cell { fail Setback.leaf_gone }
   @is_climbing = false
@@ -246,13 +262,13 @@ fn Scout.haul(edit self, take path: List<Cell>, leaf: Size, edit colony: Colony)
     colony.ground.move_leaf(leaf, Leaf { center: next, dragged_by: @name })
   }
 
-  if path.is_empty() { return "The leaf lies at {@cell.label()}." }
+  if path.is_empty() { return :leaf_moved(@cell) }
   @task = :haul(path, leaf)
   none
 }
 
 // The scout waits for a while, and gathers the ants that pass, or that come to its call.
-fn Scout.recruit(edit self, ticks_left: Int, is_call: Bool, edit colony: Colony) -> Text? {
+fn Scout.recruit(edit self, ticks_left: Int, is_call: Bool, edit colony: Colony) -> Report? {
   can_lead = colony.ground.can_lead_from(@cell)
   if can_lead { colony.recruit(@name, @cell, is_call) }
   party = if can_lead { colony.party_size(@name) } else { 0 }
@@ -264,17 +280,14 @@ fn Scout.recruit(edit self, ticks_left: Int, is_call: Bool, edit colony: Colony)
 
   if party == 0 { fail Setback.nobody_came }
   if @party is not :warned { @party = :led }
-  "You lead a party of {party}. Take it to food or home."
+  :party_gathered(party)
 }
 
 // The scout waits for a while, in case some of its party are still on their way.
-fn Scout.lift(edit self, ticks_left: Int, edit colony: Colony) -> Text? {
+fn Scout.lift(edit self, ticks_left: Int, edit colony: Colony) -> Report? {
   if colony.beetles.is_carrier(@name) { fail Setback.already_laden }
   if not colony.beetles.fallen.any(each => each.lies_beside(@cell)) { fail Setback.nothing_to_lift }
-  if colony.lift_beetle(@name, @cell) is some(number) {
-    return "Your party lifts beetle {number}. Take it home."
-  }
-
+  if colony.lift_beetle(@name, @cell) is some(number) { return :beetle_lifted(number) }
   if ticks_left == 1 { fail Setback.too_few_to_lift }
   @task = :lift(ticks_left - 1)
   none

@@ -3,6 +3,7 @@ import ./census { Census }
 import ./grid { Direction }
 import ./ground { Pile }
 import ./orders { Place }
+import ./reports
 import ./staging { at, empty_colony, run, stage_ring }
 
 // Gives the orders, lets time pass, and returns what the player is told.
@@ -11,7 +12,7 @@ fn play(edit scout: Scout, edit colony: Colony, plan: [Order], ticks: Int) -> Li
 
   var told = List<Text>()
   for _ in 0..ticks {
-    if scout.act(edit colony) is some(text) { told.push(text) }
+    if scout.act(edit colony) is some(report) { told.push(reports.from_scout(report, 4)) }
     _ = colony.tick()
   }
 
@@ -24,7 +25,7 @@ test "a scout takes a step a tick, and follows its orders in turn" {
   expect play(edit scout, edit colony, [:go(:spot(at(20, 10))), :go(:away(:s, 2))], 9) == []
   expect scout.cell == at(19, 10)
   expect play(edit scout, edit colony, [:go(:food), :go(:home)], 21)
-    == ["You're at 20,10.", "You're at 20,12.", "You're at 20,20.", "You're at 10,10."]
+    == ["> You're at 20,10.", "> You're at 20,12.", "> You're at 20,20.", "> You're at 10,10."]
 }
 
 test "a scout walks around rocks" {
@@ -38,10 +39,10 @@ test "an order that can't be carried out drops the ones after it" {
   var colony = empty_colony(), scout = Scout("ann", at(10, 10))
   colony.ground.add_rock(at(20, 5))
   expect play(edit scout, edit colony, [:go(:spot(at(20, 5))), :go(:away(:e, 1))], 5)
-    == ["That's solid rock. Your other orders are dropped."]
-  expect play(edit scout, edit colony, [:go(:away(:n, 11))], 5) == ["That's off the map."]
+    == ["> That's solid rock. Your other orders are dropped."]
+  expect play(edit scout, edit colony, [:go(:away(:n, 11))], 5) == ["> That's off the map."]
   expect play(edit scout, edit colony, [:go(:mill(each(none, 1)))], 5)
-    == ["No such mill is turning."]
+    == ["> No such mill is turning."]
   expect scout.cell == at(10, 10)
 }
 
@@ -51,18 +52,18 @@ test "a mill without a number is the largest" {
   stage_ring(edit colony, at(50, 10), 60)
   _ = run(edit colony, 40)
   expect play(edit scout, edit colony, [:go(:mill(1)), :go(:mill(none))], 60)
-    == ["You're at 28,13.", "You're at 48,13."]
+    == ["> You're at 28,13.", "> You're at 48,13."]
 }
 
 test "a beetle is a place while it's on the map, and without a number it's the nearest" {
   var colony = empty_colony(), scout = Scout("ann", at(10, 10))
   expect play(edit scout, edit colony, [:go(:beetle(none))], 280)
-    == ["No beetle is lying anywhere."]
+    == ["> No beetle is lying anywhere."]
   expect play(edit scout, edit colony, [:go(:beetle(each(-1, 0, 1, 4)))], 1)
-    == ["No such beetle is on the map."]
+    == ["> No such beetle is on the map."]
 
   number = each(2, 3)
-  arrived = "You're at {colony.beetles.fallen[number - 1].cell.label()}."
+  arrived = "> You're at {colony.beetles.fallen[number - 1].cell.label()}."
   expect play(edit scout, edit colony, [:go(:beetle(number)), :go(:beetle(none))], 26)
     == [arrived, arrived]
 }
@@ -81,14 +82,14 @@ test "scent laid from a mill to the camp draws the ants out" {
   stage_ring(edit colony, at(30, 10), 100)
   _ = run(edit colony, 40)
   expect play(edit scout, edit colony, [:go(:mill(1)), :lay(:home)], 60)
-    == ["You're at 28,13.", "Your scent reaches 10,10. Drops left: 29."]
+    == ["> You're at 28,13.", "> Your scent reaches 10,10. Drops left: 29."]
   expect colony.mills.turning.is_empty()
 }
 
 test "scent runs out after thirty cells, and home refills it" {
   var colony = empty_colony(), scout = Scout("ann", at(20, 20))
   expect play(edit scout, edit colony, [:lay(:away(:e, 40))], 50)
-    == ["You've run out of scent. Food or home will refill it."]
+    == ["> You've run out of scent. Food or home will refill it."]
   expect colony.ground.patches.count(patch => patch.lure is not none) == 30
   _ = play(edit scout, edit colony, [:go(:home)], 50)
   expect scout.scent == 30
@@ -98,7 +99,7 @@ test "a scout fetches the nearest leaf, and drags it at half speed" {
   var colony = empty_colony(), scout = Scout("ann", at(20, 20))
   for x in [10, 24] { colony.ground.add_leaf(at(x, 20)) }
   expect play(edit scout, edit colony, [:drag(:spot(at(34, 20)))], 22) == []
-  expect play(edit scout, edit colony, [], 1) == ["The leaf lies at 34,20."]
+  expect play(edit scout, edit colony, [], 1) == ["> The leaf lies at 34,20."]
   expect colony.ground.leaves
     == [Leaf { center: at(10, 20) }, Leaf { center: at(34, 20), dragged_by: "ann" }]
 }
@@ -107,15 +108,15 @@ test "of two scouts who pull at a leaf, one gets it" {
   var colony = empty_colony(), ann = Scout("ann", at(20, 20)), bo = Scout("bo", at(20, 20))
   colony.ground.add_leaf(at(20, 20))
   expect ann.give(:drag(:away(:e, 3))) and bo.give(:drag(:away(:w, 3)))
-  var told = List<Text?>()
+  var told = List<Report?>()
   for _ in 0..10 {
     told.push(ann.act(edit colony))
     told.push(bo.act(edit colony))
     _ = colony.tick()
   }
 
-  expect told.filter_map(text => text)
-    == ["The leaf has been taken from you.", "The leaf lies at 23,20."]
+  expect told.filter_map(report => reports.from_scout(try report, 4))
+    == ["> The leaf has been taken from you.", "> The leaf lies at 23,20."]
 }
 
 test "a leaf across a ring turns the ants off it" {
@@ -123,7 +124,7 @@ test "a leaf across a ring turns the ants off it" {
   colony.ground.add_leaf(at(22, 13))
   stage_ring(edit colony, at(30, 10), 100)
   _ = run(edit colony, 40)
-  expect play(edit scout, edit colony, [:drag(:mill(1))], 35) == ["The leaf lies at 28,13."]
+  expect play(edit scout, edit colony, [:drag(:mill(1))], 35) == ["> The leaf lies at 28,13."]
   expect colony.ants.count(ant => ant.is_caught()) < 100
   expect colony.ants.all(ant => not colony.ground.at(ant.cell).is_blocked())
 }
@@ -135,7 +136,7 @@ test "a party follows its scout out of a mill, and breaks up at the food" {
   stage_ring(edit colony, at(30, 10), 100)
   _ = run(edit colony, 40)
   expect play(edit scout, edit colony, [:lead], 24)
-    == ["You lead a party of 40. Take it to food or home."]
+    == ["> You lead a party of 40. Take it to food or home."]
   expect Census.of_ants(colony.ants) == Census { led: 40, caught: 60 }
 
   _ = play(edit scout, edit colony, [:go(:food)], 22)
@@ -148,7 +149,7 @@ test "at a mill, a scout gathers the caught ants before any passer-by" {
   _ = run(edit colony, 40)
   stage_ring(edit colony, at(30, 10), 100)
   expect play(edit scout, edit colony, [:lead], 24)
-    == ["You lead a party of 40. Take it to food or home."]
+    == ["> You lead a party of 40. Take it to food or home."]
   expect colony.ants[..20].all(ant => ant.leader == "ann")
   expect Census.of_ants(colony.ants) == Census { led: 40, searching: 80 }
 }
@@ -159,7 +160,7 @@ test "beside a turning mill, only caught ants join a caller" {
   _ = run(edit colony, 40)
   for _ in 0..50 { colony.add_ant(Ant(at(26, 13), :w)) }
   expect play(edit scout, edit colony, [:call], 24)
-    == ["You lead a party of 40. Take it to food or home."]
+    == ["> You lead a party of 40. Take it to food or home."]
   expect colony.ants[..100].count(ant => ant.leader == "ann") == 40
 }
 
@@ -248,7 +249,7 @@ test "laps behind a scout don't count toward a mill, but the ants' own laps afte
 
 test "with no ant near, there's no party" {
   var colony = empty_colony(), scout = Scout("ann", at(30, 20))
-  expect play(edit scout, edit colony, [:lead], 24) == ["No ant came near enough to follow you."]
+  expect play(edit scout, edit colony, [:lead], 24) == ["> No ant came near enough to follow you."]
 }
 
 // ## Keeping a party
@@ -284,7 +285,7 @@ test "a party is led around food that falls after it has set out" {
   var colony = empty_colony(), scout = scout_with_party(edit colony, at(10, 10))
   _ = play(edit scout, edit colony, [:go(:away(:e, 20))], 5)
   colony.ground.add_pile(Pile { center: at(20, 10), crumbs: 999 })
-  expect play(edit scout, edit colony, [], 20) == ["You're at 30,10."]
+  expect play(edit scout, edit colony, [], 20) == ["> You're at 30,10."]
   expect colony.party_size("ann") == 40
 }
 
@@ -292,7 +293,7 @@ test "with no way around, a party is led through the food" {
   var colony = empty_colony(), scout = scout_with_party(edit colony, at(10, 10))
   for y in 0..28 { colony.ground.add_rock(at(20, y)) }
   colony.ground.add_pile(Pile { center: at(20, 10), crumbs: 999 })
-  expect play(edit scout, edit colony, [:go(:away(:e, 20))], 20) == ["You're at 30,10."]
+  expect play(edit scout, edit colony, [:go(:away(:e, 20))], 20) == ["> You're at 30,10."]
   expect colony.party_size("ann") == 0
 }
 
@@ -300,6 +301,6 @@ test "a party that sets out from the camp isn't led back through its corner" {
   var colony = empty_colony(), scout = scout_with_party(edit colony, at(9, 9))
   for y in 0..=8 { colony.ground.add_rock(at(11, y)) }
   expect colony.ground.way(at(9, 9), at(13, 5))[..2] == [at(10, 8), at(11, 9)]
-  expect play(edit scout, edit colony, [:go(:spot(at(13, 5)))], 6) == ["You're at 13,5."]
+  expect play(edit scout, edit colony, [:go(:spot(at(13, 5)))], 6) == ["> You're at 13,5."]
   expect colony.party_size("ann") == 40
 }
