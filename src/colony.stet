@@ -2,6 +2,7 @@
 import random { Rng }
 import ./ant { Ant }
 import ./beetles { Beetles }
+import ./census
 import ./goal { Tally }
 import ./grid { Cell }
 import ./ground { Caller, Ground }
@@ -29,10 +30,11 @@ pub type Colony {
   pub readonly beetles: Beetles,
   pub readonly hatched: Size = 0,
   pub readonly starved: Size = 0,
-  pub readonly larder: Size = 0,             // in crumbs
-  pub readonly age: Size = 0,                // in ticks
+  pub readonly larder: Size = 0,  // in crumbs
+  pub readonly age: Size = 0,  // in ticks
   pub readonly bereaved: Set<Name> = Set(),  // the scouts whose ants starved in the latest tick
-  callers: List<Caller> = [],                // for the next tick
+  pub readonly first_deaths: Map<Name, Int> = Map(),  // of the parties, after the latest tick
+  callers: List<Caller> = [],  // for the next tick
   camp_number: Int,
   starved_earlier: Size = 0,  // in the camps before this one
   full_size: Size,
@@ -105,6 +107,7 @@ pub fn Colony.tick(edit self) -> List<News> {
 
   @bury_starved()
   @lay_eggs()
+  @first_deaths = census.first_deaths(@ants)
   if @camp_age() == 0 { news.push(:camp_ended(@end_camp())) }
   news
 }
@@ -160,6 +163,11 @@ pub fn Colony.add_ant(edit self, take ant: Ant) {
 }
 
 // ## Parties
+
+// Whether a scout had a party after the latest tick. That's quick to ask, where `party_size` has to
+// count. They differ only from a scout's own `recruit` or `dismiss` until the end of that tick, and
+// a scout who does either has already taken its step.
+pub fn Colony.has_party(self, leader: Name) -> Bool { @first_deaths.has(leader) }
 
 pub fn Colony.party_size(self, leader: Name) -> Size { @ants.count(ant => ant.leader == leader) }
 

@@ -2,7 +2,6 @@
 // game stays as it was and the other players carry on.
 import shared_state { SharedState, Table, Tx, Visitor }
 import tasks
-import ./census { first_deaths }
 import ./chart { Chart }
 import ./chronicle { Delivery }
 import ./colony { Colony, News }
@@ -71,17 +70,23 @@ pub fn Game.tick(edit self, edit tx: Tx) {
   }
 
   events = @colony.edit_value(colony => colony.tick())
-  parties = first_deaths(@colony.ants)
+  party_reports = @review_parties()
 
   // A warning comes right after the report of a weak party, and the end of one after its beetle's.
-  @warn_hungry_parties(edit tx, parties)
+  for (name, report) in party_reports {
+    if report is :party_starving(_) { @pass_on(edit tx, name, report) }
+  }
+
   for news in events {
     @keep_until_saved(news)
     text = reports.announcement(news, @pace)
     for name in @audience_for(news) { @tell(edit tx, name, text) }
   }
 
-  @report_lost_parties(edit tx, parties)
+  for (name, report) in party_reports {
+    if report is not :party_starving(_) { @pass_on(edit tx, name, report) }
+  }
+
   if @colony.age % (seconds_per_frame * @pace) == 0 { @send_frames(edit tx) }
 }
 
@@ -90,20 +95,8 @@ fn Game.audience_for(self, news: News) -> List<Name> {
   if news is :beetle(:dropped(_, _, carrier)) { [carrier] } else { @names() }
 }
 
-fn Game.warn_hungry_parties(edit self, edit tx: Tx, parties: Map<Name, Int>) {
-  for name in @names() {
-    first_death = parties.get(name) else continue
-    notice = @scouts.at_to_edit(name).notice_hunger(first_death)
-    if notice is some(report) { @pass_on(edit tx, name, report) }
-  }
-}
-
-fn Game.report_lost_parties(edit self, edit tx: Tx, parties: Map<Name, Int>) {
-  for name in @names() {
-    if parties.has(name) { continue }
-    notice = @scouts.at_to_edit(name).notice_no_party(@colony.bereaved.has(name))
-    if notice is some(report) { @pass_on(edit tx, name, report) }
-  }
+fn Game.review_parties(edit self) -> List<(Name, Report)> {
+  @names().filter_map(name => (name, try @scouts.at_to_edit(name).review_party(@colony)))
 }
 
 fn Game.send_frames(edit self, edit tx: Tx) {

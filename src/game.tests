@@ -98,7 +98,8 @@ test "whatever the scouts do, no ant jumps or is lost, and no scout stands in a 
     for index, scout in game.all_scouts() {
       expect scout.cell.steps_to(scouts[index].cell) <= 1
       expect game.colony.ground.at(scout.cell).terrain is not :rock
-      expect game.colony.party_size(scout.name) <= 40
+      party = game.colony.party_size(scout.name)
+      expect party <= 40 and game.colony.has_party(scout.name) == (party > 0)
     }
   }
 }

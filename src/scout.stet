@@ -1,5 +1,7 @@
 // A player's ant. It can see, so it goes where it's told. It carries out its orders in turn, and
 // takes at most one step in a tick, however fast its player types.
+part briefing
+
 import ./colony { Colony, full_party }
 import ./grid { Cell }
 import ./ground { Leaf }
@@ -36,17 +38,13 @@ type Task =
   | lift(ticks_left: Int)
   | dismiss
 
-// A party is `gathering` from its first ant until its order ends, and `warned` once its player has
-// been told that it's starving.
-type Party = absent | gathering | led | warned
-
 pub type Scout {
   pub readonly name: Name,
   pub readonly cell: Cell,
   pub readonly scent: Size = full_scent,
   waiting: List<Order> = [],
   task: Task? = none,
-  party: Party = :absent,
+  briefing: Briefing = Briefing {},
   is_climbing: Bool = false,  // Its latest order has taken it onto a leaf, away from any party.
 }
 
@@ -75,33 +73,9 @@ pub fn Scout.act(edit self, edit colony: Colony) -> Report? {
     Report.failed(setback, had_more)
   }
 
+  if outcome is some(report) { @briefing.note(report) }
   colony.ground.leave_footprint(@cell, @name)
   outcome
-}
-
-// Call this after the ants' steps, with the ticks that the party's weakest ant has left. Returns
-// what to tell the player, if it's time for a warning.
-pub fn Scout.notice_hunger(edit self, first_death: Int) -> Report? {
-  // **A starving party's scout is warned once.** Only the order that's gathering it delays that.
-  claim (result is not none) == (@party is :warned and old @party is not :warned)
-  claim (@party is :warned)
-    == (old @party is :warned
-      or (first_death <= 120 and (old @party is :led or @task is not some(:recruit(_, _)))))
-
-  if @party is :absent | :gathering {
-    @party = if @task is some(:recruit(_, _)) { :gathering } else { :led }
-  }
-
-  if @party is not :led or first_death > warning_ticks { return none }
-  @party = :warned
-  :party_starving(first_death)
-}
-
-// Call this instead if no ant is in the party. Returns what to tell the player, if it has just
-// gone.
-pub fn Scout.notice_no_party(edit self, has_starved: Bool) -> Report? {
-  if replace(edit @party, :absent) is :absent { return none }
-  if has_starved { :party_starved } else { :party_broken_up }
 }
 
 fn Scout.follow_orders(edit self, edit colony: Colony) -> Report? {
@@ -128,7 +102,6 @@ fn Scout.follow_orders(edit self, edit colony: Colony) -> Report? {
     :lift(ticks_left) => @lift(ticks_left, edit colony)
     :dismiss => {
       colony.dismiss(@name)
-      @party = :absent
       :party_dismissed
     }
   }
@@ -151,7 +124,7 @@ fn Scout.begin(self, order: Order, colony: Colony) -> Task {
 }
 
 fn Scout.path_to(self, goal: Cell, colony: Colony) -> List<Cell> {
-  if colony.party_size(@name) == 0 { return colony.ground.way(@cell, goal).reversed() }
+  if not colony.has_party(@name) { return colony.ground.way(@cell, goal).reversed() }
   colony.ground.way_for_party(@cell, goal).reversed()
 }
 
@@ -161,9 +134,7 @@ fn Scout.next_on(self, edit path: List<Cell>, colony: Colony, hauled: [Cell] = [
   ground = colony.ground
   is_entering = ground.at(try path.last()).is_haven() and not ground.at(@cell).is_haven()
   sees_leaf = path[1..].any(cell => ground.is_under_leaf(cell, hauled))
-  if sees_leaf or (is_entering and colony.party_size(@name) > 0) {
-    path = @path_to(path[0], colony)
-  }
+  if sees_leaf or (is_entering and colony.has_party(@name)) { path = @path_to(path[0], colony) }
 
   path.pop()
 }
@@ -185,7 +156,10 @@ fn Scout.advance(edit self, edit path: List<Cell>, colony: Colony) -> Bool {
 // A scout who has its party with it stops beside a goal that a leaf covers.
 fn Scout.stop_short(self, edit path: List<Cell>, colony: Colony) {
   [goal] = path else return
-  if @party is :absent or @is_climbing or not colony.ground.at(goal).is_blocked() { return }
+  if not colony.has_party(@name) or @is_climbing or not colony.ground.at(goal).is_blocked() {
+    return
+  }
+
   if @step_back_to_party(colony) is none { path.clear() }
 }
 
@@ -193,7 +167,10 @@ fn Scout.stop_short(self, edit path: List<Cell>, colony: Colony) {
 // it, goes back to where they can. A drag leaves them two cells behind at most.
 fn Scout.step_back_to_party(self, colony: Colony) -> Cell? {
   ground = colony.ground
-  if @party is :absent or @is_climbing or not ground.at(@cell).is_blocked() { return none }
+  if not colony.has_party(@name) or @is_climbing or not ground.at(@cell).is_blocked() {
+    return none
+  }
+
   cells = colony.ants.filter_map(ant => if ant.leader == @name { ant.cell } else { none })
   party = try cells.min_by(cell => cell.steps_to(@cell))
   if party == @cell { return none }
@@ -279,7 +256,6 @@ fn Scout.recruit(edit self, ticks_left: Int, is_call: Bool, edit colony: Colony)
   }
 
   if party == 0 { fail Setback.nobody_came }
-  if @party is not :warned { @party = :led }
   :party_gathered(party)
 }
 
