@@ -22,7 +22,7 @@ pub fn Scout.review_party(edit self, colony: Colony) -> Report? {
   claim if colony.first_deaths.get(@name) is some(ticks) {
     @briefing.has_warned
       == (old @briefing.has_warned
-        or (ticks <= 120 and (old @briefing.stage is :led or @task is not some(:recruit(_, _)))))
+        or (ticks <= 120 and (old @briefing.stage is :led or @task is not :recruit(_, _))))
   }
 
   first_death = colony.first_deaths.get(@name) else {
@@ -30,7 +30,7 @@ pub fn Scout.review_party(edit self, colony: Colony) -> Report? {
     return if colony.bereaved.has(@name) { :party_starved } else { :party_broken_up }
   }
 
-  is_gathering = @briefing.stage is not :led and @task is some(:recruit(_, _))
+  is_gathering = @briefing.stage is not :led and @task is :recruit(_, _)
   warns_now = not is_gathering and not @briefing.has_warned and first_death <= warning_ticks
   @briefing = Briefing {
     stage: if is_gathering { :gathering } else { :led },

@@ -1,5 +1,5 @@
 // A player's ant. It can see, so it goes where it's told. It carries out its orders in turn, and
-// takes at most one step in a tick, however fast its player types.
+// takes at most one step in a tick, however fast its player types. `walking` says which step.
 part briefing
 
 import ./colony { Colony, full_party }
@@ -8,6 +8,7 @@ import ./ground { Leaf }
 import ./mills { warning_ticks }
 import ./name { Name }
 import ./orders { Order, Setback }
+import ./walking { Walk, place_to_recruit, place_to_wait }
 
 pub const max_waiting_orders = 16
 const recruiting_ticks = 24
@@ -28,12 +29,14 @@ pub type Report =
   | beetle_lifted(number: Int)
   | beetle_dropped(number: Int, place: Cell)
 
-// The order that's under way. A path has the cells still to walk, with the next one last.
+// The order that's under way, if there is one.
 type Task =
-  | walk(path: List<Cell>)
-  | lay(path: List<Cell>)
-  | fetch(path: List<Cell>, leaf: Size, goal: Cell)
-  | haul(path: List<Cell>, leaf: Size)
+  | idle
+  | perched  // It's idle on a leaf that it has climbed, and doesn't go back down to its party.
+  | walk(Walk)
+  | lay(Walk)
+  | fetch(Walk, leaf: Size, goal: Cell)
+  | haul(Walk, leaf: Size)
   | recruit(ticks_left: Int, is_call: Bool)
   | lift(ticks_left: Int)
   | dismiss
@@ -43,9 +46,8 @@ pub type Scout {
   pub readonly cell: Cell,
   pub readonly scent: Size = full_scent,
   waiting: List<Order> = [],
-  task: Task? = none,
+  task: Task = :idle,
   briefing: Briefing = Briefing {},
-  is_climbing: Bool = false,  // Its latest order has taken it onto a leaf, away from any party.
 }
 
 pub fn Scout.new(name: Name, cell: Cell) -> Scout { Scout { name, cell } }
@@ -59,8 +61,7 @@ pub fn Scout.give(edit self, order: Order) -> Bool {
 
 pub fn Scout.stop(edit self) {
   @waiting.clear()
-  @task = none
-  @is_climbing = false
+  @task = :idle
 }
 
 // Passes one tick. Returns what to tell the player, if an order has ended.
@@ -79,25 +80,24 @@ pub fn Scout.act(edit self, edit colony: Colony) -> Report? {
 }
 
 fn Scout.follow_orders(edit self, edit colony: Colony) -> Report? {
-  if @task is none and not @waiting.is_empty() {
+  if @task is :idle | :perched and not @waiting.is_empty() {
     @task = @begin(@waiting.remove(0), colony)
-    @is_climbing = false
   }
 
   // A beetle is heavy, so it moves at every other tick. A leaf being hauled sets that pace already.
-  is_walking = @task is some(:walk(_) | :lay(_) | :fetch(_, _, _))
+  is_walking = @task is :walk(_) | :lay(_) | :fetch(_, _, _)
   if is_walking and colony.age % 2 == 1 and colony.beetles.is_carrier(@name) { return none }
 
-  // A scout who isn't going anywhere may still have to get off a leaf.
-  if @task is none | some(:recruit(_, _) | :lift(_)) {
-    @cell = @step_back_to_party(colony) else @step_off_to_recruit(colony) else @cell
-  }
-
-  match take (try @task.take()) {
-    :walk(path) => @walk(path, colony)
-    :lay(path) => @lay(path, edit colony)
-    :fetch(path, leaf, goal) => @fetch(path, leaf, goal, colony)
-    :haul(path, leaf) => @haul(path, leaf, edit colony)
+  match take replace(edit @task, :idle) {
+    :idle => {
+      @cell = place_to_wait(self, colony)
+      none
+    }
+    :perched => @go_on_with(:perched)
+    :walk(walk) => @walk(walk, colony)
+    :lay(walk) => @lay(walk, edit colony)
+    :fetch(walk, leaf, goal) => @fetch(walk, leaf, goal, colony)
+    :haul(walk, leaf) => @haul(walk, leaf, edit colony)
     :recruit(ticks_left, is_call) => @recruit(ticks_left, is_call, edit colony)
     :lift(ticks_left) => @lift(ticks_left, edit colony)
     :dismiss => {
@@ -109,8 +109,8 @@ fn Scout.follow_orders(edit self, edit colony: Colony) -> Report? {
 
 fn Scout.begin(self, order: Order, colony: Colony) -> Task {
   match order {
-    :go(place) => :walk(@path_to(place.find(@cell, colony), colony))
-    :lay(place) => :lay(@path_to(place.find(@cell, colony), colony))
+    :go(place) => :walk(Walk(self, place.find(@cell, colony), colony))
+    :lay(place) => :lay(Walk(self, place.find(@cell, colony), colony))
     :lead | :call => :recruit(recruiting_ticks, order is :call)
     :lift => :lift(lifting_ticks)
     :dismiss => :dismiss
@@ -118,153 +118,82 @@ fn Scout.begin(self, order: Order, colony: Colony) -> Task {
       leaves = colony.ground.leaves
       leaf = leaves.find_min_by(each => each.center.squared_distance_to(@cell))
         else panic("leaves are never removed")
-      :fetch(@path_to(leaves[leaf].center, colony), leaf, place.find(@cell, colony))
+      walk = Walk(self, leaves[leaf].center, colony, is_to_leaf: true)
+      :fetch(walk, leaf, place.find(@cell, colony))
     }
   }
 }
 
-fn Scout.path_to(self, goal: Cell, colony: Colony) -> List<Cell> {
-  if not colony.has_party(@name) { return colony.ground.way(@cell, goal).reversed() }
-  colony.ground.way_for_party(@cell, goal).reversed()
-}
+// ## Tasks
 
-// Takes the next cell off a path. Things may have landed on it since it was planned, so a scout
-// thinks again if it sees a leaf ahead, and before it leads a party into food or the camp.
-fn Scout.next_on(self, edit path: List<Cell>, colony: Colony, hauled: [Cell] = []) -> Cell? {
-  ground = colony.ground
-  is_entering = ground.at(try path.last()).is_haven() and not ground.at(@cell).is_haven()
-  sees_leaf = path[1..].any(cell => ground.is_under_leaf(cell, hauled))
-  if sees_leaf or (is_entering and colony.has_party(@name)) { path = @path_to(path[0], colony) }
-
-  path.pop()
-}
-
-// Takes a step along a path, or first back to the party. Returns false if there's none to take.
-fn Scout.advance(edit self, edit path: List<Cell>, colony: Colony) -> Bool {
-  if @step_back_to_party(colony) is some(back) {
-    goal = path.first() else @cell
-    @cell = back
-    path = @path_to(goal, colony)
-    return true
-  }
-
-  @cell = @next_on(edit path, colony) else return false
-  @is_climbing = colony.ground.at(@cell).is_blocked()
-  true
-}
-
-// A scout who has its party with it stops beside a goal that a leaf covers.
-fn Scout.stop_short(self, edit path: List<Cell>, colony: Colony) {
-  [goal] = path else return
-  if not colony.has_party(@name) or @is_climbing or not colony.ground.at(goal).is_blocked() {
-    return
-  }
-
-  if @step_back_to_party(colony) is none { path.clear() }
-}
-
-// Ants can't smell a scout through a leaf. So one that has dragged a leaf, or has had one land on
-// it, goes back to where they can. A drag leaves them two cells behind at most.
-fn Scout.step_back_to_party(self, colony: Colony) -> Cell? {
-  ground = colony.ground
-  if not colony.has_party(@name) or @is_climbing or not ground.at(@cell).is_blocked() {
-    return none
-  }
-
-  cells = colony.ants.filter_map(ant => if ant.leader == @name { ant.cell } else { none })
-  party = try cells.min_by(cell => cell.steps_to(@cell))
-  if party == @cell { return none }
-  between = @cell.surroundings(1)
-    .filter(cell => cell.steps_to(party) <= 1 and ground.at(cell).terrain is not :rock)
-  between.max_by(
-    cell => (cell == party, ground.at(cell).is_open_soil(), not ground.at(cell).is_haven())
-  )
-}
-
-// Where a scout who is on a leaf goes to gather a party. Soil is better than food or the camp,
-// since a party breaks up as it steps into those.
-fn Scout.step_off_to_recruit(self, colony: Colony) -> Cell? {
-  ground = colony.ground
-  if @task is not some(:recruit(_, _)) or not ground.at(@cell).is_blocked() { return none }
-  @cell.surroundings(1).filter(cell => ground.can_lead_from(cell)).max_by(cell => {
-    ants = colony.ants.count(ant => ant.leader is none and ant.cell.steps_to(cell) <= 1)
-    (ground.has_way_out(cell), ground.at(cell).is_open_soil(), ants)
-  })
-}
-
-// Each of these does a tick of a task, and puts the task back if there's more to do.
-
-fn Scout.walk(edit self, take path: List<Cell>, colony: Colony) -> Report? {
-  @stop_short(edit path, colony)
-  _ = @advance(edit path, colony)
-  if path.is_empty() { return :arrived(@cell) }
-  @task = :walk(path)
+// Each function below does a tick of a task, and then either reports or ends with this.
+fn Scout.go_on_with(edit self, take task: Task) -> Report? {
+  @task = task
   none
 }
 
-fn Scout.lay(edit self, take path: List<Cell>, edit colony: Colony) -> Report? {
+fn Scout.walk(edit self, take walk: Walk, colony: Colony) -> Report? {
+  @cell = walk.step(self, colony) else @cell
+  if not walk.is_over() { return @go_on_with(:walk(walk)) }
+  @task = task_after(walk)
+  :arrived(@cell)
+}
+
+fn Scout.lay(edit self, take walk: Walk, edit colony: Colony) -> Report? {
   if @scent == 0 { fail Setback.out_of_scent }
   @scent -= 1
   colony.ground.lay_lure(@cell, @name)
-  @stop_short(edit path, colony)
-  if not @advance(edit path, colony) { return :scent_laid(@cell, @scent) }
-  @task = :lay(path)
-  none
-}
-
-fn Scout.fetch(
-  edit self,
-  take path: List<Cell>,
-  leaf: Size,
-  goal: Cell,
-  colony: Colony,
-) -> Report? {
-  _ = @advance(edit path, colony)
-  @task = if path.is_empty() {
-    :haul(@path_to(goal, colony), leaf)
-  } else {
-    :fetch(path, leaf, goal)
+  @cell = walk.step(self, colony) else {
+    @task = task_after(walk)
+    return :scent_laid(@cell, @scent)
   }
 
-  none
+  @go_on_with(:lay(walk))
+}
+
+fn task_after(walk: Walk) -> Task {
+  if walk.is_climbing { :perched } else { :idle }
+}
+
+fn Scout.fetch(edit self, take walk: Walk, leaf: Size, goal: Cell, colony: Colony) -> Report? {
+  @cell = walk.step(self, colony) else @cell
+  if not walk.is_over() { return @go_on_with(:fetch(walk, leaf, goal)) }
+  @go_on_with(:haul(Walk(self, goal, colony), leaf))
 }
 
 // A leaf is heavy, so it moves at every other tick.
-fn Scout.haul(edit self, take path: List<Cell>, leaf: Size, edit colony: Colony) -> Report? {
+fn Scout.haul(edit self, take walk: Walk, leaf: Size, edit colony: Colony) -> Report? {
   hauled = colony.ground.leaves[leaf]
   if hauled.center != @cell { fail Setback.leaf_gone }
-  @is_climbing = false
-  if colony.age % 2 == 0 and @next_on(edit path, colony, hauled.cells()) is some(next) {
+  if colony.age % 2 == 0 and walk.step_with_leaf(self, hauled, colony) is some(next) {
     @cell = next
     colony.ground.move_leaf(leaf, Leaf { center: next, dragged_by: @name })
   }
 
-  if path.is_empty() { return :leaf_moved(@cell) }
-  @task = :haul(path, leaf)
-  none
+  if walk.is_over() { :leaf_moved(@cell) } else { @go_on_with(:haul(walk, leaf)) }
 }
 
 // The scout waits for a while, and gathers the ants that pass, or that come to its call.
 fn Scout.recruit(edit self, ticks_left: Int, is_call: Bool, edit colony: Colony) -> Report? {
-  can_lead = colony.ground.can_lead_from(@cell)
-  if can_lead { colony.recruit(@name, @cell, is_call) }
-  party = if can_lead { colony.party_size(@name) } else { 0 }
-  if party < full_party and ticks_left > 1 {
-    if is_call and can_lead { colony.call(@name, @cell) }
-    @task = :recruit(ticks_left - 1, is_call)
-    return none
+  @cell = place_to_recruit(self, colony)
+  is_last_tick = ticks_left == 1
+  if colony.ground.can_lead_from(@cell) {
+    colony.recruit(@name, @cell, is_call)
+    ants = colony.party_size(@name)
+    if ants == full_party or (is_last_tick and ants > 0) { return :party_gathered(ants) }
+    if is_call and not is_last_tick { colony.call(@name, @cell) }
   }
 
-  if party == 0 { fail Setback.nobody_came }
-  :party_gathered(party)
+  if is_last_tick { fail Setback.nobody_came }
+  @go_on_with(:recruit(ticks_left - 1, is_call))
 }
 
 // The scout waits for a while, in case some of its party are still on their way.
 fn Scout.lift(edit self, ticks_left: Int, edit colony: Colony) -> Report? {
+  @cell = place_to_wait(self, colony)
   if colony.beetles.is_carrier(@name) { fail Setback.already_laden }
   if not colony.beetles.fallen.any(each => each.lies_beside(@cell)) { fail Setback.nothing_to_lift }
   if colony.lift_beetle(@name, @cell) is some(number) { return :beetle_lifted(number) }
   if ticks_left == 1 { fail Setback.too_few_to_lift }
-  @task = :lift(ticks_left - 1)
-  none
+  @go_on_with(:lift(ticks_left - 1))
 }
