@@ -128,7 +128,7 @@ spec fn Beetle.is_liftable(self, scout: Name, from: Cell, ants: [Ant]) -> Bool {
 
 // Returns the number of the beetle that the party of a scout at `cell` has lifted, if it could.
 pub fn Beetles.lift(edit self, scout: Name, cell: Cell, ants: [Ant]) -> Int? {
-  require not @is_carrier(scout)
+  proved require not @is_carrier(scout)
 
   // **It takes a scout and twenty of its party,** and those are enough.
   claim (result is none)
@@ -158,13 +158,13 @@ pub fn Beetles.drop_from(edit self, scout: Name) {
   }
 }
 
-// For each beetle, the positions of the ants in the party that's carrying it. Note these before
-// the ants step, since the step that takes one into the camp also takes it out of its party.
-pub fn Beetles.parties(self, ants: [Ant]) -> List<List<Size>> {
-  @fallen.map(beetle => beetle.party(ants))
+// For each beetle, the indexes of the ants in the party that's carrying it. Note these before the
+// ants step, since the step that takes one into the camp also takes it out of its party.
+pub fn Beetles.party_indexes(self, ants: [Ant]) -> List<List<Size>> {
+  @fallen.map(beetle => beetle.party_indexes(ants))
 }
 
-fn Beetle.party(self, ants: [Ant]) -> List<Size> {
+fn Beetle.party_indexes(self, ants: [Ant]) -> List<Size> {
   :carried(scout) = @state else return []
   var party = List<Size>()
   for index, ant in ants {
@@ -175,10 +175,15 @@ fn Beetle.party(self, ants: [Ant]) -> List<Size> {
 }
 
 // Call this at every tick, after the ants step and before the starved are buried.
-pub fn Beetles.carry(edit self, parties: [List<Size>], ants: [Ant], ground: Ground) -> List<News> {
+pub fn Beetles.carry(
+  edit self,
+  party_indexes: [List<Size>],
+  ants: [Ant],
+  ground: Ground,
+) -> List<News> {
   var news = List<News>()
   for index, edit beetle in @fallen {
-    if beetle.go_with(parties[index], ants, ground) is some(event) { news.push(event) }
+    if beetle.go_with(party_indexes[index], ants, ground) is some(event) { news.push(event) }
   }
 
   news

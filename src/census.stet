@@ -55,7 +55,7 @@ pub fn crowds(ants: [Ant]) -> List<Int> {
 }
 
 // The size of each party, by its leader.
-pub fn parties(ants: [Ant]) -> Map<Name, Int> {
+pub fn party_sizes(ants: [Ant]) -> Map<Name, Int> {
   claim every leader: Name {
     (result.get(leader) else 0) == ants.count(ant => ant.leader == leader)
   }

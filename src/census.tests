@@ -10,5 +10,5 @@ test "a hundred thousand ants in one cell are all counted" {
 test "each party is counted apart" {
   var ants = List.filled(4, Ant(Cell { x: 3, y: 4 }, :n))
   for index, leader in ["ann", "bo", "ann"] { ants[index].join_party(leader) }
-  expect parties(ants) == Map.of_pairs([("ann", 2), ("bo", 1)])
+  expect party_sizes(ants) == Map.of_pairs([("ann", 2), ("bo", 1)])
 }

@@ -97,12 +97,12 @@ pub fn Colony.tick(edit self) -> List<News> {
   }
 
   @ground.fade_scents()
-  carrying = @beetles.parties(@ants)
+  party_indexes = @beetles.party_indexes(@ants)
   for edit ant in @ants {
     if ant.live(edit @ground, edit @rng) { @larder += 1 }
   }
 
-  for event in @beetles.carry(carrying, @ants, @ground) { news.push(:beetle(event)) }
+  for event in @beetles.carry(party_indexes, @ants, @ground) { news.push(:beetle(event)) }
   for event in @mills.review(edit @ants, @ground) { news.push(:mill(event)) }
 
   @bury_starved()
@@ -215,6 +215,8 @@ pub fn Colony.dismiss(edit self, leader: Name) {
 }
 
 pub fn Colony.lift_beetle(edit self, leader: Name, cell: Cell) -> Int? {
+  proved require not @beetles.is_carrier(leader)
+
   @beetles.lift(leader, cell, @ants)
 }
 

@@ -1,7 +1,7 @@
 // The wording of what players are told about the colony and their scouts.
 import time
 import ./beetles { Beetle, beetles_per_camp, fewest_bearers }
-import ./census { Census, parties }
+import ./census { Census, party_sizes }
 import ./chronicle { Chronicle, Entry, Score }
 import ./colony { Colony, News }
 import ./goal { Tally, beetles_needed }
@@ -59,7 +59,7 @@ fn describe_scout(scout: Scout, party: Int) -> Text {
 }
 
 pub fn who(scouts: [Scout], colony: Colony) -> Text {
-  sizes = parties(colony.ants)
+  sizes = party_sizes(colony.ants)
   scouts.map(scout => describe_scout(scout, sizes.get(scout.name) else 0)).join("\n")
 }
 
