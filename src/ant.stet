@@ -14,6 +14,9 @@ const least_full_stamina = 500
 const most_full_stamina = 600
 const longest_rest = 40
 
+// Scouts are warned this long before the first ant of a mill or a party starves.
+pub const hunger_warning_ticks = 120
+
 // These count from when an ant last touched food or home.
 const explores_for = 40
 const lost_after = 60

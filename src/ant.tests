@@ -39,12 +39,12 @@ test "an ant that's boxed in lasts as long as its stamina" {
   expect ant.stamina == 0 and ant.cell == cell
 }
 
-test "a round trip to food isn't a ring, however often it's repeated" {
+test "a round trip to food isn't a loop, however often it's repeated" {
   var ground = corridor(), rng = random.new(1), ant = Ant(Cell { x: 12, y: 10 }, :e)
   var crumbs = 0
   for _ in 0..150 {
     _ = ant.live(edit ground, edit rng)
-    expect ant.track.ring() is none
+    expect ant.track.current_loop() is none
     if ant.is_resting() {
       crumbs += 1
       ant = Ant { ..ant, heading: :e, rest_left: 0, is_explorer: false }

@@ -31,7 +31,7 @@ pub fn Scout.review_party(edit self, colony: Colony) -> Report? {
   }
 
   is_gathering = @briefing.stage is not :led and @task is :recruit(_, _)
-  warns_now = not is_gathering and not @briefing.has_warned and first_death <= warning_ticks
+  warns_now = not is_gathering and not @briefing.has_warned and first_death <= hunger_warning_ticks
   @briefing = Briefing {
     stage: if is_gathering { :gathering } else { :led },
     has_warned: @briefing.has_warned or warns_now,

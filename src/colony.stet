@@ -10,7 +10,7 @@ import ./mills { Mills }
 import ./name { Name }
 
 pub const ticks_per_camp = 720
-const warning_ticks = 60  // how long before a move the scouts are told
+const rain_warning_ticks = 60  // how long before a move the scouts are told
 pub const full_party = 40
 const crumbs_per_egg = 10
 const most_eggs = 3  // in a tick
@@ -90,7 +90,7 @@ pub fn Colony.tick(edit self) -> List<News> {
   for event in @beetles.spoil_and_fall(@camp_age() + 1, @ground) { news.push(:beetle(event)) }
 
   @age += 1
-  if @ticks_until_move() == warning_ticks { news.push(:rain_is_near(warning_ticks)) }
+  if @ticks_until_move() == rain_warning_ticks { news.push(:rain_is_near(rain_warning_ticks)) }
   if @camp_age() == 0 {
     @move_camp()
     news.push(:camp_moved(@ground.camp))

@@ -1,17 +1,14 @@
 // Watches the ants for mills, and follows each one until its ants are safe or dead.
-import ./ant { Ant }
+import ./ant { Ant, hunger_warning_ticks }
 import ./area { Area }
 import ./grid { Cell }
 import ./ground { Ground, Leaf }
 import ./name { Name }
 import ./record { Record }
-import ./track { Ring }
+import ./track { Loop }
 
-const fewest_ants = 10  // Fewer than this on a ring are just lost.
+const fewest_ants = 10  // Fewer than this that circle together are just lost.
 const ring_reach = 2    // A caught ant is out once it's further than this from its mill's ring.
-
-// Scouts are warned this long before the first ant of a mill or a party starves.
-pub const warning_ticks = 120
 
 pub type Mill {
   pub readonly number: Int,
@@ -19,8 +16,8 @@ pub type Mill {
   has_warned: Bool = false,
 }
 
-// It takes a Ring, so there's no mill without an ant that has repeated a closed path.
-fn Mill.new(number: Int, evidence: Ring) -> Mill {
+// It takes a Loop, so there's no mill without an ant that has repeated a closed path.
+fn Mill.new(number: Int, evidence: Loop) -> Mill {
   claim every cell: Cell {
     result.ring.has(cell) == evidence.walk.last_items(evidence.lap).has(cell)
   }
@@ -97,7 +94,7 @@ pub fn Mills.review(edit self, edit ants: [Ant], ground: Ground) -> List<News> {
 
   // **No false alarms.** An ant that's newly caught has just walked its second lap.
   claim every i, ant in ants {
-    if ant.is_caught() and not (old ants)[i].is_caught() { ant.track.ring() is not none }
+    if ant.is_caught() and not (old ants)[i].is_caught() { ant.track.current_loop() is not none }
   }
 
   // **No scout's act is forgotten.** One who acts on a caught ant ends the tick as its helper.
@@ -146,7 +143,7 @@ fn Mills.take_stock(edit self, ants: [Ant], last_known: Int) -> List<News> {
       if is_new { news.push(:declared(mill.number, mill.place(), held)) }
       edit record = @record_of(mill.number)
       record.most_caught = max(record.most_caught, held.caught)
-      warns_now = not mill.has_warned and held.first_death <= warning_ticks
+      warns_now = not mill.has_warned and held.first_death <= hunger_warning_ticks
       if warns_now { news.push(:starving(mill.number, mill.place(), held)) }
       @turning.push(Mill { ..mill, has_warned: mill.has_warned or warns_now })
     } else {
@@ -171,39 +168,41 @@ fn Mills.close_records(edit self, ants: [Ant]) -> List<News> {
 }
 
 // An ant that has starved is past catching.
-fn ring_of(ant: Ant) -> Ring? {
-  if ant.stamina > 0 { ant.track.ring() } else { none }
+fn loop_of(ant: Ant) -> Loop? {
+  if ant.stamina > 0 { ant.track.current_loop() } else { none }
 }
 
 // The position of the mill that a circling ant belongs in: the one that holds it already, or else
-// the oldest that its ring touches.
-fn Mills.find_for(self, ant: Ant, ring: Ring) -> Size? {
+// the oldest whose ring its loop touches.
+fn Mills.find_for(self, ant: Ant, found: Loop) -> Size? {
   if ant.is_caught() {
     return @turning.find_where(mill => ant.is_caught_in(mill.number))
   }
 
-  @turning.find_where(mill => mill.ring.has_any(ring.cells()))
+  @turning.find_where(mill => mill.ring.has_any(found.cells()))
 }
 
-// Ants that are circling outside any mill, on rings that touch the first one's.
-data Gathering { first_ant: Size, ring: Area, ants: Size = 1 }
+// Ants that are circling outside any mill, on loops that touch the first one's.
+data Gathering { first_ant: Size, first_loop: Area, ants: Size = 1 }
 
 fn Mills.declare_new(edit self, ants: [Ant]) {
   var gatherings = List<Gathering>()
   for index, ant in ants {
     if ant.is_caught() { continue }
-    ring = ring_of(ant) else continue
-    if @find_for(ant, ring) is not none { continue }
-    if edit gatherings.first_where(each => each.ring.has_any(ring.cells())) is some(gathering) {
+    found = loop_of(ant) else continue
+    if @find_for(ant, found) is not none { continue }
+    if edit gatherings.first_where(each => each.first_loop.has_any(found.cells()))
+        is some(gathering) {
       gathering.ants += 1
     } else {
-      gatherings.push(Gathering { first_ant: index, ring: Area.of(ring.cells()) })
+      gatherings.push(Gathering { first_ant: index, first_loop: Area.of(found.cells()) })
     }
   }
 
   for gathering in gatherings {
     if gathering.ants < fewest_ants { continue }
-    evidence = ants[gathering.first_ant].track.ring() else panic("it was just seen circling")
+    evidence =
+      ants[gathering.first_ant].track.current_loop() else panic("it was just seen circling")
     @last_number += 1
     @turning.push(Mill(@last_number, evidence))
     @open_records.push(Record { number: @last_number })
@@ -213,7 +212,7 @@ fn Mills.declare_new(edit self, ants: [Ant]) {
 // This also notes the loop of each circling ant that's caught, so that a ring can drift.
 fn Mills.catch_circling(self, edit ants: [Ant]) {
   claim every i, ant in ants {
-    if ant.is_caught() and not (old ants)[i].is_caught() { ant.track.ring() is not none }
+    if ant.is_caught() and not (old ants)[i].is_caught() { ant.track.current_loop() is not none }
   }
 
   claim every i, was in old ants {
@@ -221,9 +220,9 @@ fn Mills.catch_circling(self, edit ants: [Ant]) {
   }
 
   for edit ant in ants {
-    ring = ring_of(ant) else continue
-    index = @find_for(ant, ring) else continue
-    lap = ring.lap
+    found = loop_of(ant) else continue
+    index = @find_for(ant, found) else continue
+    lap = found.lap
     if not ant.is_caught() { ant.get_caught(@turning[index].number, lap) }
     ant.note_loop(lap)
   }
@@ -303,7 +302,7 @@ pub fn Mills.notice_scouts(self, edit ants: [Ant], ground: Ground) {
     ants[i].plight?.drawn_by
       == if @scout_acting_on(was, ground) is some(scout) {
         scout
-      } else if @holding(was) is not none and ring_of(was) is not none {
+      } else if @holding(was) is not none and loop_of(was) is not none {
         none
       } else {
         was.plight?.drawn_by
@@ -315,7 +314,7 @@ pub fn Mills.notice_scouts(self, edit ants: [Ant], ground: Ground) {
     acting = mill.caller_of(ant, ground) else mill.scout_acting_at(ant.cell, ground)
     if acting is some(scout) {
       ant.feel_pull_of(scout)
-    } else if ant.plight?.drawn_by is not none and ring_of(ant) is not none {
+    } else if ant.plight?.drawn_by is not none and loop_of(ant) is not none {
       ant.lose_helper()
     }
   }

@@ -2,10 +2,10 @@
 // takes at most one step in a tick, however fast its player types. `walking` says which step.
 part briefing
 
+import ./ant { hunger_warning_ticks }
 import ./colony { Colony, full_party }
 import ./grid { Cell }
 import ./ground { Leaf }
-import ./mills { warning_ticks }
 import ./name { Name }
 import ./orders { Order, Setback }
 import ./walking { Walk, place_to_recruit, place_to_wait }

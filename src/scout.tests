@@ -227,7 +227,7 @@ test "a party that's led in circles isn't a mill" {
   }
 }
 
-// Leads 40 ants that many steps around a ring of eight cells, and lets them go.
+// Leads 40 ants that many steps around a loop of eight cells, and lets them go.
 fn lead_in_circles(edit colony: Colony, steps: Int) {
   var scout = Scout("ann", at(40, 15))
   for _ in 0..40 { colony.add_ant(Ant(at(40, 15), :n)) }

@@ -16,11 +16,11 @@ pub spec fn ends_in_two_laps(cells: [Cell], lap: Int) -> Bool {
     and every i in cells.size - 1 - lap..cells.size { cells[i] == cells[i - lap] }
 }
 
-// A closed path that an ant has just repeated. Only `Track.ring` can make one.
-pub type Ring { pub readonly walk: [Cell], pub readonly lap: Size }
+// A closed path that one ant has just repeated. Only `Track.current_loop` can make one.
+pub type Loop { pub readonly walk: [Cell], pub readonly lap: Size }
   claim ends_in_two_laps(@walk, @lap)
 
-pub fn Ring.cells(self) -> [Cell] { @walk.last_items(@lap) }
+pub fn Loop.cells(self) -> [Cell] { @walk.last_items(@lap) }
 
 pub fn Track.new() -> Track { Track {} }
 
@@ -44,15 +44,15 @@ pub fn Track.note_loop(edit self, lap: Size) {
 }
 
 // The shortest closed path that the walk has just gone around twice.
-pub fn Track.ring(self) -> Ring? {
-  // **A ring is real, and none is missed,** however long it is.
-  claim if result is some(ring) { ring.walk == @cells }
+pub fn Track.current_loop(self) -> Loop? {
+  // **A loop is real, and none is missed,** however long it is.
+  claim if result is some(found) { found.walk == @cells }
   claim if result is none {
     every lap in 0..@cells.size { not ends_in_two_laps(@cells, lap) }
   }
 
   for lap in 2..(@cells.size + 1) / 2 {
-    if repeats(@cells, lap) { return Ring { walk: @cells, lap } }
+    if repeats(@cells, lap) { return Loop { walk: @cells, lap } }
   }
 
   none
