@@ -158,10 +158,10 @@ fn Trial.tick(edit self) {
 
   mills = @colony.mills
   expect Map.of(mills.turning, mill => (mill.number, Set.of(mill.ring.cells()))) == @referee.rings
-  expect (@over + mills.open_records).sorted_by(record => record.number) == @referee.records
+  expect (@over + mills.ledger.open_records).sorted_by(record => record.number) == @referee.records
   for record in @referee.records {
     is_open = @referee.notes.any(note => note.plight?.mill == record.number)
-    expect mills.open_records.has(record) == is_open
+    expect mills.ledger.open_records.has(record) == is_open
   }
 }
 

@@ -136,7 +136,7 @@ fn Game.keep_until_saved(edit self, news: News) {
 }
 
 pub fn Game.records_to_save(self) -> List<Record> {
-  @unsaved.keys().map(number => @unsaved.at(number)) + @colony.mills.open_records
+  @unsaved.keys().map(number => @unsaved.at(number)) + @colony.mills.ledger.open_records
 }
 
 // A mill may have ended while an earlier record of it was being saved. Its last one is then kept.

@@ -3,8 +3,10 @@ import ./ant { Ant, hunger_warning_ticks }
 import ./area { Area }
 import ./grid { Cell }
 import ./ground { Ground, Leaf }
+import ./ledger { Ledger }
 import ./name { Name }
 import ./record { Record }
+import ./toll { Toll, toll }
 import ./track { Loop }
 
 const fewest_ants = 10  // Fewer than this that circle together are just lost.
@@ -28,33 +30,6 @@ fn Mill.new(number: Int, evidence: Loop) -> Mill {
 // A cell on the ring, to tell players where it is.
 pub fn Mill.place(self) -> Cell { @ring.cells().first() else panic("a ring has cells") }
 
-// How many ants a mill holds, and the ticks until the first and the last of them starve in it.
-pub data Toll { caught: Size, first_death: Int, last_death: Int }
-
-// Returns none if the mill holds no ants.
-pub fn toll(ants: [Ant], mill: Int) -> Toll? {
-  // **The report is exact.**
-  claim (result is none) == (ants.count(ant => ant.is_caught_in(mill)) == 0)
-  claim if result is some(toll) {
-    toll.caught == ants.count(ant => ant.is_caught_in(mill))
-      and ants.any(ant => ant.is_caught_in(mill) and ant.stamina == toll.first_death)
-      and ants.any(ant => ant.is_caught_in(mill) and ant.stamina == toll.last_death)
-      and every ant in ants {
-        if ant.is_caught_in(mill) { toll.first_death <= ant.stamina <= toll.last_death }
-      }
-  }
-
-  var caught: Size = 0, first_death = 0, last_death = 0
-  for ant in ants {
-    if not ant.is_caught_in(mill) { continue }
-    if caught == 0 or ant.stamina < first_death { first_death = ant.stamina }
-    if caught == 0 or ant.stamina > last_death { last_death = ant.stamina }
-    caught += 1
-  }
-
-  if caught == 0 { none } else { Toll { caught, first_death, last_death } }
-}
-
 pub type News =
   | declared(number: Int, place: Cell, toll: Toll)
   | starving(number: Int, place: Cell, toll: Toll)
@@ -63,7 +38,7 @@ pub type News =
 
 pub type Mills {
   pub readonly turning: List<Mill> = [],
-  pub readonly open_records: List<Record> = [],  // of the mills that have ants still to be settled
+  pub readonly ledger: Ledger = Ledger.new(),
   last_number: Int,
 }
 
@@ -75,12 +50,6 @@ pub fn Mills.get(self, number: Int) -> read Mill? {
 
 fn Mills.holding(self, ant: Ant) -> read Mill? {
   @turning.first_where(mill => ant.is_caught_in(mill.number))
-}
-
-fn Mills.record_of(edit self, number: Int) -> edit Record {
-  edit record = @open_records.first_where(each => each.number == number)
-    else panic("a record stays open while it has ants")
-  record
 }
 
 // Call this after every tick's steps, while the ants that have just starved are still there.
@@ -115,22 +84,14 @@ pub fn Mills.review(edit self, edit ants: [Ant], ground: Ground) -> List<News> {
 
   // This comes first, since one step can both leave the ring and reach food or home.
   @notice_scouts(edit ants, ground)
-  @record_fates(edit ants)
+  @ledger.record_fates(edit ants)
 
   last_known = @last_number
   @declare_new(ants)
   @catch_circling(edit ants)
   for edit mill in @turning { mill.ring = loops_in(ants, mill.number) }
   @release_clear(edit ants)
-  @take_stock(ants, last_known) + @close_records(ants)
-}
-
-fn Mills.record_fates(edit self, edit ants: [Ant]) {
-  claim every i, was in old ants { was.has_fed_or_starved() or ants[i].plight == was.plight }
-
-  for edit ant in ants {
-    if ant.settle() is some((number, fate)) { @record_of(number).add(fate) }
-  }
+  @take_stock(ants, last_known) + @ledger.close_settled(ants).map(record => News.over(record))
 }
 
 // Announces the mills that are newer than `last_known` or have begun to starve, and drops those
@@ -141,26 +102,12 @@ fn Mills.take_stock(edit self, ants: [Ant], last_known: Int) -> List<News> {
     is_new = mill.number > last_known
     if toll(ants, mill.number) is some(held) {
       if is_new { news.push(:declared(mill.number, mill.place(), held)) }
-      edit record = @record_of(mill.number)
-      record.most_caught = max(record.most_caught, held.caught)
+      @ledger.note_caught(mill.number, held.caught)
       warns_now = not mill.has_warned and held.first_death <= hunger_warning_ticks
       if warns_now { news.push(:starving(mill.number, mill.place(), held)) }
       @turning.push(Mill { ..mill, has_warned: mill.has_warned or warns_now })
     } else {
       news.push(:stopped(mill.number))
-    }
-  }
-
-  news
-}
-
-fn Mills.close_records(edit self, ants: [Ant]) -> List<News> {
-  var news = List<News>()
-  for record in replace(edit @open_records, []) {
-    if ants.any(ant => ant.plight?.mill == record.number) {
-      @open_records.push(record)
-    } else {
-      news.push(:over(record))
     }
   }
 
@@ -205,7 +152,7 @@ fn Mills.declare_new(edit self, ants: [Ant]) {
       ants[gathering.first_ant].track.current_loop() else panic("it was just seen circling")
     @last_number += 1
     @turning.push(Mill(@last_number, evidence))
-    @open_records.push(Record { number: @last_number })
+    @ledger.open(@last_number)
   }
 }
 

@@ -1,7 +1,7 @@
 // What a player can have a scout do, the places that an order can name, and how it can fail.
 import ./colony { Colony }
 import ./grid { Cell, Direction }
-import ./mills { toll }
+import ./toll { toll }
 
 pub type Stride = Int where 1 <= it <= grid.width
 

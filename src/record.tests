@@ -47,7 +47,7 @@ test "two scouts who work on one mill are each credited with their own ants" {
   }
 
   rescued = Map<Name, Int>.of_pairs([("ann", 40), ("bo", 40)])
-  expect colony.mills.open_records == [Record { number: 1, most_caught: 100, rescued }]
+  expect colony.mills.ledger.open_records == [Record { number: 1, most_caught: 100, rescued }]
   expect colony.ants.count(ant => ant.plight is not none) == 20
 }
 
@@ -98,7 +98,7 @@ test "a leaf earns credit even if the step that it forces takes an ant out of it
   colony.ground.add_leaf(at(60, 20))
   colony.ground.move_leaf(0, Leaf { center: at(14, 8), dragged_by: "ann" })
   _ = run(edit colony, 60)
-  expect colony.mills.open_records
+  expect colony.mills.ledger.open_records
     == [Record { number: 1, most_caught: 100, rescued: Map.of_pairs([("ann", 97)]) }]
 }
 
@@ -168,7 +168,7 @@ test "a party that's called from three cells outside a mill is the caller's, onc
       if colony.ground.at(ant.cell).is_haven() { got_home.add(index) }
     }
 
-    expect colony.mills.open_records[0].rescued_by("ann") == got_home.size
+    expect colony.mills.ledger.open_records[0].rescued_by("ann") == got_home.size
   }
 
   expect party.all(index => got_home.has(index)) and got_home.size > 40
@@ -194,7 +194,7 @@ test "a call earns credit even if the step off the ring is the one that gets hom
   stage_ring(edit colony, at(14, 7), 96)  // The 12 ants at 12,10 and 12,11 will step into the camp.
   _ = run(edit colony, 40)
   _ = play(edit ann, edit colony, 1)
-  expect colony.mills.open_records
+  expect colony.mills.ledger.open_records
     == [Record { number: 1, most_caught: 96, rescued: Map.of_pairs([("ann", 12)]) }]
 }
 
@@ -230,7 +230,7 @@ test "each catch ends in exactly one fate" {
     }
 
     unsettled = ants.count(ant => ant.plight is not none)
-    expect catches == fates + mills.open_records.sum(record => record.total()) + unsettled
+    expect catches == fates + mills.ledger.open_records.sum(record => record.total()) + unsettled
   }
 
   expect catches > 100 and fates >= 100

@@ -5,12 +5,12 @@ import ./census { Census, party_sizes }
 import ./chronicle { Chronicle, Entry, Score }
 import ./colony { Colony, News }
 import ./goal { Tally, beetles_needed }
-import ./mills { Toll, toll }
 import ./name { Name }
 import ./orders { Setback }
 import ./pace { Pace, in_seconds }
 import ./record { Record }
 import ./scout { Report, Scout }
+import ./toll { Toll, toll }
 
 const listed = 10  // scouts in the scores, mills in the history, and camps' results
 
@@ -105,8 +105,10 @@ fn describe_open_mill(record: Record, colony: Colony, pace: Pace) -> Text {
 }
 
 pub fn open_mills(colony: Colony, pace: Pace) -> Text {
-  if colony.mills.open_records.is_empty() { return "No mill is turning." }
-  colony.mills.open_records.map(record => describe_open_mill(record, colony, pace)).join("\n")
+  if colony.mills.ledger.open_records.is_empty() { return "No mill is turning." }
+  colony.mills.ledger.open_records
+    .map(record => describe_open_mill(record, colony, pace))
+    .join("\n")
 }
 
 fn describe_beetle(beetle: Beetle, now: Int, pace: Pace) -> Text {
