@@ -7,7 +7,7 @@ import ./ground { Ground, Terrain }
 import ./name { Name }
 import ./record { Fate }
 import ./steering { Mood, next_step, next_step_behind, next_step_to_call }
-import ./track { Track, ends_in_two_laps }
+import ./track { Loop, Track, ends_in_two_laps }
 
 // Food or home gives an ant between these many ticks to live.
 const least_full_stamina = 500
@@ -246,6 +246,11 @@ pub fn Ant.leave_party(edit self) { @leader = none }
 pub fn Ant.is_caught(self) -> Bool { @plight?.is_caught else false }
 
 pub fn Ant.is_caught_in(self, mill: Int) -> Bool { @is_caught() and @plight?.mill == mill }
+
+// The loop that the ant is circling. One that has starved isn't circling any.
+pub fn Ant.current_loop(self) -> Loop? {
+  if @stamina > 0 { @track.current_loop() } else { none }
+}
 
 pub fn Ant.get_caught(edit self, mill: Int, lap: Int) {
   // **No false alarms.** This is the only way into a mill.

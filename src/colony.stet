@@ -3,6 +3,7 @@ import random { Rng }
 import ./ant { Ant }
 import ./beetles { Beetles }
 import ./census
+import ./credit
 import ./goal { Tally }
 import ./grid { Cell }
 import ./ground { Caller, Ground }
@@ -86,7 +87,7 @@ pub fn Colony.tick(edit self) -> List<News> {
 
   var news = List<News>()
   @ground.spread_calls(replace(edit @callers, []))
-  @mills.notice_scouts(edit @ants, @ground)
+  credit.notice_scouts(edit @ants, @mills.turning, @ground)
   for event in @beetles.spoil_and_fall(@camp_age() + 1, @ground) { news.push(:beetle(event)) }
 
   @age += 1
