@@ -1,17 +1,14 @@
-// Watches the ants for mills, and follows each one until its ants are safe or dead.
+// Watches the ants for mills, and follows each one until its ants are safe or dead. The rules are
+// in the modules that `review` calls. This one runs them in order, and makes the news.
 import ./ant { Ant }
-import ./area { Area }
+import ./catching
 import ./credit
 import ./grid { Cell }
 import ./ground { Ground }
 import ./ledger { Ledger }
-import ./mill { Mill, mill_holding }
+import ./mill { Mill }
 import ./record { Record }
 import ./toll { Toll, toll }
-import ./track { Loop }
-
-const fewest_ants = 10  // Fewer than this that circle together are just lost.
-const ring_reach = 2    // A caught ant is out once it's further than this from its mill's ring.
 
 pub type News =
   | declared(number: Int, place: Cell, toll: Toll)
@@ -68,10 +65,19 @@ pub fn Mills.review(edit self, edit ants: [Ant], ground: Ground) -> List<News> {
 
   last_known = @last_number
   @declare_new(ants)
-  @catch_circling(edit ants)
+  catching.catch_circling(edit ants, @turning)
+  catching.note_loops(edit ants)
   for edit mill in @turning { mill.draw_ring(ants) }
-  @release_clear(edit ants)
+  catching.release_clear(edit ants, @turning)
   @take_stock(ants, last_known) + @ledger.close_settled(ants).map(record => News.over(record))
+}
+
+fn Mills.declare_new(edit self, ants: [Ant]) {
+  for evidence in catching.find_new_mills(ants, @turning) {
+    @last_number += 1
+    @turning.push(Mill(@last_number, evidence))
+    @ledger.open(@last_number)
+  }
 }
 
 // Announces the mills that are newer than `last_known` or have begun to starve, and drops those
@@ -91,81 +97,4 @@ fn Mills.take_stock(edit self, ants: [Ant], last_known: Int) -> List<News> {
 
   @turning.retain(mill => not news.has(:stopped(mill.number)))
   news
-}
-
-// The position of the mill that a circling ant belongs in: the one that holds it already, or else
-// the oldest whose ring its loop touches.
-fn Mills.find_for(self, ant: Ant, found: Loop) -> Size? {
-  if ant.is_caught() {
-    return @turning.find_where(mill => ant.is_caught_in(mill.number))
-  }
-
-  @turning.find_where(mill => mill.ring.has_any(found.cells()))
-}
-
-// Ants that are circling outside any mill, on loops that touch the first one's.
-data Gathering { first_ant: Size, first_loop: Area, ants: Size = 1 }
-
-fn Mills.declare_new(edit self, ants: [Ant]) {
-  var gatherings = List<Gathering>()
-  for index, ant in ants {
-    if ant.is_caught() { continue }
-    found = ant.current_loop() else continue
-    if @find_for(ant, found) is not none { continue }
-    if edit gatherings.first_where(each => each.first_loop.has_any(found.cells()))
-        is some(gathering) {
-      gathering.ants += 1
-    } else {
-      gatherings.push(Gathering { first_ant: index, first_loop: Area.of(found.cells()) })
-    }
-  }
-
-  for gathering in gatherings {
-    if gathering.ants < fewest_ants { continue }
-    evidence =
-      ants[gathering.first_ant].track.current_loop() else panic("it was just seen circling")
-    @last_number += 1
-    @turning.push(Mill(@last_number, evidence))
-    @ledger.open(@last_number)
-  }
-}
-
-// This also notes the loop of each circling ant that's caught, so that a ring can drift.
-fn Mills.catch_circling(self, edit ants: [Ant]) {
-  claim every i, ant in ants {
-    if ant.is_caught() and not (old ants)[i].is_caught() { ant.track.current_loop() is not none }
-  }
-
-  claim every i, was in old ants {
-    if was.is_caught() { ants[i].plight == was.plight }
-  }
-
-  for edit ant in ants {
-    found = ant.current_loop() else continue
-    index = @find_for(ant, found) else continue
-    lap = found.lap
-    if not ant.is_caught() { ant.get_caught(@turning[index].number, lap) }
-    ant.note_loop(lap)
-  }
-}
-
-fn Mills.release_clear(self, edit ants: [Ant]) {
-  // **An ant is caught until it's more than two cells from the ring.** That's the number in
-  // NOTES.md, and not `ring_reach`, so that the two can't change together by accident.
-  claim every i, was in old ants {
-    if mill_holding(was, @turning) is some(mill) {
-      ants[i].is_caught() == mill.ring.comes_within(2, was.cell)
-        and ants[i].plight?.mill == was.plight?.mill
-        and ants[i].plight?.drawn_by == was.plight?.drawn_by
-    } else {
-      ants[i].plight == was.plight
-    }
-  }
-
-  claim every i, was in old ants { ants[i].plight?.drawn_by == was.plight?.drawn_by }
-
-  for edit ant in ants {
-    mill = mill_holding(ant, @turning) else continue
-    if not mill.ring.is_within(ring_reach, ant.cell) { ant.get_clear() }
-  }
 }
