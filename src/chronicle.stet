@@ -17,6 +17,9 @@ pub data Score { ants: Int = 0, mills: Int = 0, beetles: Int = 0 }
 // that's cut short is used again.
 pub data Delivery { number: Int, scout: Name }
 
+// Anything that the game hands over to be saved.
+pub type Fact = mill(Record) | beetle(Delivery) | camp(Tally)
+
 // How many camps in a row have thrived.
 pub data Runs { current: Int = 0, longest: Int = 0 }
 
@@ -54,16 +57,42 @@ pub Chronicle is saved_state.Stored {
   }
 }
 
-pub fn Chronicle.last_mill_number(self) -> Int {
-  @entries.all().reversed().limit(1).keys().first() else 0
-}
-
-pub fn Chronicle.has(self, record: Record) -> Bool { @entries.get(record.number)?.record == record }
-
 pub fn Chronicle.score_of(self, scout: Name) -> Score { @scores.get(scout) else Score {} }
 
 pub fn Chronicle.best_scouts(self, count: Size) -> List<(Name, Score)> {
   @scores.all_by(it => it.best_first).limit(count).to_list()
+}
+
+pub fn Chronicle.has(self, fact: Fact) -> Bool {
+  match fact {
+    :mill(record) => @has_mill(record)
+    :beetle(delivery) => @has_delivery(delivery)
+    :camp(tally) => @has_result(tally.camp)
+  }
+}
+
+// `facts` has to be in the order that they happened, and include all that may be entered again.
+pub fn Chronicle.enter(edit self, facts: [Fact], now: Moment) {
+  var records = List<Record>()
+  for fact in facts {
+    match fact {
+      :mill(record) => records.push(record)
+      :beetle(delivery) => @enter_delivery(delivery)
+      :camp(tally) => @enter_result(tally)
+    }
+  }
+
+  @enter_mills(records, now)
+}
+
+// ## Mills
+
+pub fn Chronicle.last_mill_number(self) -> Int {
+  @entries.all().reversed().limit(1).keys().first() else 0
+}
+
+fn Chronicle.has_mill(self, record: Record) -> Bool {
+  @entries.get(record.number)?.record == record
 }
 
 pub fn Chronicle.latest_entries(self, count: Size) -> List<Entry> {
@@ -71,16 +100,16 @@ pub fn Chronicle.latest_entries(self, count: Size) -> List<Entry> {
 }
 
 // Brings the entries up to date. `records` has to include every record that may be entered again.
-pub fn Chronicle.enter(edit self, records: [Record], now: Moment, limit: Size = max_entries) {
+fn Chronicle.enter_mills(edit self, records: [Record], now: Moment, limit: Size = max_entries) {
   // It's safe to repeat a save that may have gone through.
-  claim if every record in records { (old self).has(record) } {
+  claim if every record in records { (old self).has_mill(record) } {
     every scout: Name { @score_of(scout) == (old self).score_of(scout) }
   }
 
   for record in records {
-    invariant if every each in records { (old self).has(each) } { identical(self, old self) }
+    invariant if every each in records { (old self).has_mill(each) } { identical(self, old self) }
 
-    if not @has(record) { @enter_one(record, now) }
+    if not @has_mill(record) { @enter_mill(record, now) }
   }
 
   // A forgotten record would be scored afresh if it were entered again.
@@ -93,7 +122,7 @@ spec fn Chronicle.entered_for(self, scout: Name, mill: Int) -> Int {
   @entries.get(mill)?.record.rescued_by(scout) else 0
 }
 
-fn Chronicle.enter_one(edit self, record: Record, now: Moment) {
+fn Chronicle.enter_mill(edit self, record: Record, now: Moment) {
   // **No rescue counts twice.** A score gains just what's new since the record was last entered.
   claim every scout: Name {
     @score_of(scout).ants
@@ -109,7 +138,7 @@ fn Chronicle.enter_one(edit self, record: Record, now: Moment) {
     @score_of(scout).beetles == (old self).score_of(scout).beetles
   }
 
-  claim @has(record)
+  claim @has_mill(record)
 
   earlier = @entries.get(record.number)
     else Entry { began: now, record: Record { number: record.number } }
@@ -126,12 +155,10 @@ fn Chronicle.enter_one(edit self, record: Record, now: Moment) {
 
 // ## Beetles
 
-pub fn Chronicle.has_delivery(self, delivery: Delivery) -> Bool {
-  delivery.number <= @last_delivery
-}
+fn Chronicle.has_delivery(self, delivery: Delivery) -> Bool { delivery.number <= @last_delivery }
 
 // Deliveries have to be entered in order.
-pub fn Chronicle.enter_delivery(edit self, delivery: Delivery) {
+fn Chronicle.enter_delivery(edit self, delivery: Delivery) {
   // **No beetle counts twice,** or for anyone but its own scout.
   claim @has_delivery(delivery) and @last_delivery == max(old @last_delivery, delivery.number)
   claim every scout: Name {
@@ -157,10 +184,10 @@ pub fn Chronicle.latest_results(self, count: Size) -> List<Tally> {
   @results.all().reversed().limit(count).values()
 }
 
-pub fn Chronicle.has_result(self, camp: Int) -> Bool { @results.has(camp) }
+fn Chronicle.has_result(self, camp: Int) -> Bool { @results.has(camp) }
 
 // Results have to be entered in order.
-pub fn Chronicle.enter_result(edit self, tally: Tally) {
+fn Chronicle.enter_result(edit self, tally: Tally) {
   // **No camp counts twice.**
   claim @has_result(tally.camp)
   claim if (old self).has_result(tally.camp) { identical(self, old self) }

@@ -6,10 +6,13 @@ fn rescue(number: Int, rescued: [(Name, Int)]) -> Record {
 
 test "a record that's entered again adds only what's new" {
   var chronicle = Chronicle {}
-  for _ in 0..2 { chronicle.enter([rescue(1, [("ann", 5)])], Moment.epoch()) }
+  for _ in 0..2 {
+    chronicle.enter_mills([rescue(1, [("ann", 5)])], Moment.epoch())
+  }
+
   for _ in 0..2 {
     later = [rescue(1, [("ann", 7), ("bo", 9)]), rescue(2, [("ann", 1)])]
-    chronicle.enter(later, Moment.epoch() + 1m)
+    chronicle.enter_mills(later, Moment.epoch() + 1m)
   }
 
   expect chronicle.best_scouts(10)
@@ -22,7 +25,7 @@ test "a record that's entered again adds only what's new" {
 test "old mills are forgotten, but not their scores, nor a mill that's still open" {
   var chronicle = Chronicle {}
   for number in 2..10 {
-    chronicle.enter(
+    chronicle.enter_mills(
       [rescue(1, [("ann", 5)]), rescue(number, [("bo", 1)])],
       Moment.epoch(),
       limit: 3,
@@ -53,7 +56,7 @@ test "however saves are repeated and mills forgotten, each rescue is scored once
         over.push(replace(edit open[slot], Record { number: last_number }))
       }
       :save | :save_without_hearing_back => {
-        chronicle.enter(over + open, Moment.epoch(), limit: 2)
+        chronicle.enter_mills(over + open, Moment.epoch(), limit: 2)
         if event is :save { over.clear() }
         expect chronicle.last_mill_number() == last_number
         for helper in Helper.all {
@@ -68,11 +71,11 @@ test "however saves are repeated and mills forgotten, each rescue is scored once
 
 test "a change that lowers a score is refused" {
   var before = Chronicle {}
-  before.enter([rescue(1, [("ann", 5)])], Moment.epoch())
+  before.enter_mills([rescue(1, [("ann", 5)])], Moment.epoch())
   before.enter_delivery(Delivery { number: 1, scout: "ann" })
   var after = copy before, tx = saved_state.fake_tx("", Moment.epoch())
   if each(true, false) {
-    after.enter([rescue(1, [("ann", 4)])], Moment.epoch())
+    after.enter_mills([rescue(1, [("ann", 4)])], Moment.epoch())
   } else {
     after.scores.put("ann", Score { ..before.score_of("ann"), beetles: 0 })
   }
@@ -86,7 +89,7 @@ test "history and scores show what was saved" {
   expect reports.history(chronicle) == "There has been no mill yet."
   earlier = Record { ..rescue(7, [("ann", 9), ("bo", 40), ("cy", 9)]), most_caught: 50, starved: 2 }
   later = Record { ..rescue(8, [("cy", 1)]), most_caught: 10 }
-  chronicle.enter([earlier, later], Moment.epoch() + 90m)
+  chronicle.enter_mills([earlier, later], Moment.epoch() + 90m)
   expect reports.history(chronicle) == """
     Mill 8, 1970-01-01 01:30 UTC, held up to 10: cy drew out 1.
     Mill 7, 1970-01-01 01:30 UTC, held up to 50: bo drew out 40, ann drew out 9, cy drew out 9, 2 starved.
@@ -108,7 +111,7 @@ test "scouts are ranked by ants, then beetles, then name, however often a save i
       chronicle.enter_delivery(Delivery { number: index + 1, scout })
     }
 
-    chronicle.enter([rescue(1, [("al", 1), ("di", 1)])], Moment.epoch())
+    chronicle.enter_mills([rescue(1, [("al", 1), ("di", 1)])], Moment.epoch())
   }
 
   expect chronicle.best_scouts(10).map(((scout, score)) => "{scout} {score.ants} {score.beetles}")
@@ -167,4 +170,19 @@ test "a change that alters or removes a camp's result is refused" {
 
   saved_state.run_rules(before, after, edit tx)
   expect tx.broken_rule is not none
+}
+
+test "facts of every kind are entered together, and only once" {
+  facts: List<Fact> = [
+    :beetle(Delivery { number: 1, scout: "ann" }),
+    :mill(rescue(1, [("ann", 5)])),
+    :camp(result_of(1, true)),
+  ]
+
+  var chronicle = Chronicle {}
+  expect not facts.any(fact => chronicle.has(fact))
+  for _ in 0..2 { chronicle.enter(facts, Moment.epoch()) }
+  expect facts.all(fact => chronicle.has(fact))
+  expect chronicle.score_of("ann") == Score { ants: 5, mills: 1, beetles: 1 }
+  expect chronicle.runs == Runs { current: 1, longest: 1 }
 }

@@ -1,15 +1,13 @@
 // The state that all connections share. A change runs on a draft, so if it fails or panics, the
 // game stays as it was and the other players carry on.
-import shared_state { SharedState, Table, Tx, Visitor }
+import shared_state { Queue, SharedState, Table, Tx, Visitor }
 import tasks
 import ./chart { Chart }
-import ./chronicle { Delivery }
+import ./chronicle { Delivery, Fact }
 import ./colony { Colony, News }
-import ./goal { Tally }
 import ./name { Name }
 import ./orders { Order }
 import ./pace { Pace }
-import ./record { Record }
 import ./reports
 import ./scout { Report, Scout }
 
@@ -27,10 +25,8 @@ pub type Game {
   scouts: Table<Name, Scout> = Table(),
   outboxes: Table<Name, Outbox> = Table(),
   watchers: Set<Name> = Set(),
-  departed: Set<Name> = Set(),            // since the last tick
-  unsaved: Table<Int, Record> = Table(),  // the records of mills that are over, by number
-  pub readonly unsaved_results: List<Tally> = [],
-  pub readonly unsaved_deliveries: List<Delivery> = [],
+  departed: Set<Name> = Set(),  // since the last tick
+  unsaved: Queue<Fact> = Queue(),
   last_delivery: Int = 0,
 }
 
@@ -124,33 +120,26 @@ pub fn keep_time() {
   }
 }
 
-// ## Records
+// ## Saving
 
 fn Game.keep_until_saved(edit self, news: News) {
-  if news is :mill(:over(record)) { @unsaved.put(record.number, record) }
-  if news is :camp_ended(tally) { @unsaved_results.push(tally) }
+  if news is :mill(:over(record)) { @unsaved.push_back(:mill(record)) }
+  if news is :camp_ended(tally) { @unsaved.push_back(:camp(tally)) }
   if news is :beetle(:home(_, scout)) {
     @last_delivery += 1
-    @unsaved_deliveries.push(Delivery { number: @last_delivery, scout })
+    @unsaved.push_back(:beetle(Delivery { number: @last_delivery, scout }))
   }
 }
 
-pub fn Game.records_to_save(self) -> List<Record> {
-  @unsaved.keys().map(number => @unsaved.at(number)) + @colony.mills.ledger.open_records
+// What has ended since the last save, and the records so far of the mills that aren't over.
+pub fn Game.facts_to_save(self) -> List<Fact> {
+  var facts = List<Fact>()
+  @unsaved.each(fact => facts.push(fact))
+  facts + @colony.mills.ledger.open_records.map(record => Fact.mill(record))
 }
 
 // A mill may have ended while an earlier record of it was being saved. Its last one is then kept.
-pub fn Game.forget_saved(edit self, saved: [Record]) {
-  @unsaved.retain((_, record) => not saved.has(record))
-}
-
-pub fn Game.forget_deliveries(edit self, saved: [Delivery]) {
-  @unsaved_deliveries.retain(delivery => not saved.has(delivery))
-}
-
-pub fn Game.forget_results(edit self, saved: [Tally]) {
-  @unsaved_results.retain(tally => not saved.has(tally))
-}
+pub fn Game.forget_saved(edit self, saved: [Fact]) { @unsaved.retain(fact => not saved.has(fact)) }
 
 // ## Players
 

@@ -1,6 +1,7 @@
 import random
 import ./ant { Ant }
 import ./ground { Ground, Leaf, Pile }
+import ./record { Record }
 import ./staging { at, empty_colony, run, stage_ring }
 import ./beetles { Beetle }
 import ./grid { Cell, Direction, route }
@@ -18,13 +19,13 @@ test "a player who doesn't read is cut off, and the others aren't" {
 }
 
 test "a mill's last record is kept until that very record has been saved" {
-  last = Record { number: 1, starved: 9 }
+  last = Fact.mill(Record { number: 1, starved: 9 })
   var game = Game.new(1, 100, 4, 0)
-  game.unsaved.put(1, last)
-  game.forget_saved([Record { number: 1, starved: 8 }])
-  expect game.records_to_save() == [last]
+  game.unsaved.push_back(last)
+  game.forget_saved([:mill(Record { number: 1, starved: 8 })])
+  expect game.facts_to_save() == [last]
   game.forget_saved([last])
-  expect game.records_to_save() == []
+  expect game.facts_to_save() == []
 }
 
 test "a mill's first and last ants starve in the seconds that were announced" {
@@ -46,7 +47,7 @@ test "a mill's first and last ants starve in the seconds that were announced" {
 
   expect announced
     == "* MILL 1 at 40,10! 10 caught. The first starves in {deaths[0]}s, the last in {deaths[9]}s.\n"
-  expect game.records_to_save() == [Record { number: 1, most_caught: 10, starved: 10 }]
+  expect game.facts_to_save() == [:mill(Record { number: 1, most_caught: 10, starved: 10 })]
 }
 
 test "of two scouts who reach for the same ants in one tick, the first by name gets them" {
@@ -162,6 +163,10 @@ fn game_with_beetle(ants: Int) -> Game {
 }
 
 fn Game.beetle(self, number: Int) -> Beetle { @colony.beetles.fallen[number - 1] }
+
+fn Game.deliveries_to_save(self) -> List<Delivery> {
+  @facts_to_save().filter_map(fact => if fact is :beetle(delivery) { delivery } else { none })
+}
 
 // Plays until the player is sent a line that begins with those words, and returns all it was sent.
 fn Game.play_until(edit self, name: Name, plan: [Order], words: Str) -> List<Text> {
@@ -383,7 +388,7 @@ fn judge_game(seed: Int, plans: [Errands; 2]) -> Int {
       if now.state is :home(scout) and now != was { credited.push(scout) }
     }
 
-    expect game.unsaved_deliveries.map(delivery => delivery.scout) == credited
+    expect game.deliveries_to_save().map(delivery => delivery.scout) == credited
     expect game.colony.tally().carriers.sorted() == credited.sorted()
   }
 
@@ -813,7 +818,7 @@ test "a party brings home a beetle that was under a leaf" {
   _ = game.play_until("bo", [:drag(:beetle(none))], "> The leaf lies at 13,8")
   told = game.play_until("ann", fetch + [:go(:home)], broken_up)
   expect told.has("* ann's party brought beetle 1 home.")
-  expect game.unsaved_deliveries == [Delivery { number: 1, scout: "ann" }]
+  expect game.deliveries_to_save() == [Delivery { number: 1, scout: "ann" }]
 }
 
 // Whether ann still has all 40 after waiting that long, and then walking to a cell that's far off.
@@ -1026,7 +1031,7 @@ fn checksum_without_scouts(seed: Int) -> u64 {
     }
   }
 
-  expect game.records_to_save().any(record => record.most_caught > 0)
+  expect game.facts_to_save().any(fact => fact is :mill(record) and record.most_caught > 0)
   sum
 }
 

@@ -46,7 +46,7 @@ fn serve(address: net.Address) {
     background: () => { _ = tasks.all(game.keep_time, scribe.keep_saving) },
   )
   if not has_listened { tasks.quit(1) }
-  scribe.save_records()
+  scribe.save()
 }
 
 // The exit code is 2 for a bad option, 3 if the data is in use, 4 if it's damaged, and 1 for any

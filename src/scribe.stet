@@ -1,4 +1,4 @@
-// Copies the records from the game to the chronicle. It's a task of its own, so a slow or
+// Copies facts from the game to the chronicle. It's a task of its own, so a slow or
 // full disk doesn't stop the colony.
 import shared_state
 import tasks
@@ -8,36 +8,22 @@ import ./game { Shared }
 
 const save_interval = 1s
 
-// If this fails, the game keeps the records for the next try.
-pub fn save_records() {
+// If this fails, the game keeps the facts for the next try.
+pub fn save() {
   // These are read and saved together, so that no result is kept without its beetles' scores.
-  (records, deliveries, results) = shared_state.read(
-    Shared,
-    game => (game.records_to_save(), game.unsaved_deliveries, game.unsaved_results),
-  )
-  has_news = records.any(record => not database.state().has(record))
-    or deliveries.any(delivery => not database.state().has_delivery(delivery))
-    or results.any(tally => not database.state().has_result(tally.camp))
-  if has_news {
-    database.change(rules.no_caller(), (chronicle, tx) => {
-      chronicle.enter(records, tx.now)
-      for delivery in deliveries { chronicle.enter_delivery(delivery) }
-      for tally in results { chronicle.enter_result(tally) }
-    })
+  facts = shared_state.read(Shared, game => game.facts_to_save())
+  if facts.any(fact => not database.state().has(fact)) {
+    database.change(rules.no_caller(), (chronicle, tx) => chronicle.enter(facts, tx.now))
   }
 
-  shared_state.change(Shared, (game, _) => {
-    game.forget_saved(records)
-    game.forget_deliveries(deliveries)
-    game.forget_results(results)
-  })
+  shared_state.change(Shared, (game, _) => game.forget_saved(facts))
 }
 
 // Runs until it's canceled.
 pub fn keep_saving() {
   var is_failing = false
   while tasks.sleep(save_interval) is :woke {
-    save_records() catch e {
+    save() catch e {
       if not is_failing {
         Log.line("can't save the records, and will keep trying: {e}")
       }
