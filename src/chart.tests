@@ -1,6 +1,5 @@
-import ./ant { Ant }
 import ./ground { Ground }
-import ./staging { at, empty_colony, run, stage_ring }
+import ./staging { add_ants, at, colony_with_mill, empty_colony, run }
 
 test "the map's labels line up with its cells, and it fits a terminal" {
   var colony = Colony(1, 0)
@@ -14,12 +13,8 @@ test "the map's labels line up with its cells, and it fits a terminal" {
 }
 
 test "the map shows a mill, fresh scent, a leaf, and crowds as its legend says" {
-  var colony = empty_colony()
-  stage_ring(edit colony, at(20, 10), 10)
-  _ = run(edit colony, 40)
-  for x, ants in [1, 2, 3, 9, 10] {
-    for _ in 0..ants { colony.add_ant(Ant(at(x, 13), :n)) }
-  }
+  var colony = colony_with_mill(at(20, 10), 10)
+  for x, ants in [1, 2, 3, 9, 10] { add_ants(edit colony, at(x, 13), ants) }
 
   colony.ground.lay_lure(at(6, 13), "ann")
   colony.ground.add_leaf(at(9, 13))

@@ -2,7 +2,7 @@ import random
 import ./ant { Ant }
 import ./ground { Ground, Leaf, Pile }
 import ./record { Record }
-import ./staging { at, empty_colony, run, stage_ring }
+import ./staging { add_ants, at, empty_colony, led, nobody_came, run, stage_ring }
 import ./beetles { Beetle }
 import ./grid { Cell, Direction, route }
 
@@ -52,7 +52,7 @@ test "a mill's first and last ants starve in the seconds that were announced" {
 
 test "of two scouts who reach for the same ants in one tick, the first by name gets them" {
   var colony = empty_colony()
-  for _ in 0..50 { colony.add_ant(Ant(colony.ground.camp, :n)) }
+  add_ants(edit colony, at(10, 10), 50)
   var game = Game { colony: Frozen.of(colony), pace: 4 }, tx = Tx.for_test()
   for name in each<[Name; 2]>(["ann", "bo"], ["bo", "ann"]) {
     expect game.join(name) and game.give_order(name, :lead)
@@ -115,9 +115,7 @@ fn game_in(take colony: Colony) -> Game {
 }
 
 fn Game.add_ants(edit self, cell: Cell, count: Int) {
-  @colony.edit_value(colony => {
-    for _ in 0..count { colony.add_ant(Ant(cell, :n)) }
-  })
+  @colony.edit_value(colony => add_ants(edit colony, cell, count))
 }
 
 // Gives the orders, lets time pass, and returns the lines that the player has been sent.
@@ -130,7 +128,6 @@ fn Game.play(edit self, name: Name, plan: [Order], ticks: Int) -> List<Text> {
   @take_outbox(name).text.lines().map(line => copy line)
 }
 
-const led_40 = "> You lead a party of 40. Take it to food or home."
 const broken_up = "> Your party has broken up."
 
 test "a scout is told once when its party feeds, starves or loses its scent" {
@@ -148,7 +145,7 @@ test "a scout is told once when its party feeds, starves or loses its scent" {
 test "a scout who dismisses its party is told only that" {
   var game = game_in(empty_colony())
   game.add_ants(at(10, 10), 40)
-  expect game.play("ann", [:lead, :dismiss], 10) == [led_40, "> Your party goes its own way."]
+  expect game.play("ann", [:lead, :dismiss], 10) == [led(40), "> Your party goes its own way."]
 }
 
 // ## Beetles
@@ -189,7 +186,7 @@ test "a party carries a beetle home at half speed, around the food that's in its
   center = game.colony.ground.way(at(10, 10), site)[8]
   game.colony.edit_value(colony => colony.ground.add_pile(Pile { center, crumbs: 999 }))
   expect game.play_until("ann", fetch + [:go(:home)], lifts)
-    == [led_40, "> You're at {site.label()}.", "> Your party lifts beetle 1. Take it home."]
+    == [led(40), "> You're at {site.label()}.", "> Your party lifts beetle 1. Take it home."]
 
   way = game.colony.ground.way_for_party(site, at(10, 10))
   for cell in way[..way.size - 2] {
@@ -432,10 +429,6 @@ fn Game.is_any_ant_drawn(self) -> Bool {
     or @colony.ground.patches.any(patch => patch.call is not none)
 }
 
-fn led(party: Int) -> Text { "> You lead a party of {party}. Take it to food or home." }
-
-const nobody_came = "> No ant came near enough to follow you."
-
 test "a call gathers 25 ants at a beetle in 6 seconds, for no scent, and they carry it home" {
   var game = game_with_beetle(0)
   site = game.beetle(1).cell
@@ -452,13 +445,13 @@ test "a call gathers 25 ants at a beetle in 6 seconds, for no scent, and they ca
 test "a call ends as soon as the party has 40, and the other ants go their own way" {
   var game = game_with_scouts(at(40, 14), at(10, 10))
   game.scatter_ants(at(40, 14), 3, 60)
-  expect game.play("ann", [:call], 5) == [led_40]
+  expect game.play("ann", [:call], 5) == [led(40)]
   _ = game.play("ann", [], 8)
   expect not game.is_any_ant_drawn() and game.colony.party_size("ann") == 40
   expect game.colony.ants.count(ant => ant.cell.steps_to(at(40, 14)) > 1) == 20
 
   // With no room in the party, a call draws nobody.
-  expect game.play("ann", [:call], 1) == [led_40] and not game.is_any_ant_drawn()
+  expect game.play("ann", [:call], 1) == [led(40)] and not game.is_any_ant_drawn()
 }
 
 test "an ant that's out of reach keeps to its trail, and the call fails after 6 seconds" {
@@ -481,7 +474,7 @@ test "a call takes nobody from another party, and fills up one that carries a be
   expect game.colony.party_size("bo") == 30 and game.beetle(1).state == :carried("bo")
 
   game.add_ants(game.beetle(1).cell.toward(:e, 4) else panic("that's on the map"), 15)
-  expect game.play("bo", [:call], 24) == [led_40]
+  expect game.play("bo", [:call], 24) == [led(40)]
   expect game.colony.party_size("bo") == 40 and game.beetle(1).state == :carried("bo")
 }
 
@@ -506,7 +499,7 @@ test "two callers in one place both fill their parties at once" {
   var game = game_with_scouts(at(20, 10), at(20, 10))
   game.add_ants(at(24, 10), 90)
   _ = game.play("bo", [:call], 0)
-  expect game.play("ann", [:call], 4) == [led_40] and game.play("bo", [], 0) == [led_40]
+  expect game.play("ann", [:call], 4) == [led(40)] and game.play("bo", [], 0) == [led(40)]
 }
 
 test "a call draws no more ants once its scout stops or leaves" {
@@ -605,7 +598,7 @@ test "a party that's gathered on a leaf in a mill holds until it's home" {
   _ = game.play_until("ann", [], "* MILL 1")
   _ = game.play("ann", [], 40)
   plan: List<Order> = [:drag(:mill(none)), each<Order>(:call, :lead), :go(:home)]
-  expect reports_in(game.play_until("ann", plan, broken_up))[1..] == [led_40, broken_up]
+  expect reports_in(game.play_until("ann", plan, broken_up))[1..] == [led(40), broken_up]
   expect game.colony.ground.at(game.scouts.at("ann").cell).terrain is :camp
 }
 
@@ -912,7 +905,7 @@ const starved = "> Your party has starved."
 test "a party's scout alone is warned 30 seconds before it starves, and is told when it has" {
   var game = usual_game(9)
   expect reports_in(game.play_until("ann", [:lead, :go(:away(:n, 5))], starving))
-    == [led_40, "> You're at 36,9.", "{starving} The first starves in 30s."]
+    == [led(40), "> You're at 36,9.", "{starving} The first starves in 30s."]
   expect game.colony.age == 383  // That's 95.75 seconds.
 
   expect reports_in(game.play("ann", [], 119)) == [] and game.colony.party_size("ann") == 40

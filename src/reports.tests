@@ -2,18 +2,18 @@
 import random
 import ./ant { Ant }
 import ./ground { Pile }
-import ./staging { at, empty_colony, run, stage_ring }
+import ./staging { add_ants, at, empty_colony, run, stage_ring }
 
 test "status and who give each count under its own name" {
   var colony = empty_colony(), rng = random.new(1)
   stage_ring(edit colony, at(40, 10), 12)
   _ = run(edit colony, 39)
   colony.ground.add_pile(Pile { center: at(20, 20), crumbs: 9 })
-  for _ in 0..3 { colony.add_ant(Ant(at(20, 20), :n)) }
+  add_ants(edit colony, at(20, 20), 3)
   _ = run(edit colony, 1)
-  for _ in 0..4 { colony.add_ant(Ant(at(60, 20), :n)) }
+  add_ants(edit colony, at(60, 20), 4)
   colony.recruit("bo", at(60, 20))
-  for _ in 0..2 { colony.add_ant(Ant(at(60, 20), :n)) }
+  add_ants(edit colony, at(60, 20), 2)
   colony.add_ant(Ant.hatch(colony.ground.camp, edit rng))
 
   expect status(colony, 4) == """

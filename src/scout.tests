@@ -3,20 +3,16 @@ import ./census { Census }
 import ./grid { Direction }
 import ./ground { Pile }
 import ./orders { Place }
-import ./reports
-import ./staging { at, empty_colony, run, stage_ring }
+import ./staging {
+  add_ants, at, colony_with_mill, empty_colony, led, nobody_came, play, run, run_with, scout_with,
+  stage_ring,
+}
 
-// Gives the orders, lets time pass, and returns what the player is told.
-fn play(edit scout: Scout, edit colony: Colony, plan: [Order], ticks: Int) -> List<Text> {
-  for order in plan { expect scout.give(order) }
-
-  var told = List<Text>()
-  for _ in 0..ticks {
-    if scout.act(edit colony) is some(report) { told.push(reports.from_scout(report, 4)) }
-    _ = colony.tick()
-  }
-
-  told
+fn scout_with_party(edit colony: Colony, cell: Cell) -> Scout {
+  var scout = Scout("ann", cell)
+  add_ants(edit colony, cell, 40)
+  _ = play(edit scout, edit colony, [:lead], 1)
+  scout
 }
 
 test "a scout takes a step a tick, and follows its orders in turn" {
@@ -78,9 +74,7 @@ test "only so many orders can wait, and stop drops them" {
 }
 
 test "scent laid from a mill to the camp draws the ants out" {
-  var colony = empty_colony(), scout = Scout("ann", at(25, 13))
-  stage_ring(edit colony, at(30, 10), 100)
-  _ = run(edit colony, 40)
+  var colony = colony_with_mill(), scout = Scout("ann", at(25, 13))
   expect play(edit scout, edit colony, [:go(:mill(1)), :lay(:home)], 60)
     == ["> You're at 28,13.", "> Your scent reaches 10,10. Drops left: 29."]
   expect colony.mills.turning.is_empty()
@@ -105,38 +99,30 @@ test "a scout fetches the nearest leaf, and drags it at half speed" {
 }
 
 test "of two scouts who pull at a leaf, one gets it" {
-  var colony = empty_colony(), ann = Scout("ann", at(20, 20)), bo = Scout("bo", at(20, 20))
-  colony.ground.add_leaf(at(20, 20))
-  expect ann.give(:drag(:away(:e, 3))) and bo.give(:drag(:away(:w, 3)))
-  var told = List<Report?>()
-  for _ in 0..10 {
-    told.push(ann.act(edit colony))
-    told.push(bo.act(edit colony))
-    _ = colony.tick()
-  }
+  var colony = empty_colony()
+  var scouts = [
+    scout_with("ann", at(20, 20), [:drag(:away(:e, 3))]),
+    scout_with("bo", at(20, 20), [:drag(:away(:w, 3))]),
+  ]
 
-  expect told.filter_map(report => reports.from_scout(try report, 4))
+  colony.ground.add_leaf(at(20, 20))
+  expect run_with(edit scouts, edit colony, 10).reports
     == ["> The leaf has been taken from you.", "> The leaf lies at 23,20."]
 }
 
 test "a leaf across a ring turns the ants off it" {
-  var colony = empty_colony(), scout = Scout("ann", at(22, 13))
+  var colony = colony_with_mill(), scout = Scout("ann", at(22, 13))
   colony.ground.add_leaf(at(22, 13))
-  stage_ring(edit colony, at(30, 10), 100)
-  _ = run(edit colony, 40)
   expect play(edit scout, edit colony, [:drag(:mill(1))], 35) == ["> The leaf lies at 28,13."]
   expect colony.ants.count(ant => ant.is_caught()) < 100
   expect colony.ants.all(ant => not colony.ground.at(ant.cell).is_blocked())
 }
 
 test "a party follows its scout out of a mill, and breaks up at the food" {
-  var colony = empty_colony(), scout = Scout("ann", at(28, 13))
+  var colony = colony_with_mill(), scout = Scout("ann", at(28, 13))
   colony.ground.add_pile(Pile { center: at(10, 22), crumbs: 999 })
   for y in 12..25 { colony.ground.add_rock(at(20, y)) }
-  stage_ring(edit colony, at(30, 10), 100)
-  _ = run(edit colony, 40)
-  expect play(edit scout, edit colony, [:lead], 24)
-    == ["> You lead a party of 40. Take it to food or home."]
+  expect play(edit scout, edit colony, [:lead], 24) == [led(40)]
   expect Census.of_ants(colony.ants) == Census { led: 40, caught: 60 }
 
   _ = play(edit scout, edit colony, [:go(:food)], 22)
@@ -144,43 +130,32 @@ test "a party follows its scout out of a mill, and breaks up at the food" {
 }
 
 test "at a mill, a scout gathers the caught ants before any passer-by" {
-  var colony = empty_colony(), scout = Scout("ann", at(28, 13))
-  stage_ring(edit colony, at(30, 10), 20)
-  _ = run(edit colony, 40)
+  var colony = colony_with_mill(ants: 20), scout = Scout("ann", at(28, 13))
   stage_ring(edit colony, at(30, 10), 100)
-  expect play(edit scout, edit colony, [:lead], 24)
-    == ["> You lead a party of 40. Take it to food or home."]
+  expect play(edit scout, edit colony, [:lead], 24) == [led(40)]
   expect colony.ants[..20].all(ant => ant.leader == "ann")
   expect Census.of_ants(colony.ants) == Census { led: 40, searching: 80 }
 }
 
 test "beside a turning mill, only caught ants join a caller" {
-  var colony = empty_colony(), scout = Scout("ann", at(each(27, 28), 13))
-  stage_ring(edit colony, at(30, 10), 100)
-  _ = run(edit colony, 40)
+  var colony = colony_with_mill(), scout = Scout("ann", at(each(27, 28), 13))
   for _ in 0..50 { colony.add_ant(Ant(at(26, 13), :w)) }
-  expect play(edit scout, edit colony, [:call], 24)
-    == ["> You lead a party of 40. Take it to food or home."]
+  expect play(edit scout, edit colony, [:call], 24) == [led(40)]
   expect colony.ants[..100].count(ant => ant.leader == "ann") == 40
 }
 
 test "two scouts can lead parties along the same way, and don't share an ant" {
-  var colony = empty_colony(), scouts = ["ann", "bo"].map(name => Scout(name, at(10, 10)))
-  for _ in 0..70 { colony.add_ant(Ant(at(10, 10), :n)) }
-  for edit scout in scouts { expect scout.give(:lead) and scout.give(:go(:away(:e, 30))) }
-  for _ in 0..60 {
-    for edit scout in scouts { _ = scout.act(edit colony) }
-    _ = colony.tick()
-  }
-
+  plan: List<Order> = [:lead, :go(:away(:e, 30))]
+  var colony = empty_colony()
+  var scouts = ["ann", "bo"].map(name => scout_with(name, at(10, 10), plan))
+  add_ants(edit colony, at(10, 10), 70)
+  _ = run_with(edit scouts, edit colony, 60)
   expect colony.party_size("ann") == 40 and colony.party_size("bo") == 30
   expect colony.ants.all(ant => ant.cell == at(40, 10))
 }
 
 test "a party breaks up when it's dismissed, or its scout has gone" {
-  var colony = empty_colony(), scout = Scout("ann", at(30, 20))
-  for _ in 0..40 { colony.add_ant(Ant(at(30, 20), :n)) }
-  _ = play(edit scout, edit colony, [:lead], 1)
+  var colony = empty_colony(), scout = scout_with_party(edit colony, at(30, 20))
   expect colony.party_size("ann") == 40
   if each(true, false) {
     _ = play(edit scout, edit colony, [:dismiss], 1)
@@ -192,26 +167,22 @@ test "a party breaks up when it's dismissed, or its scout has gone" {
 }
 
 test "where two parties part, each follows its own scout, and only that scout can dismiss it" {
-  var colony = empty_colony(), ann = Scout("ann", at(30, 20)), bo = Scout("bo", at(30, 20))
-  for _ in 0..80 { colony.add_ant(Ant(at(30, 20), :n)) }
-  expect ann.give(:lead) and ann.give(:go(:away(:e, 10)))
-  expect bo.give(:lead) and bo.give(:go(:away(:w, 10)))
-  for _ in 0..11 {
-    _ = ann.act(edit colony)
-    _ = bo.act(edit colony)
-    _ = colony.tick()
-  }
+  var colony = empty_colony()
+  var scouts = [
+    scout_with("ann", at(30, 20), [:lead, :go(:away(:e, 10))]),
+    scout_with("bo", at(30, 20), [:lead, :go(:away(:w, 10))]),
+  ]
 
+  add_ants(edit colony, at(30, 20), 80)
+  _ = run_with(edit scouts, edit colony, 11)
   expect colony.ants.count(ant => ant.leader == "ann" and ant.cell == at(40, 20)) == 40
   expect colony.ants.count(ant => ant.leader == "bo" and ant.cell == at(20, 20)) == 40
-  _ = play(edit ann, edit colony, [:dismiss], 1)
+  _ = play(edit scouts[0], edit colony, [:dismiss], 1)
   expect colony.party_size("ann") == 0 and colony.party_size("bo") == 40
 }
 
 test "a party that's led in circles isn't a mill" {
-  var colony = empty_colony(), scout = Scout("ann", at(30, 20))
-  for _ in 0..40 { colony.add_ant(Ant(at(30, 20), :n)) }
-  _ = play(edit scout, edit colony, [:lead], 1)
+  var colony = empty_colony(), scout = scout_with_party(edit colony, at(30, 20))
   for _ in 0..4 {
     square: List<Order> = [
       :go(:away(:n, 4)),
@@ -229,9 +200,7 @@ test "a party that's led in circles isn't a mill" {
 
 // Leads 40 ants that many steps around a loop of eight cells, and lets them go.
 fn lead_in_circles(edit colony: Colony, steps: Int) {
-  var scout = Scout("ann", at(40, 15))
-  for _ in 0..40 { colony.add_ant(Ant(at(40, 15), :n)) }
-  _ = play(edit scout, edit colony, [:lead], 1)
+  var scout = scout_with_party(edit colony, at(40, 15))
   for step in 0..steps {
     _ = play(edit scout, edit colony, [:go(:away(Direction.e.turned(step), 1))], 1)
     expect colony.ants.all(ant => ant.cell == scout.cell)
@@ -249,17 +218,10 @@ test "laps behind a scout don't count toward a mill, but the ants' own laps afte
 
 test "with no ant near, there's no party" {
   var colony = empty_colony(), scout = Scout("ann", at(30, 20))
-  expect play(edit scout, edit colony, [:lead], 24) == ["> No ant came near enough to follow you."]
+  expect play(edit scout, edit colony, [:lead], 24) == [nobody_came]
 }
 
 // ## Keeping a party
-
-fn scout_with_party(edit colony: Colony, cell: Cell) -> Scout {
-  var scout = Scout("ann", cell)
-  for _ in 0..40 { colony.add_ant(Ant(cell, :n)) }
-  _ = play(edit scout, edit colony, [:lead], 1)
-  scout
-}
 
 test "whatever the order, a scout leads its party around food and the camp" {
   var colony = empty_colony(), scout = scout_with_party(edit colony, at(30, 10))

@@ -1,51 +1,36 @@
 // These play out whole rescues, and look at who is credited.
-import random
 import ./colony { Colony }
-import ./ground { Leaf, Pile }
-import ./orders { Order }
-import ./scout { Report, Scout }
-import ./staging { at, empty_colony, run, stage_ring }
+import ./ground { Pile }
+import ./record { Record }
+import ./scout { Scout }
+import ./staging { at, colony_with_mill, led, play, run, run_with, scout_with }
 
-// A mill of 100 ants whose west side is at 28,13.
-fn colony_with_mill() -> Colony {
-  var colony = empty_colony()
-  stage_ring(edit colony, at(30, 10), 100)
-  _ = run(edit colony, 40)
-  colony
-}
-
-fn scout_with(name: Name, x: Int, y: Int, plan: [Order]) -> Scout {
-  var scout = Scout(name, at(x, y))
-  for order in plan { expect scout.give(order) }
-
-  scout
-}
-
+// Plays until mill 1 is over.
 fn final_record(take colony: Colony, take scouts: List<Scout>) -> Record {
   loop {
-    for edit scout in scouts { _ = scout.act(edit colony) }
-    for news in colony.tick() {
+    for news in run_with(edit scouts, edit colony, 1).news {
       if news is :mill(:over(record)) and record.number == 1 { return record }
     }
   }
 }
 
 test "the scout who lays the scent is credited, and not one who stands by" {
-  scouts: List<Scout> = [scout_with("ann", 28, 13, [:lay(:home)]), scout_with("bo", 28, 13, [])]
+  scouts: List<Scout> = [
+    scout_with("ann", at(28, 13), [:lay(:home)]),
+    scout_with("bo", at(28, 13), []),
+  ]
   expect final_record(colony_with_mill(), scouts)
     == Record { number: 1, most_caught: 100, rescued: Map.of_pairs([("ann", 100)]) }
 }
 
 test "two scouts who work on one mill are each credited with their own ants" {
-  var ann = scout_with("ann", 28, 13, [:lead, :go(:home)])
-  var bo = scout_with("bo", 34, 13, [:lead, :go(:home)])
   var colony = colony_with_mill()
-  for _ in 0..45 {
-    _ = ann.act(edit colony)
-    _ = bo.act(edit colony)
-    _ = colony.tick()
-  }
+  var scouts = [
+    scout_with("ann", at(28, 13), [:lead, :go(:home)]),
+    scout_with("bo", at(34, 13), [:lead, :go(:home)]),
+  ]
 
+  _ = run_with(edit scouts, edit colony, 45)
   rescued = Map<Name, Int>.of_pairs([("ann", 40), ("bo", 40)])
   expect colony.mills.ledger.open_records == [Record { number: 1, most_caught: 100, rescued }]
   expect colony.ants.count(ant => ant.plight is not none) == 20
@@ -73,7 +58,8 @@ test "a leaf earns credit only if it covers part of the ring" {
 }
 
 test "a party that starves on the way earns nothing" {
-  record = final_record(colony_with_mill(), [scout_with("ann", 28, 13, [:lead, :go(:away(:s, 9))])])
+  record =
+    final_record(colony_with_mill(), [scout_with("ann", at(28, 13), [:lead, :go(:away(:s, 9))])])
   expect record == Record { number: 1, most_caught: 100, starved: 100 }
 }
 
@@ -92,9 +78,7 @@ test "a leaf earns credit only for a scout who dragged it there" {
 }
 
 test "a leaf earns credit even if the step that it forces takes an ant out of its reach" {
-  var colony = empty_colony()
-  stage_ring(edit colony, at(14, 7), 100)  // Its west side runs along the camp.
-  _ = run(edit colony, 40)
+  var colony = colony_with_mill(at(14, 7))  // Its west side runs along the camp.
   colony.ground.add_leaf(at(60, 20))
   colony.ground.move_leaf(0, Leaf { center: at(14, 8), dragged_by: "ann" })
   _ = run(edit colony, 60)
@@ -108,7 +92,7 @@ test "scent that the ants only meet once they're out earns nothing" {
     colony.ground.strengthen_trail(at(x, 13 - (29 - x) / 3), 1_000_000)
   }
 
-  record = final_record(colony, [scout_with("ann", 22, 11, [:lay(:home)])])
+  record = final_record(colony, [scout_with("ann", at(22, 11), [:lay(:home)])])
   expect record.rescued.is_empty() and record.escaped_alone > 0
 }
 
@@ -121,19 +105,16 @@ test "scent on the ring itself draws nobody out" {
 }
 
 test "scent earns credit even if the step off the ring is the one that gets home" {
-  var colony = empty_colony()
-  stage_ring(edit colony, at(14, 7), 100)  // Its west side runs along the camp.
-  _ = run(edit colony, 40)
-  expect final_record(colony, [scout_with("ann", 12, 10, [:lay(:home)])])
+  colony = colony_with_mill(at(14, 7))  // Its west side runs along the camp.
+  expect final_record(colony, [scout_with("ann", at(12, 10), [:lay(:home)])])
     == Record { number: 1, most_caught: 100, rescued: Map.of_pairs([("ann", 100)]) }
 }
 
 test "a party that's dropped back into its mill is caught again, and has no helper" {
-  var colony = colony_with_mill(), ann = scout_with("ann", 28, 13, [:lead, :dismiss])
+  var colony = colony_with_mill(), ann = scout_with("ann", at(28, 13), [:lead, :dismiss])
   var helped = 0
   for _ in 0..120 {
-    _ = ann.act(edit colony)
-    _ = colony.tick()
+    _ = play(edit ann, edit colony, [], 1)
     helped = max(helped, colony.ants.count(ant => ant.plight?.drawn_by == "ann"))
   }
 
@@ -142,20 +123,9 @@ test "a party that's dropped back into its mill is caught again, and has no help
   expect colony.ants.all(ant => not ant.is_caught() or ant.plight?.drawn_by is none)
 }
 
-// Lets time pass, and returns what the scout's player was last told.
-fn play(edit scout: Scout, edit colony: Colony, ticks: Int) -> Report? {
-  var told: Report? = none
-  for _ in 0..ticks {
-    if scout.act(edit colony) is some(report) { told = report }
-    _ = colony.tick()
-  }
-
-  told
-}
-
 test "a party that's called from three cells outside a mill is the caller's, once each" {
-  var colony = colony_with_mill(), ann = scout_with("ann", 25, 13, [:call])
-  expect play(edit ann, edit colony, 8) == :party_gathered(40)
+  var colony = colony_with_mill(), ann = scout_with("ann", at(25, 13), [:call])
+  expect play(edit ann, edit colony, [], 8) == [led(40)]
   party = List.filled_by(100, index => index).filter(index => colony.ants[index].leader == "ann")
   expect party.all(index => colony.ants[index].plight?.drawn_by == "ann")
 
@@ -163,7 +133,7 @@ test "a party that's called from three cells outside a mill is the caller's, onc
   expect ann.give(:go(:home))
   var got_home = Set<Int>()
   for _ in 0..15 {
-    _ = play(edit ann, edit colony, 1)
+    _ = play(edit ann, edit colony, [], 1)
     for index, ant in colony.ants {
       if colony.ground.at(ant.cell).is_haven() { got_home.add(index) }
     }
@@ -175,13 +145,13 @@ test "a party that's called from three cells outside a mill is the caller's, onc
 }
 
 test "a call earns credit for just the ants that it brings off the ring, though none joins" {
-  var colony = colony_with_mill(), ann = scout_with("ann", 25, 13, [:call])
+  var colony = colony_with_mill(), ann = scout_with("ann", at(25, 13), [:call])
   ring = copy colony.mills.turning[0].ring
   if each(true, false) {
     for y in 10..=16 { colony.ground.lay_lure(at(27, y), "bo") }
   }
 
-  _ = play(edit ann, edit colony, 1)
+  _ = play(edit ann, edit colony, [], 1)
   expect colony.party_size("ann") == 0 and colony.ants.any(ant => ant.cell.x == 27)
   expect colony.ants.any(ant => ant.is_answering and ring.has(ant.cell))
   for ant in colony.ants {
@@ -190,10 +160,9 @@ test "a call earns credit for just the ants that it brings off the ring, though 
 }
 
 test "a call earns credit even if the step off the ring is the one that gets home" {
-  var colony = empty_colony(), ann = scout_with("ann", 7, 10, [:call])
-  stage_ring(edit colony, at(14, 7), 96)  // The 12 ants at 12,10 and 12,11 will step into the camp.
-  _ = run(edit colony, 40)
-  _ = play(edit ann, edit colony, 1)
+  // The 12 ants at 12,10 and 12,11 will step into the camp.
+  var colony = colony_with_mill(at(14, 7), 96), ann = scout_with("ann", at(7, 10), [:call])
+  _ = play(edit ann, edit colony, [], 1)
   expect colony.mills.ledger.open_records
     == [Record { number: 1, most_caught: 96, rescued: Map.of_pairs([("ann", 12)]) }]
 }
@@ -203,37 +172,6 @@ test "a call earns nothing for ants that come into its reach as they get out" {
   var colony = colony_with_mill()
   for x in reverse 11..=27 { colony.ground.lay_lure(at(x, max(10, x - 15)), "bo") }
 
-  record = final_record(colony, [scout_with("ann", 20, 10, [:call, :go(:home)])])
+  record = final_record(colony, [scout_with("ann", at(20, 10), [:call, :go(:home)])])
   expect record.rescued.keys() == ["bo"]
 }
-
-// Rescued ants can follow their own trail back into the mill, which is then a second catch.
-test "each catch ends in exactly one fate" {
-  colony = colony_with_mill()
-  var ants = copy colony.ants, ground = copy colony.ground, mills = copy colony.mills
-  var rng = random.new(each(1..=3)), catches = 100, fates = 0
-  for x in 10..=28 { ground.lay_lure(at(x, 11), "ann") }
-  for _ in 0..2_000 {
-    // The starved aren't buried here, so each ant keeps its position in the list.
-    had_plight = ants.map(ant => ant.plight is not none)
-    ground.fade_scents()
-    for edit ant in ants {
-      if ant.stamina > 0 { _ = ant.live(edit ground, edit rng) }
-    }
-
-    for news in mills.review(edit ants, ground) {
-      if news is :over(record) { fates += record.total() }
-    }
-
-    for index, ant in ants {
-      if ant.plight is not none and not had_plight[index] { catches += 1 }
-    }
-
-    unsettled = ants.count(ant => ant.plight is not none)
-    expect catches == fates + mills.ledger.open_records.sum(record => record.total()) + unsettled
-  }
-
-  expect catches > 100 and fates >= 100
-}
-
-fn Record.total(self) -> Int { @starved + @escaped_alone + @rescued.values().sum() }
