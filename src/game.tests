@@ -2,9 +2,29 @@ import random
 import ./ant { Ant }
 import ./ground { Ground, Leaf, Pile }
 import ./record { Record }
-import ./staging { add_ants, at, empty_colony, led, nobody_came, run, stage_ring }
+import ./staging {
+  add_ants, at, broken_up, empty_colony, led, lifts, nobody_came, run, stage_ring, starved,
+  starving,
+}
+import ./scene { Scene, colony_with_beetle, lift_a_beetle, reports_in, usual_colony }
 import ./beetles { Beetle }
 import ./grid { Cell, Direction, route }
+
+// ## For scene.tests, which can't reach a Game's private fields
+
+pub fn game_around(take colony: Colony, pace: Pace) -> Game {
+  Game { colony: Frozen.of(colony), pace }
+}
+
+pub fn edit_colony(edit game: Game, change: nonblocking fn(edit Colony)) {
+  game.colony.edit_value(change)
+}
+
+pub fn place_scout(edit game: Game, name: Name, cell: Cell) {
+  game.scouts.put(name, Scout(name, cell))
+}
+
+// ## Players, ticks and saving
 
 test "a player who doesn't read is cut off, and the others aren't" {
   var game = Game.new(1, 100, 4, 0), tx = Tx.for_test()
@@ -34,7 +54,7 @@ test "a mill's first and last ants starve in the seconds that were announced" {
   stage_ring(edit colony, at(40, 10), 4)
   _ = run(edit colony, 100)
   stage_ring(edit colony, at(40, 10), 6)
-  var game = Game { colony: Frozen.of(colony), pace }, tx = Tx.for_test()
+  var game = game_around(colony, pace), tx = Tx.for_test()
   expect game.join("ann")
   while not game.has_output("ann") { game.tick(edit tx) }
   announced = game.take_outbox("ann").text
@@ -53,7 +73,7 @@ test "a mill's first and last ants starve in the seconds that were announced" {
 test "of two scouts who reach for the same ants in one tick, the first by name gets them" {
   var colony = empty_colony()
   add_ants(edit colony, at(10, 10), 50)
-  var game = Game { colony: Frozen.of(colony), pace: 4 }, tx = Tx.for_test()
+  var game = game_around(colony, 4), tx = Tx.for_test()
   for name in each<[Name; 2]>(["ann", "bo"], ["bo", "ann"]) {
     expect game.join(name) and game.give_order(name, :lead)
   }
@@ -107,209 +127,155 @@ test "whatever the scouts do, no ant jumps or is lost, and no scout stands in a 
 
 // ## Parties
 
-// ann and bo have joined it, at the camp.
-fn game_in(take colony: Colony) -> Game {
-  var game = Game { colony: Frozen.of(colony), pace: 4 }
-  expect game.join("ann") and game.join("bo")
-  game
-}
-
-fn Game.add_ants(edit self, cell: Cell, count: Int) {
-  @colony.edit_value(colony => add_ants(edit colony, cell, count))
-}
-
-// Gives the orders, lets time pass, and returns the lines that the player has been sent.
-fn Game.play(edit self, name: Name, plan: [Order], ticks: Int) -> List<Text> {
-  for order in plan { expect @give_order(name, order) }
-
-  var tx = Tx.for_test()
-  for _ in 0..ticks { @tick(edit tx) }
-
-  @take_outbox(name).text.lines().map(line => copy line)
-}
-
-const broken_up = "> Your party has broken up."
-
 test "a scout is told once when its party feeds, starves or loses its scent" {
   var colony = empty_colony()
   colony.ground.add_pile(Pile { center: at(10, 20), crumbs: 999 })
   for y in 0..28 { colony.ground.add_leaf(at(20, y)) }
-  var game = game_in(colony)
-  game.add_ants(at(10, 10), 40)
+  var scene = Scene(colony)
+  scene.add_ants(at(10, 10), 40)
   (goal, ending) = each((at(10, 20), broken_up), (at(15, 10), starved), (at(30, 10), broken_up))
-  told = game.play("ann", [:lead, :go(:spot(goal))], 610)
+  told = scene.play("ann", [:lead, :go(:spot(goal))], 610)
   expect told.filter(line => line.starts_with("> Your party has")) == [ending]
-  expect not game.play("bo", [], 0).has(ending)
+  expect not scene.play("bo", [], 0).has(ending)
 }
 
 test "a scout who dismisses its party is told only that" {
-  var game = game_in(empty_colony())
-  game.add_ants(at(10, 10), 40)
-  expect game.play("ann", [:lead, :dismiss], 10) == [led(40), "> Your party goes its own way."]
+  var scene = Scene(empty_colony())
+  scene.add_ants(at(10, 10), 40)
+  expect scene.play("ann", [:lead, :dismiss], 10) == [led(40), "> Your party goes its own way."]
 }
 
 // ## Beetles
 
-// Beetle 1 has just fallen, and that many ants are at the camp.
-fn game_with_beetle(ants: Int) -> Game {
-  var colony = empty_colony()
-  _ = run(edit colony, 40)
-  var game = game_in(colony)
-  game.add_ants(at(10, 10), ants)
-  game
-}
-
-fn Game.beetle(self, number: Int) -> Beetle { @colony.beetles.fallen[number - 1] }
-
-fn Game.deliveries_to_save(self) -> List<Delivery> {
-  @facts_to_save().filter_map(fact => if fact is :beetle(delivery) { delivery } else { none })
-}
-
-// Plays until the player is sent a line that begins with those words, and returns all it was sent.
-fn Game.play_until(edit self, name: Name, plan: [Order], words: Str) -> List<Text> {
-  var told = @play(name, plan, 0)
-  for _ in 0..720 {
-    latest = @play(name, [], 1)
-    told += latest
-    if latest.any(line => line.starts_with(words)) { return told }
-  }
-
-  panic("that line never came")
-}
-
-const fetch: List<Order> = [:lead, :go(:beetle(none)), :lift]
-const lifts = "> Your party lifts"
-
 test "a party carries a beetle home at half speed, around the food that's in its way" {
-  var game = game_with_beetle(40)
-  site = game.beetle(1).cell
-  center = game.colony.ground.way(at(10, 10), site)[8]
-  game.colony.edit_value(colony => colony.ground.add_pile(Pile { center, crumbs: 999 }))
-  expect game.play_until("ann", fetch + [:go(:home)], lifts)
+  var scene = Scene(colony_with_beetle(40))
+  site = scene.beetle(1).cell
+  center = scene.colony().ground.way(at(10, 10), site)[8]
+  scene.edit_colony(colony => colony.ground.add_pile(Pile { center, crumbs: 999 }))
+  expect scene.play_until("ann", lift_a_beetle + [:go(:home)], lifts)
     == [led(40), "> You're at {site.label()}.", "> Your party lifts beetle 1. Take it home."]
 
-  way = game.colony.ground.way_for_party(site, at(10, 10))
+  way = scene.colony().ground.way_for_party(site, at(10, 10))
   for cell in way[..way.size - 2] {
-    expect game.play("ann", [], 2) == [] and game.scouts.at("ann").cell == cell
-    expect reports.status(game.colony, 4).contains(" 0 carrying, 40 led,")
-    expect reports.open_beetles(game.colony, 4)
+    expect scene.play("ann", [], 2) == [] and scene.ann() == cell
+    expect reports.status(scene.colony(), 4).contains(" 0 carrying, 40 led,")
+    expect reports.open_beetles(scene.colony(), 4)
       .starts_with("Beetle 1 at {cell.label()}: carried by ann's party.")
   }
 
   home = "* ann's party brought beetle 1 home."
-  expect game.play("ann", [], 2) == [home, broken_up, "> You're at 10,10."]
-  expect game.play("bo", [], 0) == [home] and game.colony.larder == 0
-  expect not game.play("bo", [], 200).has("* Beetle 1 has spoiled.")
+  expect scene.play("ann", [], 2) == [home, broken_up, "> You're at 10,10."]
+  expect scene.play("bo", [], 0) == [home] and scene.colony().larder == 0
+  expect not scene.play("bo", [], 200).has("* Beetle 1 has spoiled.")
 }
 
 test "lift waits 6 seconds for a twentieth ant, and then fails" {
-  var game = game_with_beetle(19)
-  game.colony.edit_value(colony => colony.recruit("ann", at(10, 10)))
-  _ = game.play_until("ann", fetch + [:go(:home)], "> You're at")
-  game.add_ants(game.beetle(1).cell, 5)  // These aren't in the party.
-  expect game.play("ann", [], 23) == []
-  expect game.play("ann", [], 1) == [
+  var scene = Scene(colony_with_beetle(19))
+  scene.edit_colony(colony => colony.recruit("ann", at(10, 10)))
+  _ = scene.play_until("ann", lift_a_beetle + [:go(:home)], "> You're at")
+  scene.add_ants(scene.beetle(1).cell, 5)  // These aren't in the party.
+  expect scene.play("ann", [], 23) == []
+  expect scene.play("ann", [], 1) == [
     "> It takes 20 of your party, within one cell of the beetle, to lift it. Your other orders are dropped.",
   ]
 }
 
 test "lift needs a beetle within one cell, and a party that has none" {
   nothing = "> No beetle is lying within one cell of you."
-  var game = game_in(empty_colony())
-  expect game.play("ann", [:lift], 1) == [nothing]
+  var scene = Scene(empty_colony())
+  expect scene.play("ann", [:lift], 1) == [nothing]
 
-  game = game_with_beetle(40)
-  _ = game.play_until("ann", [:lead, :go(:beetle(1)), :go(:away(:e, 2)), :lift], nothing)
-  _ = game.play_until("ann", [:go(:away(:w, 1)), :lift], lifts)
-  expect game.play("ann", [:lift], 1) == ["> Your party is already carrying a beetle."]
+  scene = Scene(colony_with_beetle(40))
+  _ = scene.play_until("ann", [:lead, :go(:beetle(1)), :go(:away(:e, 2)), :lift], nothing)
+  _ = scene.play_until("ann", [:go(:away(:w, 1)), :lift], lifts)
+  expect scene.play("ann", [:lift], 1) == ["> Your party is already carrying a beetle."]
 }
 
 test "twenty can lift a beetle, and it drops when one of them starves" {
-  var game = game_with_beetle(1)
-  _ = game.play("ann", [:lead, :go(:away(:e, 5))], 460)
-  game.add_ants(at(15, 10), 19)
-  _ = game.play_until("ann", [:lead, :go(:beetle(5)), :lift], lifts)
-  site = game.beetle(5).cell
-  while game.colony.starved == 0 {
-    expect game.beetle(5).state == :carried("ann")
-    told = game.play("ann", [], 1)
+  var scene = Scene(colony_with_beetle(1))
+  _ = scene.play("ann", [:lead, :go(:away(:e, 5))], 460)
+  scene.add_ants(at(15, 10), 19)
+  _ = scene.play_until("ann", [:lead, :go(:beetle(5)), :lift], lifts)
+  site = scene.beetle(5).cell
+  while scene.colony().starved == 0 {
+    expect scene.beetle(5).state == :carried("ann")
+    told = scene.play("ann", [], 1)
     expect told.has("> Your party has dropped beetle 5 at {site.label()}.")
-      == (game.colony.starved == 1)
+      == (scene.colony().starved == 1)
   }
 
-  expect game.beetle(5).state == :lying and game.colony.party_size("ann") == 19
-  expect game.colony.tally().starved == 1
-  expect not game.play("bo", [], 0).any(line => line.contains("dropped"))
+  expect scene.beetle(5).state == :lying and scene.colony().party_size("ann") == 19
+  expect scene.colony().tally().starved == 1
+  expect not scene.play("bo", [], 0).any(line => line.contains("dropped"))
 }
 
 test "a beetle that one scout lets go stays there, and counts for the one who brings it home" {
-  var game = game_with_beetle(80)
-  _ = game.play("ann", fetch, 0)
-  _ = game.play_until("bo", fetch, "> No beetle is lying within one cell")
-  expect game.play("bo", [:go(:beetle(none))], 1) == ["> No beetle is lying anywhere."]
-  site = game.beetle(1).cell
+  var scene = Scene(colony_with_beetle(80))
+  _ = scene.play("ann", lift_a_beetle, 0)
+  _ = scene.play_until("bo", lift_a_beetle, "> No beetle is lying within one cell")
+  expect scene.play("bo", [:go(:beetle(none))], 1) == ["> No beetle is lying anywhere."]
+  site = scene.beetle(1).cell
   if each(true, false) {
-    expect game.play("ann", [:dismiss], 1).last()
+    expect scene.play("ann", [:dismiss], 1).last()
       == "> Your party has dropped beetle 1 at {site.label()}."
   } else {
-    game.leave("ann")
-    if each(true, false) { expect game.join("ann") }
-    _ = game.play("bo", [], 1)
+    scene.game.leave("ann")
+    if each(true, false) { scene.join("ann") }
+    _ = scene.play("bo", [], 1)
   }
 
-  expect game.beetle(1).state == :lying and game.beetle(1).cell == site
-  _ = game.play_until("bo", [:lift, :go(:home)], "* bo's party brought beetle 1 home.")
-  expect game.colony.tally().carriers == ["bo"]
-  expect reports.status(game.colony, 4).contains("Camp 1: 1 of 5 beetles home (3 needed),")
-  expect game.play_until("bo", [], "* Camp 1").any(line => line.contains("came home (bo 1),"))
-  expect game.colony.tally().carriers == []
+  expect scene.beetle(1).state == :lying and scene.beetle(1).cell == site
+  _ = scene.play_until("bo", [:lift, :go(:home)], "* bo's party brought beetle 1 home.")
+  expect scene.colony().tally().carriers == ["bo"]
+  expect reports.status(scene.colony(), 4).contains("Camp 1: 1 of 5 beetles home (3 needed),")
+  expect scene.play_until("bo", [], "* Camp 1").any(line => line.contains("came home (bo 1),"))
+  expect scene.colony().tally().carriers == []
 }
 
 test "when a carried beetle spoils, its scout keeps its party and its orders, at full speed" {
-  var game = game_with_beetle(40)
-  _ = game.play("ann", fetch, 235)
-  expect game.play("ann", [:go(:home)], 5).has("* Beetle 1 has spoiled.")
-  steps = game.scouts.at("ann").cell.steps_to(at(10, 10))
-  expect game.play("ann", [], steps - 2) == [] and game.colony.party_size("ann") == 40
-  expect game.play("ann", [], 2) == [broken_up, "> You're at 10,10."]
-  expect game.beetle(1).state == :spoiled and game.colony.tally().carriers == []
+  var scene = Scene(colony_with_beetle(40))
+  _ = scene.play("ann", lift_a_beetle, 235)
+  expect scene.play("ann", [:go(:home)], 5).has("* Beetle 1 has spoiled.")
+  steps = scene.ann().steps_to(at(10, 10))
+  expect scene.play("ann", [], steps - 2) == [] and scene.colony().party_size("ann") == 40
+  expect scene.play("ann", [], 2) == [broken_up, "> You're at 10,10."]
+  expect scene.beetle(1).state == :spoiled and scene.colony().tally().carriers == []
 }
 
 test "a beetle doesn't come home with a scout who climbs in without its party" {
-  var game = game_with_beetle(40)
-  _ = game.play_until("ann", fetch, lifts)
-  game.colony.edit_value(colony => {
+  var scene = Scene(colony_with_beetle(40))
+  _ = scene.play_until("ann", lift_a_beetle, lifts)
+  scene.edit_colony(colony => {
     for cell in at(10, 10).surroundings(2) { colony.ground.add_leaf(cell) }
   })
 
-  game.add_ants(at(10, 10), 40)
-  _ = game.play_until("ann", [:go(:home), :lead], "> Your party has dropped beetle 1")
-  expect game.beetle(1).state == :lying and game.beetle(1).cell.steps_to(at(10, 10)) > 2
+  scene.add_ants(at(10, 10), 40)
+  _ = scene.play_until("ann", [:go(:home), :lead], "> Your party has dropped beetle 1")
+  expect scene.beetle(1).state == :lying and scene.beetle(1).cell.steps_to(at(10, 10)) > 2
 }
 
 test "a party that's led to food drops its beetle outside, and scent laid on the way costs no more" {
-  var game = game_with_beetle(40)
-  _ = game.play_until("ann", fetch, lifts)
-  center = game.beetle(1).cell.toward(:e, 6) else panic("that's on the map")
-  game.colony.edit_value(colony => colony.ground.add_pile(Pile { center, crumbs: 999 }))
-  expect game.play_until("ann", [:lay(:food)], "> Your party has dropped").last() == broken_up
-  expect game.beetle(1).cell.steps_to(center) == 2 and game.scouts.at("ann").scent == 25
+  var scene = Scene(colony_with_beetle(40))
+  _ = scene.play_until("ann", lift_a_beetle, lifts)
+  center = scene.beetle(1).cell.toward(:e, 6) else panic("that's on the map")
+  scene.edit_colony(colony => colony.ground.add_pile(Pile { center, crumbs: 999 }))
+  expect scene.play_until("ann", [:lay(:food)], "> Your party has dropped").last() == broken_up
+  expect scene.beetle(1).cell.steps_to(center) == 2 and scene.scout("ann").scent == 25
 }
 
 test "of two beetles beside it, a party lifts the lower-numbered" {
-  var game = game_with_beetle(40)
-  _ = game.play("ann", [:lead], 120)
+  var scene = Scene(colony_with_beetle(40))
+  _ = scene.play("ann", [:lead], 120)
   plan: List<Order> = [:go(:beetle(2)), :lift, :go(:beetle(1)), :dismiss, :lead, :lift]
-  lifted = game.play("ann", plan, 119).filter(line => line.starts_with(lifts))
+  lifted = scene.play("ann", plan, 119).filter(line => line.starts_with(lifts))
   expect lifted == [2, 1].map(number => "{lifts} beetle {number}. Take it home.")
 }
 
 test "in a living colony, no round trip for a beetle loses its party" {
-  var game = Game.new(each(1..=12), 300, 4, 0)
-  expect game.join("ann")
+  var scene = Scene(Colony(each(1..=12), 300))
   for number in 1..=4 {
-    _ = game.play_until("ann", [:lead], "* Beetle {number} has fallen")
-    told = game.play_until("ann", [:lead, :go(:beetle(number)), :lift, :go(:home)], broken_up)
+    _ = scene.play_until("ann", [:lead], "* Beetle {number} has fallen")
+    told = scene.play_until("ann", [:lead, :go(:beetle(number)), :lift, :go(:home)], broken_up)
     expect told.has("* ann's party brought beetle {number} home.")
   }
 }
@@ -320,7 +286,7 @@ test "in a living colony, no round trip for a beetle loses its party" {
 type Errand = home | food | drag(Direction) | lay(Direction) | hand_over | reconnect
 type Errands = [Errand; 6]
 
-fn Game.begin_errand(edit self, name: Name, errand: Errand) {
+fn Scene.begin_errand(edit self, name: Name, errand: Errand) {
   rest: List<Order> = match errand {
     :home => [:go(:home)]
     :food => [:go(:food), :go(:home)]
@@ -328,16 +294,17 @@ fn Game.begin_errand(edit self, name: Name, errand: Errand) {
     :lay(direction) => [:lay(:away(direction, 2)), :lead, :go(:home)]
     :hand_over => [:dismiss]
     :reconnect => {
-      @leave(name)
-      expect @join(name)
+      @game.leave(name)
+      @join(name)
       return
     }
   }
 
-  for order in fetch + rest { _ = @give_order(name, order) }
+  for order in lift_a_beetle + rest { _ = @game.give_order(name, order) }
 }
 
-// Judges one beetle's tick by the ticket's words. No ant starves, so they keep their positions.
+// Judges one beetle's tick by the rules in README.md and NOTES.md. No ant starves, so they keep
+// their positions.
 fn judge_beetle(was: Beetle, now: Beetle, before: Colony, after: Colony, left: Set<Name>) {
   if was.state is :home(_) | :spoiled {
     expect now == was
@@ -370,23 +337,28 @@ fn judge_beetle(was: Beetle, now: Beetle, before: Colony, after: Colony, left: S
 // Returns how many beetles came home.
 fn judge_game(seed: Int, plans: [Errands; 2]) -> Int {
   names: List<Name> = ["ann", "bo"]
-  var game = Game.new(seed, 200, 4, 0), tx = Tx.for_test(), credited = List<Name>()
-  for name in names { expect game.join(name) and game.give_order(name, :lead) }
+  var scene = Scene(Colony(seed, 200)), credited = List<Name>()
+  for name in names { expect scene.game.give_order(name, :lead) }
   for tick in 0..400 {
+    var left = Set<Name>()
     if tick % 60 == 40 {
-      for index, name in names { game.begin_errand(name, plans[index][tick / 60]) }
+      for index, name in names {
+        errand = plans[index][tick / 60]
+        scene.begin_errand(name, errand)
+        if errand is :reconnect { left.add(name) }
+      }
     }
 
-    (before, left) = (copy game.colony, copy game.departed)
-    game.tick(edit tx)
+    before = copy scene.colony()
+    _ = scene.play("ann", [], 1)
     for was in before.beetles.fallen {
-      now = game.beetle(was.number)
-      judge_beetle(was, now, before, game.colony, left)
+      now = scene.beetle(was.number)
+      judge_beetle(was, now, before, scene.colony(), left)
       if now.state is :home(scout) and now != was { credited.push(scout) }
     }
 
-    expect game.deliveries_to_save().map(delivery => delivery.scout) == credited
-    expect game.colony.tally().carriers.sorted() == credited.sorted()
+    expect scene.deliveries_to_save().map(delivery => delivery.scout) == credited
+    expect scene.colony().tally().carriers.sorted() == credited.sorted()
   }
 
   credited.size
@@ -406,138 +378,130 @@ test "two scouts who race for every beetle bring some home" {
 
 // ## Calls
 
-// ann and bo stand there, on bare ground.
-fn game_with_scouts(ann: Cell, bo: Cell) -> Game {
-  var game = game_in(empty_colony())
-  game.scouts.put("ann", Scout("ann", ann))
-  game.scouts.put("bo", Scout("bo", bo))
-  game
-}
-
 // Spreads ants all around `center`, from `nearest` to five cells away and facing every way.
-fn Game.scatter_ants(edit self, center: Cell, nearest: Int, count: Int) {
+fn Scene.scatter_ants(edit self, center: Cell, nearest: Int, count: Int) {
   cells = center.surroundings(5).filter(cell => cell.steps_to(center) >= nearest)
-  @colony.edit_value(colony => {
+  @edit_colony(colony => {
     for i in 0..count {
       colony.add_ant(Ant(cells[i * cells.size / count], Direction.all[i % 8]))
     }
   })
 }
 
-fn Game.is_any_ant_drawn(self) -> Bool {
-  @colony.ants.any(ant => ant.is_answering)
-    or @colony.ground.patches.any(patch => patch.call is not none)
+fn Scene.is_any_ant_drawn(self) -> Bool {
+  @colony().ants.any(ant => ant.is_answering)
+    or @colony().ground.patches.any(patch => patch.call is not none)
 }
 
 test "a call gathers 25 ants at a beetle in 6 seconds, for no scent, and they carry it home" {
-  var game = game_with_beetle(0)
-  site = game.beetle(1).cell
-  _ = game.play_until("ann", [:go(:beetle(1))], "> You're at")
-  game.scatter_ants(site, 3, 25)
-  expect game.play("ann", [:call, :lift, :go(:home)], 23) == []
-  expect game.play("ann", [], 1) == [led(25)]
-  expect reports.who(game.all_scouts(), game.colony)
+  var scene = Scene(colony_with_beetle(0))
+  site = scene.beetle(1).cell
+  _ = scene.play_until("ann", [:go(:beetle(1))], "> You're at")
+  scene.scatter_ants(site, 3, 25)
+  expect scene.play("ann", [:call, :lift, :go(:home)], 23) == []
+  expect scene.play("ann", [], 1) == [led(25)]
+  expect reports.who(scene.game.all_scouts(), scene.colony())
     .starts_with("ann is at {site.label()}, with scent for 30 cells and a party of 25.")
-  expect reports.status(game.colony, 4).contains(" 25 led,")
-  expect game.play_until("ann", [], broken_up).has("* ann's party brought beetle 1 home.")
+  expect reports.status(scene.colony(), 4).contains(" 25 led,")
+  expect scene.play_until("ann", [], broken_up).has("* ann's party brought beetle 1 home.")
 }
 
 test "a call ends as soon as the party has 40, and the other ants go their own way" {
-  var game = game_with_scouts(at(40, 14), at(10, 10))
-  game.scatter_ants(at(40, 14), 3, 60)
-  expect game.play("ann", [:call], 5) == [led(40)]
-  _ = game.play("ann", [], 8)
-  expect not game.is_any_ant_drawn() and game.colony.party_size("ann") == 40
-  expect game.colony.ants.count(ant => ant.cell.steps_to(at(40, 14)) > 1) == 20
+  var scene = Scene(empty_colony(), ann: at(40, 14))
+  scene.scatter_ants(at(40, 14), 3, 60)
+  expect scene.play("ann", [:call], 5) == [led(40)]
+  _ = scene.play("ann", [], 8)
+  expect not scene.is_any_ant_drawn() and scene.colony().party_size("ann") == 40
+  expect scene.colony().ants.count(ant => ant.cell.steps_to(at(40, 14)) > 1) == 20
 
   // With no room in the party, a call draws nobody.
-  expect game.play("ann", [:call], 1) == [led(40)] and not game.is_any_ant_drawn()
+  expect scene.play("ann", [:call], 1) == [led(40)] and not scene.is_any_ant_drawn()
 }
 
 test "an ant that's out of reach keeps to its trail, and the call fails after 6 seconds" {
-  var game = game_with_scouts(at(20, 20), at(10, 10))
-  game.colony.edit_value(colony => {
+  var scene = Scene(empty_colony(), ann: at(20, 20))
+  scene.edit_colony(colony => {
     for x in 28..60 { colony.ground.strengthen_trail(at(x, 20), 5_000) }
     colony.add_ant(Ant(at(28, 20), :e))
   })
 
-  expect game.play("ann", [:call, :go(:home)], 23) == []
-  expect game.play("ann", [], 1) == ["{nobody_came} Your other orders are dropped."]
-  expect game.colony.ants[0].cell == at(52, 20)
+  expect scene.play("ann", [:call, :go(:home)], 23) == []
+  expect scene.play("ann", [], 1) == ["{nobody_came} Your other orders are dropped."]
+  expect scene.colony().ants[0].cell == at(52, 20)
 }
 
 test "a call takes nobody from another party, and fills up one that carries a beetle" {
-  var game = game_with_beetle(30)
-  _ = game.play("ann", [:go(:beetle(1)), :go(:away(:e, 2))], 0)
-  _ = game.play_until("bo", fetch, lifts)
-  expect game.play("ann", [:call], 24).last() == nobody_came
-  expect game.colony.party_size("bo") == 30 and game.beetle(1).state == :carried("bo")
+  var scene = Scene(colony_with_beetle(30))
+  _ = scene.play("ann", [:go(:beetle(1)), :go(:away(:e, 2))], 0)
+  _ = scene.play_until("bo", lift_a_beetle, lifts)
+  expect scene.play("ann", [:call], 24).last() == nobody_came
+  expect scene.colony().party_size("bo") == 30 and scene.beetle(1).state == :carried("bo")
 
-  game.add_ants(game.beetle(1).cell.toward(:e, 4) else panic("that's on the map"), 15)
-  expect game.play("bo", [:call], 24) == [led(40)]
-  expect game.colony.party_size("bo") == 40 and game.beetle(1).state == :carried("bo")
+  scene.add_ants(scene.beetle(1).cell.toward(:e, 4) else panic("that's on the map"), 15)
+  expect scene.play("bo", [:call], 24) == [led(40)]
+  expect scene.colony().party_size("bo") == 40 and scene.beetle(1).state == :carried("bo")
 }
 
 test "a party follows its scout right through another's call" {
-  var game = game_with_scouts(at(30, 20), at(22, 20))
-  game.add_ants(at(22, 20), 40)
-  _ = game.play("bo", [:lead, :go(:away(:e, 16))], 0)
-  expect game.play("ann", [:call], 24) == [nobody_came]
-  expect game.colony.ants.all(ant => ant.leader == "bo" and ant.cell == at(38, 20))
+  var scene = Scene(empty_colony(), ann: at(30, 20), bo: at(22, 20))
+  scene.add_ants(at(22, 20), 40)
+  _ = scene.play("bo", [:lead, :go(:away(:e, 16))], 0)
+  expect scene.play("ann", [:call], 24) == [nobody_came]
+  expect scene.colony().ants.all(ant => ant.leader == "bo" and ant.cell == at(38, 20))
 }
 
 test "an ant in reach of two calls joins the nearer scout, even if it's beside both" {
   (near_ann, near_bo, bo) = each((22, 24, 26), (20, 21, 21), (16, 25, 21))
-  var game = game_with_scouts(at(20, 10), at(bo, 10))
-  for x in [near_ann, near_bo] { game.add_ants(at(x, 10), 10) }
-  _ = game.play("bo", [:call], 0)
-  expect game.play("ann", [:call], 24) == [led(10)] and game.play("bo", [], 0) == [led(10)]
-  expect game.colony.ants[..10].all(ant => ant.leader == "ann")
+  var scene = Scene(empty_colony(), ann: at(20, 10), bo: at(bo, 10))
+  for x in [near_ann, near_bo] { scene.add_ants(at(x, 10), 10) }
+  _ = scene.play("bo", [:call], 0)
+  expect scene.play("ann", [:call], 24) == [led(10)] and scene.play("bo", [], 0) == [led(10)]
+  expect scene.colony().ants[..10].all(ant => ant.leader == "ann")
 }
 
 test "two callers in one place both fill their parties at once" {
-  var game = game_with_scouts(at(20, 10), at(20, 10))
-  game.add_ants(at(24, 10), 90)
-  _ = game.play("bo", [:call], 0)
-  expect game.play("ann", [:call], 4) == [led(40)] and game.play("bo", [], 0) == [led(40)]
+  var scene = Scene(empty_colony(), ann: at(20, 10), bo: at(20, 10))
+  scene.add_ants(at(24, 10), 90)
+  _ = scene.play("bo", [:call], 0)
+  expect scene.play("ann", [:call], 4) == [led(40)] and scene.play("bo", [], 0) == [led(40)]
 }
 
 test "a call draws no more ants once its scout stops or leaves" {
-  var game = game_with_scouts(at(40, 14), at(10, 10))
-  game.scatter_ants(at(40, 14), 5, 25)
-  expect game.play("ann", [:call], each(1..=3)) == []
-  expect game.colony.ants.all(ant => ant.is_answering)
+  var scene = Scene(empty_colony(), ann: at(40, 14))
+  scene.scatter_ants(at(40, 14), 5, 25)
+  expect scene.play("ann", [:call], each(1..=3)) == []
+  expect scene.colony().ants.all(ant => ant.is_answering)
   if each(true, false) {
-    game.stop_scout("ann")
+    scene.game.stop_scout("ann")
   } else {
-    game.leave("ann")
-    if each(true, false) { expect game.join("ann") }
+    scene.game.leave("ann")
+    if each(true, false) { scene.join("ann") }
   }
 
   for _ in 0..8 {
-    _ = game.play("bo", [], 1)
-    expect not game.is_any_ant_drawn() and game.colony.party_size("ann") == 0
+    _ = scene.play("bo", [], 1)
+    expect not scene.is_any_ant_drawn() and scene.colony().party_size("ann") == 0
   }
 }
 
 test "a call wakes only the resting ants that are beside the scout" {
   x = each(11, 12)
-  var game = game_with_scouts(at(x, 10), at(10, 10)), rng = random.new(1)
-  game.colony.edit_value(colony => {
+  var scene = Scene(empty_colony(), ann: at(x, 10)), rng = random.new(1)
+  scene.edit_colony(colony => {
     for _ in 0..30 { colony.add_ant(Ant.hatch(at(10, 10), edit rng)) }
   })
 
-  var quiet = copy game.colony, never_woke = List.filled(30, true)
+  var quiet = copy scene.colony(), never_woke = List.filled(30, true)
   for _ in 0..24 {
-    _ = quiet.edit_value(colony => colony.tick())
+    _ = quiet.tick()
     for index, ant in quiet.ants {
       if not ant.is_resting() { never_woke[index] = false }
     }
   }
 
   expect never_woke.has(true)
-  _ = game.play("ann", [:call], 24)
-  for index, ant in game.colony.ants {
+  _ = scene.play("ann", [:call], 24)
+  for index, ant in scene.colony().ants {
     expect ant.is_resting() == (x == 12 and never_woke[index])
     if never_woke[index] { expect (ant.leader == "ann") == (x == 11) }
   }
@@ -550,63 +514,57 @@ test "whatever three scouts do in reach of each other, no party is robbed or ove
   plans: [[Whim; 6]; 3],
 ) {
   names: List<Name> = ["ann", "bo", "cy"]
-  var game = game_with_scouts(at(50, 14), at(51, 14))
-  expect game.join("cy")
-  game.scouts.put("cy", Scout("cy", at(54, 16)))
-  game.scatter_ants(at(51, 14), 0, 100)
+  var scene = Scene(empty_colony(), ann: at(50, 14), bo: at(51, 14))
+  scene.join("cy", at(54, 16))
+  scene.scatter_ants(at(51, 14), 0, 100)
   for tick in 0..18 {
     for index, name in names {
       if tick % 3 != 0 { continue }
       whim = plans[index][tick / 3]
-      game.stop_scout(name)
+      scene.game.stop_scout(name)
       match whim {
-        :call => expect game.give_order(name, :call)
-        :lead => expect game.give_order(name, :lead)
-        :step(direction) => expect game.give_order(name, :go(:away(direction, 1)))
-        :dismiss => game.colony.edit_value(colony => colony.dismiss(name))
+        :call => expect scene.game.give_order(name, :call)
+        :lead => expect scene.game.give_order(name, :lead)
+        :step(direction) => expect scene.game.give_order(name, :go(:away(direction, 1)))
+        :dismiss => scene.edit_colony(colony => colony.dismiss(name))
         :stop => {}
         :reconnect => {
-          game.leave(name)
-          expect game.join(name)
+          scene.game.leave(name)
+          scene.join(name)
         }
       }
     }
 
-    leaders = game.colony.ants.map(ant => ant.leader)
-    _ = game.play("ann", [], 1)
+    leaders = scene.colony().ants.map(ant => ant.leader)
+    _ = scene.play("ann", [], 1)
     for index, leader in leaders {
       // A scout who has reconnected is back near the camp, without its party.
-      if leader is some(name) and game.scouts.at(name).cell.x > 30 {
-        expect game.colony.ants[index].leader == name
+      if leader is some(name) and scene.scout(name).cell.x > 30 {
+        expect scene.colony().ants[index].leader == name
       }
     }
 
-    expect names.all(name => game.colony.party_size(name) <= 40)
-    if plans.all(plan => plan[tick / 3] is not :call) { expect not game.is_any_ant_drawn() }
+    expect names.all(name => scene.colony().party_size(name) <= 40)
+    if plans.all(plan => plan[tick / 3] is not :call) { expect not scene.is_any_ant_drawn() }
   }
 }
 
 // ## Leaves
 
-// The game that `--seed` gives, which ann and bo have joined.
-fn usual_game(seed: Int) -> Game { game_in(Colony(seed, 3_000)) }
-
-fn reports_in(told: [Text]) -> List<Text> { told.filter(line => line.starts_with(">")) }
-
 test "a party that's gathered on a leaf in a mill holds until it's home" {
-  var game = usual_game(9)
-  _ = game.play_until("ann", [], "* MILL 1")
-  _ = game.play("ann", [], 40)
+  var scene = Scene(usual_colony(9))
+  _ = scene.play_until("ann", [], "* MILL 1")
+  _ = scene.play("ann", [], 40)
   plan: List<Order> = [:drag(:mill(none)), each<Order>(:call, :lead), :go(:home)]
-  expect reports_in(game.play_until("ann", plan, broken_up))[1..] == [led(40), broken_up]
-  expect game.colony.ground.at(game.scouts.at("ann").cell).terrain is :camp
+  expect reports_in(scene.play_until("ann", plan, broken_up))[1..] == [led(40), broken_up]
+  expect scene.colony().ground.at(scene.ann()).terrain is :camp
 }
 
 test "a party that's called on a leaf lifts the beetle under it, and brings it home" {
-  var game = usual_game(1)
-  _ = game.play_until("ann", [], "* Beetle 1 has fallen at 53,6")
+  var scene = Scene(usual_colony(1))
+  _ = scene.play_until("ann", [], "* Beetle 1 has fallen at 53,6")
   plan: List<Order> = [:drag(:spot(at(53, 6))), :call, :lift, :go(:home)]
-  expect game.play_until("ann", plan, broken_up).has("* ann's party brought beetle 1 home.")
+  expect scene.play_until("ann", plan, broken_up).has("* ann's party brought beetle 1 home.")
 }
 
 // Leaves and rocks around a cell, which is never a rock itself.
@@ -614,8 +572,8 @@ type Offset = Int where -2 <= it <= 2
 type Offsets = List<(Offset, Offset)> where it.size <= 4
 data Clutter { leaves: Offsets, rocks: Offsets }
 
-fn Game.add_clutter(edit self, center: Cell, clutter: Clutter) {
-  @colony.edit_value(colony => {
+fn Scene.add_clutter(edit self, center: Cell, clutter: Clutter) {
+  @edit_colony(colony => {
     for (dx, dy) in clutter.leaves { colony.ground.add_leaf(at(center.x + dx, center.y + dy)) }
     for (dx, dy) in clutter.rocks {
       if (dx, dy) != (0, 0) { colony.ground.add_rock(at(center.x + dx, center.y + dy)) }
@@ -623,42 +581,40 @@ fn Game.add_clutter(edit self, center: Cell, clutter: Clutter) {
   })
 }
 
-fn Game.is_open(self, cell: Cell) -> Bool { not @colony.ground.at(cell).is_blocked() }
+fn Scene.is_open(self, cell: Cell) -> Bool { not @colony().ground.at(cell).is_blocked() }
 
-fn Game.can_ants_walk(self, start: Cell, goal: Cell) -> Bool {
+fn Scene.can_ants_walk(self, start: Cell, goal: Cell) -> Bool {
   @is_open(goal) and route(start, goal, cell => @is_open(cell)) is not none
 }
 
-fn Game.ann(self) -> Cell { @scouts.at("ann").cell }
-
 // How many of her party are in ann's own cell.
-fn Game.ants_with_ann(self) -> Int {
-  @colony.ants.count(ant => ant.leader == "ann" and ant.cell == @ann())
+fn Scene.ants_with_ann(self) -> Int {
+  @colony().ants.count(ant => ant.leader == "ann" and ant.cell == @ann())
 }
 
 fn judge_gathering(clutter: Clutter, order: Order) {
   start = at(24, 10)
-  var game = game_with_scouts(start, at(10, 10))
-  game.add_clutter(start, clutter)
+  var scene = Scene(empty_colony(), ann: start)
+  scene.add_clutter(start, clutter)
   for cell in start.surroundings(2) {
-    if game.colony.ground.at(cell).terrain is not :rock { game.add_ants(cell, 1) }
+    if scene.colony().ground.at(cell).terrain is not :rock { scene.add_ants(cell, 1) }
   }
 
-  told = game.play("ann", [order], 24)
-  party = game.colony.party_size("ann")
-  expect game.ann().steps_to(start) <= if game.is_open(start) { 0 } else { 1 }
+  told = scene.play("ann", [order], 24)
+  party = scene.colony().party_size("ann")
+  expect scene.ann().steps_to(start) <= if scene.is_open(start) { 0 } else { 1 }
 
   // A party could follow her from one of these, if only for a step.
-  stands = start.surroundings(if game.is_open(start) { 0 } else { 1 }).filter(
-    cell => game.is_open(cell) and cell.surroundings(1).count(next => game.is_open(next)) > 1
+  stands = start.surroundings(if scene.is_open(start) { 0 } else { 1 }).filter(
+    cell => scene.is_open(cell) and cell.surroundings(1).count(next => scene.is_open(next)) > 1
   )
 
   expect told == [if stands.is_empty() { nobody_came } else { led(party) }]
   expect (party == 0) == stands.is_empty()
-  expect game.play("ann", [], 10) == [] and game.ants_with_ann() == party
-  if stands.any(cell => game.can_ants_walk(cell, at(30, 20))) {
-    _ = game.play_until("ann", [:go(:spot(at(30, 20)))], "> You're at")
-    expect game.ants_with_ann() == party
+  expect scene.play("ann", [], 10) == [] and scene.ants_with_ann() == party
+  if stands.any(cell => scene.can_ants_walk(cell, at(30, 20))) {
+    _ = scene.play_until("ann", [:go(:spot(at(30, 20)))], "> You're at")
+    expect scene.ants_with_ann() == party
   }
 }
 
@@ -688,54 +644,52 @@ test "a scout steps off a leaf toward the most ants, unless that's into the camp
     (at(2, 2), at(1, 1), at(3, 1)),
   )
 
-  var game = game_with_scouts(leaf, at(10, 10))
-  game.colony.edit_value(colony => {
+  var scene = Scene(empty_colony(), ann: leaf)
+  scene.edit_colony(colony => {
     for center in [leaf, at(2, 0), at(0, 2)] { colony.ground.add_leaf(center) }
   })
 
-  game.add_ants(crowd, 40)
-  game.add_ants(at(leaf.x + 2, leaf.y - 2), 5)
-  _ = game.play("ann", [:lead], 1)
-  expect game.ann() == stand
+  scene.add_ants(crowd, 40)
+  scene.add_ants(at(leaf.x + 2, leaf.y - 2), 5)
+  _ = scene.play("ann", [:lead], 1)
+  expect scene.ann() == stand
 }
 
 test "a scout takes its beetle around a leaf that's dragged into its way" {
-  var game = usual_game(1)
-  _ = game.play_until("bo", [:go(:spot(at(46, 14)))], "* Beetle 1 has fallen")
-  _ = game.play_until("ann", fetch + [:go(:home)], lifts)
-  expect game.give_order("bo", :drag(:spot(at(44, 12))))
-  while game.beetle(1).state is :carried(_) {
-    _ = game.play("ann", [], 1)
-    expect game.is_open(game.ann())
+  var scene = Scene(usual_colony(1))
+  _ = scene.play_until("bo", [:go(:spot(at(46, 14)))], "* Beetle 1 has fallen")
+  _ = scene.play_until("ann", lift_a_beetle + [:go(:home)], lifts)
+  expect scene.game.give_order("bo", :drag(:spot(at(44, 12))))
+  while scene.beetle(1).state is :carried(_) {
+    _ = scene.play("ann", [], 1)
+    expect scene.is_open(scene.ann())
   }
 
-  expect game.beetle(1).state == :home("ann")
-  expect game.play("bo", [], 0).has("> The leaf lies at 44,12.")
+  expect scene.beetle(1).state == :home("ann")
+  expect scene.play("bo", [], 0).has("> The leaf lies at 44,12.")
 }
 
 test "scent runs unbroken around a leaf that lands in its way" {
-  var game = game_with_scouts(at(10, 10), at(10, 10))
-  _ = game.play("ann", [:lay(:spot(at(30, 10)))], 4)
-  expect game.ann() == at(14, 10)
-  game.add_clutter(at(22, 10), Clutter { leaves: [(0, 0)], rocks: [] })
-  expect game.play("ann", [], 17) == ["> Your scent reaches 30,10. Drops left: 10."]
+  var scene = Scene(empty_colony())
+  _ = scene.play("ann", [:lay(:spot(at(30, 10)))], 4)
+  expect scene.ann() == at(14, 10)
+  scene.add_clutter(at(22, 10), Clutter { leaves: [(0, 0)], rocks: [] })
+  expect scene.play("ann", [], 17) == ["> Your scent reaches 30,10. Drops left: 10."]
 
-  ground = game.colony.ground
+  ground = scene.colony().ground
   expect ground.patches.all(patch => patch.lure is none or patch.leaves == 0)
   expect route(at(10, 10), at(30, 10), cell => ground.at(cell).lure is not none) is not none
 }
 
-// ann stands there, with that many ants in her party.
-fn game_with_party(cell: Cell, ants: Int) -> Game {
-  var game = game_with_scouts(cell, at(10, 10))
-  game.add_ants(cell, ants)
-  if ants > 0 { expect game.play("ann", [:lead], 1) == [led(ants)] }
-  game
+// Gives ann a party of that many ants, where she stands.
+fn Scene.gather_party(edit self, ants: Int) {
+  @add_ants(@ann(), ants)
+  if ants > 0 { expect @play("ann", [:lead], 1) == [led(ants)] }
 }
 
 // `fetch` goes to a leaf at the goal, and `haul` drags one there.
 type Journey = go | lay | fetch | haul
-type Delay = Int where 1 <= it <= 6
+type Delay = Int where 1 <= it <= 6  // in ticks
 
 test "whatever lands ahead of a scout, it climbs nothing that it could go around" (
   clutter: Clutter,
@@ -743,11 +697,12 @@ test "whatever lands ahead of a scout, it climbs nothing that it could go around
 ) {
   (start, goal) = (at(30, 14), at(50, 15))
   (journey, party) = (each(Journey.all), each(0, 40))
-  var game = game_with_party(start, party)
-  game.add_clutter(at(41, 14), Clutter { ..clutter, leaves: [] })
+  var scene = Scene(empty_colony(), ann: start)
+  scene.gather_party(party)
+  scene.add_clutter(at(41, 14), Clutter { ..clutter, leaves: [] })
   if journey is :fetch | :haul {
     own = if journey is :fetch { goal } else { at(32, 14) }
-    game.colony.edit_value(colony => colony.ground.add_leaf(own))
+    scene.edit_colony(colony => colony.ground.add_leaf(own))
   }
 
   order: Order = match journey {
@@ -756,66 +711,68 @@ test "whatever lands ahead of a scout, it climbs nothing that it could go around
     :fetch | :haul => :drag(:spot(goal))
   }
 
-  _ = game.play("ann", [order], delay)
-  game.add_clutter(at(41, 14), Clutter { ..clutter, rocks: [] })
-  landed = game.colony.ground.leaves.last_items(clutter.leaves.size).flat_map(leaf => leaf.cells())
+  _ = scene.play("ann", [order], delay)
+  scene.add_clutter(at(41, 14), Clutter { ..clutter, rocks: [] })
+  landed =
+    scene.colony().ground.leaves.last_items(clutter.leaves.size).flat_map(leaf => leaf.cells())
   for _ in 0..60 {
-    if game.ann() == goal { break }
-    _ = game.play("ann", [], 1)
-    expect not landed.has(game.ann()) and game.colony.party_size("ann") == party
+    if scene.ann() == goal { break }
+    _ = scene.play("ann", [], 1)
+    expect not landed.has(scene.ann()) and scene.colony().party_size("ann") == party
   }
 
-  expect game.ann() == goal
+  expect scene.ann() == goal
 }
 
 test "a scout goes around the leaves that the wind moves, and keeps its party" {
   seed = each(1..=20)
-  var game = game_in(Colony(seed, 0))
-  _ = game.play("ann", [:go(:spot(at(1, 14)))], 712)
-  game.add_ants(game.ann(), 40)
-  _ = game.play("ann", [:lead, :go(:spot(at(70, 14)))], 8)
+  var scene = Scene(Colony(seed, 0))
+  _ = scene.play("ann", [:go(:spot(at(1, 14)))], 712)
+  scene.add_ants(scene.ann(), 40)
+  _ = scene.play("ann", [:lead, :go(:spot(at(70, 14)))], 8)
   for _ in 0..80 {
-    _ = game.play("ann", [], 1)
-    expect game.is_open(game.ann())
+    _ = scene.play("ann", [], 1)
+    expect scene.is_open(scene.ann())
   }
 
   // With seed 4, the new camp lands on ann herself, so her party's next step takes it home.
-  expect game.ann() == at(70, 14) and game.ants_with_ann() == if seed == 4 { 0 } else { 40 }
+  expect scene.ann() == at(70, 14) and scene.ants_with_ann() == if seed == 4 { 0 } else { 40 }
 }
 
 test "a scout climbs a wall of leaves that lands in its way, unless a gap opens" {
-  var game = game_with_party(at(20, 10), each(0, 40))
-  _ = game.play("ann", [:go(:spot(at(40, 10)))], 2)
-  game.colony.edit_value(colony => {
+  var scene = Scene(empty_colony(), ann: at(20, 10))
+  scene.gather_party(each(0, 40))
+  _ = scene.play("ann", [:go(:spot(at(40, 10)))], 2)
+  scene.edit_colony(colony => {
     for y in 0..28 by 3 { colony.ground.add_leaf(at(30, y)) }
   })
 
-  _ = game.play("ann", [], 2)
+  _ = scene.play("ann", [], 2)
   has_gap = each(false, true)
   if has_gap {
-    game.colony.edit_value(colony => colony.ground.move_leaf(4, Leaf { center: at(60, 20) }))
+    scene.edit_colony(colony => colony.ground.move_leaf(4, Leaf { center: at(60, 20) }))
   }
 
   var has_climbed = false
   for _ in 0..16 {
-    _ = game.play("ann", [], 1)
-    if not game.is_open(game.ann()) { has_climbed = true }
+    _ = scene.play("ann", [], 1)
+    if not scene.is_open(scene.ann()) { has_climbed = true }
   }
 
-  expect game.ann() == at(40, 10) and has_climbed == not has_gap
+  expect scene.ann() == at(40, 10) and has_climbed == not has_gap
 }
 
 test "a party brings home a beetle that was under a leaf" {
-  var game = usual_game(5)
-  _ = game.play_until("bo", [], "* Beetle 1 has fallen at 13,8")
-  _ = game.play_until("bo", [:drag(:beetle(none))], "> The leaf lies at 13,8")
-  told = game.play_until("ann", fetch + [:go(:home)], broken_up)
+  var scene = Scene(usual_colony(5))
+  _ = scene.play_until("bo", [], "* Beetle 1 has fallen at 13,8")
+  _ = scene.play_until("bo", [:drag(:beetle(none))], "> The leaf lies at 13,8")
+  told = scene.play_until("ann", lift_a_beetle + [:go(:home)], broken_up)
   expect told.has("* ann's party brought beetle 1 home.")
-  expect game.deliveries_to_save() == [Delivery { number: 1, scout: "ann" }]
+  expect scene.deliveries_to_save() == [Delivery { number: 1, scout: "ann" }]
 }
 
 // Whether ann still has all 40 after waiting that long, and then walking to a cell that's far off.
-fn Game.keeps_party_on_the_way_to(edit self, goal: Cell, wait: Int) -> Bool {
+fn Scene.keeps_party_on_the_way_to(edit self, goal: Cell, wait: Int) -> Bool {
   _ = @play("ann", [], wait)
   _ = @play_until("ann", [:go(:spot(goal))], "> You're at")
   @ann() == goal and @ants_with_ann() == 40
@@ -831,20 +788,21 @@ test "a party stays with a scout whose walk ends among leaves, and it's told whe
   to: Direction,
 ) {
   goal = at(40, 14)
-  var game = game_with_party(far_off(from), 40)
+  var scene = Scene(empty_colony(), ann: far_off(from))
+  scene.gather_party(40)
   is_late = each(false, true)
-  expect game.give_order("ann", each<Order>(:go(:spot(goal)), :lay(:spot(goal))))
-  game.add_clutter(goal, Clutter { ..clutter, leaves: [] })
-  if is_late { _ = game.play("ann", [], 2) }
-  game.add_clutter(goal, Clutter { ..clutter, rocks: [] })
+  expect scene.game.give_order("ann", each<Order>(:go(:spot(goal)), :lay(:spot(goal))))
+  scene.add_clutter(goal, Clutter { ..clutter, leaves: [] })
+  if is_late { _ = scene.play("ann", [], 2) }
+  scene.add_clutter(goal, Clutter { ..clutter, rocks: [] })
 
-  stands = goal.surroundings(if game.is_open(goal) { 0 } else { 1 })
-  can_follow = stands.any(cell => game.can_ants_walk(game.ann(), cell))
-  told = game.play_until("ann", [], ">")
-  expect told[0].contains(" {game.ann().label()}.")
-  expect stands.has(game.ann())
+  stands = goal.surroundings(if scene.is_open(goal) { 0 } else { 1 })
+  can_follow = stands.any(cell => scene.can_ants_walk(scene.ann(), cell))
+  told = scene.play_until("ann", [], ">")
+  expect told[0].contains(" {scene.ann().label()}.")
+  expect stands.has(scene.ann())
   if can_follow {
-    expect game.keeps_party_on_the_way_to(far_off(to), each(0, 10))
+    expect scene.keeps_party_on_the_way_to(far_off(to), each(0, 10))
   }
 }
 
@@ -853,74 +811,75 @@ test "a party stays with a scout who drags a leaf, however that ends and whateve
   from: Direction,
   to: Direction,
 ) {
-  var game = game_with_party(far_off(from), 40)
-  game.add_clutter(far_off(from), Clutter { leaves: [(2, 1)], rocks: [] })
-  game.add_clutter(at(40, 14), Clutter { leaves: [], rocks })
-  expect game.give_order("ann", :drag(:spot(at(40, 14))))
+  var scene = Scene(empty_colony(), ann: far_off(from))
+  scene.gather_party(40)
+  scene.add_clutter(far_off(from), Clutter { leaves: [(2, 1)], rocks: [] })
+  scene.add_clutter(at(40, 14), Clutter { leaves: [], rocks })
+  expect scene.game.give_order("ann", :drag(:spot(at(40, 14))))
   if each(false, true) {
-    _ = game.play("ann", [], 9)
-    game.stop_scout("ann")
+    _ = scene.play("ann", [], 9)
+    scene.game.stop_scout("ann")
   } else {
-    _ = game.play_until("ann", [], "> The leaf lies at 40,14.")
+    _ = scene.play_until("ann", [], "> The leaf lies at 40,14.")
   }
 
   // This goal is beyond anywhere that the leaf can have stopped.
-  expect game.keeps_party_on_the_way_to(far_off(to, 12), each(0, 10))
+  expect scene.keeps_party_on_the_way_to(far_off(to, 12), each(0, 10))
 }
 
 test "a party stays with a scout who drags a leaf to and fro" {
-  var game = game_with_party(at(30, 14), 40)
-  game.add_clutter(at(34, 14), Clutter { leaves: [(0, 0)], rocks: [] })
-  _ = game.play_until("ann", [:drag(:spot(at(40, 14)))], "> The leaf lies")
+  var scene = Scene(empty_colony(), ann: at(30, 14))
+  scene.gather_party(40)
+  scene.add_clutter(at(34, 14), Clutter { leaves: [(0, 0)], rocks: [] })
+  _ = scene.play_until("ann", [:drag(:spot(at(40, 14)))], "> The leaf lies")
   for x in [39, 40, 39, 40, 39, 40] {
-    told = game.play_until("ann", [:drag(:spot(at(x, 14)))], ">")
+    told = scene.play_until("ann", [:drag(:spot(at(x, 14)))], ">")
     expect reports_in(told) == ["> The leaf lies at {x},14."]
   }
 
-  expect game.keeps_party_on_the_way_to(far_off(:s), 0)
+  expect scene.keeps_party_on_the_way_to(far_off(:s), 0)
 }
+
+type ShortStride = Int where 1 <= it <= 6  // in cells
 
 // bo acts after ann and before the ants, so his leaf can come between her and her party.
 test "a party stays with a scout when a leaf is dragged over them" (
   start: (Offset, Offset),
   direction: Direction,
-  steps: Delay,
+  steps: ShortStride,
   stops_near: Bool,
 ) {
   leaf = at(40 + start.0, 14 + start.1)
-  var game = game_with_party(at(36, 14), 40)
-  game.scouts.put("bo", Scout("bo", leaf))
-  game.add_clutter(leaf, Clutter { leaves: [(0, 0)], rocks: [] })
-  expect game.give_order("bo", :drag(:away(direction, steps)))
-  _ = game.play("ann", [], each(0..3))
-  _ = game.play_until("ann", [:go(:spot(at(if stops_near { 39 } else { 44 }, 14)))], "> You're at")
-  expect game.keeps_party_on_the_way_to(far_off(:n, 12), each(0, 10))
+  var scene = Scene(empty_colony(), ann: at(36, 14), bo: leaf)
+  scene.gather_party(40)
+  scene.add_clutter(leaf, Clutter { leaves: [(0, 0)], rocks: [] })
+  expect scene.game.give_order("bo", :drag(:away(direction, steps)))
+  _ = scene.play("ann", [], each(0..3))
+  _ = scene.play_until("ann", [:go(:spot(at(if stops_near { 39 } else { 44 }, 14)))], "> You're at")
+  expect scene.keeps_party_on_the_way_to(far_off(:n, 12), each(0, 10))
 }
 
 // ## Hunger
 
-const starving = "> Your party is starving!"
-const starved = "> Your party has starved."
-
 test "a party's scout alone is warned 30 seconds before it starves, and is told when it has" {
-  var game = usual_game(9)
-  expect reports_in(game.play_until("ann", [:lead, :go(:away(:n, 5))], starving))
+  var scene = Scene(usual_colony(9))
+  expect reports_in(scene.play_until("ann", [:lead, :go(:away(:n, 5))], starving))
     == [led(40), "> You're at 36,9.", "{starving} The first starves in 30s."]
-  expect game.colony.age == 383  // That's 95.75 seconds.
+  expect scene.colony().age == 383  // That's 95.75 seconds.
 
-  expect reports_in(game.play("ann", [], 119)) == [] and game.colony.party_size("ann") == 40
-  expect reports_in(game.play("ann", [], 1)) == [] and game.colony.party_size("ann") < 40
-  expect reports_in(game.play_until("ann", [], ">")) == [starved] and game.colony.age == 601
-  expect reports_in(game.play("ann", [], 20) + game.play("bo", [], 0)) == []
+  expect reports_in(scene.play("ann", [], 119)) == [] and scene.colony().party_size("ann") == 40
+  expect reports_in(scene.play("ann", [], 1)) == [] and scene.colony().party_size("ann") < 40
+  expect reports_in(scene.play_until("ann", [], ">")) == [starved] and scene.colony().age == 601
+  expect reports_in(scene.play("ann", [], 20) + scene.play("bo", [], 0)) == []
 }
 
 test "a party that's taken home when the warning comes loses no ant" {
-  var game = usual_game(9)
-  _ = game.play_until("ann", [:lead, :go(:away(:n, 5))], starving)
-  expect reports_in(game.play_until("ann", [:go(:home)], ">")) == [broken_up]
-  expect game.colony.ground.at(game.ann()).terrain is :camp
-  _ = game.play("ann", [], 220)
-  expect game.colony.starved == 0
+  var scene = Scene(usual_colony(9))
+  _ = scene.play_until("ann", [:lead, :go(:away(:n, 5))], starving)
+  expect reports_in(scene.play_until("ann", [:go(:home)], ">")) == [broken_up]
+  expect scene.colony().ground.at(scene.ann()).terrain is :camp
+  _ = scene.play("ann", [], 220)
+  expect scene.colony().starved == 0
 }
 
 // An ant that has gone without food until it has only that many ticks left.
@@ -932,16 +891,16 @@ fn hungry_ant(cell: Cell, stamina: Int) -> Ant {
   ant
 }
 
-fn Game.party_of_ann(self) -> List<Ant> { @colony.ants.filter(ant => ant.leader == "ann") }
+fn Scene.party_of_ann(self) -> List<Ant> { @colony().ants.filter(ant => ant.leader == "ann") }
 
 type Hunger = Int where 2 <= it <= 150  // the ticks that an ant has left
 type Deed = lead(Hunger) | call(Hunger) | fill_up(Hunger) | cut_short(Hunger) | dismiss | go_home
 
 // Ants arrive for most deeds: one with that much time left, and others with a little more.
-fn Game.begin_deed(edit self, deed: Deed) {
+fn Scene.begin_deed(edit self, deed: Deed) {
   if deed is :lead(hunger) | :call(hunger) | :fill_up(hunger) | :cut_short(hunger) {
     (weakest, other) = (hungry_ant(@ann(), hunger), hungry_ant(@ann(), hunger + 9))
-    @colony.edit_value(colony => {
+    @edit_colony(colony => {
       colony.add_ant(weakest)
       for _ in 0..if deed is :fill_up(_) { 39 } else { 2 } { colony.add_ant(other) }
     })
@@ -954,35 +913,37 @@ fn Game.begin_deed(edit self, deed: Deed) {
     :go_home => [:go(:home), :go(:spot(at(15, 10)))]
   }
 
-  for order in plan { expect @give_order("ann", order) }
+  for order in plan { expect @game.give_order("ann", order) }
 }
 
-// Judges each tick's reports by the ticket's words. A deed takes 30 ticks, and then ann waits.
+// A scout is warned once for each party, at the first tick when an ant has 30 seconds or less left
+// and the party isn't still being gathered. It's told once when the party is gone, and whether it
+// starved. A deed takes 30 ticks, and after the last, ann waits.
 test "whatever a scout does with hungry ants, what it's told of its party is true and in time" (
   deeds: [Deed; 4],
 ) {
   pace: Pace = each(4, 1)
-  var game = Game { ..game_with_scouts(at(15, 10), at(15, 10)), pace }
+  var scene = Scene(empty_colony(), ann: at(15, 10), bo: at(15, 10), pace: pace)
   var is_gathering = false, knows_of_party = false, was_warned = false
   for tick in 0..280 {
     deed = deeds.get(tick / 30)
-    had = game.party_of_ann()
+    had = scene.party_of_ann()
     if tick % 30 == 0 and deed is some(next) {
-      game.begin_deed(next)
+      scene.begin_deed(next)
       is_gathering = next is not :dismiss | :go_home
     }
 
     if tick % 30 == 3 and deed is some(:cut_short(_)) {
-      game.stop_scout("ann")
+      scene.game.stop_scout("ann")
       is_gathering = false
     }
 
-    told = game.play("ann", [], 1)
+    told = scene.play("ann", [], 1)
     report = told.find_where(line => line.starts_with("> You lead") or line == nobody_came)
     if report is not none { is_gathering = false }
     if not is_gathering { knows_of_party = true }
 
-    least = game.party_of_ann().map(ant => ant.stamina).min()
+    least = scene.party_of_ann().map(ant => ant.stamina).min()
     if least is some(ticks) and ticks <= 120 and knows_of_party and not was_warned {
       was_warned = true
       warning = "{starving} The first starves in {ticks / pace}s."
@@ -993,7 +954,7 @@ test "whatever a scout does with hungry ants, what it's told of its party is tru
     }
 
     is_gone = not had.is_empty() and least is none and deed != :dismiss
-    has_starved = had.all(ant => ant.stamina == 1) and game.ann().steps_to(at(10, 10)) > 1
+    has_starved = had.all(ant => ant.stamina == 1) and scene.ann().steps_to(at(10, 10)) > 1
     ending: List<Text> = if not is_gone {
       []
     } else if has_starved {
@@ -1003,7 +964,7 @@ test "whatever a scout does with hungry ants, what it's told of its party is tru
     }
 
     expect told.filter(line => line.starts_with("> Your party has")) == ending
-    expect reports_in(game.play("bo", [], 0)) == []
+    expect reports_in(scene.play("bo", [], 0)) == []
     if least is none {
       was_warned = false
       knows_of_party = false

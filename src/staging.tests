@@ -100,3 +100,7 @@ pub fn play(edit scout: Scout, edit colony: Colony, plan: [Order], ticks: Int) -
 pub fn led(party: Int) -> Text { "> You lead a party of {party}. Take it to food or home." }
 
 pub const nobody_came = "> No ant came near enough to follow you."
+pub const lifts = "> Your party lifts"
+pub const starving = "> Your party is starving!"
+pub const starved = "> Your party has starved."
+pub const broken_up = "> Your party has broken up."
