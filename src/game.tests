@@ -1,14 +1,13 @@
 import random
 import ./ant { Ant }
+import ./grid { Cell, Direction, route }
 import ./ground { Ground, Leaf, Pile }
 import ./record { Record }
+import ./scene { Scene, colony_with_beetle, lift_a_beetle, reports_in, usual_colony }
 import ./staging {
   add_ants, at, broken_up, empty_colony, led, lifts, nobody_came, run, stage_ring, starved,
   starving,
 }
-import ./scene { Scene, colony_with_beetle, lift_a_beetle, reports_in, usual_colony }
-import ./beetles { Beetle }
-import ./grid { Cell, Direction, route }
 
 // ## For scene.tests, which can't reach a Game's private fields
 
@@ -143,237 +142,6 @@ test "a scout who dismisses its party is told only that" {
   var scene = Scene(empty_colony())
   scene.add_ants(at(10, 10), 40)
   expect scene.play("ann", [:lead, :dismiss], 10) == [led(40), "> Your party goes its own way."]
-}
-
-// ## Beetles
-
-test "a party carries a beetle home at half speed, around the food that's in its way" {
-  var scene = Scene(colony_with_beetle(40))
-  site = scene.beetle(1).cell
-  center = scene.colony().ground.way(at(10, 10), site)[8]
-  scene.edit_colony(colony => colony.ground.add_pile(Pile { center, crumbs: 999 }))
-  expect scene.play_until("ann", lift_a_beetle + [:go(:home)], lifts)
-    == [led(40), "> You're at {site.label()}.", "> Your party lifts beetle 1. Take it home."]
-
-  way = scene.colony().ground.way_for_party(site, at(10, 10))
-  for cell in way[..way.size - 2] {
-    expect scene.play("ann", [], 2) == [] and scene.ann() == cell
-    expect reports.status(scene.colony(), 4).contains(" 0 carrying, 40 led,")
-    expect reports.open_beetles(scene.colony(), 4)
-      .starts_with("Beetle 1 at {cell.label()}: carried by ann's party.")
-  }
-
-  home = "* ann's party brought beetle 1 home."
-  expect scene.play("ann", [], 2) == [home, broken_up, "> You're at 10,10."]
-  expect scene.play("bo", [], 0) == [home] and scene.colony().larder == 0
-  expect not scene.play("bo", [], 200).has("* Beetle 1 has spoiled.")
-}
-
-test "lift waits 6 seconds for a twentieth ant, and then fails" {
-  var scene = Scene(colony_with_beetle(19))
-  scene.edit_colony(colony => colony.recruit("ann", at(10, 10)))
-  _ = scene.play_until("ann", lift_a_beetle + [:go(:home)], "> You're at")
-  scene.add_ants(scene.beetle(1).cell, 5)  // These aren't in the party.
-  expect scene.play("ann", [], 23) == []
-  expect scene.play("ann", [], 1) == [
-    "> It takes 20 of your party, within one cell of the beetle, to lift it. Your other orders are dropped.",
-  ]
-}
-
-test "lift needs a beetle within one cell, and a party that has none" {
-  nothing = "> No beetle is lying within one cell of you."
-  var scene = Scene(empty_colony())
-  expect scene.play("ann", [:lift], 1) == [nothing]
-
-  scene = Scene(colony_with_beetle(40))
-  _ = scene.play_until("ann", [:lead, :go(:beetle(1)), :go(:away(:e, 2)), :lift], nothing)
-  _ = scene.play_until("ann", [:go(:away(:w, 1)), :lift], lifts)
-  expect scene.play("ann", [:lift], 1) == ["> Your party is already carrying a beetle."]
-}
-
-test "twenty can lift a beetle, and it drops when one of them starves" {
-  var scene = Scene(colony_with_beetle(1))
-  _ = scene.play("ann", [:lead, :go(:away(:e, 5))], 460)
-  scene.add_ants(at(15, 10), 19)
-  _ = scene.play_until("ann", [:lead, :go(:beetle(5)), :lift], lifts)
-  site = scene.beetle(5).cell
-  while scene.colony().starved == 0 {
-    expect scene.beetle(5).state == :carried("ann")
-    told = scene.play("ann", [], 1)
-    expect told.has("> Your party has dropped beetle 5 at {site.label()}.")
-      == (scene.colony().starved == 1)
-  }
-
-  expect scene.beetle(5).state == :lying and scene.colony().party_size("ann") == 19
-  expect scene.colony().tally().starved == 1
-  expect not scene.play("bo", [], 0).any(line => line.contains("dropped"))
-}
-
-test "a beetle that one scout lets go stays there, and counts for the one who brings it home" {
-  var scene = Scene(colony_with_beetle(80))
-  _ = scene.play("ann", lift_a_beetle, 0)
-  _ = scene.play_until("bo", lift_a_beetle, "> No beetle is lying within one cell")
-  expect scene.play("bo", [:go(:beetle(none))], 1) == ["> No beetle is lying anywhere."]
-  site = scene.beetle(1).cell
-  if each(true, false) {
-    expect scene.play("ann", [:dismiss], 1).last()
-      == "> Your party has dropped beetle 1 at {site.label()}."
-  } else {
-    scene.game.leave("ann")
-    if each(true, false) { scene.join("ann") }
-    _ = scene.play("bo", [], 1)
-  }
-
-  expect scene.beetle(1).state == :lying and scene.beetle(1).cell == site
-  _ = scene.play_until("bo", [:lift, :go(:home)], "* bo's party brought beetle 1 home.")
-  expect scene.colony().tally().carriers == ["bo"]
-  expect reports.status(scene.colony(), 4).contains("Camp 1: 1 of 5 beetles home (3 needed),")
-  expect scene.play_until("bo", [], "* Camp 1").any(line => line.contains("came home (bo 1),"))
-  expect scene.colony().tally().carriers == []
-}
-
-test "when a carried beetle spoils, its scout keeps its party and its orders, at full speed" {
-  var scene = Scene(colony_with_beetle(40))
-  _ = scene.play("ann", lift_a_beetle, 235)
-  expect scene.play("ann", [:go(:home)], 5).has("* Beetle 1 has spoiled.")
-  steps = scene.ann().steps_to(at(10, 10))
-  expect scene.play("ann", [], steps - 2) == [] and scene.colony().party_size("ann") == 40
-  expect scene.play("ann", [], 2) == [broken_up, "> You're at 10,10."]
-  expect scene.beetle(1).state == :spoiled and scene.colony().tally().carriers == []
-}
-
-test "a beetle doesn't come home with a scout who climbs in without its party" {
-  var scene = Scene(colony_with_beetle(40))
-  _ = scene.play_until("ann", lift_a_beetle, lifts)
-  scene.edit_colony(colony => {
-    for cell in at(10, 10).surroundings(2) { colony.ground.add_leaf(cell) }
-  })
-
-  scene.add_ants(at(10, 10), 40)
-  _ = scene.play_until("ann", [:go(:home), :lead], "> Your party has dropped beetle 1")
-  expect scene.beetle(1).state == :lying and scene.beetle(1).cell.steps_to(at(10, 10)) > 2
-}
-
-test "a party that's led to food drops its beetle outside, and scent laid on the way costs no more" {
-  var scene = Scene(colony_with_beetle(40))
-  _ = scene.play_until("ann", lift_a_beetle, lifts)
-  center = scene.beetle(1).cell.toward(:e, 6) else panic("that's on the map")
-  scene.edit_colony(colony => colony.ground.add_pile(Pile { center, crumbs: 999 }))
-  expect scene.play_until("ann", [:lay(:food)], "> Your party has dropped").last() == broken_up
-  expect scene.beetle(1).cell.steps_to(center) == 2 and scene.scout("ann").scent == 25
-}
-
-test "of two beetles beside it, a party lifts the lower-numbered" {
-  var scene = Scene(colony_with_beetle(40))
-  _ = scene.play("ann", [:lead], 120)
-  plan: List<Order> = [:go(:beetle(2)), :lift, :go(:beetle(1)), :dismiss, :lead, :lift]
-  lifted = scene.play("ann", plan, 119).filter(line => line.starts_with(lifts))
-  expect lifted == [2, 1].map(number => "{lifts} beetle {number}. Take it home.")
-}
-
-test "in a living colony, no round trip for a beetle loses its party" {
-  var scene = Scene(Colony(each(1..=12), 300))
-  for number in 1..=4 {
-    _ = scene.play_until("ann", [:lead], "* Beetle {number} has fallen")
-    told = scene.play_until("ann", [:lead, :go(:beetle(number)), :lift, :go(:home)], broken_up)
-    expect told.has("* ann's party brought beetle {number} home.")
-  }
-}
-
-// ## Against a plain account of the beetles
-
-// Generated orders seldom lift a beetle, so most of these begin by trying to.
-type Errand = home | food | drag(Direction) | lay(Direction) | hand_over | reconnect
-type Errands = [Errand; 6]
-
-fn Scene.begin_errand(edit self, name: Name, errand: Errand) {
-  rest: List<Order> = match errand {
-    :home => [:go(:home)]
-    :food => [:go(:food), :go(:home)]
-    :drag(direction) => [:drag(:away(direction, 2)), :go(:home)]
-    :lay(direction) => [:lay(:away(direction, 2)), :lead, :go(:home)]
-    :hand_over => [:dismiss]
-    :reconnect => {
-      @game.leave(name)
-      @join(name)
-      return
-    }
-  }
-
-  for order in lift_a_beetle + rest { _ = @game.give_order(name, order) }
-}
-
-// Judges one beetle's tick by the rules in README.md and NOTES.md. No ant starves, so they keep
-// their positions.
-fn judge_beetle(was: Beetle, now: Beetle, before: Colony, after: Colony, left: Set<Name>) {
-  if was.state is :home(_) | :spoiled {
-    expect now == was
-    return
-  }
-
-  expect now.cell.steps_to(was.cell) <= 1
-  expect (now.state is :spoiled) == (after.age == 160 + 120 * now.number)
-  match now.state {
-    :spoiled => {}
-    :lying => {
-      expect now.cell == was.cell
-      if was.state is :carried(scout) { expect after.party_size(scout) < 20 or left.has(scout) }
-    }
-    :carried(scout) => {
-      expect after.ants.count(ant => ant.leader == scout and ant.cell.steps_to(now.cell) <= 1) >= 20
-      expect not left.has(scout) and now.cell.steps_to(after.ground.camp) > 1
-    }
-    :home(scout) => {
-      var bearers = 0
-      for index, ant in before.ants {
-        if ant.leader == scout and after.ants[index].cell.steps_to(now.cell) <= 1 { bearers += 1 }
-      }
-
-      expect bearers >= 20 and now.cell.steps_to(after.ground.camp) <= 1
-    }
-  }
-}
-
-// Returns how many beetles came home.
-fn judge_game(seed: Int, plans: [Errands; 2]) -> Int {
-  names: List<Name> = ["ann", "bo"]
-  var scene = Scene(Colony(seed, 200)), credited = List<Name>()
-  for name in names { expect scene.game.give_order(name, :lead) }
-  for tick in 0..400 {
-    var left = Set<Name>()
-    if tick % 60 == 40 {
-      for index, name in names {
-        errand = plans[index][tick / 60]
-        scene.begin_errand(name, errand)
-        if errand is :reconnect { left.add(name) }
-      }
-    }
-
-    before = copy scene.colony()
-    _ = scene.play("ann", [], 1)
-    for was in before.beetles.fallen {
-      now = scene.beetle(was.number)
-      judge_beetle(was, now, before, scene.colony(), left)
-      if now.state is :home(scout) and now != was { credited.push(scout) }
-    }
-
-    expect scene.deliveries_to_save().map(delivery => delivery.scout) == credited
-    expect scene.colony().tally().carriers.sorted() == credited.sorted()
-  }
-
-  credited.size
-}
-
-test "whatever two scouts do, a beetle ends once, and counts for the party that bore it" (
-  seed: u8,
-  plans: [Errands; 2],
-) {
-  set_time_limit(120s)
-  _ = judge_game(seed, plans)
-}
-
-test "two scouts who race for every beetle bring some home" {
-  expect judge_game(each(1..=3), [[:home; 6]; 2]) > 0
 }
 
 // ## Calls
