@@ -1,20 +1,21 @@
 // What a scout is told of its party.
 import random
+import ./ant { Ant }
 import ./ground { Ground, Pile }
 import ./pace { Pace }
 import ./scene { Scene, reports_in, usual_colony }
 import ./staging { at, broken_up, empty_colony, led, nobody_came, starved, starving }
 
 // An ant that has gone without food until it has only that many ticks left.
-fn hungry_ant(cell: Cell, stamina: Int) -> ant.Ant {
-  var ground = Ground.bare(at(10, 10)), rng = random.new(1), ant = ant.Ant(cell, :n)
+fn hungry_ant(cell: Cell, stamina: Int) -> Ant {
+  var ground = Ground.bare(at(10, 10)), rng = random.new(1), ant = Ant(cell, :n)
   for rock in cell.surroundings(1) { ground.add_rock(rock) }
   while ant.stamina > stamina { _ = ant.live(edit ground, edit rng) }
 
   ant
 }
 
-fn Scene.party_of_ann(self) -> List<ant.Ant> { @colony().ants.filter(ant => ant.leader == "ann") }
+fn Scene.party_of_ann(self) -> List<Ant> { @colony().ants.filter(ant => ant.leader == "ann") }
 
 type Hunger = Int where 2 <= it <= 150  // the ticks that an ant has left
 type Deed = lead(Hunger) | call(Hunger) | fill_up(Hunger) | cut_short(Hunger) | dismiss | go_home

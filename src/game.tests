@@ -1,6 +1,6 @@
 import ./grid { Cell }
 import ./record { Record }
-import ./staging { add_ants, at, empty_colony, run, stage_ring, starved }
+import ./staging { add_ants, at, empty_colony, run, stage_ring }
 
 // ## For scene.tests, which can't reach a Game's private fields
 
