@@ -49,6 +49,7 @@ pub fn catch_circling(edit ants: [Ant], mills: [Mill]) {
     if was.is_caught() { ants[i].plight == was.plight }
   }
 
+  if mills.is_empty() { return }  // Searching every ant's track is slow.
   for edit ant in ants {
     if ant.is_caught() { continue }
     found = ant.current_loop() else continue
