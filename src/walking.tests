@@ -318,3 +318,17 @@ test "a party stays with a scout when a leaf is dragged over them" (
   _ = scene.play_until("ann", [:go(:spot(at(if stops_near { 39 } else { 44 }, 14)))], "> You're at")
   expect scene.keeps_party_on_the_way_to(far_off(:n, 12), each(0, 10))
 }
+
+test "a scout who has climbed away from its party stays there, until it's told to stop" {
+  var scene = Scene(empty_colony(), ann: at(29, 11))
+  scene.gather_party(40)
+  scene.edit_colony(colony => {
+    for y in 0..28 by 3 { colony.ground.add_leaf(at(30, y)) }
+  })
+
+  expect scene.play("ann", [:go(:spot(at(31, 12)))], 4) == ["> You're at 31,12."]
+  expect scene.ann() == at(31, 12)
+  scene.game.stop_scout("ann")
+  _ = scene.play("ann", [], 2)
+  expect scene.ann() == at(29, 11) and scene.ants_with_ann() == 40
+}
