@@ -290,6 +290,31 @@ const one_party = """
   You have drawn out 40 ants from 1 mill, and brought home 0 beetles.
   """
 
+test "the rescue in README.md runs as shown" {
+  with_server(() => {
+    expect send("ann", "") == "BREAK THE ANT MILL\nWhat is your name, scout?\n"
+    var told = send("ann", "ann\n")
+    while not told.contains("* MILL") { told += send("ann", "") }
+    wait(each(0s, 5s, 10s))
+    told += send("ann", "go mill\nlead\ngo home\n")
+    while not told.contains("> You're at 36,14.") { told += send("ann", "") }
+    expect told.trim_end() == """
+      Welcome, ann. Type help to learn the game.
+      * Beetle 1 has fallen at 17,3. It spoils in 60s.
+      * MILL 1 at 32,16! 11 caught. The first starves in 106s, the last in 126s.
+      OK
+      OK
+      OK
+      > You're at 33,16.
+      > You lead a party of 40. Take it to food or home.
+      > Your party has broken up.
+      > You're at 36,14.
+      """
+    wait(2s)
+    expect ask("ann", "scores") == one_party
+  })
+}
+
 test "a rescue is reported and scored, and outlives a power failure" {
   with_server(() => {
     rescue_a_party("ann")
